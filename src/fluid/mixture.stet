@@ -1,0 +1,55 @@
+// Amounts of fluid and their strength. Strength is the concentrate's share of the volume.
+import sql { Row }
+
+pub type Liters = Decimal(3)
+
+// Several times the largest deicing truck.
+pub const max_liters = 100_000
+
+// An amount that one tank could hold.
+pub type Volume = Liters where 0 <= it <= 100_000
+
+pub type Tenths = Decimal(1)
+pub type Percent = Tenths where 0 <= it <= 100
+
+// An exact fraction, so that rounding never carries a mixture across the end of a range.
+pub data Mixture { parts: Int, whole: Int }
+  where 0 <= parts <= whole and 1 <= whole <= max_liters * 1000
+
+pub Mixture is Row {
+  parts as "mixture_parts"
+  whole as "mixture_whole"
+}
+
+pub fn Mixture.from_percent(percent: Percent) -> Mixture {
+  Mixture { parts: percent.units, whole: 1000 }
+}
+
+// Rounds down to a milliliter.
+pub fn Mixture.concentrate_in(self, volume: Volume) -> Volume {
+  claim result <= volume
+  claim result.units * @whole <= volume.units * @parts < (result.units + 1) * @whole
+
+  Liters.units(volume.units * @parts / @whole)
+}
+
+pub type ShownPercent = Decimal(2)
+
+// For people to read. It's rounded, so no decision goes by it.
+pub fn Mixture.shown_percent(self) -> ShownPercent {
+  ShownPercent.units((@parts * 10_000 + @whole / 2) / @whole)
+}
+
+// The strengths that may be sprayed, including both ends.
+pub data StrengthRange { min_percent: Percent, max_percent: Percent }
+  where min_percent <= max_percent
+
+pub fn StrengthRange.admits(self, mixture: Mixture) -> Bool {
+  @min_percent.units * mixture.whole <= mixture.parts * 1000 <= @max_percent.units * mixture.whole
+}
+
+// Other claims rely on `admits`, so this ties it to percentages as people compare them.
+pub proof fn range_admits_its_percentages(range: StrengthRange, percent: Percent) {
+  claim range.admits(Mixture.from_percent(percent))
+    == (range.min_percent <= percent <= range.max_percent)
+}

@@ -1,0 +1,106 @@
+// What's in one truck's tank, and the account of all the concentrate that has been through it.
+import sql { Row }
+import ./mixture { Liters, Mixture, Percent, Volume }
+
+// Whole liters, so that any Percent of a full tank is a whole number of milliliters.
+pub type Capacity = Volume where it >= 1 and it.units % 1000 == 0
+
+pub type Tank {
+  pub readonly capacity: Capacity,
+  pub readonly volume: Volume = 0,
+  pub readonly mixture: Mixture = Mixture { parts: 0, whole: 1 },
+
+  // Totals of concentrate. A correction is positive if a reading found some missing.
+  pub readonly loaded: Liters = 0,
+  pub readonly sprayed: Liters = 0,
+  pub readonly drained: Liters = 0,
+  pub readonly corrections: Liters = 0,
+}
+  claim @volume <= @capacity
+  claim @loaded == @sprayed + @drained + @mixture.concentrate_in(@volume) + @corrections
+
+pub Tank is Row
+
+// What a crew records. A reading may come with the level that the tank's gauge shows.
+pub type Event =
+  | load(concentrate: Volume, water: Volume)
+  | spray(Volume)
+  | drain(Volume)
+  | reading(percent: Percent, level: Volume?)
+
+pub type Refusal = over_capacity | not_enough_fluid | no_fluid
+
+pub fn Tank.new(capacity: Capacity) -> Tank { Tank { capacity } }
+
+pub fn Tank.concentrate(self) -> Volume { @mixture.concentrate_in(@volume) }
+
+pub fn Tank.room(self) -> Volume { @capacity - @volume }
+
+// Returns why the event can't have happened to this tank, if it can't.
+pub fn Tank.refusal(self, event: Event) -> Refusal? {
+  match event {
+    :load(concentrate, water) if concentrate + water > @room() => :over_capacity
+    :load(concentrate, water) if concentrate + water == 0 => :no_fluid
+    :spray(liters) | :drain(liters) if liters > @volume => :not_enough_fluid
+    :spray(liters) | :drain(liters) if liters == 0 => :no_fluid
+    :reading(_, some(level)) if level > @capacity => :over_capacity
+    :reading(_, none) if @volume == 0 => :no_fluid
+    else => none
+  }
+}
+
+pub fn Tank.after(self, event: Event) -> Tank {
+  claim succeeds == (@refusal(event) is none)
+
+  // Only a reading makes a correction, so none can hide a loss by rounding.
+  claim if succeeds and event is not :reading(_, _) { result.corrections == @corrections }
+
+  if @refusal(event) is some(refusal) { fail refusal }
+  match event {
+    :load(concentrate, water) => @after_load(concentrate, water)
+    :spray(liters) => @after_spray(liters)
+    :drain(liters) => @after_drain(liters)
+    :reading(percent, level) => @after_reading(percent, level else @volume)
+  }
+}
+
+pub fn Tank.after_load(self, concentrate: Volume, water: Volume) -> Tank {
+  require 0 < @volume + concentrate + water <= @capacity
+  claim result.loaded == @loaded + concentrate
+  claim result.concentrate() == @concentrate() + concentrate
+  claim result.volume == @volume + concentrate + water
+
+  volume = @volume + concentrate + water
+  mixture = Mixture { parts: (@concentrate() + concentrate).units, whole: volume.units }
+  Tank { ..self, volume, mixture, loaded: @loaded + concentrate }
+}
+
+pub fn Tank.after_spray(self, liters: Volume) -> Tank {
+  require liters <= @volume
+  claim result.mixture == @mixture and result.volume == @volume - liters
+
+  Tank { ..self, volume: @volume - liters, sprayed: @sprayed + @concentrate_drawn_with(liters) }
+}
+
+pub fn Tank.after_drain(self, liters: Volume) -> Tank {
+  require liters <= @volume
+  claim result.mixture == @mixture and result.volume == @volume - liters
+
+  Tank { ..self, volume: @volume - liters, drained: @drained + @concentrate_drawn_with(liters) }
+}
+
+// This goes by what's left, so rounding doesn't build up over many sprays.
+fn Tank.concentrate_drawn_with(self, liters: Volume) -> Liters {
+  require liters <= @volume
+
+  @concentrate() - @mixture.concentrate_in(@volume - liters)
+}
+
+fn Tank.after_reading(self, percent: Percent, volume: Volume) -> Tank {
+  require volume <= @capacity
+  claim result.loaded == @loaded and result.sprayed == @sprayed and result.drained == @drained
+
+  mixture = Mixture.from_percent(percent)
+  missing = @concentrate() - mixture.concentrate_in(volume)
+  Tank { ..self, volume, mixture, corrections: @corrections + missing }
+}

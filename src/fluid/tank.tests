@@ -1,0 +1,68 @@
+import ./mixture { StrengthRange }
+
+fn half_and_half() -> Tank { Tank(4000).after(:load(1000, 1000)) }
+
+test "loads mix with what's left in the tank" {
+  tank = half_and_half().after(:spray(1000)).after(:load(1500, 500)).after(:drain(300))
+  expect tank.volume == 2700 and tank.mixture.shown_percent() == 66.67
+  expect tank.loaded == 2500 and tank.sprayed == 500 and tank.drained == 200
+  expect tank.concentrate() == 1800 and tank.corrections == 0
+}
+
+test "a reading replaces the mixture, and the difference is a correction" {
+  weaker = half_and_half().after(:reading(45, none))
+  expect weaker.concentrate() == 900 and weaker.corrections == 100
+
+  fuller = half_and_half().after(:reading(50, 2400))
+  expect fuller.volume == 2400 and fuller.corrections == -200
+}
+
+test "what can't have happened is refused" {
+  expect half_and_half().after(:load(1000, 1000)).room() == 0
+  expect half_and_half().after(:load(1000, 1000.001)) fails :over_capacity
+  expect half_and_half().after(:reading(50, 4000.001)) fails :over_capacity
+  expect half_and_half().after(:spray(2000)).sprayed == 1000
+  expect half_and_half()
+    .after(each(Event.spray(2000.001), :drain(2000.001))) fails :not_enough_fluid
+  expect half_and_half().after(each(Event.load(0, 0), :spray(0), :drain(0))) fails :no_fluid
+  expect Tank(4000).after(:reading(50, none)) fails :no_fluid
+}
+
+test "many tiny sprays neither change the strength nor lose concentrate" {
+  var tank = Tank(10).after(:load(0.523, 0.477))
+  for _ in 0..1000 {
+    expect StrengthRange { min_percent: 52.3, max_percent: 52.3 }.admits(tank.mixture)
+    tank = tank.after(:spray(0.001))
+  }
+
+  expect tank.sprayed == 0.523
+}
+
+test "a mixture that only rounds to the end of a range is outside it" {
+  range = StrengthRange { min_percent: 50, max_percent: 60 }
+  expect not range.admits(Tank(4000).after(:load(1999.999, 2000.001)).mixture)
+  expect not range.admits(Tank(4000).after(:load(2400.001, 1599.999)).mixture)
+}
+
+test "the concentrate is within a milliliter an event of a model in floats" (events: List<Event>) {
+  var tank = Tank(100_000), volume = 0.0, concentrate = 0.0
+  for event in events {
+    tank = tank.after(event) catch _ { continue }
+    match event {
+      :load(added, water) => {
+        concentrate += F64(added)
+        volume += F64(added) + F64(water)
+      }
+      :spray(liters) | :drain(liters) => {
+        concentrate -= F64(liters) * concentrate / volume
+        volume -= F64(liters)
+      }
+      :reading(percent, level) => {
+        if level is some(liters) { volume = F64(liters) }
+        concentrate = volume * F64(percent) / 100.0
+      }
+    }
+
+    expect (F64(tank.concentrate()) - concentrate).abs() <= 0.001 * F64(events.size)
+  }
+}
