@@ -63,4 +63,6 @@ pub Trucks is row_ids.Table {
   fn column() -> row_ids.Column { Trucks.whole().ids_in("id") }
 }
 
+pub fn trucks() -> sql.Rows<Trucks> { Trucks.rows().read_only() }
+
 pub fn trucks_for_staff(_: Staff<Text>) -> sql.Writable<Trucks, sql.Everyone> { Trucks.rows() }

@@ -32,5 +32,22 @@ pub Migrations is db.Schema {
           is_in_service boolean not null default true)
         """,
     ),
+    db.step(
+      "add_tank_to_truck",
+      """
+        alter table truck
+          add volume numeric(9, 3) not null default 0,
+          add mixture_parts bigint not null default 0,
+          add mixture_whole bigint not null default 1,
+          add loaded numeric(18, 3) not null default 0,
+          add sprayed numeric(18, 3) not null default 0,
+          add drained numeric(18, 3) not null default 0,
+          add corrections numeric(18, 3) not null default 0,
+          add constraint fluid_fits check (volume between 0 and capacity),
+          add constraint concentrate_adds_up check (
+            (loaded - sprayed - drained - corrections) * 1000
+              = div(volume * 1000 * mixture_parts, mixture_whole))
+        """,
+    ),
   ]
 }

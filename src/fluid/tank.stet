@@ -3,7 +3,8 @@ import sql { Row }
 import ./mixture { Liters, Mixture, Percent, Volume }
 
 // Whole liters, so that any Percent of a full tank is a whole number of milliliters.
-pub type Capacity = Volume where it >= 1 and it.units % 1000 == 0
+pub type Capacity = Volume
+  where it >= 1 and it.units % 1000 == 0, "must be whole liters, and at least 1"
 
 pub type Tank {
   pub readonly capacity: Capacity,
