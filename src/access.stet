@@ -38,6 +38,10 @@ pub fn sign_in(request: http.SignInRequest, admin_token: keys.Key) -> auth.SignI
   })
 }
 
+pub fn account_id(caller: SignedIn<Text>) -> Int {
+  caller.id.to_int() else panic("sign_in only gives out the ids of accounts")
+}
+
 // ## Tables
 
 pub type Accounts {}
@@ -66,3 +70,13 @@ pub Trucks is row_ids.Table {
 pub fn trucks() -> sql.Rows<Trucks> { Trucks.rows().read_only() }
 
 pub fn trucks_for_staff(_: Staff<Text>) -> sql.Writable<Trucks, sql.Everyone> { Trucks.rows() }
+
+// For recording what has happened to a truck.
+pub fn trucks_for_crew(_: SignedIn<Text>) -> sql.Writable<Trucks, sql.Everyone> { Trucks.rows() }
+
+pub type Entries {}
+Entries is tables.Shared { name = "entry" }
+
+pub fn entries() -> sql.Rows<Entries> { Entries.rows().read_only() }
+
+pub fn entries_for_crew(_: SignedIn<Text>) -> sql.Writable<Entries, sql.Everyone> { Entries.rows() }

@@ -49,5 +49,27 @@ pub Migrations is db.Schema {
               = div(volume * 1000 * mixture_parts, mixture_whole))
         """,
     ),
+    db.step(
+      "create_entry",
+      """
+        create table entry (
+          id bigserial primary key,
+          truck_id bigint not null references truck,
+          kind text not null,
+          liters numeric(9, 3),
+          concentrate numeric(9, 3) not null,
+          recorded_at timestamptz not null default now(),
+          recorded_by bigint not null references account,
+          capacity numeric(9, 3) not null,
+          volume numeric(9, 3) not null,
+          mixture_parts bigint not null,
+          mixture_whole bigint not null,
+          loaded numeric(18, 3) not null,
+          sprayed numeric(18, 3) not null,
+          drained numeric(18, 3) not null,
+          corrections numeric(18, 3) not null);
+        create index entry_by_truck on entry (truck_id, id)
+        """,
+    ),
   ]
 }

@@ -3,7 +3,7 @@
 import json
 import keys { FakeKeys }
 import server/db { Schema }
-import server/scenarios { TestClient, as_user }
+import server/scenarios { Reply, TestClient, as_user }
 import server/test_db
 import ./database
 import ./main
@@ -32,4 +32,9 @@ pub fn add_crew(name: Str) -> TestClient {
 pub fn add_truck(name: Str, capacity: Int) -> Int {
   body = json.object().put("name", name).put("capacity_liters", capacity).finish()
   admin().post("/trucks", body).int_at("id")
+}
+
+pub fn load(client: TestClient, truck: Int, concentrate: Int, water: Int) -> Reply {
+  body = json.object().put("concentrate_liters", concentrate).put("water_liters", water).finish()
+  client.post("/trucks/{truck}/loads", body)
 }

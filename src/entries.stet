@@ -1,0 +1,160 @@
+// The log of what crews do to each tank. A tank only changes here, together with its log.
+import error
+import json { Json }
+import sql { Row }
+import server/db { Page, Tx }
+import server/http { Created, SignedIn }
+import server/owned
+import server/row
+import server/row_ids { Id }
+import server/verbs { Verbs }
+import ./access { Trucks }
+import ./fluid/mixture { Liters, Percent, Volume }
+import ./fluid/tank { Event, Refusal, Tank }
+import ./trucks { Contents, Truck }
+
+pub fn add_routes(edit router: http.Router<Text>) {
+  router.change("POST /trucks/:id/loads", record_load)
+  router.change("POST /trucks/:id/drains", record_drain)
+  router.change("POST /trucks/:id/readings", record_reading)
+  router.query("GET /trucks/:id/entries", list_entries)
+}
+
+// ## Entries
+
+pub type Kind = load | spray | drain | reading
+Kind is Row
+
+// `liters` is the fluid that was moved, and `concentrate` is how much of it was concentrate. For a
+// reading, they're the level, if it was given, and the correction.
+data Entry is Row {
+  id: Int,
+  kind: Kind,
+  liters: Volume?,
+  concentrate: Liters,
+  recorded_at: Moment,
+  recorded_by: Int,
+  tank_after: Tank,
+}
+
+pub data EntryView {
+  id: Int,
+  kind: Kind,
+  liters: Volume?,
+  concentrate_liters: Liters?,
+  correction_liters: Liters?,
+  recorded_at: Moment,
+  recorded_by: Int,
+  tank_after: Contents,
+}
+
+pub EntryView is Json
+
+fn Entry.view(self) -> EntryView {
+  EntryView {
+    id: @id,
+    kind: @kind,
+    liters: @liters,
+    concentrate_liters: if @kind is :reading { none } else { @concentrate },
+    correction_liters: if @kind is :reading { @concentrate } else { none },
+    recorded_at: @recorded_at,
+    recorded_by: @recorded_by,
+    tank_after: Contents(@tank_after),
+  }
+}
+
+// ## Recording
+
+fn record(caller: SignedIn<Text>, edit tx: Tx, truck: Truck, event: Event) -> Created<EntryView> {
+  before = truck.tank
+  after = before.after(event) catch refusal { fail explain(refusal) }
+  tx.save(access.trucks_for_crew(caller), truck, Truck { ..truck, tank: after })
+
+  change = summarize(event, before, after)
+  entry = row.required(tx.execute_one<Entry>("""
+    insert into {access.entries_for_crew(caller)} (
+      truck_id, kind, liters, concentrate, recorded_by,
+      capacity, volume, mixture_parts, mixture_whole, loaded, sprayed, drained, corrections)
+    values (
+      {truck.id}, {change.kind}, {change.liters}, {change.concentrate}, {access.account_id(caller)},
+      {after.capacity}, {after.volume}, {after.mixture.parts}, {after.mixture.whole},
+      {after.loaded}, {after.sprayed}, {after.drained}, {after.corrections})
+    returning *
+    """))
+  Created(entry.view())
+}
+
+data Change { kind: Kind, liters: Volume?, concentrate: Liters }
+
+fn summarize(event: Event, before: Tank, after: Tank) -> Change {
+  // A load adds to the tank, and whatever any other event takes from it is that event's amount.
+  taken = before.concentrate() - after.concentrate()
+  match event {
+    :load(concentrate, water) => Change { kind: :load, liters: concentrate + water, concentrate }
+    :spray(liters) => Change { kind: :spray, liters, concentrate: taken }
+    :drain(liters) => Change { kind: :drain, liters, concentrate: taken }
+    :reading(_, level) => Change { kind: :reading, liters: level, concentrate: taken }
+  }
+}
+
+fn explain(refusal: Refusal) -> error.Error {
+  message: error.Sentence = match refusal {
+    :over_capacity => "That's more than the tank holds. If its level is wrong, record a reading."
+    :not_enough_fluid => "That's more than is in the tank. If its level is wrong, record a reading."
+    :no_fluid => "There's no fluid to record."
+  }
+
+  error.conflict(message, code: "{refusal}")
+}
+
+data NewLoad is Json { concentrate_liters: Volume = 0, water_liters: Volume = 0 }
+data NewDrain is Json { liters: Volume }
+data NewReading is Json { percent: Percent, liters: Volume? }
+
+fn record_load(
+  caller: SignedIn<Text>,
+  edit tx: Tx,
+  id: Id<Trucks>,
+  new: NewLoad,
+) -> Created<EntryView> {
+  truck = trucks.find(edit tx, id)
+  record(caller, edit tx, truck, :load(new.concentrate_liters, new.water_liters))
+}
+
+fn record_drain(
+  caller: SignedIn<Text>,
+  edit tx: Tx,
+  id: Id<Trucks>,
+  new: NewDrain,
+) -> Created<EntryView> {
+  truck = trucks.find(edit tx, id)
+  record(caller, edit tx, truck, :drain(new.liters))
+}
+
+fn record_reading(
+  caller: SignedIn<Text>,
+  edit tx: Tx,
+  id: Id<Trucks>,
+  new: NewReading,
+) -> Created<EntryView> {
+  truck = trucks.find(edit tx, id)
+  record(caller, edit tx, truck, :reading(new.percent, new.liters))
+}
+
+// ## Listing
+
+data Filter is http.Query { kind: Kind? }
+
+fn list_entries(
+  _: SignedIn<Text>,
+  edit tx: Tx,
+  id: Id<Trucks>,
+  filter: Filter,
+  paging: owned.Wanted<100>,
+) -> Page<EntryView> {
+  truck = trucks.find(edit tx, id)
+  var rows = access.entries().where("truck_id = {truck.id}")
+  if filter.kind is some(kind) { rows = rows.where("kind = {kind}") }
+  page = tx.page<Entry>(rows, "id desc", paging.page())
+  Page { items: page.items.map(entry => entry.view()), next: page.next }
+}

@@ -1,0 +1,63 @@
+import keys
+import tasks
+import server/scenarios { kill, start }
+import ./scenes { add_crew, add_truck, admin, load, with_server }
+
+with scenarios
+with Keys, keys.KeyChecks = scenes.fake_keys()
+
+fn liters_in(truck: Int) -> Text { admin().get("/trucks/{truck}").json_at("tank.liters") }
+
+test "loads, drains and readings set the mixture, which outlasts a restart" {
+  with_server(() => {
+    (ann, truck) = (add_crew("ann"), add_truck("A", 4000))
+    expect load(ann, truck, 1200, 800).json_at("tank_after.percent") == "60.00"
+
+    drain = ann.post("/trucks/{truck}/drains", `{"liters":500}`)
+    expect drain.json_at("concentrate_liters") == "300.000" and drain.int_at("recorded_by") == 2
+
+    reading = ann.post("/trucks/{truck}/readings", `{"percent":58}`)
+    expect reading.json_at("correction_liters") == "30.000"
+
+    kill()
+    start([])
+    expect ann.get("/trucks/{truck}").json_at("tank")
+      == `{"liters":1500.000,"concentrate_liters":870.000,"percent":58.00}`
+    expect ann.get("/trucks/{truck}/entries").int_at("items.size") == 3
+    expect ann.get("/trucks/{truck}/entries?kind=reading").json_at("items") == "[{reading.body}]"
+  })
+}
+
+test "an entry that can't be true is refused, and changes nothing" {
+  with_server(() => {
+    (ann, truck) = (add_crew("ann"), add_truck("A", 4000))
+    expect load(ann, truck, 2000, 2001).text_at("code") == "over_capacity"
+    expect load(ann, truck, 100_000, 100_000).text_at("code") == "over_capacity"
+    expect load(ann, truck, 0, 0).text_at("code") == "no_fluid"
+    expect load(ann, truck, -1, 10).status() == 400
+    expect load(ann, 99, 1, 1).status() == 404
+    expect ann.post("/trucks/{truck}/drains", `{"liters":1}`).text_at("code") == "not_enough_fluid"
+    expect ann.post("/trucks/{truck}/readings", `{"percent":100.1}`).status() == 400
+    expect ann.get("/trucks/{truck}/entries").int_at("items.size") == 0
+    expect liters_in(truck) == "0.000"
+  })
+}
+
+test "crews who load one truck at once neither overfill it nor lose a load" {
+  with_server(() => {
+    (ann, truck) = (add_crew("ann"), add_truck("A", 3500))
+    statuses = tasks.map_index(4, _ => load(ann, truck, 500, 500).status())
+    expect statuses.sorted() == [201, 201, 201, 409]
+    expect liters_in(truck) == "3000.000"
+  })
+}
+
+test "a load that's retried with its key counts once, whatever fails" {
+  set_time_limit(5m)
+  with_server(() => {
+    (ann, truck) = (add_crew("ann").with_header("idempotency-key", "k"), add_truck("A", 4000))
+    _ = simulate(() => load(ann, truck, 500, 500))
+    expect load(ann, truck, 500, 500).status() == 201
+    expect liters_in(truck) == "1000.000"
+  })
+}
