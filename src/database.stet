@@ -71,5 +71,6 @@ pub Migrations is db.Schema {
         create index entry_by_truck on entry (truck_id, id)
         """,
     ),
+    db.step("add_is_void", "alter table entry add is_void boolean not null default false"),
   ]
 }

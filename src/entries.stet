@@ -18,6 +18,7 @@ pub fn add_routes(edit router: http.Router<Text>) {
   router.change("POST /trucks/:id/drains", record_drain)
   router.change("POST /trucks/:id/readings", record_reading)
   router.query("GET /trucks/:id/entries", list_entries)
+  router.change("POST /entries/:id/void", void_entry)
 }
 
 // ## Entries
@@ -29,11 +30,13 @@ Kind is Row
 // reading, they're the level, if it was given, and the correction.
 data Entry is Row {
   id: Int,
+  truck_id: Id<Trucks>,
   kind: Kind,
   liters: Volume?,
   concentrate: Liters,
   recorded_at: Moment,
   recorded_by: Int,
+  is_void: Bool,
   tank_after: Tank,
 }
 
@@ -45,6 +48,7 @@ pub data EntryView {
   correction_liters: Liters?,
   recorded_at: Moment,
   recorded_by: Int,
+  is_void: Bool,
   tank_after: Contents,
 }
 
@@ -59,6 +63,7 @@ fn Entry.view(self) -> EntryView {
     correction_liters: if @kind is :reading { @concentrate } else { none },
     recorded_at: @recorded_at,
     recorded_by: @recorded_by,
+    is_void: @is_void,
     tank_after: Contents(@tank_after),
   }
 }
@@ -139,6 +144,29 @@ fn record_reading(
 ) -> Created<EntryView> {
   truck = trucks.find(edit tx, id)
   record(caller, edit tx, truck, :reading(new.percent, new.liters))
+}
+
+// ## Undoing a mistake
+
+// Each entry builds on the one before it, so only a truck's latest can be voided. It stays in the
+// log, and stops counting.
+fn void_entry(caller: SignedIn<Text>, edit tx: Tx, id: Int) -> EntryView {
+  entry = error.found(tx.find<Entry>(access.entries(), id))
+  if entry.is_void { return entry.view() }
+
+  latest = tx.all<Entry>("""
+    select * from {access.entries()} where truck_id = {entry.truck_id} and not is_void
+    order by id desc limit 2
+    """)
+  if latest[0].id != id {
+    fail error.conflict("Void this truck's later entries first.", code: "not_latest")
+  }
+
+  truck = trucks.find(edit tx, entry.truck_id)
+  restored = latest.get(1)?.tank_after else Tank(truck.tank.capacity)
+  tx.save(access.trucks_for_crew(caller), truck, Truck { ..truck, tank: restored })
+  tx.must_change("update {access.entries_for_crew(caller)} set is_void = true where id = {id}")
+  Entry { ..entry, is_void: true }.view()
 }
 
 // ## Listing
