@@ -1,5 +1,6 @@
 // The tables.
 import server/db
+import server/db_rules
 import server/idempotency_sql
 
 pub type Migrations {}
@@ -72,5 +73,19 @@ pub Migrations is db.Schema {
         """,
     ),
     db.step("add_is_void", "alter table entry add is_void boolean not null default false"),
+    db_rules.always(
+      "books_match_the_log",
+      "truck",
+      """
+        loaded = (select coalesce(sum(concentrate), 0) from entry
+          where truck_id = truck.id and kind = 'load' and not is_void)
+        and sprayed = (select coalesce(sum(concentrate), 0) from entry
+          where truck_id = truck.id and kind = 'spray' and not is_void)
+        and drained = (select coalesce(sum(concentrate), 0) from entry
+          where truck_id = truck.id and kind = 'drain' and not is_void)
+        and corrections = (select coalesce(sum(concentrate), 0) from entry
+          where truck_id = truck.id and kind = 'reading' and not is_void)
+        """,
+    ),
   ]
 }

@@ -12,12 +12,14 @@ import ./access { Role }
 import ./accounts
 import ./database
 import ./entries
+import ./books
 import ./trucks
 
 fn add_routes(edit router: http.Router<Text>) {
   accounts.add_routes(edit router)
   trucks.add_routes(edit router)
   entries.add_routes(edit router)
+  books.add_routes(edit router)
   router.health("/healthz", () => true)
 }
 
