@@ -80,3 +80,17 @@ Entries is tables.Shared { name = "entry" }
 pub fn entries() -> sql.Rows<Entries> { Entries.rows().read_only() }
 
 pub fn entries_for_crew(_: SignedIn<Text>) -> sql.Writable<Entries, sql.Everyone> { Entries.rows() }
+
+pub type Bands {}
+Bands is tables.Shared { name = "band" }
+
+pub fn bands() -> sql.Rows<Bands> { Bands.rows().read_only() }
+
+pub fn bands_for_staff(_: Staff<Text>) -> sql.Writable<Bands, sql.Everyone> { Bands.rows() }
+
+pub type Periods {}
+Periods is tables.Shared { name = "forecast_period" }
+
+pub fn periods() -> sql.Rows<Periods> { Periods.rows().read_only() }
+
+pub fn periods_for_staff(_: Staff<Text>) -> sql.Writable<Periods, sql.Everyone> { Periods.rows() }

@@ -87,5 +87,22 @@ pub Migrations is db.Schema {
           where truck_id = truck.id and kind = 'reading' and not is_void)
         """,
     ),
+    db.step(
+      "create_band_and_forecast",
+      """
+        create table band (
+          from_celsius numeric(4, 1) primary key,
+          below_celsius numeric(4, 1) not null,
+          min_percent numeric(4, 1) not null,
+          max_percent numeric(4, 1) not null,
+          exclude using gist (numrange(from_celsius, below_celsius) with &&));
+        create table forecast_period (
+          starts_at timestamptz primary key,
+          ends_at timestamptz not null,
+          celsius numeric(4, 1) not null,
+          weather text not null,
+          exclude using gist (tstzrange(starts_at, ends_at) with &&))
+        """,
+    ),
   ]
 }

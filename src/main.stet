@@ -14,12 +14,14 @@ import ./database
 import ./entries
 import ./books
 import ./trucks
+import ./weather
 
 fn add_routes(edit router: http.Router<Text>) {
   accounts.add_routes(edit router)
   trucks.add_routes(edit router)
   entries.add_routes(edit router)
   books.add_routes(edit router)
+  weather.add_routes(edit router)
   router.health("/healthz", () => true)
 }
 

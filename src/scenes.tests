@@ -38,3 +38,32 @@ pub fn load(client: TestClient, truck: Int, concentrate: Int, water: Int) -> Rep
   body = json.object().put("concentrate_liters", concentrate).put("water_liters", water).finish()
   client.post("/trucks/{truck}/loads", body)
 }
+
+// Turns a time such as "10:30" into a timestamp on the scene's first day.
+pub fn today(time: Str) -> Text { "2027-03-01T{time}:00Z" }
+
+pub fn band(from: Int, below: Int, min_percent: Int, max_percent: Int) -> Text {
+  json.object()
+    .put("from_celsius", from)
+    .put("below_celsius", below)
+    .put("min_percent", min_percent)
+    .put("max_percent", max_percent)
+    .finish()
+}
+
+pub fn period(starts: Str, ends: Str, celsius: Int, weather: Str = "light_snow") -> Text {
+  json.object()
+    .put("starts_at", today(starts))
+    .put("ends_at", today(ends))
+    .put("celsius", celsius)
+    .put("weather", weather)
+    .finish()
+}
+
+pub fn set_table(bands: [Text]) -> Reply {
+  admin().put("/temperature-table", `{"bands":[` + bands.join(",") + "]}")
+}
+
+pub fn set_forecast(periods: [Text]) -> Reply {
+  admin().put("/forecast", `{"periods":[` + periods.join(",") + "]}")
+}

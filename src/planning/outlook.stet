@@ -1,0 +1,71 @@
+// The forecast and the airline's temperature table, which together say what may be sprayed when.
+import json { Json }
+import sql { Row }
+import /src/fluid/mixture { Percent, StrengthRange, Tenths }
+
+pub type Celsius = Tenths where -100 <= it <= 100
+
+pub type Weather = frost | light_snow | moderate_snow | heavy_snow | freezing_rain
+pub Weather is Json
+pub Weather is Row
+
+// A row of the temperature table. It covers `from_celsius`, but not `below_celsius`.
+pub data Band {
+  from_celsius: Celsius,
+  below_celsius: Celsius,
+  min_percent: Percent,
+  max_percent: Percent,
+}
+  where from_celsius < below_celsius and min_percent <= max_percent,
+    "needs from_celsius < below_celsius and min_percent <= max_percent"
+
+pub Band is Json
+pub Band is Row
+
+// A part of the forecast. It covers `starts_at`, but not `ends_at`.
+pub data Period { starts_at: Moment, ends_at: Moment, celsius: Celsius, weather: Weather }
+  where starts_at < ends_at, "must end after it starts"
+
+pub Period is Json
+pub Period is Row
+
+pub data Outlook { bands: List<Band>, periods: List<Period> }
+pub data Conditions { celsius: Celsius, weather: Weather, range: StrengthRange }
+pub type Unknown = no_forecast | no_range
+
+pub fn Outlook.period_at(self, at: Moment) -> Period? {
+  @periods.first_where(period => period.starts_at <= at < period.ends_at)
+}
+
+// A gap in the forecast or the table is never filled from its neighbors.
+pub fn Outlook.conditions_at(self, at: Moment) -> Conditions {
+  claim if succeeds {
+    any period in @periods {
+      period.starts_at <= at < period.ends_at and period.celsius == result.celsius
+    }
+  }
+
+  claim if succeeds {
+    any band in @bands {
+      band.from_celsius <= result.celsius < band.below_celsius
+        and band.min_percent == result.range.min_percent
+        and band.max_percent == result.range.max_percent
+    }
+  }
+
+  period = @period_at(at) else fail Unknown.no_forecast
+  band = @bands.first_where(row => row.from_celsius <= period.celsius < row.below_celsius)
+    else fail Unknown.no_range
+  range = StrengthRange { min_percent: band.min_percent, max_percent: band.max_percent }
+  Conditions { celsius: period.celsius, weather: period.weather, range }
+}
+
+pub fn bands_overlap(bands: [Band]) -> Bool {
+  sorted = bands.sorted_by(band => band.from_celsius)
+  any i in 1..sorted.size { sorted[i].from_celsius < sorted[i - 1].below_celsius }
+}
+
+pub fn periods_overlap(periods: [Period]) -> Bool {
+  sorted = periods.sorted_by(period => period.starts_at)
+  any i in 1..sorted.size { sorted[i].starts_at < sorted[i - 1].ends_at }
+}

@@ -1,0 +1,23 @@
+fn outlook_with(celsius: Celsius) -> Outlook {
+  Outlook {
+    bands: [
+      Band { from_celsius: -10, below_celsius: 5, min_percent: 40, max_percent: 50 },
+      Band { from_celsius: -25, below_celsius: -10, min_percent: 55, max_percent: 65 },
+    ],
+    periods: [
+      Period { starts_at: Moment.epoch(), ends_at: Moment.epoch() + 1h, celsius, weather: :frost },
+    ],
+  }
+}
+
+test "a band covers its colder end, and nothing past the table has a range" {
+  expect outlook_with(-10).conditions_at(Moment.epoch()).range.min_percent == 40
+  expect outlook_with(-10.1).conditions_at(Moment.epoch()).range.min_percent == 55
+  expect outlook_with(-25.1).conditions_at(Moment.epoch()) fails :no_range
+  expect outlook_with(5).conditions_at(Moment.epoch()) fails :no_range
+}
+
+test "a forecast says nothing before it starts or once it ends" {
+  expect outlook_with(0).conditions_at(Moment.epoch() - 1s) fails :no_forecast
+  expect outlook_with(0).conditions_at(Moment.epoch() + 1h) fails :no_forecast
+}
