@@ -94,3 +94,17 @@ Periods is tables.Shared { name = "forecast_period" }
 pub fn periods() -> sql.Rows<Periods> { Periods.rows().read_only() }
 
 pub fn periods_for_staff(_: Staff<Text>) -> sql.Writable<Periods, sql.Everyone> { Periods.rows() }
+
+pub type Departures {}
+Departures is tables.Shared { name = "departure" }
+
+pub Departures is row_ids.Table {
+  Key = Int
+  fn column() -> row_ids.Column { Departures.whole().ids_in("id") }
+}
+
+pub fn departures() -> sql.Rows<Departures> { Departures.rows().read_only() }
+
+pub fn departures_for_staff(_: Staff<Text>) -> sql.Writable<Departures, sql.Everyone> {
+  Departures.rows()
+}

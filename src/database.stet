@@ -104,5 +104,18 @@ pub Migrations is db.Schema {
           exclude using gist (tstzrange(starts_at, ends_at) with &&))
         """,
     ),
+    db.step(
+      "create_departure",
+      """
+        create table departure (
+          id bigserial primary key,
+          flight text not null,
+          size text not null,
+          departs_at timestamptz not null,
+          is_canceled boolean not null default false,
+          unique (flight, departs_at));
+        create index departure_by_time on departure (departs_at, id)
+        """,
+    ),
   ]
 }

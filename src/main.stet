@@ -13,6 +13,7 @@ import ./accounts
 import ./database
 import ./entries
 import ./books
+import ./departures
 import ./trucks
 import ./weather
 
@@ -22,6 +23,7 @@ fn add_routes(edit router: http.Router<Text>) {
   entries.add_routes(edit router)
   books.add_routes(edit router)
   weather.add_routes(edit router)
+  departures.add_routes(edit router)
   router.health("/healthz", () => true)
 }
 

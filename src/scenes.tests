@@ -67,3 +67,8 @@ pub fn set_table(bands: [Text]) -> Reply {
 pub fn set_forecast(periods: [Text]) -> Reply {
   admin().put("/forecast", `{"periods":[` + periods.join(",") + "]}")
 }
+
+pub fn add_departure(flight: Str, time: Str, size: Str = "narrow_body") -> Int {
+  body = json.object().put("flight", flight).put("size", size).put("departs_at", today(time))
+  admin().post("/departures", body.finish()).int_at("id")
+}
