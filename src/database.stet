@@ -117,5 +117,22 @@ pub Migrations is db.Schema {
         create index departure_by_time on departure (departs_at, id)
         """,
     ),
+    db.step(
+      "add_sprays",
+      """
+        alter table departure add round bigint not null default 1;
+        alter table entry
+          add departure_id bigint references departure,
+          add round bigint,
+          add size text,
+          add weather text,
+          add is_partial boolean,
+          add is_out_of_range boolean,
+          add constraint spray_has_departure check (
+            num_nonnulls(departure_id, round, size, is_partial)
+              = case when kind = 'spray' then 4 else 0 end);
+        create index entry_by_departure on entry (departure_id, round)
+        """,
+    ),
   ]
 }

@@ -8,6 +8,8 @@ import server/owned
 import server/row_ids { Id }
 import server/verbs { Verbs }
 import ./access { Departures }
+import ./entries
+import ./fluid/mixture { Liters }
 import ./planning/aircraft { AircraftSize }
 
 pub fn add_routes(edit router: http.Router<Text>) {
@@ -15,11 +17,12 @@ pub fn add_routes(edit router: http.Router<Text>) {
   router.change("POST /departures", schedule_departure)
   router.query("GET /departures/:id", show_departure)
   router.change("PATCH /departures/:id", change_departure)
+  router.change("POST /departures/:id/respray", order_respray)
 }
 
 pub type Flight = Text where 1 <= it.char_count() <= 100
 
-pub type Status = waiting | canceled
+pub type Status = waiting | sprayed | canceled
 pub Status is Row
 
 pub data Departure {
@@ -28,15 +31,39 @@ pub data Departure {
   size: AircraftSize,
   departs_at: Moment,
   status: Status,
+
+  // Each respray starts a new round, and the fields below are about the current one.
+  round: Int,
+  sprayed_liters: Liters,
+  had_out_of_range_spray: Bool,
 }
 
 pub Departure is Json
 pub Departure is Row
 
+// A flight that's overdue will leave in the present weather, and not that of its scheduled time.
+pub fn Departure.leaves_at(self, now: Moment) -> Moment { max(@departs_at, now) }
+
+// The status comes from the log, so it follows a spray that's voided.
 fn rows() -> sql.Rows<Departure> {
+  sprays = entries.effective_sprays()
   """
-    select id, flight, size, departs_at,
-      case when is_canceled then 'canceled' else 'waiting' end as status
+    select id, flight, size, departs_at, round,
+      case
+        when is_canceled then 'canceled'
+        when exists (
+          select 1 from {sprays} spray
+          where spray.departure_id = departure.id and spray.round = departure.round
+            and not spray.is_partial) then 'sprayed'
+        else 'waiting'
+      end as status,
+      (select coalesce(sum(spray.liters), 0) from {sprays} spray
+        where spray.departure_id = departure.id and spray.round = departure.round
+      ) as sprayed_liters,
+      exists (
+        select 1 from {access.entries()} spray
+        where spray.departure_id = departure.id and spray.round = departure.round
+          and spray.is_out_of_range and not spray.is_void) as had_out_of_range_spray
     from {access.departures()}
     """
 }
@@ -95,5 +122,13 @@ fn change_departure(
     set size = {wanted.size}, departs_at = {wanted.departs_at}, is_canceled = {wanted.is_canceled}
     where id = {id}
     """)
+  find(edit tx, id)
+}
+
+// For an aircraft that has waited too long since it was sprayed.
+fn order_respray(staff: Staff<Text>, edit tx: Tx, id: Id<Departures>) -> Departure {
+  tx.must_change(
+    "update {access.departures_for_staff(staff)} set round = round + 1 where id = {id}"
+  )
   find(edit tx, id)
 }

@@ -8,9 +8,11 @@ import server/owned
 import server/row
 import server/row_ids { Id }
 import server/verbs { Verbs }
-import ./access { Trucks }
+import ./access { Departures, Trucks }
 import ./fluid/mixture { Liters, Percent, Volume }
 import ./fluid/tank { Event, Refusal, Tank }
+import ./planning/aircraft { AircraftSize }
+import ./planning/outlook { Weather }
 import ./trucks { Contents, Truck }
 
 pub fn add_routes(edit router: http.Router<Text>) {
@@ -38,6 +40,12 @@ data Entry is Row {
   recorded_by: Int,
   is_void: Bool,
   tank_after: Tank,
+
+  // Only a spray has these.
+  departure_id: Id<Departures>?,
+  weather: Weather?,
+  is_partial: Bool?,
+  is_out_of_range: Bool?,
 }
 
 pub data EntryView {
@@ -50,6 +58,10 @@ pub data EntryView {
   recorded_by: Int,
   is_void: Bool,
   tank_after: Contents,
+  departure_id: Id<Departures>?,
+  weather: Weather?,
+  is_partial: Bool?,
+  is_out_of_range: Bool?,
 }
 
 pub EntryView is Json
@@ -65,12 +77,42 @@ fn Entry.view(self) -> EntryView {
     recorded_by: @recorded_by,
     is_void: @is_void,
     tank_after: Contents(@tank_after),
+    departure_id: @departure_id,
+    weather: @weather,
+    is_partial: @is_partial,
+    is_out_of_range: @is_out_of_range,
   }
+}
+
+// The sprays that count toward deicing their aircraft. One that was out of range doesn't, and it
+// spoils those before it in the same round.
+pub fn effective_sprays() -> sql.Rows<access.Entries> {
+  access.entries().where("""
+    kind = 'spray' and not is_void and not exists (
+      select 1 from {access.entries()} bad
+      where bad.departure_id = entry.departure_id and bad.round = entry.round
+        and bad.id >= entry.id and bad.is_out_of_range and not bad.is_void)
+    """)
 }
 
 // ## Recording
 
-fn record(caller: SignedIn<Text>, edit tx: Tx, truck: Truck, event: Event) -> Created<EntryView> {
+pub data SprayDetails {
+  departure_id: Id<Departures>,
+  round: Int,
+  size: AircraftSize,
+  weather: Weather?,
+  is_partial: Bool,
+  is_out_of_range: Bool?,
+}
+
+pub fn record(
+  caller: SignedIn<Text>,
+  edit tx: Tx,
+  truck: Truck,
+  event: Event,
+  spray: SprayDetails? = none,
+) -> Created<EntryView> {
   before = truck.tank
   after = before.after(event) catch refusal { fail explain(refusal) }
   tx.save(access.trucks_for_crew(caller), truck, Truck { ..truck, tank: after })
@@ -79,11 +121,14 @@ fn record(caller: SignedIn<Text>, edit tx: Tx, truck: Truck, event: Event) -> Cr
   entry = row.required(tx.execute_one<Entry>("""
     insert into {access.entries_for_crew(caller)} (
       truck_id, kind, liters, concentrate, recorded_by,
-      capacity, volume, mixture_parts, mixture_whole, loaded, sprayed, drained, corrections)
+      capacity, volume, mixture_parts, mixture_whole, loaded, sprayed, drained, corrections,
+      departure_id, round, size, weather, is_partial, is_out_of_range)
     values (
       {truck.id}, {change.kind}, {change.liters}, {change.concentrate}, {access.account_id(caller)},
       {after.capacity}, {after.volume}, {after.mixture.parts}, {after.mixture.whole},
-      {after.loaded}, {after.sprayed}, {after.drained}, {after.corrections})
+      {after.loaded}, {after.sprayed}, {after.drained}, {after.corrections},
+      {spray?.departure_id}, {spray?.round}, {spray?.size}, {spray?.weather},
+      {spray?.is_partial}, {spray?.is_out_of_range})
     returning *
     """))
   Created(entry.view())

@@ -14,6 +14,7 @@ import ./database
 import ./entries
 import ./books
 import ./departures
+import ./sprays
 import ./trucks
 import ./weather
 
@@ -24,6 +25,7 @@ fn add_routes(edit router: http.Router<Text>) {
   books.add_routes(edit router)
   weather.add_routes(edit router)
   departures.add_routes(edit router)
+  sprays.add_routes(edit router)
   router.health("/healthz", () => true)
 }
 

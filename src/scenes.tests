@@ -72,3 +72,24 @@ pub fn add_departure(flight: Str, time: Str, size: Str = "narrow_body") -> Int {
   body = json.object().put("flight", flight).put("size", size).put("departs_at", today(time))
   admin().post("/departures", body.finish()).int_at("id")
 }
+
+// It snows lightly all day. Departures need 40% to 50% until noon, and 55% to 65% after that.
+pub fn with_storm(scene: fn()) {
+  with_server(() => {
+    expect set_table([band(-10, 5, 40, 50), band(-25, -10, 55, 65)]).status() == 204
+    expect set_forecast([period("09:00", "12:00", -5), period("12:00", "23:00", -15)]).status()
+      == 204
+    scene()
+  })
+}
+
+pub fn add_filled_truck(name: Str, concentrate: Int, water: Int) -> Int {
+  truck = add_truck(name, concentrate + water)
+  expect load(admin(), truck, concentrate, water).status() == 201
+  truck
+}
+
+pub fn spray(truck: Int, departure: Int, liters: Int, is_partial: Bool = false) -> Reply {
+  body = json.object().put("departure_id", departure).put("liters", liters)
+  admin().post("/trucks/{truck}/sprays", body.put("is_partial", is_partial).finish())
+}

@@ -1,0 +1,53 @@
+// Crews record the fluid that they used on a flight.
+import json { Json }
+import server/db { Tx }
+import server/http { Created, SignedIn }
+import server/row_ids { Id }
+import server/verbs { Verbs }
+import ./access { Departures, Trucks }
+import ./departures
+import ./entries { EntryView, SprayDetails }
+import ./fluid/mixture { Mixture, Volume }
+import ./planning/outlook { Outlook, Weather }
+import ./trucks
+import ./weather
+
+pub fn add_routes(edit router: http.Router<Text>) {
+  router.change("POST /trucks/:id/sprays", record_spray)
+}
+
+data NewSpray is Json {
+  departure_id: Id<Departures>,
+  liters: Volume,
+  weather: Weather?,  // What the crew saw, if that isn't what was forecast.
+  is_partial: Bool = false,
+}
+
+// A spray with the wrong mixture has still happened, so it's flagged and not refused.
+fn record_spray(
+  caller: SignedIn<Text>,
+  edit tx: Tx,
+  id: Id<Trucks>,
+  new: NewSpray,
+) -> Created<EntryView> {
+  truck = trucks.find(edit tx, id)
+  departure = departures.find(edit tx, new.departure_id)
+  expected = weather.load_outlook(edit tx)
+  leaves_at = departure.leaves_at(Clock.now())
+  details = SprayDetails {
+    departure_id: departure.id,
+    round: departure.round,
+    size: departure.size,
+    weather: new.weather else expected.period_at(leaves_at)?.weather,
+    is_partial: new.is_partial,
+    is_out_of_range: is_out_of_range(truck.tank.mixture, expected, leaves_at),
+  }
+
+  entries.record(caller, edit tx, truck, :spray(new.liters), details)
+}
+
+// Returns none if there's no range to go by.
+fn is_out_of_range(sprayed: Mixture, expected: Outlook, at: Moment) -> Bool? {
+  conditions = expected.conditions_at(at) catch _ { return none }
+  not conditions.range.admits(sprayed)
+}
