@@ -15,6 +15,7 @@ import ./entries
 import ./books
 import ./departures
 import ./sprays
+import ./consumption
 import ./trucks
 import ./weather
 
@@ -26,6 +27,7 @@ fn add_routes(edit router: http.Router<Text>) {
   weather.add_routes(edit router)
   departures.add_routes(edit router)
   sprays.add_routes(edit router)
+  consumption.add_routes(edit router)
   router.health("/healthz", () => true)
 }
 
