@@ -16,6 +16,7 @@ import ./books
 import ./departures
 import ./sprays
 import ./consumption
+import ./readiness
 import ./trucks
 import ./weather
 
@@ -28,6 +29,7 @@ fn add_routes(edit router: http.Router<Text>) {
   departures.add_routes(edit router)
   sprays.add_routes(edit router)
   consumption.add_routes(edit router)
+  readiness.add_routes(edit router)
   router.health("/healthz", () => true)
 }
 

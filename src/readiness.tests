@@ -1,0 +1,46 @@
+import keys
+import server/scenarios
+import ./scenes { add_filled_truck, admin, band, load, set_table, today, with_storm }
+
+with scenarios
+with Keys, keys.KeyChecks = scenes.fake_keys()
+
+test "only fluid that's in range, in a truck that's in service, counts toward more planes" {
+  with_storm(() => {
+    (mild, strong) = (add_filled_truck("A", 900, 1100), add_filled_truck("B", 600, 400))
+    _ = admin().patch("/trucks/{add_filled_truck("C", 900, 1100)}", `{"is_in_service":false}`)
+
+    now = admin().get("/capacity")
+    expect now.json_at("usable_liters") == "2000.000"
+    expect now.json_at("trucks_out_of_range") == "[{strong}]"
+    expect [0, 1, 2].map(size => now.int_at("by_size.{size}.planes")) == [8, 4, 1]
+
+    later = admin().get("/capacity?at={today("12:00")}")
+    expect later.int_at("by_size.1.planes") == 2
+    expect later.json_at("trucks_out_of_range") == "[{mild}]"
+  })
+}
+
+test "there's no answer without a forecast and a range" {
+  with_storm(() => {
+    truck = add_filled_truck("A", 900, 1100)
+    _ = set_table([band(-10, 5, 40, 50)])
+    for path in ["/capacity", "/trucks/{truck}/top-up"] {
+      expect admin().get("{path}?at={today("23:00")}").text_at("code") == "no_forecast"
+      expect admin().get("{path}?at={today("12:00")}").text_at("code") == "no_range"
+    }
+  })
+}
+
+test "a weak truck is usable once its crew has followed the top-up" {
+  with_storm(() => {
+    truck = add_filled_truck("A", 0, 1000)
+    advice = admin().get("/trucks/{truck}/top-up")
+    expect advice.json_at("drain_liters") == "450.000"
+    expect advice.json_at("concentrate_liters") == "450.000"
+
+    _ = admin().post("/trucks/{truck}/drains", `{"liters":450}`)
+    expect load(admin(), truck, 450, 0).json_at("tank_after") == advice.json_at("tank_after")
+    expect admin().get("/capacity").json_at("usable_liters") == "1000.000"
+  })
+}
