@@ -1,0 +1,62 @@
+// The refill station's calendar.
+
+// It includes its start, but not its end.
+pub data Span { starts_at: Moment, ends_at: Moment } where starts_at <= ends_at
+
+pub type Length = Duration where it > 0s
+
+pub fn Span.new(starts_at: Moment, length: Length) -> Span {
+  Span { starts_at, ends_at: starts_at + length }
+}
+
+type Bay { visits: List<Span> = [] }
+  // Its visits are in order, and no two overlap.
+  claim every later in 0..@visits.size {
+    every earlier in 0..later { @visits[earlier].ends_at <= @visits[later].starts_at }
+  }
+
+// A free span, and where it would go among a bay's visits.
+data Opening { span: Span, position: Size }
+
+fn Bay.first_opening(self, from: Moment, length: Length) -> Opening {
+  claim result.span.starts_at >= from and result.position <= @visits.size
+  claim every i in 0..result.position { @visits[i].ends_at <= result.span.starts_at }
+  claim every i in result.position..@visits.size { result.span.ends_at <= @visits[i].starts_at }
+
+  var span = Span(from, length)
+  for position, visit in @visits {
+    invariant span.starts_at >= from
+    invariant every i in 0..position { @visits[i].ends_at <= span.starts_at }
+
+    if span.ends_at <= visit.starts_at { return Opening { span, position } }
+    if visit.ends_at > span.starts_at { span = Span(visit.ends_at, length) }
+  }
+
+  Opening { span, position: @visits.size }
+}
+
+fn Bay.book(edit self, from: Moment, length: Length) -> Span {
+  opening = @first_opening(from, length)
+  @visits.insert(opening.position, opening.span)
+  opening.span
+}
+
+pub type Station { bays: List<Bay>, visit_length: Length }
+
+pub fn Station.new(bays: Size, visit_length: Length) -> Station {
+  Station { bays: List.filled(bays, Bay {}), visit_length }
+}
+
+// Returns the visit that `book` would give, or none if the station has no bays.
+pub fn Station.earliest_visit(self, from: Moment) -> Span? {
+  @bays[try @soonest_bay(from)].first_opening(from, @visit_length).span
+}
+
+pub fn Station.book(edit self, from: Moment) -> Span? {
+  bay = try @soonest_bay(from)
+  @bays[bay].book(from, @visit_length)
+}
+
+fn Station.soonest_bay(self, from: Moment) -> Size? {
+  @bays.find_min_by(bay => bay.first_opening(from, @visit_length).span.starts_at)
+}
