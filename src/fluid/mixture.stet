@@ -48,6 +48,16 @@ pub fn StrengthRange.admits(self, mixture: Mixture) -> Bool {
   @min_percent.units * mixture.whole <= mixture.parts * 1000 <= @max_percent.units * mixture.whole
 }
 
+pub fn StrengthRange.includes(self, other: StrengthRange) -> Bool {
+  @min_percent <= other.min_percent and other.max_percent <= @max_percent
+}
+
+pub fn StrengthRange.shared_with(self, other: StrengthRange) -> StrengthRange? {
+  min_percent = max(@min_percent, other.min_percent)
+  max_percent = min(@max_percent, other.max_percent)
+  if min_percent <= max_percent { StrengthRange { min_percent, max_percent } } else { none }
+}
+
 // Other claims rely on `admits`, so this ties it to percentages as people compare them.
 pub proof fn range_admits_its_percentages(range: StrengthRange, percent: Percent) {
   claim range.admits(Mixture.from_percent(percent))

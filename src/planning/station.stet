@@ -52,6 +52,11 @@ pub fn Station.earliest_visit(self, from: Moment) -> Span? {
   @bays[try @soonest_bay(from)].first_opening(from, @visit_length).span
 }
 
+pub fn Station.has_visit_between(self, from: Moment, until: Moment) -> Bool {
+  // Most of a truck's breaks are too short to be worth a search.
+  from + @visit_length <= until and @earliest_visit(from) is some(visit) and visit.ends_at <= until
+}
+
 pub fn Station.book(edit self, from: Moment) -> Span? {
   bay = try @soonest_bay(from)
   @bays[bay].book(from, @visit_length)

@@ -1,0 +1,166 @@
+// What one truck is planned to do: a series of tankfuls, with a visit to the station between them.
+import /src/fluid/mixture { Liters, StrengthRange, Volume }
+import /src/fluid/tank { Tank }
+import /src/fluid/top_up { TopUp }
+import ./station { Length, Span, Station }
+
+// The spraying that a departure still needs. It takes `length`, and has to be within `window`.
+pub data Job { departure: Int, window: Span, length: Length, liters: Liters, range: StrengthRange }
+  where liters > 0
+
+// One truck's share of a job.
+pub data Spray { departure: Int, span: Span, liters: Volume, range: StrengthRange }
+
+// Returns as much of the job as a truck with this fluid could do, as early as it could.
+fn Job.share(self, free_at: Moment, available: Volume) -> Spray? {
+  span = Span(max(free_at, @window.starts_at), @length)
+  if available == 0 or span.ends_at > @window.ends_at { return none }
+  Spray { departure: @departure, span, liters: min(@liters, available), range: @range }
+}
+
+// ## Tankfuls
+
+pub data Visit { span: Span, top_up: TopUp }
+
+pub type Tankful {
+  pub readonly visit: Visit?,  // It's none for the fluid that the truck has now.
+  pub readonly tank: Tank,     // As it is before these sprays.
+  pub readonly sprays: List<Spray>,
+  ready_at: Moment,
+  left: Volume,
+}
+  claim every spray in @sprays { spray.range.admits(@tank.mixture) }
+  claim @sprays.sum(spray => spray.liters) + @left == @tank.volume
+
+// When the truck has finished all that comes before the spray at `position`.
+fn Tankful.free_before(self, position: Size) -> Moment {
+  if position == 0 { @ready_at } else { @sprays[position - 1].span.ends_at }
+}
+
+fn Tankful.free_at(self) -> Moment { @free_before(@sprays.size) }
+
+fn Tankful.offer(self, job: Job) -> Spray? {
+  if job.range.admits(@tank.mixture) { job.share(@free_at(), @left) } else { none }
+}
+
+fn Tankful.take_share(edit self, job: Job) -> Spray? {
+  spray = try @offer(job)
+  @sprays.push(spray)
+  @left -= spray.liters
+  spray
+}
+
+// A visit that would go before the spray at `position`, and the share of a job that it would allow.
+// Any mixture in `range` suits that share and the other sprays after the visit.
+data Stop { position: Size, from: Moment, range: StrengthRange, share: Spray }
+
+// Finds the latest break that has time for a visit. It looks back past sprays that are already
+// planned, so that a truck fills up before a rush if it would run dry in the middle of it.
+fn Tankful.find_stop(self, job: Job, station: Station) -> Stop? {
+  claim if result is some(stop) {
+    stop.position <= @sprays.size
+      and every spray in @sprays[stop.position..] { spray.range.includes(stop.range) }
+  }
+
+  var range = job.range, available: Volume = @tank.capacity
+  if job.share(@free_at(), available) is none { return none }
+
+  last_visit = try station.earliest_visit(@free_at())
+  if job.share(last_visit.ends_at, available) is some(share) {
+    return Stop { position: @sprays.size, from: @free_at(), range, share }
+  }
+
+  for position, next in reverse @sprays {
+    invariant every spray in @sprays[position..] { spray.range.includes(range) }
+
+    range = try range.shared_with(next.range)
+    available -= next.liters
+    from = @free_before(position)
+    if station.has_visit_between(from, next.span.starts_at) {
+      return Stop { position, from, range, share: try job.share(@free_at(), available) }
+    }
+  }
+
+  none
+}
+
+// Ends this tankful just before the spray at `position`. Returns the next, which begins with a
+// top-up to `range`, and has the rest of the sprays.
+fn Tankful.split(edit self, position: Size, span: Span, range: StrengthRange) -> Tankful {
+  require position <= @sprays.size
+  proved require every spray in @sprays[position..] { spray.range.includes(range) }
+
+  // The top-up fits on top of what the earlier sprays leave.
+  claim result.visit is some(visit)
+    and visit.top_up.drain <= @left
+    and @left - visit.top_up.drain + visit.top_up.concentrate + visit.top_up.water == @tank.capacity
+
+  moved = @sprays.split_off(position)
+  moved_liters = moved.sum(spray => spray.liters)
+  @left += moved_liters
+
+  on_arrival = @tank.after_spray(@tank.volume - @left)
+  amounts = top_up.calculate(on_arrival, range)
+  tank = amounts.applied_to(on_arrival)
+  Tankful {
+    visit: Visit { span, top_up: amounts },
+    tank,
+    sprays: moved,
+    ready_at: span.ends_at,
+    left: tank.volume - moved_liters,
+  }
+}
+
+// ## Itineraries
+
+pub type Itinerary { pub readonly truck: Int, earlier: List<Tankful> = [], current: Tankful }
+
+pub fn Itinerary.new(truck: Int, tank: Tank, now: Moment) -> Itinerary {
+  Itinerary {
+    truck,
+    current: Tankful { visit: none, tank, sprays: [], ready_at: now, left: tank.volume },
+  }
+}
+
+pub fn Itinerary.tankfuls(self) -> List<Tankful> { @earlier + [@current] }
+
+pub fn Itinerary.liters_left(self) -> Volume { @current.left }
+
+pub fn Itinerary.has_time_for(self, job: Job) -> Bool {
+  job.share(@current.free_at(), @current.tank.capacity) is not none
+}
+
+// Returns the share that `take_share` would add.
+pub fn Itinerary.offer(self, job: Job) -> Spray? { @current.offer(job) }
+
+pub fn Itinerary.take_share(edit self, job: Job) -> Spray? { @current.take_share(job) }
+
+// Returns the share that the truck could take after `add_stop`.
+pub fn Itinerary.offer_with_stop(self, job: Job, station: Station) -> Spray? {
+  @current.find_stop(job, station)?.share
+}
+
+// Plans a top-up for the job, if there's time for one. Its mixture suits as many of the upcoming
+// jobs as it can.
+pub fn Itinerary.add_stop(edit self, job: Job, upcoming: [Job], edit station: Station) {
+  stop = @current.find_stop(job, station) else return
+  span = station.book(stop.from) else panic("the station had an opening")
+  next = @current.split(stop.position, span, narrow(stop.range, upcoming))
+  @earlier.push(replace(edit @current, next))
+}
+
+// Stops short of a range that's one exact strength, which a crew couldn't be expected to hit.
+fn narrow(range: StrengthRange, upcoming: [Job]) -> StrengthRange {
+  claim range.includes(result)
+
+  var narrowed = range
+  for job in upcoming {
+    invariant range.includes(narrowed)
+
+    shared = narrowed.shared_with(job.range) else break
+    if shared.min_percent == shared.max_percent { break }
+    narrowed = shared
+  }
+
+  narrowed
+}

@@ -1,0 +1,50 @@
+const mild = StrengthRange { min_percent: 40, max_percent: 50 }
+const cold = StrengthRange { min_percent: 55, max_percent: 65 }
+
+fn minute(n: Int) -> Moment { Moment.epoch() + 1m * n }
+
+fn job(opens: Int, range: StrengthRange = mild) -> Job {
+  Job { departure: 1, window: Span(minute(opens), 30m), length: 10m, liters: 400, range }
+}
+
+fn half_full() -> Itinerary { Itinerary(1, Tank(1000).after_load(225, 275), minute(0)) }
+
+test "a truck sprays one aircraft at a time, with what it has" {
+  var truck = half_full()
+  expect truck.offer(job(0, cold)) is none
+  expect truck.take_share(job(0))?.liters == 400
+  expect truck.take_share(job(0)) is some(rest)
+    and rest.liters == 100
+    and rest.span.starts_at == minute(10)
+  expect truck.take_share(job(0)) is none
+}
+
+test "a stop goes after the last spray if there's time" {
+  var truck = half_full(), bays = Station(1, 20m)
+  _ = truck.take_share(job(60))
+  truck.add_stop(job(120, cold), [], edit bays)
+  expect truck.tankfuls()[1].visit == Visit {
+    span: Span(minute(70), 20m),
+    top_up: TopUp { drain: 0, concentrate: 555, water: 345 },
+  }
+}
+
+test "a stop goes before a rush, if one mixture suits all of it" {
+  var truck = half_full(), bays = Station(1, 20m)
+  _ = truck.take_share(job(60))
+  expect truck.offer_with_stop(job(60, cold), bays) is none
+
+  offer = truck.offer_with_stop(job(60), bays)
+  truck.add_stop(job(60), [], edit bays)
+  expect truck.take_share(job(60)) == offer and truck.liters_left() == 200
+  expect truck.tankfuls().map(tankful => tankful.sprays.size) == [0, 2]
+  expect truck.tankfuls()[1].visit?.span == Span(minute(0), 20m)
+}
+
+test "a top-up suits later jobs too, as far as one mixture can" {
+  overlapping = job(0, StrengthRange { min_percent: 46, max_percent: 56 })
+  touching = job(0, StrengthRange { min_percent: 50, max_percent: 60 })
+  expect narrow(mild, [overlapping, job(0, cold)])
+    == StrengthRange { min_percent: 46, max_percent: 50 }
+  expect narrow(mild, [touching]) == mild
+}
