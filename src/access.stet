@@ -108,3 +108,12 @@ pub fn departures() -> sql.Rows<Departures> { Departures.rows().read_only() }
 pub fn departures_for_staff(_: Staff<Text>) -> sql.Writable<Departures, sql.Everyone> {
   Departures.rows()
 }
+
+pub type AirportRow {}
+AirportRow is tables.Shared { name = "airport" }
+
+pub fn airport() -> sql.Rows<AirportRow> { AirportRow.rows().read_only() }
+
+pub fn airport_for_staff(_: Staff<Text>) -> sql.Writable<AirportRow, sql.Everyone> {
+  AirportRow.rows()
+}

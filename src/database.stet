@@ -134,5 +134,18 @@ pub Migrations is db.Schema {
         create index entry_by_departure on entry (departure_id, round)
         """,
     ),
+    db.step(
+      "create_airport",
+      """
+        create table airport (
+          id boolean primary key default true check (id),
+          refill_bays integer not null,
+          refill_minutes integer not null,
+          spray_minutes integer not null,
+          window_minutes integer not null);
+        insert into airport (refill_bays, refill_minutes, spray_minutes, window_minutes)
+        values (1, 20, 10, 30)
+        """,
+    ),
   ]
 }

@@ -17,6 +17,7 @@ import ./departures
 import ./sprays
 import ./consumption
 import ./readiness
+import ./airport
 import ./trucks
 import ./weather
 
@@ -30,6 +31,7 @@ fn add_routes(edit router: http.Router<Text>) {
   sprays.add_routes(edit router)
   consumption.add_routes(edit router)
   readiness.add_routes(edit router)
+  airport.add_routes(edit router)
   router.health("/healthz", () => true)
 }
 
