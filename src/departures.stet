@@ -72,6 +72,14 @@ pub fn find(edit tx: Tx, id: Id<Departures>) -> Departure {
   error.found(tx.find<Departure>(rows(), id))
 }
 
+// This includes those that are overdue, by however long.
+pub fn waiting_until(edit tx: Tx, until: Moment) -> List<Departure> {
+  tx.all<Departure>("""
+    select * from {rows()} listed where status = 'waiting' and departs_at <= {until}
+    order by departs_at, id
+    """)
+}
+
 data Filter is http.Query { status: Status?, since: Moment? }
 
 fn list_departures(

@@ -18,6 +18,7 @@ import ./sprays
 import ./consumption
 import ./readiness
 import ./airport
+import ./plan
 import ./trucks
 import ./weather
 
@@ -32,6 +33,7 @@ fn add_routes(edit router: http.Router<Text>) {
   consumption.add_routes(edit router)
   readiness.add_routes(edit router)
   airport.add_routes(edit router)
+  plan.add_routes(edit router)
   router.health("/healthz", () => true)
 }
 

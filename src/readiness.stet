@@ -29,6 +29,7 @@ fn load_conditions(edit tx: Tx, when: When) -> Conditions {
     message: error.Sentence = match unknown {
       :no_forecast => "There's no forecast for that time."
       :no_range => "The temperature table doesn't cover the forecast temperature."
+      :ranges_conflict => panic("one moment has one range")
     }
 
     fail error.conflict(message, code: "{unknown}")

@@ -31,7 +31,7 @@ pub Period is Row
 
 pub data Outlook { bands: List<Band>, periods: List<Period> }
 pub data Conditions { celsius: Celsius, weather: Weather, range: StrengthRange }
-pub type Unknown = no_forecast | no_range
+pub type Unknown = no_forecast | no_range | ranges_conflict
 
 pub fn Outlook.period_at(self, at: Moment) -> Period? {
   @periods.first_where(period => period.starts_at <= at < period.ends_at)
@@ -58,6 +58,24 @@ pub fn Outlook.conditions_at(self, at: Moment) -> Conditions {
     else fail Unknown.no_range
   range = StrengthRange { min_percent: band.min_percent, max_percent: band.max_percent }
   Conditions { celsius: period.celsius, weather: period.weather, range }
+}
+
+// Returns the strengths that are in range at every moment from `first` to `last`, including both.
+pub fn Outlook.range_through(self, first: Moment, last: Moment) -> StrengthRange {
+  claim if succeeds { @conditions_at(first).range.includes(result) }
+
+  at_first = @conditions_at(first).range
+  var range = at_first
+  for period in @periods {
+    invariant at_first.includes(range)
+
+    if first < period.ends_at <= last {
+      range =
+        range.shared_with(@conditions_at(period.ends_at).range) else fail Unknown.ranges_conflict
+    }
+  }
+
+  range
 }
 
 pub fn bands_overlap(bands: [Band]) -> Bool {

@@ -21,3 +21,22 @@ test "a forecast says nothing before it starts or once it ends" {
   expect outlook_with(0).conditions_at(Moment.epoch() - 1s) fails :no_forecast
   expect outlook_with(0).conditions_at(Moment.epoch() + 1h) fails :no_forecast
 }
+
+test "a stretch of time needs a strength that suits all of it" {
+  (start, front) = (Moment.epoch(), Moment.epoch() + 1h)
+  var cooling = outlook_with(0)
+  expect cooling.range_through(start, front - 1s).max_percent == 50
+  expect cooling.range_through(start, front) fails :no_forecast
+
+  cooling.periods.push(Period {
+    starts_at: front,
+    ends_at: front + 1h,
+    celsius: -15,
+    weather: :frost,
+  })
+
+  expect cooling.range_through(start, front) fails :ranges_conflict
+
+  cooling.bands[1].min_percent = 48
+  expect cooling.range_through(start, front) == StrengthRange { min_percent: 48, max_percent: 50 }
+}

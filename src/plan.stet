@@ -1,0 +1,87 @@
+// Plans the waiting departures. A plan is never stored, so no assignment can outlast the reading,
+// the forecast or the table that allowed it.
+import server/db { Tx }
+import server/http { SignedIn }
+import server/verbs { Verbs }
+import ./airport { Airport }
+import ./consumption { Consumption }
+import ./departures { Departure }
+import ./fluid/mixture { Liters }
+import ./plan_view { PlanView, Need }
+import ./planning/itinerary { Itinerary, Job }
+import ./planning/outlook { Outlook }
+import ./planning/planner
+import ./planning/station { Span, Station }
+import ./trucks { Truck }
+import ./weather
+
+pub fn add_routes(edit router: http.Router<Text>) { router.read("GET /plan", show_plan) }
+
+data Horizon is http.Query { until: Moment? }
+
+fn show_plan(_: SignedIn<Text>, request: http.Request, horizon: Horizon) -> PlanView {
+  now = Clock.now()
+  situation = db.snapshot(tx => load_situation(edit tx, now, horizon.until else (now + 24h)))
+  request.compute(() => situation.plan())
+}
+
+data Situation {
+  now: Moment,
+  until: Moment,
+  airport: Airport,
+  outlook: Outlook,
+  consumption: Consumption,
+  trucks: List<Truck>,
+  departures: List<Departure>,
+}
+
+fn load_situation(edit tx: Tx, now: Moment, until: Moment) -> Situation {
+  Situation {
+    now,
+    until,
+    airport: airport.load(edit tx),
+    outlook: weather.load_outlook(edit tx),
+    consumption: consumption.learn(edit tx),
+    trucks: trucks.all(edit tx).filter(truck => truck.is_in_service),
+    departures: departures.waiting_until(edit tx, until),
+  }
+}
+
+fn Situation.plan(self) -> PlanView {
+  var needs = List<Need>(), jobs = List<Job>()
+  for departure in @departures {
+    job = @job_for(departure) catch unknown {
+      needs.push(:unknown(departure, unknown))
+      continue
+    }
+
+    needs.push(:job(departure, job))
+    jobs.push(job)
+  }
+
+  refills = Station(@airport.refill_bays, 1m * @airport.refill_minutes)
+  fleet = @trucks.map(truck => Itinerary(truck.id.value, truck.tank, @now))
+  PlanView(@now, @until, @trucks, needs, planner.make_plan(fleet, refills, jobs))
+}
+
+fn Situation.job_for(self, departure: Departure) -> Job {
+  length = 1m * @airport.spray_minutes
+  window_length = 1m * @airport.window_minutes
+
+  // If it's too late to be on time, the flight gets a whole window from now. It might leave at any
+  // time in that, so its mixture has to suit all of them.
+  is_late = departure.departs_at < @now + length
+  window = Span(if is_late { @now } else { departure.departs_at - window_length }, window_length)
+  leaves_at = departure.leaves_at(@now)
+  conditions = @outlook.conditions_at(leaves_at)
+  range = @outlook.range_through(leaves_at, window.ends_at)
+
+  expected = @consumption.liters_for(departure.size, conditions.weather)
+  liters = liters_to_finish(expected, departure.sprayed_liters)
+  Job { departure: departure.id.value, window, length, liters, range }
+}
+
+// A flight that has used up its estimate and still isn't finished is allowed as much again.
+fn liters_to_finish(expected: Liters, sprayed: Liters) -> Liters {
+  if sprayed < expected { expected - sprayed } else { expected }
+}

@@ -1,0 +1,118 @@
+import json
+import keys
+import server/scenarios { Reply, wait }
+import ./scenes {
+  add_departure, add_filled_truck, add_truck, admin, band, period, set_forecast, set_table, spray,
+  today, with_storm,
+}
+
+with scenarios
+with Keys, keys.KeyChecks = scenes.fake_keys()
+
+fn current_plan() -> Reply { admin().get("/plan") }
+
+fn first_problem() -> Text { current_plan().text_at("departures.0.problem") }
+
+test "an assignment ends when a reading, the forecast or the table puts the truck out of range" {
+  with_storm(() => {
+    truck = add_filled_truck("A", 450, 550)
+    _ = add_departure("XY1", "09:25")
+    expect current_plan().int_at("departures.0.sprays.0.truck_id") == truck
+
+    _ = match each(0..4) {
+      0 => admin().post("/trucks/{truck}/readings", `{"percent":39.9}`)
+      1 => admin().post("/trucks/{truck}/readings", `{"percent":50.1}`)
+      2 => set_forecast([period("09:00", "09:25", -5), period("09:25", "12:00", -15)])
+      else => set_table([band(-10, 5, 46, 50)])
+    }
+
+    expect first_problem() == "no_fluid_in_time"
+    expect current_plan().int_at("departures.0.sprays.size") == 0
+  })
+}
+
+test "every waiting departure is covered, or has a reason" {
+  with_storm(() => {
+    truck = add_filled_truck("A", 450, 550)
+    _ = set_table([band(-10, 5, 40, 50)])
+    for time in ["10:00", "12:00", "23:00"] { _ = add_departure("XY1", time) }
+    _ = admin().patch("/departures/{add_departure("XY2", "09:30")}", `{"is_canceled":true}`)
+
+    shown = current_plan()
+    expect shown.int_at("covered") == 1 and shown.int_at("uncovered") == 2
+    expect shown.text_at("departures.1.problem") == "no_range"
+    expect shown.text_at("departures.2.problem") == "no_forecast"
+    expect admin().get("/plan?until={today("10:00")}").int_at("departures.size") == 1
+
+    _ = admin().patch("/trucks/{truck}", `{"is_in_service":false}`)
+    expect first_problem() == "no_truck_free"
+  })
+}
+
+test "an overdue flight goes by the weather that it will really leave in" {
+  with_storm(() => {
+    (mild, strong) = (add_filled_truck("A", 450, 550), add_filled_truck("B", 600, 400))
+    _ = add_departure("XY1", "08:00")
+    expect current_plan().int_at("departures.0.sprays.0.truck_id") == mild
+    expect current_plan().json_at("departures.0.sprays.0.is_late") == "true"
+
+    wait(175m)
+    expect first_problem() == "ranges_conflict"
+    wait(5m)
+    expect current_plan().int_at("departures.0.sprays.0.truck_id") == strong
+  })
+}
+
+test "a flight that two trucks share stays in the plan until it's finished" {
+  with_storm(() => {
+    (a, b) = (add_filled_truck("A", 450, 550), add_filled_truck("B", 450, 550))
+    flight = add_departure("XY1", "09:25", "wide_body")
+    expect current_plan().json_at("departures.0.sprays.0.is_partial") == "true"
+    expect current_plan().json_at("departures.0.sprays.1.is_partial") == "false"
+
+    _ = spray(a, flight, 1000, is_partial: true)
+    expect current_plan().json_at("departures.0.sprays.0.liters") == "50.000"
+    _ = spray(b, flight, 50, is_partial: true)
+    expect current_plan().json_at("departures.0.liters") == "1050.000"
+    _ = spray(b, flight, 10)
+    expect current_plan().int_at("departures.size") == 0
+  })
+}
+
+fn follow_visit(shown: Reply, visit: Int) {
+  path = "/trucks/{shown.int_at("visits.{visit}.truck_id")}"
+  [drain, concentrate, water] = ["drain", "concentrate", "water"].map(name => {
+    json.decode<Liters>(shown.json_at("visits.{visit}.top_up.{name}_liters"))
+  }) else panic("there are three")
+
+  if drain > 0 {
+    expect admin().post("{path}/drains", json.object().put("liters", drain).finish()).status()
+      == 201
+  }
+
+  body = json.object().put("concentrate_liters", concentrate).put("water_liters", water).finish()
+  expect admin().post("{path}/loads", body).json_at("tank_after")
+    == shown.json_at("visits.{visit}.top_up.tank_after")
+}
+
+test "crews who follow the plan spray the whole rush in range" {
+  with_storm(() => {
+    _ = (add_truck("empty", 1400), add_filled_truck("weak", 333, 1067))
+    for n in 0..6 { _ = add_departure("XY{n}", "12:30") }
+
+    shown = current_plan()
+    expect shown.int_at("covered") == 6 and shown.int_at("visits.size") == 2
+    expect shown.text_at("visits.0.ends_at") == shown.text_at("visits.1.starts_at")
+    expect shown.json_at("departures.0.sprays.0.needs_top_up") == "true"
+    for visit in 0..2 { follow_visit(shown, visit) }
+    expect current_plan().int_at("covered") == 6 and current_plan().int_at("visits.size") == 0
+
+    for n in 0..6 {
+      truck = shown.int_at("departures.{n}.sprays.0.truck_id")
+      expect spray(truck, shown.int_at("departures.{n}.id"), 450).json_at("is_out_of_range")
+        == "false"
+    }
+
+    expect current_plan().int_at("departures.size") == 0
+  })
+}
