@@ -147,5 +147,14 @@ pub Migrations is db.Schema {
         values (1, 20, 10, 30)
         """,
     ),
+    db.step(
+      "add_check_in",
+      """
+        alter table truck
+          add checked_in_at timestamptz,
+          add target_percent numeric(4, 1),
+          add constraint visit_has_target check ((checked_in_at is null) = (target_percent is null))
+        """,
+    ),
   ]
 }

@@ -115,7 +115,13 @@ pub fn record(
 ) -> Created<EntryView> {
   before = truck.tank
   after = before.after(event) catch refusal { fail explain(refusal) }
-  tx.save(access.trucks_for_crew(caller), truck, Truck { ..truck, tank: after })
+  changed = Truck { ..truck, tank: after }
+  ends_visit = event is :load(_, _)
+  tx.save(
+    access.trucks_for_crew(caller),
+    truck,
+    if ends_visit { changed.checked_out() } else { changed },
+  )
 
   change = summarize(event, before, after)
   entry = row.required(tx.execute_one<Entry>("""

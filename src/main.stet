@@ -10,16 +10,17 @@ import server/db { Db, Tx }
 import server/http
 import ./access { Role }
 import ./accounts
-import ./database
-import ./entries
-import ./books
-import ./departures
-import ./sprays
-import ./consumption
-import ./readiness
 import ./airport
+import ./books
+import ./consumption
+import ./database
+import ./departures
+import ./entries
 import ./plan
+import ./readiness
+import ./sprays
 import ./trucks
+import ./visits
 import ./weather
 
 fn add_routes(edit router: http.Router<Text>) {
@@ -34,6 +35,7 @@ fn add_routes(edit router: http.Router<Text>) {
   readiness.add_routes(edit router)
   airport.add_routes(edit router)
   plan.add_routes(edit router)
+  visits.add_routes(edit router)
   router.health("/healthz", () => true)
 }
 

@@ -42,7 +42,7 @@ fn load_situation(edit tx: Tx, now: Moment, until: Moment) -> Situation {
     airport: airport.load(edit tx),
     outlook: weather.load_outlook(edit tx),
     consumption: consumption.learn(edit tx),
-    trucks: trucks.all(edit tx).filter(truck => truck.is_in_service),
+    trucks: trucks.all(edit tx),
     departures: departures.waiting_until(edit tx, until),
   }
 }
@@ -59,9 +59,29 @@ fn Situation.plan(self) -> PlanView {
     jobs.push(job)
   }
 
-  refills = Station(@airport.refill_bays, 1m * @airport.refill_minutes)
-  fleet = @trucks.map(truck => Itinerary(truck.id.value, truck.tank, @now))
+  var refills = Station(@airport.refill_bays, 1m * @airport.refill_minutes)
+  fleet = @starting_fleet(edit refills)
   PlanView(@now, @until, @trucks, needs, planner.make_plan(fleet, refills, jobs))
+}
+
+// Books the visits that are under way, and returns the trucks that are in service.
+fn Situation.starting_fleet(self, edit refills: Station) -> List<Itinerary> {
+  // A visit that overruns always has a minute to go, so no spray is due before its load is
+  // recorded.
+  earliest_start = @now + 1m - 1m * @airport.refill_minutes
+
+  var fleet = List<Itinerary>()
+  for truck in @trucks {
+    var planned = Itinerary(truck.id.value, truck.tank, @now)
+    if truck.visit() is some(visit)
+        and refills.book(max(visit.since, earliest_start)) is some(span) {
+      planned = Itinerary.at_station(truck.id.value, truck.tank, span, visit.target_percent)
+    }
+
+    if truck.is_in_service { fleet.push(planned) }
+  }
+
+  fleet
 }
 
 fn Situation.job_for(self, departure: Departure) -> Job {

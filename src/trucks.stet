@@ -7,7 +7,7 @@ import server/http { Created, SignedIn, Staff }
 import server/row_ids { Id }
 import server/verbs { Verbs }
 import ./access { Trucks }
-import ./fluid/mixture { ShownPercent, Volume }
+import ./fluid/mixture { Percent, ShownPercent, Volume }
 import ./fluid/tank { Capacity, Tank }
 
 pub fn add_routes(edit router: http.Router<Text>) {
@@ -17,10 +17,29 @@ pub fn add_routes(edit router: http.Router<Text>) {
   router.change("PATCH /trucks/:id", change_truck)
 }
 
-pub data Truck { id: Id<Trucks>, name: Name, is_in_service: Bool, tank: Tank }
+pub data Truck {
+  id: Id<Trucks>,
+  name: Name,
+  is_in_service: Bool,
+  tank: Tank,
+  checked_in_at: Moment?,
+  target_percent: Percent?,
+}
+
 pub Truck is Row
 
 pub type Name = Text where 1 <= it.char_count() <= 100
+
+// A visit to the refill station that's under way.
+pub data OpenVisit { since: Moment, target_percent: Percent }
+
+pub fn Truck.visit(self) -> OpenVisit? {
+  OpenVisit { since: try @checked_in_at, target_percent: try @target_percent }
+}
+
+pub fn Truck.checked_out(self) -> Truck {
+  Truck { ..self, checked_in_at: none, target_percent: none }
+}
 
 pub fn all(edit tx: Tx) -> List<Truck> {
   tx.all<Truck>("select * from {access.trucks()} order by id")
@@ -48,6 +67,7 @@ data TruckView is Json {
   is_in_service: Bool,
   capacity_liters: Capacity,
   tank: Contents,
+  visit: OpenVisit?,
 }
 
 fn Truck.view(self) -> TruckView {
@@ -57,6 +77,7 @@ fn Truck.view(self) -> TruckView {
     is_in_service: @is_in_service,
     capacity_liters: @tank.capacity,
     tank: Contents(@tank),
+    visit: @visit(),
   }
 }
 

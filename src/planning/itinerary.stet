@@ -1,5 +1,5 @@
 // What one truck is planned to do: a series of tankfuls, with a visit to the station between them.
-import /src/fluid/mixture { Liters, StrengthRange, Volume }
+import /src/fluid/mixture { Liters, Percent, StrengthRange, Volume }
 import /src/fluid/tank { Tank }
 import /src/fluid/top_up { TopUp }
 import ./station { Length, Span, Station }
@@ -120,6 +120,19 @@ pub fn Itinerary.new(truck: Int, tank: Tank, now: Moment) -> Itinerary {
     truck,
     current: Tankful { visit: none, tank, sprays: [], ready_at: now, left: tank.volume },
   }
+}
+
+// For a truck that's being filled to `target` already.
+pub fn Itinerary.at_station(
+  truck: Int,
+  on_arrival: Tank,
+  span: Span,
+  target: Percent,
+) -> Itinerary {
+  var planned = Itinerary(truck, on_arrival, span.starts_at)
+  planned.current =
+    planned.current.split(0, span, StrengthRange { min_percent: target, max_percent: target })
+  planned
 }
 
 pub fn Itinerary.tankfuls(self) -> List<Tankful> { @earlier + [@current] }
