@@ -1,0 +1,133 @@
+#!/usr/bin/env python3
+"""Runs the built server through a storm that's larger than any airport's, with crews at once."""
+import json
+import os
+import random
+import subprocess
+import time
+import urllib.error
+import urllib.request
+from concurrent.futures import ThreadPoolExecutor
+from datetime import datetime, timedelta, timezone
+from decimal import Decimal
+
+TRUCKS, DEPARTURES, BAYS, CREWS = 100, 2000, 6, 32
+TOKEN = "the admin's token for this script"
+NOW = datetime.now(timezone.utc)
+
+
+def call(method, path, body=None):
+    request = urllib.request.Request(
+        os.environ["URL"] + path,
+        method=method,
+        data=None if body is None else json.dumps(body, default=float).encode(),
+        headers={"authorization": f"Bearer {TOKEN}", "content-type": "application/json"},
+    )
+    try:
+        with urllib.request.urlopen(request, timeout=60) as reply:
+            return json.loads(reply.read() or "null", parse_float=Decimal)
+    except urllib.error.HTTPError as refusal:
+        raise AssertionError(f"{method} {path}: {refusal.code} {refusal.read()}") from None
+
+
+def wait_until_up():
+    for _ in range(600):
+        try:
+            return urllib.request.urlopen(os.environ["URL"] + "/healthz").close()
+        except OSError:
+            time.sleep(0.1)
+    raise AssertionError("the server didn't start")
+
+
+def at_once(work, items):
+    with ThreadPoolExecutor(CREWS) as crews:
+        return list(crews.map(work, items))
+
+
+def after(minutes):
+    return (NOW + timedelta(minutes=minutes)).isoformat()
+
+
+def set_weather():
+    """It cools by a degree an hour, and each five degrees need a stronger mixture."""
+    bands = [
+        {"from_celsius": -4 - 5 * n, "below_celsius": 1 - 5 * n,
+         "min_percent": 30 + 7 * n, "max_percent": 40 + 7 * n}
+        for n in range(5)
+    ]
+    periods = [
+        {"starts_at": after(60 * hour), "ends_at": after(60 * hour + 60),
+         "celsius": -hour, "weather": "moderate_snow"}
+        for hour in range(25)
+    ]
+    call("PUT", "/temperature-table", {"bands": bands})
+    call("PUT", "/forecast", {"periods": periods})
+
+
+def add_truck(number):
+    truck = call("POST", "/trucks", {"name": f"T{number}", "capacity_liters": 8000})["id"]
+    call("POST", f"/trucks/{truck}/loads", {"concentrate_liters": 20 * number, "water_liters": 2000})
+    call("POST", f"/trucks/{truck}/drains", {"liters": 33.333})
+    call("POST", f"/trucks/{truck}/readings", {"percent": 25 + number % 20})
+
+
+def add_departure(number):
+    draw = random.Random(number)
+    size = draw.choice(["regional", "narrow_body", "narrow_body", "wide_body"])
+    departs_at = after(draw.randrange(60, 1400))
+    call("POST", "/departures", {"flight": f"XY{number}", "size": size, "departs_at": departs_at})
+
+
+def check_plan(plan):
+    assert (plan["covered"], plan["uncovered"]) == (DEPARTURES, 0), plan["uncovered"]
+    for departure in plan["departures"]:
+        band = (datetime.fromisoformat(departure["departs_at"]) - NOW) // timedelta(hours=5)
+        assert sum(spray["liters"] for spray in departure["sprays"]) == departure["liters"]
+        for spray in departure["sprays"]:
+            assert 30 + 7 * band <= spray["percent"] <= 40 + 7 * band, departure
+
+    spans = [[datetime.fromisoformat(visit[end]) for end in ("starts_at", "ends_at")]
+             for visit in plan["visits"]]
+    for moment, _ in spans:
+        assert sum(starts <= moment < ends for starts, ends in spans) <= BAYS
+
+
+def spray_what_is_ready(plan):
+    """Each truck's crew records its own sprays, up to its first top-up."""
+    by_truck = {}
+    for departure in plan["departures"]:
+        for spray in departure["sprays"]:
+            if not spray["needs_top_up"]:
+                body = {"departure_id": departure["id"], "liters": spray["liters"]}
+                by_truck.setdefault(spray["truck_id"], []).append(body)
+
+    def work(truck):
+        return [call("POST", f"/trucks/{truck}/sprays", body) for body in by_truck[truck]]
+
+    return [entry for entries in at_once(work, by_truck) for entry in entries]
+
+
+def run_storm():
+    set_weather()
+    call("PATCH", "/airport", {"refill_bays": BAYS})
+    at_once(add_truck, range(TRUCKS))
+    at_once(add_departure, range(DEPARTURES))
+
+    started = time.monotonic()
+    plan = call("GET", "/plan")
+    print(f"planned {len(plan['visits'])} visits in {time.monotonic() - started:.2f} s")
+    check_plan(plan)
+
+    entries = spray_what_is_ready(plan)
+    assert entries and not any(entry["is_out_of_range"] for entry in entries)
+    books = call("GET", "/books")["concentrate_liters"]
+    assert books["sprayed"] == sum(entry["concentrate_liters"] for entry in entries)
+    assert books.pop("loaded") == sum(books.values()) == 20 * sum(range(TRUCKS))
+
+
+with subprocess.Popen([os.environ["PROGRAM"]], env={**os.environ, "ADMIN_TOKEN": TOKEN}) as server:
+    try:
+        wait_until_up()
+        run_storm()
+    finally:
+        server.terminate()
