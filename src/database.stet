@@ -156,5 +156,6 @@ pub Migrations is db.Schema {
           add constraint visit_has_target check ((checked_in_at is null) = (target_percent is null))
         """,
     ),
+    db.step("index_recent_sprays", "create index entry_by_weather on entry (size, weather, id)"),
   ]
 }
