@@ -31,6 +31,7 @@ pub type Tankful {
 }
   claim every spray in @sprays { spray.range.admits(@tank.mixture) }
   claim @sprays.sum(spray => spray.liters) + @left == @tank.volume
+  claim every i in 1..@sprays.size { @sprays[i - 1].span.ends_at <= @sprays[i].span.starts_at }
 
 // When the truck has finished all that comes before the spray at `position`.
 fn Tankful.free_before(self, position: Size) -> Moment {
@@ -44,6 +45,16 @@ fn Tankful.offer(self, job: Job) -> Spray? {
 }
 
 fn Tankful.take_share(edit self, job: Job) -> Spray? {
+  claim if result is some(added) {
+    @sprays == old @sprays + [added]
+      and added.departure == job.departure
+      and added.range == job.range
+      and job.window.starts_at <= added.span.starts_at
+      and added.span.ends_at <= job.window.ends_at
+  } else {
+    @sprays == old @sprays
+  }
+
   spray = try @offer(job)
   @sprays.push(spray)
   @left -= spray.liters
