@@ -3,6 +3,9 @@
 ## Open questions
 - **Which way does a correction count?** SPEC.md adds corrections to what was sprayed, drained and remains. So one is positive when a reading finds less concentrate than the books had, and negative when it finds more.
 - **May a truck be planned for a flight that it will only suit after a top-up?** Yes. The rule is taken to be about the mixture that it will spray.
+- **Which forecast temperature applies?** The one at the departure time, and not while it's being sprayed.
+- **What does a flight use before anything has been learned?** The starting figures in src/planning/estimate.stet are guesses, which the airline should check.
+- **Can an entry arrive out of order?** It's assumed not. Entries apply in the order that they're received, and a reading mends any drift.
 
 ## Rules that must always hold
 1. A truck is never assigned when its mixture is outside the airline's range for the forecast temperature. With no forecast, or no range for it, no truck is assigned.
@@ -11,3 +14,18 @@
 4. A plan can be carried out: no truck sprays fluid that it won't have or is in two places at once, and no bay of the refill station has two trucks at once.
 5. No waiting departure is forgotten. It gets all of its fluid in time, or the plan says why not.
 6. What a crew records counts exactly once, even if crews write at the same time or retry with the same key.
+
+## Other rules
+- Strength is the concentrate's share of the volume. A range includes both ends, and is compared with the exact mixture, not the rounded percentage that's shown.
+- A band includes `from_celsius` but not `below_celsius`, and a period its start but not its end. Overlaps are refused.
+- An entry that would overfill or overdraw a tank, or that has no fluid, gets 409. A reading with `liters` puts a wrong level right.
+- A reading is believed over the books. A voided entry stays in the log, and the one before it can then be voided too.
+- A spray that was out of range is booked and flagged. It and the earlier sprays on that aircraft don't count, so the departure is waiting again. With no forecast or range, a spray counts.
+- A top-up fills the tank, as near to the middle of the range as it can. It drains only if the range is out of reach otherwise, and then enough to reach the middle. In a plan, the range is first narrowed to suit the next departures too.
+- The estimate for a size and weather is the mean of its last 20 finished flights, rounded up to a liter. Until there are three, the starting figure stands in for the missing ones.
+- After a partial spray, the rest of the estimate is planned, or all of it again if that's used up.
+- The count of planes pools the in-range fluid of the trucks in service, for each size by itself. It ignores time and top-ups.
+- A plan is made afresh for each request, for the next 24 hours unless `until` says otherwise. It doesn't know of a spray until that's recorded.
+- The most urgent departure is planned first. It may be shared among up to four sprays, and gets none unless they cover it.
+- An overdue departure stays in the plan until it's sprayed or canceled. One that can't be on time gets a window from now, and a mixture that suits the whole of it. If none does, that's `ranges_conflict`, and it needs a new departure time.
+- A check-in is refused while every bay is taken. A visit that overruns is expected to end in a minute.

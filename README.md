@@ -1,3 +1,76 @@
 # Deicing Trucks Before Dawn
 
-An HTTP service on Postgres that derives the strength of the fluid in each deicing truck, and schedules top-ups so that the morning's departures can all be sprayed.
+An HTTP service on Postgres that derives the strength of the fluid in each deicing truck, and schedules top-ups so that the morning's departures can all be sprayed. Crews record loads, sprays, drains and readings. Dispatchers supply the airline's temperature table, the forecast and the departures. It serves one airline at one airport.
+
+## Running it
+Build it with `stet build`, and point `DATABASE_URL` at Postgres 14 or later. It creates its own tables, and listens on `HOST` and `PORT`, or 127.0.0.1:8080.
+
+```sh
+export ADMIN_TOKEN=$(openssl rand -hex 16)
+tmp/main &
+until curl -sf 127.0.0.1:8080/healthz; do sleep 1; done
+
+api() { curl -s -w '\n' -X "$1" "127.0.0.1:8080$2" -H "Authorization: Bearer $ADMIN_TOKEN" ${3:+--json "$3"}; }
+in_hours() { date -u -d "+$1 hours" +%FT%TZ; }
+
+api PUT /temperature-table '{"bands": [{"from_celsius": -20, "below_celsius": 0, "min_percent": 50, "max_percent": 60}]}'
+api PUT /forecast '{"periods": [{"starts_at": "'$(in_hours 0)'", "ends_at": "'$(in_hours 8)'", "celsius": -8, "weather": "light_snow"}]}'
+api POST /trucks '{"name": "Ice 1", "capacity_liters": 4000}'
+api POST /trucks/1/loads '{"concentrate_liters": 400, "water_liters": 600}'
+api POST /departures '{"flight": "XY101", "size": "narrow_body", "departs_at": "'$(in_hours 2)'"}'
+api GET /plan
+```
+At 40%, the truck is too weak. So the plan has it load 1,800 liters of concentrate and 1,200 of water, and then spray XY101 at 55%.
+
+## Routes
+Anyone with a token may read. Liters have up to three decimal places, and percentages and degrees have one. Times are RFC 3339. Send an `Idempotency-Key` header to make a write safe to retry. Entries and departures come in pages, by `limit` and `after`.
+
+| To ask | Send |
+|-|-|
+| How many more planes of each size the fluid on board would spray | `GET /capacity?at=` |
+| Which truck sprays which departure, and when each visits the station | `GET /plan?until=` |
+| What would fill one truck with the right mixture | `GET /trucks/:id/top-up?at=` |
+| Where the concentrate went | `GET /books` |
+| What a flight is expected to use | `GET /consumption` |
+| What's been recorded | `GET /trucks`, `/trucks/:id`, `/trucks/:id/entries?kind=`, `/departures?status=&since=`, `/departures/:id`, `/temperature-table`, `/forecast`, `/airport` |
+
+| Crews and dispatchers send | With |
+|-|-|
+| `POST /trucks/:id/loads` | `concentrate_liters`, `water_liters` or both |
+| `POST /trucks/:id/sprays` | `departure_id` and `liters`. Add `is_partial` if the aircraft isn't finished, and `weather` if it isn't as forecast |
+| `POST /trucks/:id/drains` | `liters` |
+| `POST /trucks/:id/readings` | `percent`, and `liters` if the level was read too |
+| `POST /entries/:id/void` | Nothing. It undoes a truck's latest entry |
+| `PUT /trucks/:id/visit` | `target_percent`, as a visit to the station begins. The next load ends it, or a `DELETE` |
+
+| Only dispatchers send | With |
+|-|-|
+| `POST /accounts`, then `POST /accounts/:id/token` | `name`, and a `role` of `crew` or `dispatcher`. A new token ends the last |
+| `POST /trucks` | `name` and a whole `capacity_liters` |
+| `PATCH /trucks/:id` | `name` or `is_in_service` |
+| `POST /departures` | `flight`, `departs_at`, and a `size` of `regional`, `narrow_body` or `wide_body` |
+| `PATCH /departures/:id` | `departs_at`, `size` or `is_canceled` |
+| `POST /departures/:id/respray` | Nothing. The flight is waiting again |
+| `PUT /temperature-table` | `bands`, as above |
+| `PUT /forecast` | `periods`, as above. The `weather` is `frost`, `light_snow`, `moderate_snow`, `heavy_snow` or `freezing_rain` |
+| `PATCH /airport` | `refill_bays` (at first 1), `refill_minutes` (20, with the drive), `spray_minutes` (10) or `window_minutes` (30), which is how long before a departure spraying may start |
+
+In a plan, a spray with `needs_top_up` has to wait for its truck's visit, and one with `is_late` ends after the departure time. A departure with no sprays has a `problem`: `no_forecast`, `no_range`, `ranges_conflict`, `no_truck_free` or `no_fluid_in_time`. NOTES.md has the finer rules.
+
+## How sure it is
+**Proved,** for every calculation that finishes:
+- A tank never holds more than its capacity.
+- Concentrate loaded equals what was sprayed, drained and remains, plus corrections, for each truck and for the fleet. Only a reading makes a correction.
+- A top-up drains no more than the tank has, fills it exactly, and leaves the mixture in the range that was asked for.
+- The range that's found for a moment is one that the table gives for that moment's forecast temperature.
+- Each planned spray is within the range and the time window that the planner was given for it. Between two visits, a truck's sprays don't overlap, or use more than it has.
+- The station's calendar never has two visits in one bay at once.
+
+**Checked on every write,** by the database: the fluid fits, the books add up, and their totals match the log.
+
+**Only tested:** that each departure is handed to the planner with the right range and amount, and that the reply shows the plan faithfully; that a departure gets all of its fluid or a reason; that a truck's visits are all in the calendar, and stay clear of its sprays; learning and the count of planes; who may call what; races, retries and crashes. The tests carry out random plans against a separate model, and test/storm.py runs the built server with 100 trucks and 2,000 departures.
+
+The planner is greedy, so when fluid or trucks are short it can leave out a departure that a cleverer plan would cover.
+
+## The code
+src/fluid/ has tanks and top-ups, and src/planning/ has the planner. Neither touches the database. The rest of src/ is routes, with the tables in database.stet and the roles in access.stet.
