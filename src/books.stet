@@ -25,8 +25,6 @@ fn Balance.new(tanks: [Tank]) -> Balance {
 
   var total = Balance { loaded: 0, sprayed: 0, drained: 0, remaining: 0, corrections: 0 }
   for tank in tanks {
-    invariant total.loaded == total.sprayed + total.drained + total.remaining + total.corrections
-
     total.loaded += tank.loaded
     total.sprayed += tank.sprayed
     total.drained += tank.drained

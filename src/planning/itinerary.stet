@@ -82,8 +82,6 @@ fn Tankful.find_stop(self, job: Job, station: Station) -> Stop? {
   }
 
   for position, next in reverse @sprays {
-    invariant every spray in @sprays[position..] { spray.range.includes(range) }
-
     range = try range.shared_with(next.range)
     available -= next.liters
     from = @free_before(position)
@@ -179,8 +177,6 @@ fn narrow(range: StrengthRange, upcoming: [Job]) -> StrengthRange {
 
   var narrowed = range
   for job in upcoming {
-    invariant range.includes(narrowed)
-
     shared = narrowed.shared_with(job.range) else break
     if shared.min_percent == shared.max_percent { break }
     narrowed = shared

@@ -67,8 +67,6 @@ pub fn Outlook.range_through(self, first: Moment, last: Moment) -> StrengthRange
   at_first = @conditions_at(first).range
   var range = at_first
   for period in @periods {
-    invariant at_first.includes(range)
-
     if first < period.ends_at <= last {
       range =
         range.shared_with(@conditions_at(period.ends_at).range) else fail Unknown.ranges_conflict

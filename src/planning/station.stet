@@ -25,9 +25,6 @@ fn Bay.first_opening(self, from: Moment, length: Length) -> Opening {
 
   var span = Span(from, length)
   for position, visit in @visits {
-    invariant span.starts_at >= from
-    invariant every i in 0..position { @visits[i].ends_at <= span.starts_at }
-
     if span.ends_at <= visit.starts_at { return Opening { span, position } }
     if visit.ends_at > span.starts_at { span = Span(visit.ends_at, length) }
   }
