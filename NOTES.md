@@ -28,4 +28,4 @@
 - A plan is made afresh for each request, for the next 24 hours unless `until` says otherwise. It doesn't know of a spray until that's recorded.
 - The most urgent departure is planned first. It may be shared among up to four sprays, and gets none unless they cover it.
 - An overdue departure stays in the plan until it's sprayed or canceled. One that can't be on time gets a window from now, and a mixture that suits the whole of it. If none does, that's `ranges_conflict`, and it needs a new departure time.
-- A check-in is refused while every bay is taken. A visit that overruns is expected to end in a minute.
+- A check-in is refused while every bay is taken. A visit that overruns is expected to end in a minute. With no bays the station is closed, and a truck that's still checked in isn't planned.

@@ -73,8 +73,9 @@ fn Situation.starting_fleet(self, edit refills: Station) -> List<Itinerary> {
   var fleet = List<Itinerary>()
   for truck in @trucks {
     var planned = Itinerary(truck.id.value, truck.tank, @now)
-    if truck.visit() is some(visit)
-        and refills.book(max(visit.since, earliest_start)) is some(span) {
+    if truck.visit() is some(visit) {
+      // If the station has closed, there's no telling when this truck will be back.
+      span = refills.book(max(visit.since, earliest_start)) else continue
       planned = Itinerary.at_station(truck.id.value, truck.tank, span, visit.target_percent)
     }
 

@@ -56,3 +56,17 @@ test "a truck that breaks down in a bay holds up the next, and sprays nothing" {
     expect shown.text_at("visits.0.starts_at").starts_with("2027-03-01T09:20")
   })
 }
+
+test "a truck that's at the station when it closes isn't assigned until it checks out" {
+  with_storm(() => {
+    truck = add_truck("A", 1000)
+    _ = load(admin(), truck, 225, 275)
+    _ = add_departure("XY1", "09:25")
+    _ = arrive(truck)
+    _ = admin().patch("/airport", `{"refill_bays":0}`)
+    expect admin().get("/plan").text_at("departures.0.problem") == "no_truck_free"
+
+    _ = admin().delete("/trucks/{truck}/visit")
+    expect admin().get("/plan").int_at("covered") == 1
+  })
+}
