@@ -4,10 +4,10 @@ import sql { Row }
 pub type Liters = Decimal(3)
 
 // Several times the largest deicing truck.
-pub const max_liters = 100_000
+const max_liters = 100_000
 
 // An amount that one tank could hold.
-pub type Volume = Liters where 0 <= it <= 100_000
+pub type Volume = Liters where 0 <= it <= Liters(max_liters)
 
 pub type Tenths = Decimal(1)
 pub type Percent = Tenths where 0 <= it <= 100
