@@ -23,6 +23,12 @@ data Balance is Json {
 fn Balance.new(tanks: [Tank]) -> Balance {
   claim result.loaded == result.sprayed + result.drained + result.remaining + result.corrections
 
+  // No amount is shown under another's name.
+  claim result.loaded == tanks.sum(tank => tank.loaded)
+  claim result.sprayed == tanks.sum(tank => tank.sprayed)
+  claim result.drained == tanks.sum(tank => tank.drained)
+  claim result.corrections == tanks.sum(tank => tank.corrections)
+
   var total = Balance { loaded: 0, sprayed: 0, drained: 0, remaining: 0, corrections: 0 }
   for tank in tanks {
     total.loaded += tank.loaded

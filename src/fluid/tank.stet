@@ -39,6 +39,14 @@ pub fn Tank.room(self) -> Volume { @capacity - @volume }
 
 // Returns why the event can't have happened to this tank, if it can't.
 pub fn Tank.refusal(self, event: Event) -> Refusal? {
+  // Nothing that could have happened is refused.
+  claim (result is none) == match event {
+    :load(concentrate, water) => @volume < @volume + concentrate + water <= @capacity
+    :spray(liters) | :drain(liters) => 0 < liters <= @volume
+    :reading(_, some(level)) => level <= @capacity
+    :reading(_, none) => @volume > 0
+  }
+
   match event {
     :load(concentrate, water) if concentrate + water > @room() => :over_capacity
     :load(concentrate, water) if concentrate + water == 0 => :no_fluid
@@ -56,12 +64,34 @@ pub fn Tank.after(self, event: Event) -> Tank {
   // Only a reading makes a correction, so none can hide a loss by rounding.
   claim if succeeds and event is not :reading(_, _) { result.corrections == @corrections }
 
+  // Each total moves only for its own kind of event. Since the books add up, it moves by just as
+  // much as the concentrate in the tank.
+  claim if succeeds and event is not :load(_, _) { result.loaded == @loaded }
+  claim if succeeds and event is not :spray(_) { result.sprayed == @sprayed }
+  claim if succeeds and event is not :drain(_) { result.drained == @drained }
+
+  claim if succeeds {
+    result.capacity == @capacity and @is_changed_by(event, result)
+  }
+
   if @refusal(event) is some(refusal) { fail refusal }
   match event {
     :load(concentrate, water) => @after_load(concentrate, water)
     :spray(liters) => @after_spray(liters)
     :drain(liters) => @after_drain(liters)
     :reading(percent, level) => @after_reading(percent, level else @volume)
+  }
+}
+
+// What an event does to the fluid.
+spec fn Tank.is_changed_by(self, event: Event, after: Tank) -> Bool {
+  match event {
+    :load(concentrate, water) => after.volume == @volume + concentrate + water
+      and after.concentrate() == @concentrate() + concentrate
+    :spray(liters) | :drain(liters) =>
+      after.volume == @volume - liters and after.mixture == @mixture
+    :reading(percent, level) => after.volume == (level else @volume)
+      and after.mixture.parts * 1000 == percent.units * after.mixture.whole
   }
 }
 
