@@ -12,16 +12,73 @@ pub fn calculate(tank: Tank, range: StrengthRange) -> TopUp {
   claim result.applied_to(tank).volume == tank.capacity
   claim range.admits(result.applied_to(tank).mixture)
 
+  // No fluid is wasted: it drains only if it has to, and then just enough to reach the middle.
+  claim (result.drain > 0) == is_out_of_reach(tank, range)
+  claim if result.drain > 0 { result.water == 0 or result.concentrate <= 0.001 }
+
+  // It only misses the middle if it drains nothing, and loads only what brings it nearer.
+  claim if result.applied_to(tank).concentrate().units < middle(tank, range) {
+    result.drain == 0 and result.water == 0
+  }
+
+  claim if result.applied_to(tank).concentrate().units > middle(tank, range) {
+    result.drain == 0 and result.concentrate == 0
+  }
+
   least = concentrate_when_full(tank, range.min_percent)
   most = concentrate_when_full(tank, range.max_percent)
   aim = (least + most).div(2, :down)
   kept = volume_to_keep(tank, least, aim, most)
+
+  // These two keep the search short.
+  proof reach_in_liters(tank, range, least, most)
+  prove aim.units == middle(tank, range)
 
   room = tank.capacity - kept
   concentrate = (aim - tank.mixture.concentrate_in(kept)).clamp(0, room)
   top_up = TopUp { drain: tank.volume - kept, concentrate, water: room - concentrate }
   proof full_tank_is_in_range(top_up.applied_to(tank), range)
   top_up
+}
+
+// The milliliters of concentrate in a full tank that's in the middle of the range.
+spec fn middle(tank: Tank, range: StrengthRange) -> Int {
+  tank.capacity.units * (range.min_percent.units + range.max_percent.units) / 2000
+}
+
+// Compares a percentage with the exact strength that this load would leave. It's positive if the
+// fluid would be stronger, and negative if it would be weaker.
+spec fn excess(tank: Tank, concentrate: Int, water: Int, percent: Percent) -> Int {
+  parts = tank.volume.units * tank.mixture.parts + concentrate * tank.mixture.whole
+  whole = (tank.volume.units + concentrate + water) * tank.mixture.whole
+  parts * 1000 - percent.units * whole
+}
+
+// It's still too strong when it's filled with water, or too weak when it's filled with concentrate.
+spec fn is_out_of_reach(tank: Tank, range: StrengthRange) -> Bool {
+  opaque
+  room = tank.capacity.units - tank.volume.units
+  excess(tank, 0, room, range.max_percent) > 0 or excess(tank, room, 0, range.min_percent) < 0
+}
+
+proof fn reach_in_liters(tank: Tank, range: StrengthRange, least: Volume, most: Volume) {
+  require least.units * 1000 == tank.capacity.units * range.min_percent.units
+  require most.units * 1000 == tank.capacity.units * range.max_percent.units
+  claim is_out_of_reach(tank, range)
+    == (has_more_than(tank.mixture, tank.volume, most) or tank.concentrate() + tank.room() < least)
+}
+
+// A crew is never told to drain a tank that any load, full or not, would have brought into range.
+pub proof fn no_load_would_do_instead(
+  tank: Tank,
+  range: StrengthRange,
+  concentrate: Volume,
+  water: Volume,
+) {
+  require 0 < tank.volume + concentrate + water <= tank.capacity
+  require is_out_of_reach(tank, range)
+  claim excess(tank, concentrate.units, water.units, range.max_percent) > 0
+    or excess(tank, concentrate.units, water.units, range.min_percent) < 0
 }
 
 proof fn full_tank_is_in_range(tank: Tank, range: StrengthRange) {
@@ -48,6 +105,11 @@ fn volume_to_keep(tank: Tank, least: Volume, aim: Volume, most: Volume) -> Volum
   claim result <= tank.volume
   claim not has_more_than(tank.mixture, result, most)
   claim result - tank.mixture.concentrate_in(result) <= tank.capacity - least
+  claim (result < tank.volume)
+    == (has_more_than(tank.mixture, tank.volume, most) or tank.concentrate() + tank.room() < least)
+  claim if result < tank.volume {
+    0 <= aim - tank.mixture.concentrate_in(result) <= tank.capacity - result
+  }
 
   (parts, whole) = (tank.mixture.parts, tank.mixture.whole)
   if has_more_than(tank.mixture, tank.volume, most) {
