@@ -53,6 +53,13 @@ pub fn Outlook.conditions_at(self, at: Moment) -> Conditions {
     }
   }
 
+  // It only gives up for a gap that's really there.
+  claim (fails Unknown.no_forecast)
+    == not @periods.any(period => period.starts_at <= at < period.ends_at)
+  claim if fails and @period_at(at) is some(period) {
+    not @bands.any(band => band.from_celsius <= period.celsius < band.below_celsius)
+  }
+
   period = @period_at(at) else fail Unknown.no_forecast
   band = @bands.first_where(row => row.from_celsius <= period.celsius < row.below_celsius)
     else fail Unknown.no_range
@@ -60,20 +67,73 @@ pub fn Outlook.conditions_at(self, at: Moment) -> Conditions {
   Conditions { celsius: period.celsius, weather: period.weather, range }
 }
 
+// The forecast has a temperature for this moment, and the table accepts all of `range` at it.
+pub spec fn Outlook.allows(self, range: StrengthRange, at: Moment) -> Bool {
+  any period in @periods {
+    period.starts_at <= at < period.ends_at and @table_allows(range, period.celsius)
+  }
+}
+
+spec fn Outlook.table_allows(self, range: StrengthRange, celsius: Celsius) -> Bool {
+  any band in @bands {
+    band.from_celsius <= celsius < band.below_celsius
+      and band.min_percent <= range.min_percent
+      and range.max_percent <= band.max_percent
+  }
+}
+
 // Returns the strengths that are in range at every moment from `first` to `last`, including both.
 pub fn Outlook.range_through(self, first: Moment, last: Moment) -> StrengthRange {
   claim if succeeds { @conditions_at(first).range.includes(result) }
+  claim every at: Moment {
+    if succeeds and first <= at <= last { @allows(result, at) }
+  }
 
   at_first = @conditions_at(first).range
   var range = at_first
-  for period in @periods {
+  for done, period in @periods {
+    invariant @allows(range, first)
+    invariant every earlier in @periods[..done] {
+      if first < earlier.ends_at <= last { @allows(range, earlier.ends_at) }
+    }
+
     if first < period.ends_at <= last {
       range =
         range.shared_with(@conditions_at(period.ends_at).range) else fail Unknown.ranges_conflict
     }
   }
 
+  prove every at: Moment {
+    if first <= at <= last { @allows(range, at) }
+  } by {
+    allowed_between_changes(self, range, first, at)
+  }
+
   range
+}
+
+// The temperature only changes where a period ends, so those are the only moments to look at.
+proof fn allowed_between_changes(
+  outlook: Outlook,
+  range: StrengthRange,
+  first: Moment,
+  at: Moment,
+) {
+  require first <= at and outlook.allows(range, first)
+  require every period in outlook.periods {
+    if first < period.ends_at <= at { outlook.allows(range, period.ends_at) }
+  }
+
+  decreases at.micros() - first.micros()
+  claim outlook.allows(range, at)
+
+  covering = outlook.periods.first_where(period => {
+    period.starts_at <= first < period.ends_at and outlook.table_allows(range, period.celsius)
+  })
+
+  if covering is some(period) and period.ends_at <= at {
+    allowed_between_changes(outlook, range, period.ends_at, at)
+  }
 }
 
 pub fn bands_overlap(bands: [Band]) -> Bool {
