@@ -132,8 +132,23 @@ pub fn TopUp.fits(self, tank: Tank) -> Bool {
   @drain <= tank.volume and tank.volume - @drain + @concentrate + @water <= tank.capacity
 }
 
+// `after` has the fluid that this would leave in `before`, once that's down to `left`.
+pub spec fn TopUp.makes(self, after: Tank, before: Tank, left: Volume) -> Bool {
+  if @drain > left { return false }
+  kept: Volume = left - @drain
+  after.capacity == before.capacity
+    and after.volume == kept + @concentrate + @water
+    and if @concentrate + @water == 0 {
+      after.mixture == before.mixture
+    } else {
+      after.mixture.parts == (before.mixture.concentrate_in(kept) + @concentrate).units
+        and after.mixture.whole == after.volume.units
+    }
+}
+
 pub fn TopUp.applied_to(self, tank: Tank) -> Tank {
   require @fits(tank)
+  claim @makes(result, tank, tank.volume)
 
   drained = tank.after_drain(@drain)
   if @concentrate + @water == 0 { drained } else { drained.after_load(@concentrate, @water) }

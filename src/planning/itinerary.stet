@@ -32,6 +32,16 @@ pub type Tankful {
   claim every spray in @sprays { spray.range.admits(@tank.mixture) }
   claim @sprays.sum(spray => spray.liters) + @left == @tank.volume
   claim every i in 1..@sprays.size { @sprays[i - 1].span.ends_at <= @sprays[i].span.starts_at }
+  claim if @visit is some(visit) { visit.span.ends_at == @ready_at }
+  claim if @sprays.first() is some(first) { @ready_at <= first.span.starts_at }
+
+// The truck comes to the station once `previous` is done, and this is the fluid that the top-up
+// makes of what it had left.
+spec fn Tankful.follows(self, previous: Tankful) -> Bool {
+  visit = @visit else return false
+  previous.free_at() <= visit.span.starts_at
+    and visit.top_up.makes(@tank, previous.tank, previous.left)
+}
 
 // When the truck has finished all that comes before the spray at `position`.
 fn Tankful.free_before(self, position: Size) -> Moment {
@@ -71,6 +81,11 @@ fn Tankful.find_stop(self, job: Job, station: Station) -> Stop? {
   claim if result is some(stop) {
     stop.position <= @sprays.size
       and every spray in @sprays[stop.position..] { spray.range.includes(stop.range) }
+      and stop.from == @free_before(stop.position)
+  }
+
+  claim if result is some(stop) and @sprays.get(stop.position) is some(next) {
+    station.earliest_visit(stop.from) is some(visit) and visit.ends_at <= next.span.starts_at
   }
 
   var range = job.range, available: Volume = @tank.capacity
@@ -93,11 +108,23 @@ fn Tankful.find_stop(self, job: Job, station: Station) -> Stop? {
   none
 }
 
+// A visit would be clear of the sprays on both sides, and `range` suits all those after it.
+spec fn Tankful.has_break_for(self, position: Size, span: Span, range: StrengthRange) -> Bool {
+  position <= @sprays.size
+    and @free_before(position) <= span.starts_at
+    and (position == @sprays.size or span.ends_at <= @sprays[position].span.starts_at)
+    and every spray in @sprays[position..] { spray.range.includes(range) }
+}
+
 // Ends this tankful just before the spray at `position`. Returns the next, which begins with a
 // top-up to `range`, and has the rest of the sprays.
 fn Tankful.split(edit self, position: Size, span: Span, range: StrengthRange) -> Tankful {
   require position <= @sprays.size
-  proved require every spray in @sprays[position..] { spray.range.includes(range) }
+  proved require @has_break_for(position, span, range)
+
+  claim result.follows(self) and result.visit?.span == span
+  claim @sprays + result.sprays == old @sprays
+  claim @visit == old @visit and @tank == old @tank and @ready_at == old @ready_at
 
   // The top-up fits on top of what the earlier sprays leave.
   claim result.visit is some(visit)
@@ -123,6 +150,10 @@ fn Tankful.split(edit self, position: Size, span: Span, range: StrengthRange) ->
 // ## Itineraries
 
 pub type Itinerary { pub readonly truck: Int, earlier: List<Tankful> = [], current: Tankful }
+  claim @all()[0].visit is none
+  claim every i in 1..@all().size { @all()[i].follows(@all()[i - 1]) }
+
+pub spec fn Itinerary.all(self) -> [Tankful] { @earlier + [@current] }
 
 pub fn Itinerary.new(truck: Int, tank: Tank, now: Moment) -> Itinerary {
   Itinerary {
@@ -139,12 +170,15 @@ pub fn Itinerary.at_station(
   target: Percent,
 ) -> Itinerary {
   var planned = Itinerary(truck, on_arrival, span.starts_at)
-  planned.current =
-    planned.current.split(0, span, StrengthRange { min_percent: target, max_percent: target })
+  planned.insert_visit(0, span, StrengthRange { min_percent: target, max_percent: target })
   planned
 }
 
-pub fn Itinerary.tankfuls(self) -> List<Tankful> { @earlier + [@current] }
+pub fn Itinerary.tankfuls(self) -> List<Tankful> {
+  claim result == @all()
+
+  @earlier + [@current]
+}
 
 pub fn Itinerary.liters_left(self) -> Volume { @current.left }
 
@@ -167,7 +201,14 @@ pub fn Itinerary.offer_with_stop(self, job: Job, station: Station) -> Spray? {
 pub fn Itinerary.add_stop(edit self, job: Job, upcoming: [Job], edit station: Station) {
   stop = @current.find_stop(job, station) else return
   span = station.book(stop.from) else panic("the station had an opening")
-  next = @current.split(stop.position, span, narrow(stop.range, upcoming))
+  @insert_visit(stop.position, span, narrow(stop.range, upcoming))
+}
+
+fn Itinerary.insert_visit(edit self, position: Size, span: Span, range: StrengthRange) {
+  require position <= @current.sprays.size
+  proved require @current.has_break_for(position, span, range)
+
+  next = @current.split(position, span, range)
   @earlier.push(replace(edit @current, next))
 }
 
