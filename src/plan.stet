@@ -66,12 +66,24 @@ fn Situation.plan(self) -> PlanView {
 
 // Books the visits that are under way, and returns the trucks that are in service.
 fn Situation.starting_fleet(self, edit refills: Station) -> List<Itinerary> {
+  claim planner.is_booked(result, refills)
+  claim refills.bay_count() == (old refills).bay_count()
+  claim refills.visit_length == (old refills).visit_length
+  claim every planned in result { planned.sprays().is_empty() and @has_truck_for(planned) }
+
   // A visit that overruns always has a minute to go, so no spray is due before its load is
   // recorded.
   earliest_start = @now + 1m - 1m * @airport.refill_minutes
 
   var fleet = List<Itinerary>()
+  prove every at: Moment { refills.trucks_at(at) >= 0 } by {
+    station.never_more_trucks_than_bays(refills, at)
+  }
+
   for truck in @trucks {
+    invariant planner.is_booked(fleet, refills)
+    invariant every planned in fleet { planned.sprays().is_empty() and @has_truck_for(planned) }
+
     var planned = Itinerary(truck.id.value, truck.tank, @now)
     if truck.visit() is some(visit) {
       // If the station has closed, there's no telling when this truck will be back.
@@ -83,6 +95,12 @@ fn Situation.starting_fleet(self, edit refills: Station) -> List<Itinerary> {
   }
 
   fleet
+}
+
+// It starts from the tank of a truck that's in service.
+spec fn Situation.has_truck_for(self, planned: Itinerary) -> Bool {
+  (id, tank, _) = planned.start()
+  @trucks.any(truck => truck.id.value == id and truck.is_in_service and truck.tank == tank)
 }
 
 fn Situation.job_for(self, departure: Departure) -> Job {

@@ -11,6 +11,15 @@ pub data Job { departure: Int, window: Span, length: Length, liters: Liters, ran
 // One truck's share of a job.
 pub data Spray { departure: Int, span: Span, liters: Volume, range: StrengthRange }
 
+pub spec fn Spray.keeps_to(self, job: Job) -> Bool {
+  @departure == job.departure
+    and @range == job.range
+    and @liters > 0
+    and @span.lasts(job.length)
+    and job.window.starts_at <= @span.starts_at
+    and @span.ends_at <= job.window.ends_at
+}
+
 // Returns as much of the job as a truck with this fluid could do, as early as it could.
 fn Job.share(self, free_at: Moment, available: Volume) -> Spray? {
   span = Span(max(free_at, @window.starts_at), @length)
@@ -56,11 +65,7 @@ fn Tankful.offer(self, job: Job) -> Spray? {
 
 fn Tankful.take_share(edit self, job: Job) -> Spray? {
   claim if result is some(added) {
-    @sprays == old @sprays + [added]
-      and added.departure == job.departure
-      and added.range == job.range
-      and job.window.starts_at <= added.span.starts_at
-      and added.span.ends_at <= job.window.ends_at
+    @sprays == old @sprays + [added] and added.keeps_to(job)
   } else {
     @sprays == old @sprays
   }
@@ -155,7 +160,31 @@ pub type Itinerary { pub readonly truck: Int, earlier: List<Tankful> = [], curre
 
 pub spec fn Itinerary.all(self) -> [Tankful] { @earlier + [@current] }
 
+pub spec fn Itinerary.sprays(self) -> [Spray] {
+  @earlier.flat_map(tankful => tankful.sprays) + @current.sprays
+}
+
+pub spec fn Itinerary.liters_for(self, departure: Int) -> Int {
+  @sprays().sum(spray => if spray.departure == departure { spray.liters.units } else { 0 })
+}
+
+pub spec fn Itinerary.visits(self) -> [Span] { @all().filter_map(tankful => tankful.visit?.span) }
+
+pub spec fn Itinerary.visits_at(self, at: Moment) -> Int {
+  @visits().count(visit => visit.covers(at))
+}
+
+// Which truck it's for, what that has on board, and from when.
+pub spec fn Itinerary.start(self) -> (Int, Tank, Moment) {
+  (@truck, @all()[0].tank, @all()[0].ready_at)
+}
+
+pub spec fn Itinerary.free_at(self) -> Moment { @current.free_at() }
+
 pub fn Itinerary.new(truck: Int, tank: Tank, now: Moment) -> Itinerary {
+  claim result.start() == (truck, tank, now)
+  claim result.sprays().is_empty() and result.visits().is_empty()
+
   Itinerary {
     truck,
     current: Tankful { visit: none, tank, sprays: [], ready_at: now, left: tank.volume },
@@ -169,6 +198,9 @@ pub fn Itinerary.at_station(
   span: Span,
   target: Percent,
 ) -> Itinerary {
+  claim result.start() == (truck, on_arrival, span.starts_at)
+  claim result.sprays().is_empty() and result.visits() == [span]
+
   var planned = Itinerary(truck, on_arrival, span.starts_at)
   planned.insert_visit(0, span, StrengthRange { min_percent: target, max_percent: target })
   planned
@@ -182,14 +214,36 @@ pub fn Itinerary.tankfuls(self) -> List<Tankful> {
 
 pub fn Itinerary.liters_left(self) -> Volume { @current.left }
 
+pub spec fn Itinerary.is_too_late_for(self, job: Job) -> Bool {
+  max(@free_at(), job.window.starts_at) + job.length > job.window.ends_at
+}
+
+// It has the time, and enough of the right mixture, for the whole job.
+pub spec fn Itinerary.could_do(self, job: Job) -> Bool {
+  not @is_too_late_for(job)
+    and job.range.admits(@current.tank.mixture)
+    and @current.left >= job.liters
+}
+
 pub fn Itinerary.has_time_for(self, job: Job) -> Bool {
+  claim result == not @is_too_late_for(job)
+
   job.share(@current.free_at(), @current.tank.capacity) is not none
 }
 
 // Returns the share that `take_share` would add.
 pub fn Itinerary.offer(self, job: Job) -> Spray? { @current.offer(job) }
 
-pub fn Itinerary.take_share(edit self, job: Job) -> Spray? { @current.take_share(job) }
+pub fn Itinerary.take_share(edit self, job: Job) -> Spray? {
+  claim if result is some(added) {
+    @sprays() == (old self).sprays() + [added] and added.keeps_to(job)
+  }
+
+  claim @start() == (old self).start() and @visits() == (old self).visits()
+  claim @free_at() >= (old self).free_at()
+
+  @current.take_share(job)
+}
 
 // Returns the share that the truck could take after `add_stop`.
 pub fn Itinerary.offer_with_stop(self, job: Job, station: Station) -> Spray? {
@@ -199,6 +253,21 @@ pub fn Itinerary.offer_with_stop(self, job: Job, station: Station) -> Spray? {
 // Plans a top-up for the job, if there's time for one. Its mixture suits as many of the upcoming
 // jobs as it can.
 pub fn Itinerary.add_stop(edit self, job: Job, upcoming: [Job], edit station: Station) {
+  claim @start() == (old self).start() and @sprays() == (old self).sprays()
+  claim @free_at() >= (old self).free_at()
+
+  // The truck and the calendar gain the same visit.
+  claim every at: Moment {
+    @visits_at(at) - (old self).visits_at(at) == station.trucks_at(at) - (old station).trucks_at(at)
+  }
+
+  claim every visit in @visits() {
+    (old self).visits().has(visit) or visit.lasts(station.visit_length)
+  }
+
+  claim station.bay_count() == (old station).bay_count()
+  claim station.visit_length == (old station).visit_length
+
   stop = @current.find_stop(job, station) else return
   span = station.book(stop.from) else panic("the station had an opening")
   @insert_visit(stop.position, span, narrow(stop.range, upcoming))
@@ -207,6 +276,8 @@ pub fn Itinerary.add_stop(edit self, job: Job, upcoming: [Job], edit station: St
 fn Itinerary.insert_visit(edit self, position: Size, span: Span, range: StrengthRange) {
   require position <= @current.sprays.size
   proved require @current.has_break_for(position, span, range)
+  claim @start() == (old self).start() and @sprays() == (old self).sprays()
+  claim @visits() == (old self).visits() + [span] and @free_at() >= (old self).free_at()
 
   next = @current.split(position, span, range)
   @earlier.push(replace(edit @current, next))

@@ -2,7 +2,7 @@
 // can leave out a job that a cleverer plan would cover.
 import /src/fluid/mixture { Volume }
 import ./itinerary { Itinerary, Job, Spray }
-import ./station { Station }
+import ./station { Station, never_more_trucks_than_bays }
 
 // There's only room for so many trucks around one aircraft.
 const max_shares = 4
@@ -12,13 +12,98 @@ pub type Shortfall = no_truck_free | no_fluid_in_time
 // `shortfalls` has the departure of each job that isn't covered.
 pub data Plan { itineraries: List<Itinerary>, shortfalls: Map<Int, Shortfall> }
 
+// The milliliters that these trucks spray on a departure.
+pub spec fn fluid_for(fleet: [Itinerary], departure: Int) -> Int {
+  fleet.sum(truck => truck.liters_for(departure))
+}
+
+pub spec fn trucks_at_station(fleet: [Itinerary], at: Moment) -> Int {
+  fleet.sum(truck => truck.visits_at(at))
+}
+
+// Every visit lasts its full time, and has a place of its own in the calendar.
+pub spec fn is_booked(fleet: [Itinerary], station: Station) -> Bool {
+  fleet.all(truck => truck.visits().all(visit => visit.lasts(station.visit_length)))
+    and every at: Moment { trucks_at_station(fleet, at) <= station.trucks_at(at) }
+}
+
+pub spec fn has_one_job_each(jobs: [Job]) -> Bool {
+  every a in 0..jobs.size {
+    every b in 0..jobs.size { a == b or jobs[a].departure != jobs[b].departure }
+  }
+}
+
 pub fn make_plan(take fleet: List<Itinerary>, take station: Station, jobs: [Job]) -> Plan {
+  proved require is_booked(fleet, station)
+  proved require every truck in fleet { truck.sprays().is_empty() }
+
+  claim result.itineraries.size == (old fleet).size
+  claim every i, truck in result.itineraries { truck.start() == (old fleet)[i].start() }
+
+  claim every truck in result.itineraries {
+    every spray in truck.sprays() { jobs.any(job => spray.keeps_to(job)) }
+  }
+
+  // A job gets all of its fluid, or else none and a reason.
+  claim if has_one_job_each(jobs) {
+    every job in jobs {
+      fluid_for(result.itineraries, job.departure)
+        == if result.shortfalls.has(job.departure) { 0 } else { job.liters.units }
+    }
+  }
+
+  claim if has_one_job_each(jobs) {
+    every job in jobs {
+      if result.shortfalls.get(job.departure) is some(:no_truck_free) {
+        every truck in result.itineraries { truck.is_too_late_for(job) }
+      }
+    }
+  }
+
+  claim every truck in result.itineraries {
+    every visit in truck.visits() { visit.lasts((old station).visit_length) }
+  }
+
+  claim every at: Moment {
+    trucks_at_station(result.itineraries, at) <= (old station).bay_count()
+  }
+
   var draft = Draft { fleet, station }, shortfalls = Map<Int, Shortfall>()
+  spec first = draft
   queue = jobs.sorted_by(job => job.window.ends_at)
+  prove if has_one_job_each(jobs) { has_one_job_each(queue) }
   for position, job in queue {
+    invariant draft.continues(first)
+    invariant every truck in draft.fleet {
+      every spray in truck.sprays() { jobs.any(each => spray.keeps_to(each)) }
+    }
+
+    invariant if has_one_job_each(jobs) {
+      every i, each in queue {
+        fluid_for(draft.fleet, each.departure)
+          == if i >= position or shortfalls.has(each.departure) { 0 } else { each.liters.units }
+      }
+    }
+
+    invariant if has_one_job_each(jobs) {
+      every i in position..queue.size { not shortfalls.has(queue[i].departure) }
+    }
+
+    invariant if has_one_job_each(jobs) {
+      every each in queue {
+        if shortfalls.get(each.departure) is some(:no_truck_free) {
+          every truck in draft.fleet { truck.is_too_late_for(each) }
+        }
+      }
+    }
+
     if draft.cover(job, queue[position + 1..]) { continue }
     has_time = draft.fleet.any(truck => truck.has_time_for(job))
     shortfalls[job.departure] = if has_time { :no_fluid_in_time } else { :no_truck_free }
+  }
+
+  prove every at: Moment { draft.station.trucks_at(at) <= draft.station.bay_count() } by {
+    never_more_trucks_than_bays(draft.station, at)
   }
 
   Plan { itineraries: draft.fleet, shortfalls }
@@ -26,10 +111,50 @@ pub fn make_plan(take fleet: List<Itinerary>, take station: Station, jobs: [Job]
 
 data Draft { fleet: List<Itinerary>, station: Station }
 
+// It has the same trucks and the same station, and what it has added is booked.
+spec fn Draft.continues(self, before: Draft) -> Bool {
+  @fleet.size == before.fleet.size
+    and @station.bay_count() == before.station.bay_count()
+    and @station.visit_length == before.station.visit_length
+    and (is_booked(@fleet, @station) or not is_booked(before.fleet, before.station))
+    and every i, truck in @fleet {
+      truck.start() == before.fleet[i].start() and truck.free_at() >= before.fleet[i].free_at()
+    }
+}
+
+// Any sprays that it has added are for this job, and come to this many milliliters.
+spec fn Draft.adds(self, before: Draft, job: Job, amount: Int) -> Bool {
+  @fleet.size == before.fleet.size
+    and (every i, truck in @fleet {
+      every spray in truck.sprays() { before.fleet[i].sprays().has(spray) or spray.keeps_to(job) }
+    })
+    and every departure: Int {
+      fluid_for(@fleet, departure)
+        == fluid_for(before.fleet, departure) + if departure == job.departure { amount } else { 0 }
+    }
+}
+
 // Plans all of the job, or else none of it, since half a spray only wastes fluid.
 fn Draft.cover(edit self, job: Job, upcoming: [Job]) -> Bool {
+  claim @continues(old self)
+  claim if result { @adds(old self, job, job.liters.units) } else { self == old self }
+
+  // It's never left out if one truck could do all of it with the fluid that it has.
+  claim result or not (old @fleet).any(truck => truck.could_do(job))
+
   var rest = job, checkpoint: Draft? = none
-  for _ in 0..max_shares {
+  for round in 0..max_shares {
+    invariant rest == Job { ..job, liters: rest.liters }
+    invariant @continues(old self) and @adds(old self, job, job.liters.units - rest.liters.units)
+    invariant if checkpoint is some(before) {
+      before == old self
+    } else {
+      self == old self and rest == job
+    }
+
+    invariant round == 0 or not (old @fleet).any(truck => truck.could_do(job))
+    invariant round > 0 or checkpoint is none
+
     offer = @best_offer(rest) else break
     is_enough = offer.share.liters == rest.liters
     if not is_enough and checkpoint is none { checkpoint = copy self }
@@ -48,8 +173,15 @@ data Offer { truck: Size, share: Spray, needs_stop: Bool, liters_left: Volume }
 // Prefers the largest share, then one with no top-up, and then the earliest. Ties go to the
 // emptiest truck, so that trucks run dry one after another and not all at once.
 fn Draft.best_offer(self, job: Job) -> Offer? {
+  claim if @fleet.any(truck => truck.could_do(job)) { result?.share.liters == job.liters }
+
   var offers = List<Offer>()
   for truck, planned in @fleet {
+    invariant every offer in offers { offer.share.liters <= job.liters }
+    invariant if @fleet[..truck].any(each => each.could_do(job)) {
+      offers.any(offer => offer.share.liters == job.liters)
+    }
+
     share = planned.offer(job) else continue
     offers.push(Offer { truck, share, needs_stop: false, liters_left: planned.liters_left() })
   }
@@ -67,6 +199,8 @@ fn Draft.best_offer(self, job: Job) -> Offer? {
 }
 
 fn Draft.accept(edit self, offer: Offer, job: Job, upcoming: [Job]) {
+  claim @continues(old self) and @adds(old self, job, offer.share.liters.units)
+
   edit truck = @fleet[offer.truck]
   if offer.needs_stop { truck.add_stop(job, upcoming, edit @station) }
   if truck.take_share(job) != offer.share { panic("a truck does what it offered") }
