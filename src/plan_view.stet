@@ -4,9 +4,9 @@ import server/row_ids { Id }
 import ./access { Departures }
 import ./departures { Departure }
 import ./fluid/mixture { Liters, Percent, ShownPercent }
-import ./planning/itinerary { Job }
+import ./planning/itinerary { Itinerary, Job, Spray, Tankful }
 import ./planning/outlook { Unknown }
-import ./planning/planner { Plan }
+import ./planning/planner { Plan, fluid_for, trucks_at_station }
 import ./readiness { TopUpView }
 import ./trucks { Truck }
 
@@ -18,13 +18,13 @@ pub type PlanView {
   until: Moment,
   covered: Int,
   uncovered: Int,
-  departures: List<DepartureView>,
-  visits: List<VisitView>,
+  pub readonly departures: List<DepartureView>,
+  pub readonly visits: List<VisitView>,
 }
 
 pub PlanView is Json
 
-data DepartureView {
+pub data DepartureView {
   id: Id<Departures>,
   flight: Text,
   departs_at: Moment,
@@ -35,7 +35,7 @@ data DepartureView {
   sprays: List<SprayView> = [],
 }
 
-data SprayView {
+pub data SprayView {
   truck_id: Int,
   truck: Text,
   starts_at: Moment,
@@ -47,7 +47,13 @@ data SprayView {
   is_late: Bool = false,
 }
 
-data VisitView { truck_id: Int, truck: Text, starts_at: Moment, ends_at: Moment, top_up: TopUpView }
+pub data VisitView {
+  truck_id: Int,
+  truck: Text,
+  starts_at: Moment,
+  ends_at: Moment,
+  top_up: TopUpView,
+}
 
 pub fn PlanView.new(
   as_of: Moment,
@@ -56,6 +62,16 @@ pub fn PlanView.new(
   needs: [Need],
   plan: Plan,
 ) -> PlanView {
+  claim result.departures.size == needs.size
+  claim every i, view in result.departures { view.shows(needs[i], plan) }
+  claim result.covered == result.departures.count(view => view.problem is none)
+  claim result.uncovered == result.departures.count(view => view.problem is not none)
+
+  claim every visit in result.visits { visit.is_in(plan) }
+  claim every at: Moment {
+    result.visits.count(visit => visit.covers(at)) == trucks_at_station(plan.itineraries, at)
+  }
+
   names = Map.of(fleet, truck => (truck.id.value, truck.name))
   sprays = sprays_by_departure(plan, names)
   views = needs.map(need => match need {
@@ -92,10 +108,34 @@ fn DepartureView.new(departure: Departure, problem: Str?) -> DepartureView {
 type Names = Map<Int, trucks.Name>
 
 fn sprays_by_departure(plan: Plan, names: Names) -> Map<Int, List<SprayView>> {
+  claim are_all_in(result, plan)
+  claim every departure: Int {
+    listed_for(result, departure) == fluid_for(plan.itineraries, departure)
+  }
+
   var sprays = Map<Int, List<SprayView>>()
-  for planned in plan.itineraries {
-    for tankful in planned.tankfuls() {
-      for spray in tankful.sprays {
+  for i, planned in plan.itineraries {
+    invariant are_all_in(sprays, plan)
+    invariant every departure: Int {
+      listed_for(sprays, departure) == fluid_for(plan.itineraries[..i], departure)
+    }
+
+    for j, tankful in planned.tankfuls() {
+      invariant are_all_in(sprays, plan)
+      invariant every departure: Int {
+        listed_for(sprays, departure)
+          == fluid_for(plan.itineraries[..i], departure)
+            + itinerary.total_for(planned.all()[..j].flat_map(each => each.sprays), departure)
+      }
+
+      spec before = sprays
+      for k, spray in tankful.sprays {
+        invariant are_all_in(sprays, plan)
+        invariant every departure: Int {
+          listed_for(sprays, departure)
+            == listed_for(before, departure) + itinerary.total_for(tankful.sprays[..k], departure)
+        }
+
         sprays.get_or_insert(spray.departure, []).push(SprayView {
           truck_id: planned.truck,
           truck: name_of(planned.truck, names),
@@ -114,6 +154,12 @@ fn sprays_by_departure(plan: Plan, names: Names) -> Map<Int, List<SprayView>> {
 
 // Sorts one departure's sprays, and marks the one that finishes it and any that hold it up.
 fn in_order(take sprays: List<SprayView>, departure: Departure) -> List<SprayView> {
+  claim total(result) == total(old sprays)
+  claim every spray in result {
+    spray.is_late == (spray.ends_at > departure.departs_at)
+      and (old sprays).any(given => given.unmarked() == spray.unmarked())
+  }
+
   sprays.sort_by(spray => spray.starts_at)
   for edit spray in sprays { spray.is_late = spray.ends_at > departure.departs_at }
 
@@ -122,9 +168,26 @@ fn in_order(take sprays: List<SprayView>, departure: Departure) -> List<SprayVie
 }
 
 fn visits(plan: Plan, names: Names) -> List<VisitView> {
+  claim every visit in result { visit.is_in(plan) }
+  claim every at: Moment {
+    result.count(visit => visit.covers(at)) == trucks_at_station(plan.itineraries, at)
+  }
+
   var found = List<VisitView>()
-  for planned in plan.itineraries {
-    for tankful in planned.tankfuls() {
+  for i, planned in plan.itineraries {
+    invariant every visit in found { visit.is_in(plan) }
+    invariant every at: Moment {
+      found.count(visit => visit.covers(at)) == trucks_at_station(plan.itineraries[..i], at)
+    }
+
+    for j, tankful in planned.tankfuls() {
+      invariant every visit in found { visit.is_in(plan) }
+      invariant every at: Moment {
+        found.count(visit => visit.covers(at))
+          == trucks_at_station(plan.itineraries[..i], at)
+            + planned.all()[..j].filter_map(each => each.visit?.span).count(span => span.covers(at))
+      }
+
       visit = tankful.visit else continue
       found.push(VisitView {
         truck_id: planned.truck,
@@ -141,4 +204,71 @@ fn visits(plan: Plan, names: Names) -> List<VisitView> {
 
 fn name_of(truck: Int, names: Names) -> Text {
   names.get(truck) else panic("a plan only has trucks of the fleet")
+}
+
+// ## What it means to show a plan faithfully
+
+pub spec fn DepartureView.shows(self, need: Need, plan: Plan) -> Bool {
+  match need {
+    :unknown(departure, _) => @is_about(departure) and @problem is not none and @sprays.is_empty()
+    :job(departure, job) => @is_about(departure)
+      and (@problem is not none) == plan.shortfalls.has(job.departure)
+      and @liters == job.liters
+      and @min_percent == job.range.min_percent
+      and @max_percent == job.range.max_percent
+      and total(@sprays) == fluid_for(plan.itineraries, job.departure)
+      and every spray in @sprays {
+        spray.is_in(plan, job.departure) and spray.is_late == (spray.ends_at > @departs_at)
+      }
+  }
+}
+
+pub spec fn DepartureView.is_about(self, departure: Departure) -> Bool {
+  @id == departure.id and @flight == departure.flight and @departs_at == departure.departs_at
+}
+
+// In milliliters.
+pub spec fn total(sprays: [SprayView]) -> Int { sprays.sum(spray => spray.liters.units) }
+
+pub spec fn SprayView.is_in(self, plan: Plan, departure: Int) -> Bool {
+  any planned in plan.itineraries {
+    planned.truck == @truck_id and any tankful in planned.all() {
+      any spray in tankful.sprays { spray.departure == departure and @shows(spray, tankful) }
+    }
+  }
+}
+
+pub spec fn SprayView.shows(self, spray: Spray, tankful: Tankful) -> Bool {
+  @starts_at == spray.span.starts_at
+    and @ends_at == spray.span.ends_at
+    and @liters == spray.liters
+    and @percent == tankful.tank.mixture.shown_percent()
+    and @needs_top_up == (tankful.visit is not none)
+}
+
+spec fn SprayView.unmarked(self) -> SprayView {
+  SprayView { ..self, is_partial: true, is_late: false }
+}
+
+spec fn are_all_in(sprays: Map<Int, List<SprayView>>, plan: Plan) -> Bool {
+  every departure, listed in sprays { listed.all(spray => spray.is_in(plan, departure)) }
+}
+
+spec fn listed_for(sprays: Map<Int, List<SprayView>>, departure: Int) -> Int {
+  if sprays.get(departure) is some(listed) { total(listed) } else { 0 }
+}
+
+pub spec fn VisitView.covers(self, at: Moment) -> Bool { @starts_at <= at < @ends_at }
+
+pub spec fn VisitView.is_in(self, plan: Plan) -> Bool {
+  any planned in plan.itineraries {
+    planned.truck == @truck_id and any tankful in planned.all() {
+      tankful.visit is some(visit)
+        and @starts_at == visit.span.starts_at
+        and @ends_at == visit.span.ends_at
+        and @top_up.drain_liters == visit.top_up.drain
+        and @top_up.concentrate_liters == visit.top_up.concentrate
+        and @top_up.water_liters == visit.top_up.water
+    }
+  }
 }

@@ -20,6 +20,11 @@ pub spec fn Spray.keeps_to(self, job: Job) -> Bool {
     and @span.ends_at <= job.window.ends_at
 }
 
+// The milliliters that go on one departure.
+pub spec fn total_for(sprays: [Spray], departure: Int) -> Int {
+  sprays.sum(spray => if spray.departure == departure { spray.liters.units } else { 0 })
+}
+
 // Returns as much of the job as a truck with this fluid could do, as early as it could.
 fn Job.share(self, free_at: Moment, available: Volume) -> Spray? {
   span = Span(max(free_at, @window.starts_at), @length)
@@ -160,13 +165,7 @@ pub type Itinerary { pub readonly truck: Int, earlier: List<Tankful> = [], curre
 
 pub spec fn Itinerary.all(self) -> [Tankful] { @earlier + [@current] }
 
-pub spec fn Itinerary.sprays(self) -> [Spray] {
-  @earlier.flat_map(tankful => tankful.sprays) + @current.sprays
-}
-
-pub spec fn Itinerary.liters_for(self, departure: Int) -> Int {
-  @sprays().sum(spray => if spray.departure == departure { spray.liters.units } else { 0 })
-}
+pub spec fn Itinerary.sprays(self) -> [Spray] { @all().flat_map(tankful => tankful.sprays) }
 
 pub spec fn Itinerary.visits(self) -> [Span] { @all().filter_map(tankful => tankful.visit?.span) }
 

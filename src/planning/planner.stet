@@ -14,7 +14,7 @@ pub data Plan { itineraries: List<Itinerary>, shortfalls: Map<Int, Shortfall> }
 
 // The milliliters that these trucks spray on a departure.
 pub spec fn fluid_for(fleet: [Itinerary], departure: Int) -> Int {
-  fleet.sum(truck => truck.liters_for(departure))
+  fleet.sum(truck => itinerary.total_for(truck.sprays(), departure))
 }
 
 pub spec fn trucks_at_station(fleet: [Itinerary], at: Moment) -> Int {
