@@ -6,14 +6,16 @@ import server/verbs { Verbs }
 import ./airport { Airport }
 import ./consumption { Consumption }
 import ./departures { Departure }
-import ./fluid/mixture { Liters }
-import ./plan_view { PlanView, Need }
+import ./fluid/mixture { Liters, StrengthRange }
+import ./plan_view { DepartureView, Need, PlanView, SprayView }
 import ./planning/itinerary { Itinerary, Job }
 import ./planning/outlook { Outlook }
 import ./planning/planner
 import ./planning/station { Span, Station }
 import ./trucks { Truck }
 import ./weather
+
+part proofs/plan
 
 pub fn add_routes(edit router: http.Router<Text>) { router.read("GET /plan", show_plan) }
 
@@ -48,8 +50,48 @@ fn load_situation(edit tx: Tx, now: Moment, until: Moment) -> Situation {
 }
 
 fn Situation.plan(self) -> PlanView {
+  claim result.departures.size == @departures.size
+  claim every i, view in result.departures { view.is_about(@departures[i]) }
+
+  // Rule 1 of NOTES.md.
+  claim if @has_distinct_ids() {
+    every view in result.departures {
+      every spray in view.sprays { @is_in_range(view, spray) }
+    }
+  }
+
+  // Rule 4.
+  claim every at: Moment {
+    result.visits.count(visit => visit.covers(at)) <= @airport.refill_bays
+  }
+
+  claim every visit in result.visits {
+    visit.ends_at == visit.starts_at + 1m * @airport.refill_minutes
+  }
+
+  // Rule 5.
+  claim if @has_distinct_ids() {
+    every view in result.departures {
+      if view.problem is none { @is_covered(view) } else { view.sprays.is_empty() }
+    }
+  }
+
   var needs = List<Need>(), jobs = List<Job>()
-  for departure in @departures {
+  for position, departure in @departures {
+    invariant needs.size == position
+    invariant every i, need in needs {
+      match need {
+        :unknown(listed, _) => listed == @departures[i]
+        :job(listed, job) => listed == @departures[i] and @suits(job, listed) and jobs.has(job)
+      }
+    }
+
+    invariant every job in jobs {
+      any i in 0..position { job.departure == @departures[i].id.value }
+    }
+
+    invariant if @has_distinct_ids() { planner.has_one_job_each(jobs) }
+
     job = @job_for(departure) catch unknown {
       needs.push(:unknown(departure, unknown))
       continue
@@ -61,7 +103,11 @@ fn Situation.plan(self) -> PlanView {
 
   var refills = Station(@airport.refill_bays, 1m * @airport.refill_minutes)
   fleet = @starting_fleet(edit refills)
-  PlanView(@now, @until, @trucks, needs, planner.make_plan(fleet, refills, jobs))
+  plan = planner.make_plan(fleet, refills, jobs)
+  reply = PlanView(@now, @until, @trucks, needs, plan)
+  proof visits_last_their_time(reply.visits, plan, 1m * @airport.refill_minutes)
+  proof shown_sprays_keep_to_jobs(self, needs, jobs, plan, reply.departures)
+  reply
 }
 
 // Books the visits that are under way, and returns the trucks that are in service.
@@ -104,13 +150,20 @@ spec fn Situation.has_truck_for(self, planned: Itinerary) -> Bool {
 }
 
 fn Situation.job_for(self, departure: Departure) -> Job {
+  claim if succeeds { @suits(result, departure) }
+
   length = 1m * @airport.spray_minutes
   window_length = 1m * @airport.window_minutes
 
   // If it's too late to be on time, the flight gets a whole window from now. It might leave at any
   // time in that, so its mixture has to suit all of them.
   is_late = departure.departs_at < @now + length
-  window = Span(if is_late { @now } else { departure.departs_at - window_length }, window_length)
+  window = if is_late {
+    Span(@now, window_length)
+  } else {
+    Span { starts_at: departure.departs_at - window_length, ends_at: departure.departs_at }
+  }
+
   leaves_at = departure.leaves_at(@now)
   conditions = @outlook.conditions_at(leaves_at)
   range = @outlook.range_through(leaves_at, window.ends_at)
@@ -123,4 +176,67 @@ fn Situation.job_for(self, departure: Departure) -> Job {
 // A flight that has used up its estimate and still isn't finished is allowed as much again.
 fn liters_to_finish(expected: Liters, sprayed: Liters) -> Liters {
   if sprayed < expected { expected - sprayed } else { expected }
+}
+
+// ## What the claims mean
+
+// The table's primary key sees to this, but a proof can't see what a query returns.
+spec fn Situation.has_distinct_ids(self) -> Bool {
+  every a in 0..@departures.size {
+    every b in 0..@departures.size { a == b or @departures[a].id != @departures[b].id }
+  }
+}
+
+// The table allows `range` when the flight is due, or now if that's past, and from then until
+// `end`.
+spec fn Situation.allows_until(
+  self,
+  range: StrengthRange,
+  departs_at: Moment,
+  end: Moment,
+) -> Bool {
+  first = max(departs_at, @now)
+  every at: Moment {
+    if first <= at <= max(first, end) { @outlook.allows(range, at) }
+  }
+}
+
+spec fn Situation.is_in_range(self, view: DepartureView, spray: SprayView) -> Bool {
+  min_percent = view.min_percent else return false
+  max_percent = view.max_percent else return false
+  if not (min_percent.units * 10 <= spray.percent.units <= max_percent.units * 10) { return false }
+
+  range = StrengthRange { min_percent, max_percent }
+  @allows_until(range, view.departs_at, spray.ends_at) and any truck in @trucks {
+    truck.id.value == spray.truck_id
+      and truck.is_in_service
+      and (spray.needs_top_up or range.admits(truck.tank.mixture))
+  }
+}
+
+spec fn Situation.is_covered(self, view: DepartureView) -> Bool {
+  view.liters is some(liters)
+    and 0 < liters.units == plan_view.total(view.sprays)
+    and view.sprays.all(spray => @is_in_time(view, spray))
+}
+
+spec fn Situation.is_in_time(self, view: DepartureView, spray: SprayView) -> Bool {
+  spray.ends_at == spray.starts_at + 1m * @airport.spray_minutes
+    and @is_within_window(view.departs_at, spray.starts_at, spray.ends_at)
+}
+
+spec fn Situation.is_within_window(self, departs_at: Moment, from: Moment, until: Moment) -> Bool {
+  window = 1m * @airport.window_minutes
+  if @now + 1m * @airport.spray_minutes <= departs_at {
+    departs_at - window <= from and until <= departs_at
+  } else {
+    @now <= from and until <= @now + window
+  }
+}
+
+spec fn Situation.suits(self, job: Job, departure: Departure) -> Bool {
+  job.departure == departure.id.value
+    and job.length == 1m * @airport.spray_minutes
+    and @is_within_window(departure.departs_at, job.window.starts_at, job.window.ends_at)
+    and @allows_until(job.range, departure.departs_at, job.window.ends_at)
 }

@@ -63,3 +63,11 @@ pub proof fn range_admits_its_percentages(range: StrengthRange, percent: Percent
   claim range.admits(Mixture.from_percent(percent))
     == (range.min_percent <= percent <= range.max_percent)
 }
+
+// Rounding never shows a mixture that's in range as if it were outside.
+pub proof fn shown_percent_stays_in_range(range: StrengthRange, mixture: Mixture) {
+  require range.admits(mixture)
+  claim range.min_percent.units * 10
+    <= mixture.shown_percent().units
+    <= range.max_percent.units * 10
+}
