@@ -1,6 +1,11 @@
 import json
 import keys
+import server/row_ids { Id }
 import server/scenarios { Reply, wait }
+import ./access { Departures, Trucks }
+import ./fluid/tank { Tank }
+import ./mornings
+import ./plan_model { Morning, Shown, Vehicle }
 import ./scenes {
   add_departure, add_filled_truck, add_truck, admin, band, period, set_forecast, set_table, spray,
   today, with_storm,
@@ -115,4 +120,86 @@ test "crews who follow the plan spray the whole rush in range" {
 
     expect current_plan().int_at("departures.size") == 0
   })
+}
+
+// ## Drawn mornings
+
+fn truck_from(vehicle: Vehicle) -> Truck {
+  concentrate = vehicle.fluid.concentrate()
+  var tank = Tank(Liters.units(vehicle.capacity))
+  if vehicle.fluid.volume > 0 {
+    tank =
+      tank.after_load(Liters.units(concentrate), Liters.units(vehicle.fluid.volume - concentrate))
+  }
+
+  Truck {
+    id: Id<Trucks>(vehicle.id),
+    name: "T{vehicle.id}",
+    is_in_service: vehicle.is_in_service,
+    tank,
+    checked_in_at: vehicle.check_in?.since,
+    target_percent: vehicle.check_in?.target,
+  }
+}
+
+fn consumption_from(morning: Morning) -> Consumption {
+  rates = morning.estimates.map(((size, weather), amount) => {
+    json.object()
+      .put("size", size)
+      .put("weather", weather)
+      .put("liters_per_flight", Liters.units(amount))
+      .put("flights_learned_from", 0)
+      .finish()
+  })
+
+  json.decode<Consumption>(`{"items":[` + rates.join(",") + "]}")
+}
+
+fn judged_plan(morning: Morning) -> Shown {
+  situation = Situation {
+    now: morning.now,
+    until: morning.now + 24h,
+    airport: Airport {
+      refill_bays: morning.bays,
+      refill_minutes: morning.refill_minutes,
+      spray_minutes: morning.spray_minutes,
+      window_minutes: morning.window_minutes,
+    },
+    outlook: Outlook { bands: morning.bands, periods: morning.periods },
+    consumption: consumption_from(morning),
+    trucks: morning.vehicles.map(truck_from),
+    departures: morning.flights.map(flight => Departure {
+      id: Id<Departures>(flight.id),
+      flight: "XY{flight.id}",
+      size: flight.size,
+      departs_at: flight.departs_at,
+      status: :waiting,
+      round: 1,
+      sprayed_liters: Liters.units(flight.sprayed),
+      had_out_of_range_spray: false,
+    }),
+  }
+
+  morning.judge(json.encode(situation.plan()))
+}
+
+test "the reply for any morning keeps the rules" (seed: u64) {
+  _ = judged_plan(mornings.draw(seed))
+}
+
+test "the drawn mornings reach every kind of answer" {
+  var seen = Map<Text, Int>()
+  for seed in 0..200 {
+    morning = mornings.draw(u64(seed))
+    shown = judged_plan(morning)
+    if shown.visits.any(visit => visit.starts_at < morning.now) { seen.increment("checked in") }
+    if shown.visits.any(visit => visit.top_up.drain_liters > 0) { seen.increment("drained") }
+    for flight in shown.departures {
+      seen.increment(flight.problem else "in {flight.sprays.size} sprays")
+      if flight.sprays.any(each => each.is_late) { seen.increment("late") }
+      if flight.sprays.any(each => each.needs_top_up) { seen.increment("topped up") }
+    }
+  }
+
+  expect seen.size == 13 and seen.all((_, count) => count >= 5)
 }

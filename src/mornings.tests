@@ -1,0 +1,101 @@
+// Draws mornings for plan_model.tests to judge.
+import random { Rng }
+import ./fluid/mixture { Tenths }
+import ./plan_model { CheckIn, Flight, Fluid, Morning, Vehicle }
+import ./planning/aircraft { AircraftSize }
+import ./planning/outlook { Band, Period, Weather }
+
+pub fn pick<T: Copy>(edit rng: Rng, choices: [T]) -> T {
+  rng.choice(choices) else panic("there's a choice")
+}
+
+// Times are mostly multiples of five minutes, so that many things start just as others end.
+pub fn draw(seed: u64) -> Morning {
+  var rng = random.new(seed)
+  dawn = Moment.epoch() + 24h
+  now = dawn + pick(edit rng, [0s, 0s, 1us, 59s])
+  spray_minutes = pick(edit rng, [1, 5, 10, 10, 25])
+  slots = pick(edit rng, [6, 24, 48])
+
+  var estimates = Map<(AircraftSize, Weather), Int>()
+  for size in AircraftSize.all {
+    for weather in Weather.all {
+      estimates[(size, weather)] = 50_000 * rng.between(1, if size is :wide_body { 60 } else { 10 })
+    }
+  }
+
+  flights = List.filled_by(rng.below(30), id => Flight {
+    id: 100 - id,
+    size: pick(edit rng, AircraftSize.all),
+    departs_at: dawn + 5m * rng.between(-3, slots) + pick(edit rng, [0s, 0s, 0s, 1s, -24h / 2]),
+    sprayed: pick(edit rng, [0, 0, 0, 1, 100_000, 250_000]),
+  })
+
+  Morning {
+    now,
+    bays: pick(edit rng, [0, 1, 1, 2, 3]),
+    refill_minutes: pick(edit rng, [1, 5, 20, 20, 45]),
+    spray_minutes,
+    window_minutes: spray_minutes + pick(edit rng, [0, 5, 20, 20, 50]),
+    bands: draw_bands(edit rng),
+    periods: draw_periods(edit rng, dawn),
+    estimates,
+    vehicles: List.filled_by(rng.below(12), id => draw_vehicle(edit rng, 10 + id, dawn)),
+    flights: flights.sorted_by(flight => (flight.departs_at, flight.id)),
+  }
+}
+
+// Colder bands are stronger. Neighbors may overlap, touch or conflict, and one may be missing.
+fn draw_bands(edit rng: Rng) -> List<Band> {
+  var bands = List<Band>()
+  for n in 0..4 {
+    least = 55 - 5 * n
+    band = Band {
+      from_celsius: Tenths(5 * n - 20),
+      below_celsius: Tenths(5 * n - 15),
+      min_percent: Tenths(least),
+      max_percent: Tenths(least + pick(edit rng, [0, 4, 5, 10, 15, 20])),
+    }
+
+    if rng.below(16) > 0 { bands.push(band) }
+  }
+
+  bands
+}
+
+fn draw_periods(edit rng: Rng, dawn: Moment) -> List<Period> {
+  var periods = List<Period>(), starts_at = dawn - 5m * rng.below(3), degrees = -rng.below(20) - 1
+  while starts_at < dawn + 4h {
+    ends_at = starts_at + pick(edit rng, [1m, 5m, 15m, 30m, 60m])
+    weather = pick(edit rng, Weather.all)
+    if rng.below(15) > 0 {
+      periods.push(Period { starts_at, ends_at, celsius: Tenths(degrees), weather })
+    }
+
+    starts_at = ends_at
+    degrees = (degrees + rng.between(-4, 4)).clamp(-20, -1)
+  }
+
+  periods
+}
+
+fn draw_vehicle(edit rng: Rng, id: Int, dawn: Moment) -> Vehicle {
+  capacity = 1000 * pick(edit rng, [1, 300, 500, 777, 777, 1000, 4000])
+  volume = pick(edit rng, [0, capacity, capacity, capacity / 2, rng.below(capacity)])
+
+  // It's often on the end of a range, or within a milliliter of it.
+  parts = volume * pick(edit rng, [0, 40, 45, 50, 52, 55, 60, 100]) / 100 + rng.between(-1, 1)
+  concentrate = parts.clamp(0, volume)
+  check_in = CheckIn {
+    since: dawn - 5m * rng.below(8),
+    target: Tenths.units(rng.between(400, 600)),
+  }
+
+  Vehicle {
+    id,
+    capacity,
+    fluid: Fluid {}.mixed_with(concentrate, volume - concentrate),
+    is_in_service: rng.below(6) > 0,
+    check_in: if rng.below(5) == 0 { check_in } else { none },
+  }
+}

@@ -1,0 +1,247 @@
+// Judges the JSON of a plan by NOTES.md, with none of the planner's code. Fluid is in milliliters.
+import json { Json }
+import ./fluid/mixture { Liters, Percent, ShownPercent }
+import ./planning/aircraft { AircraftSize }
+import ./planning/outlook { Band, Period, Weather }
+
+// ## What's known
+
+// Its strength is `parts` out of `whole`.
+pub data Fluid { volume: Int = 0, parts: Int = 0, whole: Int = 1 }
+
+pub fn Fluid.concentrate(self) -> Int { @volume * @parts / @whole }
+
+pub fn Fluid.without(self, amount: Int) -> Fluid { Fluid { ..self, volume: @volume - amount } }
+
+pub fn Fluid.mixed_with(self, concentrate: Int, water: Int) -> Fluid {
+  if concentrate + water == 0 { return self }
+  volume = @volume + concentrate + water
+  Fluid { volume, parts: @concentrate() + concentrate, whole: volume }
+}
+
+pub fn Fluid.is_between(self, least: Percent, most: Percent) -> Bool {
+  least.units * @whole <= 1000 * @parts <= most.units * @whole
+}
+
+pub data CheckIn { since: Moment, target: Percent }
+
+pub data Vehicle {
+  id: Int,
+  capacity: Int,
+  fluid: Fluid = Fluid {},
+  is_in_service: Bool = true,
+  check_in: CheckIn? = none,
+}
+
+pub data Flight { id: Int, size: AircraftSize, departs_at: Moment, sprayed: Int }
+
+// The flights are those that are waiting, by time and then by id. Periods end on whole minutes.
+pub data Morning {
+  now: Moment,
+  bays: Int,
+  refill_minutes: Int,
+  spray_minutes: Int,
+  window_minutes: Int,
+  bands: List<Band>,
+  periods: List<Period>,
+  estimates: Map<(AircraftSize, Weather), Int>,
+  vehicles: List<Vehicle>,
+  flights: List<Flight>,
+}
+
+// ## What's sent
+
+pub data Shown {
+  covered: Int,
+  uncovered: Int,
+  departures: List<ShownFlight>,
+  visits: List<ShownVisit>,
+}
+
+pub Shown is Json
+
+pub data ShownFlight {
+  id: Int,
+  problem: Text?,
+  liters: Liters?,
+  min_percent: Percent?,
+  max_percent: Percent?,
+  sprays: List<ShownSpray>,
+}
+
+pub data ShownSpray {
+  truck_id: Int,
+  starts_at: Moment,
+  ends_at: Moment,
+  liters: Liters,
+  percent: ShownPercent,
+  needs_top_up: Bool,
+  is_partial: Bool,
+  is_late: Bool,
+}
+
+pub data ShownVisit { truck_id: Int, starts_at: Moment, ends_at: Moment, top_up: ShownTopUp }
+pub data ShownTank { liters: Liters, concentrate_liters: Liters }
+
+pub data ShownTopUp {
+  drain_liters: Liters,
+  concentrate_liters: Liters,
+  water_liters: Liters,
+  tank_after: ShownTank,
+}
+
+// ## What each flight needs
+
+data Need { opens: Moment, closes: Moment, amount: Int, least: Percent, most: Percent }
+type Problem = no_forecast | no_range | ranges_conflict
+
+// Looks at the forecast for every minute in which the flight might leave.
+fn Morning.need_of(self, flight: Flight) -> Need {
+  can_be_on_time = @now + 1m * @spray_minutes <= flight.departs_at
+  closes = if can_be_on_time { flight.departs_at } else { @now + 1m * @window_minutes }
+
+  var at = max(@now, flight.departs_at), least: Percent = 0, most: Percent = 100
+  var estimate: Int? = none
+  while at <= closes {
+    period = @periods.first_where(each => each.starts_at <= at < each.ends_at)
+      else fail Problem.no_forecast
+    band = @bands.first_where(each => each.from_celsius <= period.celsius < each.below_celsius)
+      else fail Problem.no_range
+    least = max(least, band.min_percent)
+    most = min(most, band.max_percent)
+    if least > most { fail Problem.ranges_conflict }
+    if estimate is none { estimate = @estimates.get((flight.size, period.weather)) }
+    at = at.round_down(1m) + 1m
+  }
+
+  whole = estimate else panic("the window doesn't close before the flight can leave")
+  amount = if flight.sprayed < whole { whole - flight.sprayed } else { whole }
+  Need { opens: closes - 1m * @window_minutes, closes, amount, least, most }
+}
+
+// ## Judging
+
+pub fn Morning.judge(self, reply: Str) -> Shown {
+  shown = json.decode<Shown>(reply)
+  expect shown.departures.map(each => each.id) == @flights.map(flight => flight.id)
+  expect shown.covered == shown.departures.count(each => not each.sprays.is_empty())
+  expect shown.covered + shown.uncovered == @flights.size
+
+  for i, flight in @flights { @judge_flight(flight, shown.departures[i]) }
+  for vehicle in @vehicles { _ = @carry_out(vehicle, shown) }
+  @judge_station(shown)
+  shown
+}
+
+fn Morning.judge_flight(self, flight: Flight, shown: ShownFlight) {
+  need = @need_of(flight) catch problem {
+    expect shown.problem == problem.name and shown.sprays.is_empty()
+    return
+  }
+
+  expect shown.liters?.units == need.amount
+  expect shown.min_percent == need.least and shown.max_percent == need.most
+  expect shown.sprays.sum(spray => spray.liters.units)
+    == if shown.problem is none { need.amount } else { 0 }
+  expect shown.sprays.size <= 4 and shown.sprays.map(spray => spray.starts_at).is_sorted()
+
+  for i, spray in shown.sprays {
+    expect @vehicles.any(vehicle => vehicle.id == spray.truck_id) and spray.liters > 0
+    expect need.opens <= spray.starts_at and spray.ends_at <= need.closes
+    expect spray.ends_at - spray.starts_at == 1m * @spray_minutes
+    expect spray.is_late == (spray.ends_at > flight.departs_at)
+    expect spray.is_partial == (i < shown.sprays.size - 1)
+  }
+}
+
+type Step = spray(ShownSpray, ShownFlight) | visit(ShownVisit)
+
+// One truck's sprays and visits, by the clock.
+fn Shown.steps_of(self, truck: Int) -> List<Step> {
+  var steps = @visits.filter(visit => visit.truck_id == truck).map(visit => Step.visit(visit))
+  for flight in @departures {
+    for spray in flight.sprays {
+      if spray.truck_id == truck { steps.push(:spray(spray, flight)) }
+    }
+  }
+
+  steps.sorted_by(step => match step {
+    :spray(spray, _) => spray.starts_at
+    :visit(visit) => visit.starts_at
+  })
+}
+
+fn Morning.can_use(self, vehicle: Vehicle) -> Bool {
+  vehicle.is_in_service and (vehicle.check_in is none or @bays > 0)
+}
+
+// Follows the plan as this truck's crew would, and returns what's left in its tank.
+fn Morning.carry_out(self, vehicle: Vehicle, shown: Shown) -> Fluid {
+  steps = shown.steps_of(vehicle.id)
+  var fluid = vehicle.fluid, free_at = @now, is_topped_up = false
+  if not @can_use(vehicle) {
+    expect steps.is_empty()
+  } else if vehicle.check_in is some(check_in) {
+    [:visit(visit), ..] = steps else panic("a visit that's under way comes first")
+    free_at = @start_of(check_in)
+    expect @has_queue() or visit.starts_at == free_at
+    expect visit.top_up.tank_after.concentrate_liters.units * 1000
+      == vehicle.capacity * check_in.target.units
+  }
+
+  for step in steps {
+    match step {
+      :visit(visit) => {
+        expect free_at <= visit.starts_at
+        expect visit.ends_at - visit.starts_at == 1m * @refill_minutes
+        amounts = visit.top_up
+        expect amounts.drain_liters.units <= fluid.volume
+        fluid = fluid.without(amounts.drain_liters.units)
+          .mixed_with(amounts.concentrate_liters.units, amounts.water_liters.units)
+        expect fluid.volume == vehicle.capacity == amounts.tank_after.liters.units
+        expect fluid.concentrate() == amounts.tank_after.concentrate_liters.units
+        free_at = visit.ends_at
+        is_topped_up = true
+      }
+      :spray(spray, flight) => {
+        expect max(free_at, @now) <= spray.starts_at and spray.liters.units <= fluid.volume
+        expect fluid.is_between(flight.min_percent else 100, flight.max_percent else 0)
+        expect (spray.percent.units * fluid.whole - 10_000 * fluid.parts).abs() * 2 <= fluid.whole
+        expect spray.needs_top_up == is_topped_up
+        fluid = fluid.without(spray.liters.units)
+        free_at = spray.ends_at
+      }
+    }
+  }
+
+  // No truck is sent to the station for nothing.
+  expect steps.last() is not some(:visit(_)) or (vehicle.check_in is not none and steps.size == 1)
+  fluid
+}
+
+// A visit that overruns is expected to end in a minute.
+fn Morning.start_of(self, check_in: CheckIn) -> Moment {
+  max(check_in.since + 1m * @refill_minutes, @now + 1m) - 1m * @refill_minutes
+}
+
+// More trucks are checked in than there are bays, since some have been closed.
+fn Morning.has_queue(self) -> Bool { @vehicles.count(each => each.check_in is not none) > @bays }
+
+// When each visit starts. A truck that's out of service isn't shown, but it takes up its bay.
+fn Morning.calendar(self, shown: Shown) -> List<Moment> {
+  var starts = shown.visits.map(visit => visit.starts_at)
+  for vehicle in @vehicles {
+    check_in = vehicle.check_in else continue
+    if not vehicle.is_in_service and not @has_queue() { starts.push(@start_of(check_in)) }
+  }
+
+  starts
+}
+
+fn Morning.judge_station(self, shown: Shown) {
+  expect shown.visits.map(visit => visit.starts_at).is_sorted()
+  starts = @calendar(shown)
+  for at in starts {
+    expect starts.count(other => other <= at < other + 1m * @refill_minutes) <= @bays
+  }
+}
