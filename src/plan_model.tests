@@ -130,6 +130,7 @@ pub fn Morning.judge(self, reply: Str) -> Shown {
   for i, flight in @flights { @judge_flight(flight, shown.departures[i]) }
   for vehicle in @vehicles { _ = @carry_out(vehicle, shown) }
   @judge_station(shown)
+  @judge_shortfalls(shown)
   shown
 }
 
@@ -244,4 +245,78 @@ fn Morning.judge_station(self, shown: Shown) {
   for at in starts {
     expect starts.count(other => other <= at < other + 1m * @refill_minutes) <= @bays
   }
+}
+
+// ## Whether a reason is true
+
+// Flights take their turns by when their windows close, and each is owed what the earlier ones
+// left.
+fn Morning.judge_shortfalls(self, shown: Shown) {
+  var queue = List<(ShownFlight, Need)>(), earlier = Set<Int>()
+  for i, flight in @flights {
+    queue.push((shown.departures[i], @need_of(flight) catch _ { continue }))
+  }
+
+  for (flight, need) in queue.sorted_by(((_, need)) => need.closes) {
+    if flight.problem is some(problem) { @judge_shortfall(problem, need, earlier, shown) }
+    earlier.add(flight.id)
+  }
+}
+
+fn Morning.judge_shortfall(self, problem: Str, need: Need, earlier: Set<Int>, shown: Shown) {
+  var has_time = false, on_hand = List<Int>()
+  for vehicle in @vehicles {
+    if not @can_use(vehicle) { continue }
+    (free_at, fluid) = @state_after(earlier, vehicle, shown)
+    if not @can_finish(need, free_at) { continue }
+
+    has_time = true
+    if fluid is some(left) and left.is_between(need.least, need.most) { on_hand.push(left.volume) }
+    if vehicle.capacity >= need.amount { expect not @has_time_to_fill(need, free_at, shown) }
+  }
+
+  expect problem == if has_time { "no_fluid_in_time" } else { "no_truck_free" }
+  expect on_hand.sorted().last_items(4).sum() < need.amount
+}
+
+// When a truck is done with these flights, and what it has left. That's none if a top-up may have
+// been added for another flight, since the reply doesn't say which flight a top-up is for.
+fn Morning.state_after(
+  self,
+  flights: Set<Int>,
+  vehicle: Vehicle,
+  shown: Shown,
+) -> (Moment, Fluid?) {
+  var free_at = @now, used_later = 0, has_top_up = false
+  for i, step in shown.steps_of(vehicle.id) {
+    match step {
+      :visit(visit) if i == 0 and vehicle.check_in is not none => free_at = visit.ends_at
+      :visit(_) => has_top_up = true
+      :spray(spray, flight) if flights.has(flight.id) => free_at = spray.ends_at
+      :spray(spray, _) => used_later += spray.liters.units
+    }
+  }
+
+  if has_top_up and used_later > 0 { return (free_at, none) }
+  at_end = @carry_out(vehicle, shown)
+  (free_at, Fluid { ..at_end, volume: at_end.volume + used_later })
+}
+
+fn Morning.can_finish(self, need: Need, free_at: Moment) -> Bool {
+  max(free_at, need.opens) + 1m * @spray_minutes <= need.closes
+}
+
+// A bay stays empty for long enough, and soon enough, even with the whole plan's visits booked.
+fn Morning.has_time_to_fill(self, need: Need, free_at: Moment, shown: Shown) -> Bool {
+  // The reply doesn't say where a broken truck is in the queue.
+  if @has_queue() and @vehicles.any(each => each.check_in is not none and not each.is_in_service) {
+    return false
+  }
+
+  (starts, length) = (@calendar(shown), 1m * @refill_minutes)
+  chances = starts.map(start => max(start + length, free_at)) + [free_at]
+  chances.any(at => {
+    @can_finish(need, at + length)
+      and starts.count(other => other < at + length and at < other + length) < @bays
+  })
 }
