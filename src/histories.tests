@@ -1,0 +1,270 @@
+// Draws mixed histories, sends them to the server, and compares its answers with the model's.
+import json { Json }
+import keys
+import random { Rng }
+import server/scenarios { Reply, wait }
+import ./fluid/mixture { Liters, Percent, Tenths }
+import ./history_model { Deed, History, Listing, Record, Spray, fluid_after }
+import ./mornings { pick }
+import ./planning/aircraft { AircraftSize }
+import ./planning/outlook { Band, Period, Weather }
+import ./scenes { add_truck, admin, set_forecast, set_table, with_server }
+
+with scenarios
+with Keys, keys.KeyChecks = scenes.fake_keys()
+
+const truck_count = 3
+const capacity = 20_000_000
+
+const bands: List<Band> = [
+  Band { from_celsius: -10, below_celsius: 5, min_percent: 40, max_percent: 50 },
+  Band { from_celsius: -25, below_celsius: -10, min_percent: 45, max_percent: 60 },
+]
+
+// There are few of everything, so that entries often meet on one flight or one estimate.
+data Shift { rng: Rng, sizes: List<AircraftSize>, weathers: List<Weather>, history: History }
+
+fn Shift.new(seed: u64, sizes: [AircraftSize], weathers: [Weather]) -> Shift {
+  _ = set_table(bands.map(band => json.encode(band)))
+  starting_figures =
+    Map.of(rates(), rate => ((rate.size, rate.weather), rate.liters_per_flight.units))
+  var shift = Shift {
+    rng: random.new(seed),
+    sizes,
+    weathers,
+    history: History { bands, starting_figures },
+  }
+
+  shift.change_forecast()
+
+  // The last truck starts out too weak for any weather.
+  for truck in 1..=truck_count {
+    expect add_truck("T{truck}", capacity / 1000) == truck
+    concentrate = if truck < truck_count { 7_000_000 } else { 3_000_000 }
+    shift.record(truck, :load(concentrate, 8_000_001))
+  }
+
+  for n in 0..3 {
+    (size, departs_at) = (pick(edit shift.rng, sizes), shift.draw_time())
+    body = json.object().put("flight", "XY{n}").put("size", size).put("departs_at", departs_at)
+    id = admin().post("/departures", body.finish()).int_at("id")
+    shift.history.flights.push(Listing { id, size, departs_at })
+  }
+
+  shift
+}
+
+// ## Steps
+
+fn Shift.step(edit self) {
+  truck = @rng.between(1, truck_count)
+  flight = @rng.below(@history.flights.size)
+  match @rng.below(20) {
+    0..=8 => @spray(truck, flight)
+    9 => @record(truck, :load(@draw_amount(), @draw_amount()))
+    10 => @record(truck, :drain(@draw_amount()))
+    11 => {
+      percent: Percent = Tenths.units(pick(edit @rng, [399, 450, 470, 500, 501]))
+      @record(truck, :reading(percent, pick(edit @rng, [none, none, some(15_000_000)])))
+    }
+    12..=14 => @void()
+    15 | 16 => @respray(flight)
+    17 => @change_flight(flight)
+    18 => @change_forecast()
+    else => wait(20m)
+  }
+}
+
+fn Shift.draw_amount(edit self) -> Int { pick(edit @rng, [1, 100_000, @rng.between(1, 600_000)]) }
+
+fn Shift.draw_time(edit self) -> Moment { Clock.now().round_down(20m) + 20m * @rng.between(-1, 6) }
+
+fn Shift.spray(edit self, truck: Int, flight: Size) {
+  listing = @history.flights[flight]
+  leaves_at = max(listing.departs_at, Clock.now())
+  fluid = @history.account_of(truck).fluid
+  seen: Weather? = if @rng.below(4) == 0 { pick(edit @rng, @weathers) } else { none }
+  spray = Spray {
+    flight: listing.id,
+    round: listing.round,
+    size: listing.size,
+    weather: seen else @history.period_at(leaves_at)?.weather,
+    amount: @draw_amount(),
+    is_partial: @rng.below(5) < 2,
+    is_out_of_range: @history.band_at(leaves_at) is some(band)
+      and not fluid.is_between(band.min_percent, band.max_percent),
+  }
+
+  @record(truck, :spray(spray), seen)
+}
+
+fn send(truck: Int, deed: Deed, seen: Weather?) -> Reply {
+  body = json.object()
+  (kind, filled) = match deed {
+    :load(concentrate, water) => (
+      "loads",
+      body
+        .put("concentrate_liters", Liters.units(concentrate))
+        .put("water_liters", Liters.units(water)),
+    )
+    :drain(amount) => ("drains", body.put("liters", Liters.units(amount)))
+    :reading(percent, level) => (
+      "readings",
+      body.put("percent", percent).put("liters", level.map(amount => Liters.units(amount))),
+    )
+    :spray(spray) => (
+      "sprays",
+      body
+        .put("departure_id", spray.flight)
+        .put("liters", Liters.units(spray.amount))
+        .put("is_partial", spray.is_partial)
+        .put("weather", seen),
+    )
+  }
+
+  admin().post("/trucks/{truck}/{kind}", filled.finish())
+}
+
+fn Shift.record(edit self, truck: Int, deed: Deed, seen: Weather? = none) {
+  before = @history.account_of(truck).fluid
+  has_no_fluid = before.volume == 0 and deed is :reading(_, none)
+  could_happen = 0 <= fluid_after(before, deed).volume <= capacity and not has_no_fluid
+
+  reply = send(truck, deed, seen)
+  expect reply.status() == if could_happen { 201 } else { 409 }
+  if could_happen {
+    @history.log.push(Record { id: reply.int_at("id"), truck, deed })
+  }
+}
+
+// It's one of the last few entries, which may be void already, or have a later one on its truck.
+fn Shift.void(edit self) {
+  chosen = @history.log.size - 1 - @rng.below(3)
+  record = @history.log[chosen]
+  is_allowed = record.is_void
+    or @history.log[chosen + 1..].all(later => later.truck != record.truck or later.is_void)
+  expect admin().post("/entries/{record.id}/void", "").status()
+    == if is_allowed { 200 } else { 409 }
+  if is_allowed { @history.log[chosen].is_void = true }
+}
+
+fn Shift.respray(edit self, flight: Size) {
+  expect admin().post("/departures/{@history.flights[flight].id}/respray", "").status() == 200
+  @history.flights[flight].round += 1
+}
+
+fn Shift.change_flight(edit self, flight: Size) {
+  var listing = @history.flights[flight]
+  change = match @rng.below(3) {
+    0 => {
+      listing.size = pick(edit @rng, @sizes)
+      json.object().put("size", listing.size)
+    }
+    1 => {
+      listing.departs_at = @draw_time()
+      json.object().put("departs_at", listing.departs_at)
+    }
+    else => {
+      listing.is_canceled = not listing.is_canceled
+      json.object().put("is_canceled", listing.is_canceled)
+    }
+  }
+
+  expect admin().patch("/departures/{listing.id}", change.finish()).status() == 200
+  @history.flights[flight] = listing
+}
+
+// Some hours have no forecast, and some are too cold for the table.
+fn Shift.change_forecast(edit self) {
+  var periods = List<Period>()
+  for hour in 0..4 {
+    starts_at = Clock.now().round_down(1h) + 1h * hour
+    celsius = Tenths(pick(edit @rng, [-5, -5, -10, -15, -15, -30]))
+    weather = pick(edit @rng, @weathers)
+    if @rng.below(8) > 0 {
+      periods.push(Period { starts_at, ends_at: starts_at + 1h, celsius, weather })
+    }
+  }
+
+  expect set_forecast(periods.reversed().map(period => json.encode(period))).status() == 204
+  @history.periods = periods
+}
+
+// ## Comparing
+
+data Rate is Json {
+  size: AircraftSize,
+  weather: Weather,
+  liters_per_flight: Liters,
+  flights_learned_from: Int,
+}
+
+fn rates() -> List<Rate> {
+  json.decode<List<Rate>>(admin().get("/consumption").json_at("items"))
+}
+
+fn milliliters(reply: Reply, path: Str) -> Int { json.decode<Liters>(reply.json_at(path)).units }
+
+fn compare_books(history: History) {
+  books = admin().get("/books")
+  for i in 0..truck_count {
+    account = history.account_of(i + 1)
+    expect ["loaded", "sprayed", "drained", "remaining", "corrections"].map(
+      name => milliliters(books, "trucks.{i}.concentrate_liters.{name}")
+    )
+      == [
+        account.loaded,
+        account.sprayed,
+        account.drained,
+        account.fluid.concentrate(),
+        account.corrections,
+      ]
+  }
+}
+
+fn compare_departures(history: History) {
+  listed = admin().get("/departures")
+  for i, flight in history.flights.sorted_by(flight => flight.departs_at) {
+    coat = history.coat_of(flight)
+    expect listed.int_at("items.{i}.id") == flight.id
+    expect listed.text_at("items.{i}.status") == history.status_of(flight)
+    expect milliliters(listed, "items.{i}.sprayed_liters") == coat.amount
+    expect listed.json_at("items.{i}.had_out_of_range_spray") == "{coat.was_spoiled}"
+  }
+}
+
+fn compare_estimates(history: History) {
+  for rate in rates() {
+    expect rate.flights_learned_from == min(history.finished(rate.size, rate.weather).size, 20)
+    expect rate.liters_per_flight.units == history.estimate(rate.size, rate.weather)
+  }
+}
+
+// The estimates take many statements, so they're only compared after every few steps.
+fn Shift.run(edit self, steps: Int) {
+  for step in 1..=steps {
+    @step()
+    compare_departures(@history)
+    if step % 8 == 0 {
+      compare_books(@history)
+      compare_estimates(@history)
+    }
+  }
+}
+
+test "any mix of sprays, voids and resprays gives the model's answers" (seed: u64) {
+  set_time_limit(5m)
+  with_server(() => {
+    var shift = Shift(seed, [:regional, :wide_body], [:frost, :heavy_snow])
+    shift.run(40)
+  })
+}
+
+test "a long history gives them too, once flights are being forgotten" {
+  set_time_limit(5m)
+  with_server(() => {
+    var shift = Shift(1, [:narrow_body], [:light_snow])
+    shift.run(640)
+    expect shift.history.finished(:narrow_body, :light_snow).size >= 25
+  })
+}

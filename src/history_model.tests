@@ -1,0 +1,136 @@
+// What the log should come to, by NOTES.md. Each answer replays it from the start, with none of the
+// service's code. Fluid is in milliliters.
+import ./fluid/mixture { Percent }
+import ./plan_model { Fluid }
+import ./planning/aircraft { AircraftSize }
+import ./planning/outlook { Band, Period, Weather }
+
+pub data Spray {
+  flight: Int,
+  round: Int,
+  size: AircraftSize,
+  weather: Weather?,
+  amount: Int,
+  is_partial: Bool,
+  is_out_of_range: Bool,
+}
+
+pub type Deed = load(Int, Int) | drain(Int) | reading(Percent, Int?) | spray(Spray)
+pub data Record { id: Int, truck: Int, deed: Deed, is_void: Bool = false }
+
+pub data Listing {
+  id: Int,
+  size: AircraftSize,
+  departs_at: Moment,
+  round: Int = 1,
+  is_canceled: Bool = false,
+}
+
+pub data History {
+  bands: List<Band>,
+  periods: List<Period> = [],
+  starting_figures: Map<(AircraftSize, Weather), Int>,
+  flights: List<Listing> = [],
+  log: List<Record> = [],
+}
+
+pub fn History.period_at(self, at: Moment) -> Period? {
+  @periods.first_where(period => period.starts_at <= at < period.ends_at)
+}
+
+pub fn History.band_at(self, at: Moment) -> Band? {
+  period = try @period_at(at)
+  @bands.first_where(band => band.from_celsius <= period.celsius < band.below_celsius)
+}
+
+// ## Tanks
+
+pub data Account {
+  fluid: Fluid = Fluid {},
+  loaded: Int = 0,
+  sprayed: Int = 0,
+  drained: Int = 0,
+  corrections: Int = 0,
+}
+
+pub fn fluid_after(fluid: Fluid, deed: Deed) -> Fluid {
+  match deed {
+    :load(concentrate, water) => fluid.mixed_with(concentrate, water)
+    :drain(amount) => fluid.without(amount)
+    :spray(spray) => fluid.without(spray.amount)
+    :reading(percent, level) => Fluid {
+      volume: level else fluid.volume,
+      parts: percent.units,
+      whole: 1000,
+    }
+  }
+}
+
+pub fn History.account_of(self, truck: Int) -> Account {
+  var account = Account {}
+  for record in @log {
+    if record.truck != truck or record.is_void { continue }
+    fluid = fluid_after(account.fluid, record.deed)
+    gone = account.fluid.concentrate() - fluid.concentrate()
+    account.fluid = fluid
+    match record.deed {
+      :load(concentrate, _) => account.loaded += concentrate
+      :drain(_) => account.drained += gone
+      :spray(_) => account.sprayed += gone
+      :reading(_, _) => account.corrections += gone
+    }
+  }
+
+  account
+}
+
+// ## Departures
+
+// One round of spraying on one aircraft. `finish` is the entry that finished it.
+pub data Coat { amount: Int = 0, finish: (Int, Spray)? = none, was_spoiled: Bool = false }
+
+fn History.coats(self) -> Map<(Int, Int), Coat> {
+  var coats = Map<(Int, Int), Coat>()
+  for record in @log {
+    :spray(spray) = record.deed else continue
+    if record.is_void { continue }
+
+    edit coat = coats.get_or_insert((spray.flight, spray.round), Coat {})
+    if spray.is_out_of_range {
+      coat = Coat { was_spoiled: true }
+    } else {
+      coat.amount += spray.amount
+      if coat.finish is none and not spray.is_partial { coat.finish = (record.id, spray) }
+    }
+  }
+
+  coats
+}
+
+pub fn History.coat_of(self, flight: Listing) -> Coat {
+  @coats().get((flight.id, flight.round)) else Coat {}
+}
+
+pub fn History.status_of(self, flight: Listing) -> Str {
+  if flight.is_canceled { return "canceled" }
+  if @coat_of(flight).finish is none { "waiting" } else { "sprayed" }
+}
+
+// ## Learning
+
+// What each finished flight of this size used in this weather, oldest first.
+pub fn History.finished(self, size: AircraftSize, weather: Weather) -> List<Int> {
+  var found = List<(Int, Int)>()
+  for _, coat in @coats() {
+    (entry, spray) = coat.finish else continue
+    if spray.size == size and spray.weather == weather { found.push((entry, coat.amount)) }
+  }
+
+  found.sorted().map(((_, amount)) => amount)
+}
+
+pub fn History.estimate(self, size: AircraftSize, weather: Weather) -> Int {
+  var amounts = copy @finished(size, weather).last_items(20)
+  while amounts.size < 3 { amounts.push(@starting_figures[(size, weather)]) }
+  amounts.sum().ceil_div(amounts.size).round_up(1000)
+}
