@@ -4,17 +4,15 @@ import keys
 import random { Rng }
 import server/scenarios { Reply, wait }
 import ./fluid/mixture { Liters, Percent, Tenths }
-import ./history_model { Deed, History, Listing, Record, Spray, fluid_after }
+import ./history_model { Deed, History, Listing, Record, Spray, capacity, fluid_after, truck_count }
 import ./mornings { pick }
+import ./plan_model { CheckIn }
 import ./planning/aircraft { AircraftSize }
 import ./planning/outlook { Band, Period, Weather }
 import ./scenes { add_truck, admin, set_forecast, set_table, with_server }
 
 with scenarios
 with Keys, keys.KeyChecks = scenes.fake_keys()
-
-const truck_count = 3
-const capacity = 20_000_000
 
 const bands: List<Band> = [
   Band { from_celsius: -10, below_celsius: 5, min_percent: 40, max_percent: 50 },
@@ -59,7 +57,7 @@ fn Shift.new(seed: u64, sizes: [AircraftSize], weathers: [Weather]) -> Shift {
 fn Shift.step(edit self) {
   truck = @rng.between(1, truck_count)
   flight = @rng.below(@history.flights.size)
-  match @rng.below(20) {
+  match @rng.below(22) {
     0..=8 => @spray(truck, flight)
     9 => @record(truck, :load(@draw_amount(), @draw_amount()))
     10 => @record(truck, :drain(@draw_amount()))
@@ -71,6 +69,8 @@ fn Shift.step(edit self) {
     15 | 16 => @respray(flight)
     17 => @change_flight(flight)
     18 => @change_forecast()
+    19 => @check_in(truck)
+    20 => @set_service(truck, @rng.below(3) > 0)
     else => wait(20m)
   }
 }
@@ -134,6 +134,7 @@ fn Shift.record(edit self, truck: Int, deed: Deed, seen: Weather? = none) {
   expect reply.status() == if could_happen { 201 } else { 409 }
   if could_happen {
     @history.log.push(Record { id: reply.int_at("id"), truck, deed })
+    if deed is :load(_, _) { _ = @history.check_ins.swap_remove(truck) }
   }
 }
 
@@ -172,6 +173,28 @@ fn Shift.change_flight(edit self, flight: Size) {
 
   expect admin().patch("/departures/{listing.id}", change.finish()).status() == 200
   @history.flights[flight] = listing
+}
+
+fn Shift.check_in(edit self, truck: Int) {
+  target: Percent = Tenths(@rng.between(44, 52))
+  reply = admin().put("/trucks/{truck}/visit", json.object().put("target_percent", target).finish())
+  has_bay = @history.check_ins.all((other, _) => other == truck)
+  expect reply.status() == if has_bay { 204 } else { 409 }
+  if not has_bay { return }
+
+  since = @history.check_ins.get(truck)?.since
+    else json.decode<Moment>(admin().get("/trucks/{truck}").json_at("visit.since"))
+  @history.check_ins[truck] = CheckIn { since, target }
+}
+
+fn Shift.set_service(edit self, truck: Int, is_in_service: Bool) {
+  body = json.object().put("is_in_service", is_in_service).finish()
+  expect admin().patch("/trucks/{truck}", body).status() == 200
+  if is_in_service {
+    _ = @history.out_of_service.swap_remove(truck)
+  } else {
+    @history.out_of_service.add(truck)
+  }
 }
 
 // Some hours have no forecast, and some are too cold for the table.
@@ -240,7 +263,29 @@ fn compare_estimates(history: History) {
   }
 }
 
-// The estimates take many statements, so they're only compared after every few steps.
+fn compare_plan(history: History) {
+  plan = admin().get("/plan")
+  _ = history.morning(json.decode<Moment>(plan.json_at("as_of"))).judge(plan.body)
+}
+
+fn compare_count_of_planes(history: History) {
+  (reply, morning) = (admin().get("/capacity"), history.morning(Clock.now()))
+  (some(period), some(band)) = (history.period_at(morning.now), history.band_at(morning.now)) else {
+    expect reply.status() == 409
+    return
+  }
+
+  usable = morning.vehicles
+    .filter(
+      each => each.is_in_service and each.fluid.is_between(band.min_percent, band.max_percent)
+    )
+    .sum(each => each.fluid.volume)
+  for i, size in AircraftSize.all {
+    expect reply.int_at("by_size.{i}.planes") == usable / history.estimate(size, period.weather)
+  }
+}
+
+// What depends on the estimates takes many statements, so it's only compared every few steps.
 fn Shift.run(edit self, steps: Int) {
   for step in 1..=steps {
     @step()
@@ -248,6 +293,8 @@ fn Shift.run(edit self, steps: Int) {
     if step % 8 == 0 {
       compare_books(@history)
       compare_estimates(@history)
+      compare_plan(@history)
+      compare_count_of_planes(@history)
     }
   }
 }
@@ -264,7 +311,7 @@ test "a long history gives them too, once flights are being forgotten" {
   set_time_limit(5m)
   with_server(() => {
     var shift = Shift(1, [:narrow_body], [:light_snow])
-    shift.run(640)
+    shift.run(800)
     expect shift.history.finished(:narrow_body, :light_snow).size >= 25
   })
 }

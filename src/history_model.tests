@@ -1,9 +1,13 @@
 // What the log should come to, by NOTES.md. Each answer replays it from the start, with none of the
 // service's code. Fluid is in milliliters.
 import ./fluid/mixture { Percent }
-import ./plan_model { Fluid }
+import ./plan_model { CheckIn, Flight, Fluid, Morning, Vehicle }
 import ./planning/aircraft { AircraftSize }
 import ./planning/outlook { Band, Period, Weather }
+
+// Trucks have the ids from 1 up, and the station has its first settings.
+pub const truck_count = 3
+pub const capacity = 20_000_000
 
 pub data Spray {
   flight: Int,
@@ -31,6 +35,8 @@ pub data History {
   periods: List<Period> = [],
   starting_figures: Map<(AircraftSize, Weather), Int>,
   flights: List<Listing> = [],
+  out_of_service: Set<Int> = Set(),
+  check_ins: Map<Int, CheckIn> = Map(),
   log: List<Record> = [],
 }
 
@@ -133,4 +139,38 @@ pub fn History.estimate(self, size: AircraftSize, weather: Weather) -> Int {
   var amounts = copy @finished(size, weather).last_items(20)
   while amounts.size < 3 { amounts.push(@starting_figures[(size, weather)]) }
   amounts.sum().ceil_div(amounts.size).round_up(1000)
+}
+
+// ## Planning
+
+pub fn History.morning(self, now: Moment) -> Morning {
+  var estimates = Map<(AircraftSize, Weather), Int>()
+  for (size, weather), _ in @starting_figures {
+    estimates[(size, weather)] = @estimate(size, weather)
+  }
+
+  waiting = @flights.filter(flight => @status_of(flight) == "waiting")
+  Morning {
+    now,
+    bays: 1,
+    refill_minutes: 20,
+    spray_minutes: 10,
+    window_minutes: 30,
+    bands: @bands,
+    periods: @periods,
+    estimates,
+    vehicles: List.filled_by(truck_count, i => Vehicle {
+      id: i + 1,
+      capacity,
+      fluid: @account_of(i + 1).fluid,
+      is_in_service: not @out_of_service.has(i + 1),
+      check_in: @check_ins.get(i + 1),
+    }),
+    flights: waiting.sorted_by(flight => flight.departs_at).map(flight => Flight {
+      id: flight.id,
+      size: flight.size,
+      departs_at: flight.departs_at,
+      sprayed: @coat_of(flight).amount,
+    }),
+  }
 }
