@@ -1,9 +1,7 @@
 import error
 import keys
-import sql
 import server/scenarios
-import server/test_db
-import ./scenes { add_truck, admin, load, with_server }
+import ./scenes { add_truck, admin, load, with_server, write_directly }
 
 with scenarios
 with Keys, keys.KeyChecks = scenes.fake_keys()
@@ -22,12 +20,6 @@ test "the books add up for each truck and for the fleet, with corrections apart"
     expect books.json_at("trucks.1.concentrate_liters")
       == `{"loaded":600.000,"sprayed":0.000,"drained":0.000,"remaining":550.000,"corrections":50.000}`
   })
-}
-
-fn write_directly(statement: sql.Statement) {
-  with db.Pool = db.new_pool(), db.Db = test_db.of_scene() {
-    db.transaction(tx => tx.execute(statement))
-  }
 }
 
 test "the database refuses books that don't add up, or that disagree with the log" {

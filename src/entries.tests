@@ -1,7 +1,7 @@
 import keys
 import tasks
 import server/scenarios { kill, start }
-import ./scenes { add_crew, add_truck, admin, load, with_server }
+import ./scenes { add_crew, add_departure, add_truck, admin, load, with_server }
 
 with scenarios
 with Keys, keys.KeyChecks = scenes.fake_keys()
@@ -59,6 +59,40 @@ test "a load that's retried with its key counts once, whatever fails" {
     _ = simulate(() => load(ann, truck, 500, 500))
     expect load(ann, truck, 500, 500).status() == 201
     expect liters_in(truck) == "1000.000"
+  })
+}
+
+test "any entry that's sent several times at once with one key counts once" {
+  with_server(() => {
+    (ann, truck) = (add_crew("ann"), add_truck("A", 4000))
+    _ = (load(ann, truck, 500, 500), add_departure("XY1", "09:30"))
+    (kind, body, left) = each(
+      ("loads", `{"water_liters":100}`, "1100.000"),
+      ("drains", `{"liters":100}`, "900.000"),
+      ("sprays", `{"departure_id":1,"liters":100}`, "900.000"),
+      ("readings", `{"percent":45,"liters":800}`, "800.000"),
+    )
+
+    retrier = ann.with_header("idempotency-key", "k")
+    replies = tasks.map_index(3, _ => retrier.post("/trucks/{truck}/{kind}", body))
+    last = retrier.post("/trucks/{truck}/{kind}", body)
+    expect last.status() == 201 and replies.all(reply => reply.body == last.body)
+    expect ann.get("/trucks/{truck}/entries").int_at("items.size") == 2 and liters_in(truck) == left
+  })
+}
+
+test "a load isn't lost to a check-in, a check-out or a new name that's saved at the same time" {
+  with_server(() => {
+    (ann, truck) = (add_crew("ann"), add_truck("A", 4000))
+    statuses = tasks.map_index(5, i => match i {
+      0 => ann.put("/trucks/{truck}/visit", `{"target_percent":45}`).status()
+      1 => admin().patch("/trucks/{truck}", `{"name":"B"}`).status()
+      2 => ann.delete("/trucks/{truck}/visit").status()
+      else => load(ann, truck, 500, 500).status()
+    })
+
+    expect statuses == [204, 200, 204, 201, 201]
+    expect liters_in(truck) == "2000.000" and ann.get("/trucks/{truck}").text_at("name") == "B"
   })
 }
 

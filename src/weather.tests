@@ -1,6 +1,9 @@
+import error
 import keys
 import server/scenarios
-import ./scenes { admin, band, period, set_forecast, set_table, with_server }
+import ./scenes {
+  admin, band, period, set_forecast, set_table, with_server, with_storm, write_directly,
+}
 
 with scenarios
 with Keys, keys.KeyChecks = scenes.fake_keys()
@@ -31,5 +34,20 @@ test "a forecast replaces the last one, unless it's ambiguous" {
 
     expect set_forecast([]).status() == 204
     expect admin().get("/forecast").int_at("periods.size") == 0
+  })
+}
+
+// The proofs only say that some period and some band allow a spray, so there must be no other.
+test "the database refuses a second temperature for a moment, or a second range for a temperature" {
+  with_storm(() => {
+    write_directly("update band set below_celsius = 6 where below_celsius = 5")
+    write_directly("update forecast_period set ends_at = ends_at - interval '1 second'")
+    expect write_directly("update band set below_celsius = below_celsius + 0.1") fails error.Error {
+      ..,
+    }
+
+    expect write_directly(
+      "update forecast_period set ends_at = ends_at + interval '2 seconds'"
+    ) fails error.Error { .. }
   })
 }
