@@ -115,13 +115,11 @@ fn sprays_by_departure(plan: Plan, names: Names) -> Map<Int, List<SprayView>> {
 
   var sprays = Map<Int, List<SprayView>>()
   for i, planned in plan.itineraries {
-    invariant are_all_in(sprays, plan)
     invariant every departure: Int {
       listed_for(sprays, departure) == fluid_for(plan.itineraries[..i], departure)
     }
 
     for j, tankful in planned.tankfuls() {
-      invariant are_all_in(sprays, plan)
       invariant every departure: Int {
         listed_for(sprays, departure)
           == fluid_for(plan.itineraries[..i], departure)
@@ -176,12 +174,8 @@ fn visits(plan: Plan, names: Names) -> List<VisitView> {
   var found = List<VisitView>()
   for i, planned in plan.itineraries {
     invariant every visit in found { visit.is_in(plan) }
-    invariant every at: Moment {
-      found.count(visit => visit.covers(at)) == trucks_at_station(plan.itineraries[..i], at)
-    }
 
     for j, tankful in planned.tankfuls() {
-      invariant every visit in found { visit.is_in(plan) }
       invariant every at: Moment {
         found.count(visit => visit.covers(at))
           == trucks_at_station(plan.itineraries[..i], at)

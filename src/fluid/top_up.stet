@@ -30,9 +30,8 @@ pub fn calculate(tank: Tank, range: StrengthRange) -> TopUp {
   aim = (least + most).div(2, :down)
   kept = volume_to_keep(tank, least, aim, most)
 
-  // These two keep the search short.
+  // This keeps the search short.
   proof reach_in_liters(tank, range, least, most)
-  prove aim.units == middle(tank, range)
 
   room = tank.capacity - kept
   concentrate = (aim - tank.mixture.concentrate_in(kept)).clamp(0, room)

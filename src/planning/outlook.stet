@@ -91,11 +91,8 @@ pub fn Outlook.range_through(self, first: Moment, last: Moment) -> StrengthRange
 
   at_first = @conditions_at(first).range
   var range = at_first
-  for done, period in @periods {
+  for period in @periods {
     invariant @allows(range, first)
-    invariant every earlier in @periods[..done] {
-      if first < earlier.ends_at <= last { @allows(range, earlier.ends_at) }
-    }
 
     if first < period.ends_at <= last {
       range =

@@ -50,16 +50,6 @@ fn Bay.book(edit self, from: Moment, length: Length) -> Span {
 
 spec fn Bay.trucks_at(self, at: Moment) -> Int { @visits.count(visit => visit.covers(at)) }
 
-proof fn one_truck_in(visits: [Span], at: Moment) {
-  require every later in 0..visits.size {
-    every earlier in 0..later { visits[earlier].ends_at <= visits[later].starts_at }
-  }
-
-  claim visits.count(visit => visit.covers(at)) <= 1
-
-  if visits.size > 0 { one_truck_in(visits[..visits.size - 1], at) }
-}
-
 pub type Station { bays: List<Bay>, pub readonly visit_length: Length }
 
 pub spec fn Station.bay_count(self) -> Int { @bays.size }
@@ -70,9 +60,7 @@ pub spec fn Station.trucks_at(self, at: Moment) -> Int { @bays.sum(bay => bay.tr
 pub proof fn never_more_trucks_than_bays(station: Station, at: Moment) {
   claim 0 <= station.trucks_at(at) <= station.bay_count()
 
-  prove every bay in station.bays { 0 <= bay.trucks_at(at) <= 1 } by {
-    one_truck_in(bay.visits, at)
-  }
+  prove every bay in station.bays { 0 <= bay.trucks_at(at) <= 1 }
 }
 
 pub fn Station.new(bays: Size, visit_length: Length) -> Station {
