@@ -204,9 +204,10 @@ fn name_of(truck: Int, names: Names) -> Text {
 
 pub spec fn DepartureView.shows(self, need: Need, plan: Plan) -> Bool {
   match need {
-    :unknown(departure, _) => @is_about(departure) and @problem is not none and @sprays.is_empty()
+    :unknown(departure, unknown) =>
+      @is_about(departure) and @problem == unknown.name and @sprays.is_empty()
     :job(departure, job) => @is_about(departure)
-      and (@problem is not none) == plan.shortfalls.has(job.departure)
+      and @problem == plan.shortfalls.get(job.departure)?.name
       and @liters == job.liters
       and @min_percent == job.range.min_percent
       and @max_percent == job.range.max_percent
