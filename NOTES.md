@@ -4,6 +4,7 @@
 - **Which way does a correction count?** SPEC.md adds corrections to what was sprayed, drained and remains. So one is positive when a reading finds less concentrate than the books had, and negative when it finds more.
 - **May a truck be planned for a flight that it will only suit after a top-up?** Yes. The rule is taken to be about the mixture that it will spray.
 - **Which forecast temperature applies?** The one at the departure time, and not while it's being sprayed.
+- **Must a late flight's mixture suit the minutes before it's due?** It's taken that it needn't, since the flight won't leave then.
 - **What does a flight use before anything has been learned?** The starting figures in src/planning/estimate.stet are guesses, which the airline should check.
 - **Can an entry arrive out of order?** It's assumed not. Entries apply in the order that they're received, and a reading mends any drift.
 
@@ -27,5 +28,6 @@
 - The count of planes pools the in-range fluid of the trucks in service, for each size by itself. It ignores time and top-ups.
 - A plan is made afresh for each request, for the next 24 hours unless `until` says otherwise. It doesn't know of a spray until that's recorded.
 - The most urgent departure is planned first. It may be shared among up to four sprays, and gets none unless they cover it.
-- An overdue departure stays in the plan until it's sprayed or canceled. One that can't be on time gets a window from now, and a mixture that suits the whole of it. If none does, that's `ranges_conflict`, and it needs a new departure time.
+- `no_truck_free` means that no truck has time for a flight after its more urgent ones, and `no_fluid_in_time` that one has the time, but the fluid falls short.
+- An overdue departure stays in the plan until it's sprayed or canceled. One that can't be on time gets a window from now, and a mixture that suits every moment of it from its departure time on. If none does, that's `ranges_conflict`, and it needs a new departure time.
 - A check-in is refused while every bay is taken. A visit that overruns is expected to end in a minute. With no bays the station is closed, and a truck that's still checked in isn't planned.

@@ -58,19 +58,33 @@ Anyone with a token may read. Liters have up to three decimal places, and percen
 In a plan, a spray with `needs_top_up` has to wait for its truck's visit, and one with `is_late` ends after the departure time. A departure with no sprays has a `problem`: `no_forecast`, `no_range`, `ranges_conflict`, `no_truck_free` or `no_fluid_in_time`. NOTES.md has the finer rules.
 
 ## How sure it is
-**Proved,** for every calculation that finishes:
-- A tank never holds more than its capacity.
-- Concentrate loaded equals what was sprayed, drained and remains, plus corrections, for each truck and for the fleet. Only a reading makes a correction.
-- A top-up drains no more than the tank has, fills it exactly, and leaves the mixture in the range that was asked for.
-- The range that's found for a moment is one that the table gives for that moment's forecast temperature.
-- Each planned spray is within the range and the time window that the planner was given for it. Between two visits, a truck's sprays don't overlap, or use more than it has.
-- The station's calendar never has two visits in one bay at once.
+**Proved,** for every calculation that finishes.
 
-**Checked on every write,** by the database: the fluid fits, the books add up, and their totals match the log.
+Of the tanks:
+- A tank never holds more than its capacity, and no load, spray, drain or reading that could have happened is refused by it.
+- Concentrate loaded equals what was sprayed, drained and remains, plus corrections, for each truck and for the fleet. Each of those totals moves only for its own kind of entry, and a reading sets the strength to what was read.
+- A top-up drains no more than the tank has, fills it exactly, and leaves the mixture in the range that was asked for, as near to the middle as it can. It drains only if no load would reach the range, and then just enough to reach the middle.
 
-**Only tested:** that each departure is handed to the planner with the right range and amount, and that the reply shows the plan faithfully; that a departure gets all of its fluid or a reason; that a truck's visits are all in the calendar, and stay clear of its sprays; learning and the count of planes; who may call what; races, retries and crashes. The tests carry out random plans against a separate model, and test/storm.py runs the built server with 100 trucks and 2,000 departures.
+Of what `GET /plan` shows:
+- Each spray is by a truck that's in service, with a mixture that the table allows for the forecast temperature when the flight is due. For a late flight, that holds for every moment from then, or from now if it's overdue, until the spray ends. The mixture is the one that's on board, or what the planned top-ups make of it.
+- Every departure that was read is listed. It has either a problem and no sprays, or sprays within its window that add up to the liters shown for it.
+- A truck's sprays and visits take their full time and never overlap, and it never sprays more than it will have.
+- No more of the plan's visits are under way at once than the station has bays.
+- `no_truck_free` is only given if every truck in the plan is busy for too long. A departure isn't left out for lack of fluid or trucks if, when its turn comes, one truck could do all of it with what's in its tank.
+
+**Where the proofs stop.** They start from the rows that were read, and end before the reply is turned into JSON. They take it that departures have different ids, and they only show that some period and some band allow a spray. The database rules out a second of any of those.
+
+**Checked on every write,** by the database: the fluid fits, the books add up, their totals match the log, and no two bands or periods overlap.
+
+**Only tested:**
+- Reading and saving rows, and the JSON. A departure's status, what's learned, and the count of planes.
+- How many liters a flight needs, that its range is no narrower than it has to be, and that its problem is the right one.
+- That every usable truck is in the plan, that nothing new is planned in the past, and the visits of trucks that are checked in, including a broken one that takes up a bay.
+- Who may call what, and races, retries and crashes.
+
+Two models share no logic with the service. src/plan_model.tests carries out the plans for drawn mornings, and checks their reasons. src/history_model.tests replays drawn histories of sprays, voids, resprays and changes, for comparison with the server's answers. test/storm.py runs the built server with 100 trucks and 2,000 departures.
 
 The planner is greedy, so when fluid or trucks are short it can leave out a departure that a cleverer plan would cover.
 
 ## The code
-src/fluid/ has tanks and top-ups, and src/planning/ has the planner. Neither touches the database. The rest of src/ is routes, with the tables in database.stet and the roles in access.stet.
+src/fluid/ has tanks and top-ups, and src/planning/ has the planner. Neither touches the database. The rest of src/ is routes, with the tables in database.stet and the roles in access.stet. The claims about a whole plan are in plan.stet, and their lemmas in src/proofs/.

@@ -155,8 +155,8 @@ fn Situation.job_for(self, departure: Departure) -> Job {
   length = 1m * @airport.spray_minutes
   window_length = 1m * @airport.window_minutes
 
-  // If it's too late to be on time, the flight gets a whole window from now. It might leave at any
-  // time in that, so its mixture has to suit all of them.
+  // If it's too late to be on time, the flight gets a whole window from now. Once it's due, it
+  // might leave at any time in that, so its mixture has to suit all of them.
   is_late = departure.departs_at < @now + length
   window = if is_late {
     Span(@now, window_length)

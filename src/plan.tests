@@ -68,6 +68,16 @@ test "an overdue flight goes by the weather that it will really leave in" {
   })
 }
 
+test "a late flight's mixture needn't suit the minutes before it's due" {
+  with_storm(() => {
+    (_, strong) = (add_filled_truck("A", 450, 550), add_filled_truck("B", 600, 400))
+    _ = add_departure("XY1", "12:00")
+    wait(175m)
+    expect current_plan().int_at("departures.0.sprays.0.truck_id") == strong
+    expect current_plan().json_at("departures.0.sprays.0.is_late") == "true"
+  })
+}
+
 test "a flight that two trucks share stays in the plan until it's finished" {
   with_storm(() => {
     (a, b) = (add_filled_truck("A", 450, 550), add_filled_truck("B", 450, 550))
