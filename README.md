@@ -68,18 +68,18 @@ Of the tanks:
 Of what `GET /plan` shows:
 - Each spray is by a truck that's in service, with a mixture that the table allows for the forecast temperature when the flight is due. For a late flight, that holds for every moment from then, or from now if it's overdue, until the spray ends. The mixture is the one that's on board, or what the planned top-ups make of it.
 - Every departure that was read is listed. It has either a problem and no sprays, or sprays within its window that add up to the liters shown for it.
-- A truck's sprays and visits take their full time and never overlap, and it never sprays more than it will have.
+- Each truck that can be used has one itinerary, and each spray and visit that's shown comes from it. In an itinerary, they take their full time and never overlap, and the truck never sprays more than it will have.
 - No more of the plan's visits are under way at once than the station has bays.
 - `no_truck_free` is only given if every truck in the plan is busy for too long. A departure isn't left out for lack of fluid or trucks if, when its turn comes, one truck could do all of it with what's in its tank.
 
-**Where the proofs stop.** They start from the rows that were read, and end before the reply is turned into JSON. They take it that departures have different ids, and they only show that some period and some band allow a spray. The database rules out a second of any of those.
+**Where the proofs stop.** They start from the rows that were read, and end before the reply is turned into JSON. They take it that no two departures or trucks share an id, and they only show that some period and some band allow a spray. The database rules out shared ids, and a second period or band.
 
 **Checked on every write,** by the database: the fluid fits, the books add up, their totals match the log, and no two bands or periods overlap.
 
 **Only tested:**
 - Reading and saving rows, and the JSON. A departure's status, what's learned, and the count of planes.
 - How many liters a flight needs, that its range is no narrower than it has to be, and that its problem is the right one.
-- That every usable truck is in the plan, that nothing new is planned in the past, and the visits of trucks that are checked in, including a broken one that takes up a bay.
+- That nothing new is planned in the past, and the visits of trucks that are checked in, including a broken one that takes up a bay.
 - Who may call what, and races, retries and crashes.
 
 Two models share no logic with the service. src/plan_model.tests carries out the plans for drawn mornings, and checks their reasons. src/history_model.tests replays drawn histories of sprays, voids, resprays and changes, for comparison with the server's answers. test/storm.py runs the built server with 100 trucks and 2,000 departures.

@@ -117,6 +117,12 @@ fn Situation.starting_fleet(self, edit refills: Station) -> List<Itinerary> {
   claim refills.visit_length == (old refills).visit_length
   claim every planned in result { planned.sprays().is_empty() and @has_truck_for(planned) }
 
+  // Each truck that can be used is there once, so none is planned twice over or left idle.
+  claim every id: Int {
+    result.count(planned => planned.truck == id)
+      == @trucks.count(truck => truck.id.value == id and is_usable(truck, refills.bay_count()))
+  }
+
   // A visit that overruns always has a minute to go, so no spray is due before its load is
   // recorded.
   earliest_start = @now + 1m - 1m * @airport.refill_minutes
@@ -126,7 +132,13 @@ fn Situation.starting_fleet(self, edit refills: Station) -> List<Itinerary> {
     station.never_more_trucks_than_bays(refills, at)
   }
 
-  for truck in @trucks {
+  for done, truck in @trucks {
+    invariant every id: Int {
+      fleet.count(planned => planned.truck == id) == @trucks[..done].count(
+        each => each.id.value == id and is_usable(each, (old refills).bay_count())
+      )
+    }
+
     invariant planner.is_booked(fleet, refills)
     invariant every planned in fleet { planned.sprays().is_empty() and @has_truck_for(planned) }
 
@@ -141,6 +153,10 @@ fn Situation.starting_fleet(self, edit refills: Station) -> List<Itinerary> {
   }
 
   fleet
+}
+
+spec fn is_usable(truck: Truck, bays: Int) -> Bool {
+  truck.is_in_service and (truck.visit() is none or bays > 0)
 }
 
 // It starts from the tank of a truck that's in service.
