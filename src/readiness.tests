@@ -1,6 +1,9 @@
 import keys
 import server/scenarios
-import ./scenes { add_filled_truck, admin, band, load, set_table, today, with_storm }
+import ./scenes {
+  add_departure, add_filled_truck, add_truck, admin, band, load, set_table, spray, today,
+  with_storm,
+}
 
 with scenarios
 with Keys, keys.KeyChecks = scenes.fake_keys()
@@ -42,5 +45,21 @@ test "a weak truck is usable once its crew has followed the top-up" {
     _ = admin().post("/trucks/{truck}/drains", `{"liters":450}`)
     expect load(admin(), truck, 450, 0).json_at("tank_after") == advice.json_at("tank_after")
     expect admin().get("/capacity").json_at("usable_liters") == "1000.000"
+  })
+}
+
+test "a truck on the end of a range stays in it when more of the same mixture is loaded" {
+  with_storm(() => {
+    truck = add_truck("A", 4000)
+    _ = load(admin(), truck, 800, 1200)
+    expect admin().post("/trucks/{truck}/drains", `{"liters":378.541}`).status() == 201
+    if each(true, false) {
+      _ = load(admin(), truck, 400, 600)
+    } else {
+      _ = (load(admin(), truck, 400, 0), load(admin(), truck, 0, 600))
+    }
+
+    expect admin().get("/capacity").json_at("usable_liters") == "2621.459"
+    expect spray(truck, add_departure("XY1", "09:30"), 400).json_at("is_out_of_range") == "false"
   })
 }
