@@ -1,6 +1,6 @@
 // What's in one truck's tank, and the account of all the concentrate that has been through it.
 import sql { Row }
-import ./mixture { Liters, Mixture, Percent, Volume }
+import ./mixture { Liters, Mixture, Percent, StrengthRange, Volume }
 
 // Whole liters, so that any Percent of a full tank is a whole number of milliliters.
 pub type Capacity = Volume
@@ -95,11 +95,27 @@ spec fn Tank.is_changed_by(self, event: Event, after: Tank) -> Bool {
   }
 }
 
+// Compares a percentage with the exact strength that this load would leave. It's positive if the
+// fluid would be stronger, and negative if it would be weaker.
+pub spec fn Tank.excess(self, concentrate: Int, water: Int, percent: Percent) -> Int {
+  parts = @volume.units * @mixture.parts + concentrate * @mixture.whole
+  whole = (@volume.units + concentrate + water) * @mixture.whole
+  parts * 1000 - percent.units * whole
+}
+
 pub fn Tank.after_load(self, concentrate: Volume, water: Volume) -> Tank {
   require 0 < @volume + concentrate + water <= @capacity
   claim result.loaded == @loaded + concentrate
   claim result.concentrate() == @concentrate() + concentrate
   claim result.volume == @volume + concentrate + water
+
+  // Rounding never takes a mixture out of a range that it's really in.
+  claim every range: StrengthRange {
+    if @excess(concentrate.units, water.units, range.min_percent) >= 0
+        and @excess(concentrate.units, water.units, range.max_percent) <= 0 {
+      range.admits(result.mixture)
+    }
+  }
 
   volume = @volume + concentrate + water
   mixture = Mixture { parts: (@concentrate() + concentrate).units, whole: volume.units }

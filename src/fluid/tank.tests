@@ -1,5 +1,3 @@
-import ./mixture { StrengthRange }
-
 fn half_and_half() -> Tank { Tank(4000).after(:load(1000, 1000)) }
 
 test "loads mix with what's left in the tank" {
@@ -42,6 +40,34 @@ test "a mixture that only rounds to the end of a range is outside it" {
   range = StrengthRange { min_percent: 50, max_percent: 60 }
   expect not range.admits(Tank(4000).after(:load(1999.999, 2000.001)).mixture)
   expect not range.admits(Tank(4000).after(:load(2400.001, 1599.999)).mixture)
+}
+
+// Some milliliters are drawn, and then whole liters are loaded, in one entry or two.
+data Refill { drawn: u16, liters: u16, way: Way }
+type Way = together | concentrate_first | water_first
+
+test "a tank that's only ever given one strength keeps exactly that strength" (
+  percent: Percent,
+  refills: List<Refill>,
+) {
+  var tank = Tank(100_000).after(:reading(percent, 100))
+  for refill in refills {
+    tank = tank.after_spray(min(Liters.units(refill.drawn), tank.volume))
+    liters = min(Int(refill.liters), tank.room().units / 1000)
+    concentrate: Volume = Liters.units(liters * percent.units)
+    water: Volume = Liters(liters) - concentrate
+    loads: List<Event> = match refill.way {
+      :together => [:load(concentrate, water)]
+      :concentrate_first => [:load(concentrate, 0), :load(0, water)]
+      :water_first => [:load(0, water), :load(concentrate, 0)]
+    }
+
+    for load in loads {
+      if load != :load(0, 0) { tank = tank.after(load) }
+    }
+
+    expect StrengthRange { min_percent: percent, max_percent: percent }.admits(tank.mixture)
+  }
 }
 
 test "the concentrate is within a milliliter an event of a model in floats" (events: List<Event>) {

@@ -45,19 +45,11 @@ spec fn middle(tank: Tank, range: StrengthRange) -> Int {
   tank.capacity.units * (range.min_percent.units + range.max_percent.units) / 2000
 }
 
-// Compares a percentage with the exact strength that this load would leave. It's positive if the
-// fluid would be stronger, and negative if it would be weaker.
-spec fn excess(tank: Tank, concentrate: Int, water: Int, percent: Percent) -> Int {
-  parts = tank.volume.units * tank.mixture.parts + concentrate * tank.mixture.whole
-  whole = (tank.volume.units + concentrate + water) * tank.mixture.whole
-  parts * 1000 - percent.units * whole
-}
-
 // It's still too strong when it's filled with water, or too weak when it's filled with concentrate.
 spec fn is_out_of_reach(tank: Tank, range: StrengthRange) -> Bool {
   opaque
   room = tank.capacity.units - tank.volume.units
-  excess(tank, 0, room, range.max_percent) > 0 or excess(tank, room, 0, range.min_percent) < 0
+  tank.excess(0, room, range.max_percent) > 0 or tank.excess(room, 0, range.min_percent) < 0
 }
 
 proof fn reach_in_liters(tank: Tank, range: StrengthRange, least: Volume, most: Volume) {
@@ -76,8 +68,8 @@ pub proof fn no_load_would_do_instead(
 ) {
   require 0 < tank.volume + concentrate + water <= tank.capacity
   require is_out_of_reach(tank, range)
-  claim excess(tank, concentrate.units, water.units, range.max_percent) > 0
-    or excess(tank, concentrate.units, water.units, range.min_percent) < 0
+  claim tank.excess(concentrate.units, water.units, range.max_percent) > 0
+    or tank.excess(concentrate.units, water.units, range.min_percent) < 0
 }
 
 proof fn full_tank_is_in_range(tank: Tank, range: StrengthRange) {
