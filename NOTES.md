@@ -17,7 +17,8 @@
 6. What a crew records counts exactly once, even if crews write at the same time or retry with the same key.
 
 ## Other rules
-- Strength is the concentrate's share of the volume. A range includes both ends, and is compared with the exact mixture, not the rounded percentage that's shown.
+- Strength is the concentrate's share of the volume. A range includes both ends, and is compared with the mixture itself, not the rounded percentage that's shown.
+- A load rounds the concentrate in the tank down to a microliter, or to a milliliter if it fills the tank. That never takes a mixture out of a range that it's really in.
 - A band includes `from_celsius` but not `below_celsius`, and a period its start but not its end. Overlaps are refused.
 - An entry that would overfill or overdraw a tank, or that has no fluid, gets 409. A reading with `liters` puts a wrong level right.
 - A reading is believed over the books. A voided entry stays in the log, and the one before it can then be voided too.

@@ -61,7 +61,7 @@ pub data Account {
 
 pub fn fluid_after(fluid: Fluid, deed: Deed) -> Fluid {
   match deed {
-    :load(concentrate, water) => fluid.mixed_with(concentrate, water)
+    :load(concentrate, water) => fluid.mixed_with(concentrate, water, capacity)
     :drain(amount) => fluid.without(amount)
     :spray(spray) => fluid.without(spray.amount)
     :reading(percent, level) => Fluid {

@@ -94,7 +94,7 @@ fn draw_vehicle(edit rng: Rng, id: Int, dawn: Moment) -> Vehicle {
   Vehicle {
     id,
     capacity,
-    fluid: Fluid {}.mixed_with(concentrate, volume - concentrate),
+    fluid: Fluid {}.mixed_with(concentrate, volume - concentrate, capacity),
     is_in_service: rng.below(6) > 0,
     check_in: if rng.below(5) == 0 { check_in } else { none },
   }

@@ -9,14 +9,16 @@ import ./planning/outlook { Band, Period, Weather }
 // Its strength is `parts` out of `whole`.
 pub data Fluid { volume: Int = 0, parts: Int = 0, whole: Int = 1 }
 
-pub fn Fluid.concentrate(self) -> Int { @volume * @parts / @whole }
+pub fn Fluid.concentrate(self) -> Int { Int(i128(@volume) * @parts / @whole) }
 
 pub fn Fluid.without(self, amount: Int) -> Fluid { Fluid { ..self, volume: @volume - amount } }
 
-pub fn Fluid.mixed_with(self, concentrate: Int, water: Int) -> Fluid {
+pub fn Fluid.mixed_with(self, concentrate: Int, water: Int, capacity: Int) -> Fluid {
   if concentrate + water == 0 { return self }
   volume = @volume + concentrate + water
-  Fluid { volume, parts: @concentrate() + concentrate, whole: volume }
+  per_milliliter = if volume == capacity { 1 } else { 1000 }
+  before = Fluid { ..self, volume: @volume * per_milliliter }.concentrate()
+  Fluid { volume, parts: before + concentrate * per_milliliter, whole: volume * per_milliliter }
 }
 
 pub fn Fluid.is_between(self, least: Percent, most: Percent) -> Bool {
@@ -197,8 +199,9 @@ fn Morning.carry_out(self, vehicle: Vehicle, shown: Shown) -> Fluid {
         expect visit.ends_at - visit.starts_at == 1m * @refill_minutes
         amounts = visit.top_up
         expect amounts.drain_liters.units <= fluid.volume
-        fluid = fluid.without(amounts.drain_liters.units)
-          .mixed_with(amounts.concentrate_liters.units, amounts.water_liters.units)
+        fluid = fluid.without(amounts.drain_liters.units).mixed_with(
+          amounts.concentrate_liters.units, amounts.water_liters.units, vehicle.capacity,
+        )
         expect fluid.volume == vehicle.capacity == amounts.tank_after.liters.units
         expect fluid.concentrate() == amounts.tank_after.concentrate_liters.units
         free_at = visit.ends_at

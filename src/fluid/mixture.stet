@@ -12,9 +12,9 @@ pub type Volume = Liters where 0 <= it <= Liters(max_liters)
 pub type Tenths = Decimal(1)
 pub type Percent = Tenths where 0 <= it <= 100
 
-// An exact fraction, so that rounding never carries a mixture across the end of a range.
+// A fraction, which is fine enough to count the microliters in the largest tank.
 pub data Mixture { parts: Int, whole: Int }
-  where 0 <= parts <= whole and 1 <= whole <= max_liters * 1000
+  where 0 <= parts <= whole and 1 <= whole <= max_liters * 1_000_000
 
 pub Mixture is Row {
   parts as "mixture_parts"
@@ -30,7 +30,15 @@ pub fn Mixture.concentrate_in(self, volume: Volume) -> Volume {
   claim result <= volume
   claim result.units * @whole <= volume.units * @parts < (result.units + 1) * @whole
 
-  Liters.units(volume.units * @parts / @whole)
+  Liters.units(Int(i128(volume.units) * @parts / @whole))
+}
+
+// The same, but to a microliter. Any Percent of any Volume is a whole number of those.
+pub fn Mixture.microliters_in(self, volume: Volume) -> Int {
+  claim result * @whole <= volume.units * 1000 * @parts < (result + 1) * @whole
+  claim result / 1000 == @concentrate_in(volume).units
+
+  Int(i128(volume.units) * 1000 * @parts / @whole)
 }
 
 pub type ShownPercent = Decimal(2)

@@ -118,7 +118,15 @@ pub fn Tank.after_load(self, concentrate: Volume, water: Volume) -> Tank {
   }
 
   volume = @volume + concentrate + water
-  mixture = Mixture { parts: (@concentrate() + concentrate).units, whole: volume.units }
+
+  // A full tank drops any part of a milliliter, or no top-up could hit one exact strength.
+  mixture = if volume == @capacity {
+    Mixture { parts: (@concentrate() + concentrate).units, whole: volume.units }
+  } else {
+    parts = @mixture.microliters_in(@volume) + concentrate.units * 1000
+    Mixture { parts, whole: volume.units * 1000 }
+  }
+
   Tank { ..self, volume, mixture, loaded: @loaded + concentrate }
 }
 

@@ -8,7 +8,7 @@ pub data TopUp { drain: Volume, concentrate: Volume, water: Volume }
 // Fills the tank as near to the middle of the range as it can, which leaves room for error in the
 // crew's meters. It only drains if the range is out of reach otherwise.
 pub fn calculate(tank: Tank, range: StrengthRange) -> TopUp {
-  claim result.fits(tank)
+  claim result.fills(tank)
   claim result.applied_to(tank).volume == tank.capacity
   claim range.admits(result.applied_to(tank).mixture)
 
@@ -104,11 +104,11 @@ fn volume_to_keep(tank: Tank, least: Volume, aim: Volume, most: Volume) -> Volum
 
   (parts, whole) = (tank.mixture.parts, tank.mixture.whole)
   if has_more_than(tank.mixture, tank.volume, most) {
-    return Liters.units(aim.units * whole / parts)
+    return Liters.units(Int(i128(aim.units) * whole / parts))
   }
 
   if tank.concentrate() + tank.room() < least {
-    return Liters.units((tank.capacity - aim).units * whole / (whole - parts))
+    return Liters.units(Int(i128((tank.capacity - aim).units) * whole / (whole - parts)))
   }
 
   tank.volume
@@ -116,11 +116,11 @@ fn volume_to_keep(tank: Tank, least: Volume, aim: Volume, most: Volume) -> Volum
 
 // This doesn't round, since part of a milliliter too much is still out of range.
 fn has_more_than(fluid: Mixture, volume: Volume, concentrate: Volume) -> Bool {
-  volume.units * fluid.parts > concentrate.units * fluid.whole
+  i128(volume.units) * fluid.parts > i128(concentrate.units) * fluid.whole
 }
 
-pub fn TopUp.fits(self, tank: Tank) -> Bool {
-  @drain <= tank.volume and tank.volume - @drain + @concentrate + @water <= tank.capacity
+pub fn TopUp.fills(self, tank: Tank) -> Bool {
+  @drain <= tank.volume and tank.volume - @drain + @concentrate + @water == tank.capacity
 }
 
 // `after` has the fluid that this would leave in `before`, once that's down to `left`.
@@ -138,7 +138,7 @@ pub spec fn TopUp.makes(self, after: Tank, before: Tank, left: Volume) -> Bool {
 }
 
 pub fn TopUp.applied_to(self, tank: Tank) -> Tank {
-  require @fits(tank)
+  require @fills(tank)
   claim @makes(result, tank, tank.volume)
 
   drained = tank.after_drain(@drain)

@@ -1,4 +1,4 @@
-import ./tank { Capacity }
+import ./tank { Capacity, Event }
 
 const fifty_to_sixty = StrengthRange { min_percent: 50, max_percent: 60 }
 
@@ -21,6 +21,11 @@ test "it drains a tank that can't reach the range otherwise" {
   expect top_up_of(250, 750) == TopUp { drain: 400, concentrate: 400, water: 0 }
   expect top_up_of(0, 1000) == TopUp { drain: 550, concentrate: 550, water: 0 }
   expect top_up_of(1000, 0) == TopUp { drain: 450, concentrate: 0, water: 450 }
+}
+
+test "the largest tank is topped up without overflow" {
+  before = Tank(100_000).after(each(Event.load(99_000.001, 999.998), :load(999.998, 99_000.001)))
+  expect calculate(before, fifty_to_sixty).applied_to(before).concentrate() == 55_000
 }
 
 test "any tank can be brought to one exact strength" (
