@@ -94,6 +94,19 @@ test "a flight that two trucks share stays in the plan until it's finished" {
   })
 }
 
+test "a truck is filled once for two flights that one mixture suits, and drains nothing" {
+  with_storm(() => {
+    _ = set_table([band(-10, 5, 40, 50), band(-25, -10, 50, 60)])
+    _ = add_truck("A", 4000)
+    _ = (add_departure("XY1", "11:58"), add_departure("XY2", "12:02"))
+
+    shown = current_plan()
+    expect shown.int_at("covered") == 2 and shown.int_at("visits.size") == 1
+    expect shown.json_at("visits.0.top_up.drain_liters") == "0.000"
+    expect shown.json_at("visits.0.top_up.tank_after.percent") == "50.00"
+  })
+}
+
 fn follow_visit(shown: Reply, visit: Int) {
   path = "/trucks/{shown.int_at("visits.{visit}.truck_id")}"
   [drain, concentrate, water] = ["drain", "concentrate", "water"].map(name => {
