@@ -45,6 +45,25 @@ pub fn draw(seed: u64) -> Morning {
   }
 }
 
+// It turns colder or milder in the middle of a rush. There are too few trucks to give each mixture
+// its own, and there may be time for several visits beforehand.
+pub fn draw_front(seed: u64) -> Morning {
+  var rng = random.new(seed), morning = draw(seed)
+  turns_at = morning.now.round_down(1m) + 15m * rng.between(2, 12)
+  morning.periods = [turns_at - 24h, turns_at].map(starts_at => Period {
+    starts_at,
+    ends_at: starts_at + 24h,
+    celsius: Tenths(pick(edit rng, [-8, -12, -12, -18])),
+    weather: :frost,
+  })
+
+  morning.vehicles.truncate(rng.between(1, 2))
+  morning.flights.truncate(6)
+  for edit flight in morning.flights { flight.departs_at = turns_at + 1m * rng.between(-10, 10) }
+  morning.flights.sort_by(flight => (flight.departs_at, flight.id))
+  morning
+}
+
 // Colder bands are stronger. Neighbors may overlap, touch or conflict, and one may be missing.
 fn draw_bands(edit rng: Rng) -> List<Band> {
   var bands = List<Band>()

@@ -210,6 +210,11 @@ test "the reply for any morning keeps the rules" (seed: u64) {
   _ = judged_plan(mornings.draw(seed))
 }
 
+test "the reply keeps the rules when the weather turns during a rush" (seed: u64) {
+  // A morning is cheap, and few of them need one mixture for both sides of the turn.
+  for n in 0..20 { _ = judged_plan(mornings.draw_front(seed +% u64(n))) }
+}
+
 test "the drawn mornings reach every kind of answer" {
   var seen = Map<Text, Int>()
   for seed in 0..200 {

@@ -218,8 +218,12 @@ fn Morning.carry_out(self, vehicle: Vehicle, shown: Shown) -> Fluid {
     }
   }
 
-  // No truck is sent to the station for nothing.
-  expect steps.last() is not some(:visit(_)) or (vehicle.check_in is not none and steps.size == 1)
+  // No truck is sent to the station for nothing: it sprays some of each top-up before the next.
+  for i, step in steps {
+    is_under_way = i == 0 and vehicle.check_in is not none
+    if step is :visit(_) and not is_under_way { expect steps.get(i + 1) is some(:spray(_, _)) }
+  }
+
   fluid
 }
 
