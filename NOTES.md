@@ -24,6 +24,7 @@
 - A reading is believed over the books. A voided entry stays in the log, and the one before it can then be voided too.
 - A spray that was out of range is booked and flagged. It and the earlier sprays on that aircraft don't count, so the departure is waiting again. With no forecast or range, a spray counts.
 - A top-up fills the tank, as near to the middle of the range as it can. It drains only if the range is out of reach otherwise, and then enough to reach the middle. In a plan, the range is first narrowed to suit the next departures too.
+- A truck sprays some of each planned top-up before its next visit. A visit that's under way keeps its crew's target, even if the truck then needs another.
 - The estimate for a size and weather is the mean of its last 20 finished flights, rounded up to a liter. Until there are three, the starting figure stands in for the missing ones.
 - After a partial spray, the rest of the estimate is planned, or all of it again if that's used up.
 - The count of planes pools the in-range fluid of the trucks in service, for each size by itself. It ignores time and top-ups.

@@ -81,21 +81,24 @@ fn Tankful.take_share(edit self, job: Job) -> Spray? {
   spray
 }
 
-// A visit that would go before the spray at `position`, and the share of a job that it would allow.
-// Any mixture in `range` suits that share and the other sprays after the visit.
-data Stop { position: Size, from: Moment, range: StrengthRange, share: Spray }
+// A top-up, and the share of a job that it would allow. Any mixture in `range` suits that share and
+// the other sprays after the top-up.
+data Stop { place: Place, range: StrengthRange, share: Spray }
+
+// It's a new visit before the spray at `position`, or the visit that the tankful begins with.
+type Place = before(position: Size) | same_visit
 
 // Finds the latest break that has time for a visit. It looks back past sprays that are already
-// planned, so that a truck fills up before a rush if it would run dry in the middle of it.
-fn Tankful.find_stop(self, job: Job, station: Station) -> Stop? {
+// planned, so that a truck fills up before a rush if it would run dry in the middle of it. If that
+// leads back to a visit that can still be changed, it's given another mixture.
+fn Tankful.find_stop(self, job: Job, station: Station, can_remix: Bool) -> Stop? {
   claim if result is some(stop) {
-    stop.position <= @sprays.size
-      and every spray in @sprays[stop.position..] { spray.range.includes(stop.range) }
-      and stop.from == @free_before(stop.position)
-  }
-
-  claim if result is some(stop) and @sprays.get(stop.position) is some(next) {
-    station.earliest_visit(stop.from) is some(visit) and visit.ends_at <= next.span.starts_at
+    match stop.place {
+      :before(position) => position <= @sprays.size
+        and station.earliest_visit(@free_before(position)) is some(visit)
+        and @has_break_for(position, visit, stop.range)
+      :same_visit => can_remix and @sprays.all(spray => spray.range.includes(stop.range))
+    }
   }
 
   var range = job.range, available: Volume = @tank.capacity
@@ -103,16 +106,21 @@ fn Tankful.find_stop(self, job: Job, station: Station) -> Stop? {
 
   last_visit = try station.earliest_visit(@free_at())
   if job.share(last_visit.ends_at, available) is some(share) {
-    return Stop { position: @sprays.size, from: @free_at(), range, share }
+    return Stop { place: :before(@sprays.size), range, share }
   }
 
   for position, next in reverse @sprays {
     range = try range.shared_with(next.range)
     available -= next.liters
-    from = @free_before(position)
-    if station.has_visit_between(from, next.span.starts_at) {
-      return Stop { position, from, range, share: try job.share(@free_at(), available) }
+    place: Place = if position == 0 and can_remix {
+      :same_visit
+    } else if station.has_visit_between(@free_before(position), next.span.starts_at) {
+      :before(position)
+    } else {
+      continue
     }
+
+    return Stop { place, range, share: try job.share(@free_at(), available) }
   }
 
   none
@@ -142,24 +150,37 @@ fn Tankful.split(edit self, position: Size, span: Span, range: StrengthRange) ->
     and @left - visit.top_up.drain + visit.top_up.concentrate + visit.top_up.water == @tank.capacity
 
   moved = @sprays.split_off(position)
-  moved_liters = moved.sum(spray => spray.liters)
-  @left += moved_liters
+  @left += moved.sum(spray => spray.liters)
+  @topped_up(span, range, moved)
+}
+
+// Returns the tankful that a top-up to `range` would make of what this one leaves.
+fn Tankful.topped_up(self, span: Span, range: StrengthRange, take sprays: List<Spray>) -> Tankful {
+  proved require every spray in sprays { spray.range.includes(range) }
+  proved require every i in 1..sprays.size {
+    sprays[i - 1].span.ends_at <= sprays[i].span.starts_at
+  }
+
+  proved require if sprays.first() is some(first) { span.ends_at <= first.span.starts_at }
+
+  claim result.sprays == old sprays and result.visit?.span == span
+  claim if @free_at() <= span.starts_at { result.follows(self) }
 
   on_arrival = @tank.after_spray(@tank.volume - @left)
   amounts = top_up.calculate(on_arrival, range)
   tank = amounts.applied_to(on_arrival)
-  Tankful {
-    visit: Visit { span, top_up: amounts },
-    tank,
-    sprays: moved,
-    ready_at: span.ends_at,
-    left: tank.volume - moved_liters,
-  }
+  left = tank.volume - sprays.sum(spray => spray.liters)
+  Tankful { visit: Visit { span, top_up: amounts }, tank, sprays, ready_at: span.ends_at, left }
 }
 
 // ## Itineraries
 
-pub type Itinerary { pub readonly truck: Int, earlier: List<Tankful> = [], current: Tankful }
+pub type Itinerary {
+  pub readonly truck: Int,
+  is_checked_in: Bool = false,
+  earlier: List<Tankful> = [],
+  current: Tankful,
+}
   claim @all()[0].visit is none
   claim every i in 1..@all().size { @all()[i].follows(@all()[i - 1]) }
 
@@ -201,6 +222,7 @@ pub fn Itinerary.at_station(
   claim result.sprays().is_empty() and result.visits() == [span]
 
   var planned = Itinerary(truck, on_arrival, span.starts_at)
+  planned.is_checked_in = true
   planned.insert_visit(0, span, StrengthRange { min_percent: target, max_percent: target })
   planned
 }
@@ -244,9 +266,14 @@ pub fn Itinerary.take_share(edit self, job: Job) -> Spray? {
   @current.take_share(job)
 }
 
+// Its last visit is only planned. One that's under way keeps the mixture that its crew is loading.
+fn Itinerary.can_remix(self) -> Bool {
+  @earlier.size > if @is_checked_in { 1 } else { 0 }
+}
+
 // Returns the share that the truck could take after `add_stop`.
 pub fn Itinerary.offer_with_stop(self, job: Job, station: Station) -> Spray? {
-  @current.find_stop(job, station)?.share
+  @current.find_stop(job, station, @can_remix())?.share
 }
 
 // Plans a top-up for the job, if there's time for one. Its mixture suits as many of the upcoming
@@ -255,7 +282,7 @@ pub fn Itinerary.add_stop(edit self, job: Job, upcoming: [Job], edit station: St
   claim @start() == (old self).start() and @sprays() == (old self).sprays()
   claim @free_at() >= (old self).free_at()
 
-  // The truck and the calendar gain the same visit.
+  // The truck and the calendar gain the same visit, if any.
   claim every at: Moment {
     @visits_at(at) - (old self).visits_at(at) == station.trucks_at(at) - (old station).trucks_at(at)
   }
@@ -267,9 +294,25 @@ pub fn Itinerary.add_stop(edit self, job: Job, upcoming: [Job], edit station: St
   claim station.bay_count() == (old station).bay_count()
   claim station.visit_length == (old station).visit_length
 
-  stop = @current.find_stop(job, station) else return
-  span = station.book(stop.from) else panic("the station had an opening")
-  @insert_visit(stop.position, span, narrow(stop.range, upcoming))
+  stop = @current.find_stop(job, station, @can_remix()) else return
+  range = narrow(stop.range, upcoming)
+  match stop.place {
+    :before(position) => {
+      span = station.book(@current.free_before(position)) else panic("the station had an opening")
+      @insert_visit(position, span, range)
+    }
+    :same_visit => @remix(range)
+  }
+}
+
+fn Itinerary.remix(edit self, range: StrengthRange) {
+  proved require @current.sprays.all(spray => spray.range.includes(range))
+  claim @start() == (old self).start() and @sprays() == (old self).sprays()
+  claim @visits() == (old self).visits() and @free_at() == (old self).free_at()
+
+  previous = @earlier.last() else panic("there's been a visit")
+  visit = @current.visit else panic("a later tankful begins with a visit")
+  @current = previous.topped_up(visit.span, range, @current.sprays)
 }
 
 fn Itinerary.insert_visit(edit self, position: Size, span: Span, range: StrengthRange) {

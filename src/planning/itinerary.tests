@@ -41,6 +41,29 @@ test "a stop goes before a rush, if one mixture suits all of it" {
   expect truck.tankfuls()[1].visit?.span == Span(minute(0), 20m)
 }
 
+test "a planned top-up gets another mixture, even if there's no time for a second visit" {
+  var truck = Itinerary(1, Tank(1000), minute(0)), bays = Station(1, 20m)
+  truck.add_stop(job(10), [], edit bays)
+  _ = truck.take_share(job(10))
+
+  stronger = job(10, StrengthRange { min_percent: 48, max_percent: 55 })
+  offer = truck.offer_with_stop(stronger, bays)
+  truck.add_stop(stronger, [], edit bays)
+  expect offer?.liters == 400 and truck.take_share(stronger) == offer
+  expect truck.tankfuls().filter_map(tankful => tankful.visit?.top_up)
+    == [TopUp { drain: 0, concentrate: 490, water: 510 }]
+  expect bays.earliest_visit(minute(0)) == Span(minute(20), 20m)
+}
+
+test "a top-up that's under way keeps its mixture" {
+  var bays = Station(1, 20m)
+  span = bays.book(minute(0)) else panic("there's a bay")
+  var truck = Itinerary.at_station(1, Tank(1000), span, 45)
+  _ = truck.take_share(job(10))
+  expect truck.offer_with_stop(job(10, StrengthRange { min_percent: 48, max_percent: 55 }), bays)
+    is none
+}
+
 test "a top-up suits later jobs too, as far as one mixture can" {
   overlapping = job(0, StrengthRange { min_percent: 46, max_percent: 56 })
   touching = job(0, StrengthRange { min_percent: 50, max_percent: 60 })
