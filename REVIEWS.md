@@ -4,6 +4,7 @@
 Read all of the code and its claims, and ran the built server on Postgres. Tried strangers and crews on dispatchers' routes, ten repeats of one key at once, 30 crews at once, odd text and numbers, the years 0 and 9999, and each gap that README.md, NOTES.md or the last closing note names. After 100,000 sprayed flights, a plan takes about a second, and it takes under two with 100,000 overdue ones as well.
 
 ### Bugs
+Both are fixed.
 1. **Adding 50% fluid to 50% fluid puts a truck out of a range of 50% to 60%.** Load 1,000 liters each of concentrate and water into a truck of 4,000, spray 378.541 (100 gallons), and load 500 of each, in one entry or two. The mixture is exactly 50%, and NOTES.md says that a range includes its ends. The truck showed 50.00%, but was counted as out of range. The count of planes fell to 0, and a flight in 20 minutes got `no_fluid_in_time`. With 55% fluid and a range from 55%, a spray from such a truck was flagged, and the aircraft had to be sprayed again.
 2. **A plan fills a truck, and then sends it straight back to drain what it has just loaded.** The table has 40% to 50% down to -10°, and 50% to 60% below. There's one empty truck of 4,000 liters, and it turns colder in three hours, with a flight two minutes before that and one two minutes after. One top-up to 50% suits both. The plan had a top-up to 45%, and with no spray between, a second visit that drained 363.637 liters of it. That wastes fluid and 20 minutes of the only bay. It happened in 5 of 150 drawn mornings with bands that touch.
 
