@@ -61,30 +61,33 @@ In a plan, a spray with `needs_top_up` has to wait for its truck's visit, and on
 **Proved,** for every calculation that finishes.
 
 Of the tanks:
-- A tank never holds more than its capacity, and no load, spray, drain or reading that could have happened is refused by it.
-- Concentrate loaded equals what was sprayed, drained and remains, plus corrections, for each truck and for the fleet. Each of those totals moves only for its own kind of entry, and a reading sets the strength to what was read.
-- A top-up drains no more than the tank has, fills it exactly, and leaves the mixture in the range that was asked for, as near to the middle as it can. It drains only if no load would reach the range, and then just enough to reach the middle.
+- A tank never holds more than its capacity. It only refuses an entry that has no fluid, or that would overfill or overdraw it.
+- Concentrate loaded equals what was sprayed, drained and remains, plus corrections, for each truck and for the fleet. Each entry is booked as its own kind, and a reading sets the strength to what was read.
+- A load's rounding never takes a mixture out of a range that it's really in.
+- A top-up fills the tank exactly, with a mixture that's in range and as near to the middle as it can be. It drains only if no load would reach the range, and then just enough to reach the middle.
 
 Of what `GET /plan` shows:
-- Each spray is by a truck that's in service, with a mixture that the table allows for the forecast temperature when the flight is due. For a late flight, that holds for every moment from then, or from now if it's overdue, until the spray ends. The mixture is the one that's on board, or what the planned top-ups make of it.
-- Every departure that was read is listed. It has either a problem and no sprays, or sprays within its window that add up to the liters shown for it.
-- Each truck that can be used has one itinerary, and each spray and visit that's shown comes from it. In an itinerary, they take their full time and never overlap, and the truck never sprays more than it will have.
+- Each spray is by a truck that's in service, with a mixture that the table allows for the forecast temperature when the flight is due. For a late flight, it also suits every later moment until the spray ends. The mixture is the one on board, or what the planned top-ups make of it.
+- Every waiting departure is listed. It has either a problem and no sprays, or sprays within its window that add up to the liters shown for it.
+- A truck's sprays and visits take their full time and never overlap, and it never sprays more than it will have.
 - No more of the plan's visits are under way at once than the station has bays.
-- `no_truck_free` is only given if every truck in the plan is busy for too long. A departure isn't left out for lack of fluid or trucks if, when its turn comes, one truck could do all of it with what's in its tank.
+- `no_truck_free` is only given if no truck has time for the flight after its last planned spray or visit. A truck may still be idle before that, as when it waits for a bay.
 
-**Where the proofs stop.** They start from the rows that were read, and end before the reply is turned into JSON. They take it that no two departures or trucks share an id, and they only show that some period and some band allow a spray. The database rules out shared ids, and a second period or band.
+**Where the proofs stop.** They start from the rows that were read, and end before the reply is turned into JSON. They rely on the database to keep ids unique, and to have one temperature for a moment and one range for a temperature. They show that a plan is safe, and not that it covers as many flights as it could.
 
 **Checked on every write,** by the database: the fluid fits, the books add up, their totals match the log, and no two bands or periods overlap.
 
 **Only tested:**
-- Reading and saving rows, and the JSON. A departure's status, what's learned, and the count of planes.
-- How many liters a flight needs, that its range is no narrower than it has to be, and that its problem is the right one.
+- Reading and saving rows, and the JSON. That includes finding the waiting departures, and the range for one truck's top-up.
+- Voiding an entry, flagging a recorded spray as out of range, what's learned, and the count of planes.
+- That a flight is covered when the trucks have the fluid and the time, and that no visit is wasted.
+- How many liters a flight needs, that its range is no narrower than it has to be, and that its other problems are the right ones.
 - That nothing new is planned in the past, and the visits of trucks that are checked in, including a broken one that takes up a bay.
 - Who may call what, and races, retries and crashes.
 
 Two models share no logic with the service. src/plan_model.tests carries out the plans for drawn mornings, and checks their reasons. src/history_model.tests replays drawn histories of sprays, voids, resprays and changes, for comparison with the server's answers. test/storm.py runs the built server with 100 trucks and 2,000 departures.
 
-The planner is greedy, so when fluid or trucks are short it can leave out a departure that a cleverer plan would cover.
+The planner is greedy, so when fluid or trucks are short it can leave out a departure that a cleverer plan would cover. REVIEWS.md has examples.
 
 ## The code
 src/fluid/ has tanks and top-ups, and src/planning/ has the planner. Neither touches the database. The rest of src/ is routes, with the tables in database.stet and the roles in access.stet. The claims about a whole plan are in plan.stet, and their lemmas in src/proofs/.
