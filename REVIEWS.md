@@ -9,7 +9,7 @@ Both are fixed.
 2. **A plan fills a truck, and then sends it straight back to drain what it has just loaded.** The table has 40% to 50% down to -10°, and 50% to 60% below. There's one empty truck of 4,000 liters, and it turns colder in three hours, with a flight two minutes before that and one two minutes after. One top-up to 50% suits both. The plan had a top-up to 45%, and with no spray between, a second visit that drained 363.637 liters of it. That wastes fluid and 20 minutes of the only bay. It happened in 5 of 150 drawn mornings with bands that touch.
 
 ### For the owner to decide
-Each of these was seen, and could hurt, but SPEC.md doesn't settle it. Settings are the first ones unless it says otherwise.
+Each of these was seen, and could hurt, but SPEC.md doesn't settle it. Settings are the first ones unless it says otherwise. The owner has since asked for the first five to change, and kept the rest as they are. NOTES.md has the rules.
 1. **A flight stays `sprayed` when it's delayed into colder weather.** One was sprayed at 45%, and then moved five hours on, to weather that needs 55%. Nothing flags it, so a dispatcher has to think of ordering a respray. It could go back to waiting, or carry a warning.
 2. **Where the table has no range, any spray counts.** Plain water at -30°, which is colder than the table, made a flight `sprayed`. It could stay waiting until a dispatcher accepts it.
 3. **A flight that can't be sprayed in time gets no top-up.** With one empty truck and a flight in 25 minutes, the plan says `no_fluid_in_time`, and the truck and the bay stand idle for 15 minutes, until the flight counts as late. With `refill_minutes` at 25, an overdue flight never gets a top-up until it's given a new time. The plan could show the earliest late spray instead.
