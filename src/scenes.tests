@@ -91,6 +91,27 @@ pub fn with_storm(scene: fn()) {
   })
 }
 
+// It's the same, but there's frost until 17:00, so a narrow-body needs 150 liters.
+pub fn with_frost(scene: fn()) {
+  with_server(() => {
+    expect set_table([band(-10, 0, 40, 50), band(-25, -10, 55, 65)]).status() == 204
+    periods = [period("09:00", "12:00", -5, "frost"), period("12:00", "17:00", -15, "frost")]
+    expect set_forecast(periods).status() == 204
+    scene()
+  })
+}
+
+pub fn set_frost_all_day(celsius: Int) {
+  expect set_forecast([period("09:00", "17:00", celsius, "frost")]).status() == 204
+}
+
+// It has a tank of 4,000 liters.
+pub fn add_truck_with(name: Str, concentrate: Int, water: Int) -> Int {
+  truck = add_truck(name, 4000)
+  expect load(admin(), truck, concentrate, water).status() == 201
+  truck
+}
+
 pub fn add_filled_truck(name: Str, concentrate: Int, water: Int) -> Int {
   truck = add_truck(name, concentrate + water)
   expect load(admin(), truck, concentrate, water).status() == 201

@@ -1,7 +1,10 @@
 import keys
 import tasks
 import server/scenarios
-import ./scenes { add_departure, add_filled_truck, admin, spray, with_server, with_storm }
+import ./scenes {
+  add_departure, add_filled_truck, add_truck_with, admin, set_forecast, set_frost_all_day, spray,
+  with_frost, with_server, with_storm,
+}
 
 with scenarios
 with Keys, keys.KeyChecks = scenes.fake_keys()
@@ -58,6 +61,21 @@ test "a spray is recorded even with no forecast" {
   with_server(() => {
     (truck, flight) = (add_filled_truck("A", 450, 550), add_departure("XY1", "09:30"))
     expect not spray(truck, flight, 400).contains("is_out_of_range")
+    expect status_of(flight) == "sprayed"
+  })
+}
+
+test "a spray is flagged where the table has no range for the forecast temperature" {
+  with_frost(() => {
+    set_frost_all_day(-30)
+    (truck, flight) = (add_truck_with("A", 0, 1000), add_departure("XY1", "09:20"))
+    entry = spray(truck, flight, 150)
+    expect entry.status() == 201 and entry.json_at("tank_after.liters") == "850.000"
+    expect status_of(flight) == "waiting" and entry.json_at("is_out_of_range") == "true"
+    expect admin().get("/plan").text_at("departures.0.problem") == "no_range"
+
+    _ = set_forecast([])
+    _ = spray(truck, flight, 150)
     expect status_of(flight) == "sprayed"
   })
 }
