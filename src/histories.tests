@@ -91,8 +91,7 @@ fn Shift.spray(edit self, truck: Int, flight: Size) {
     weather: seen else @history.period_at(leaves_at)?.weather,
     amount: @draw_amount(),
     is_partial: @rng.below(5) < 2,
-    is_out_of_range: @history.band_at(leaves_at) is some(band)
-      and not fluid.is_between(band.min_percent, band.max_percent),
+    is_out_of_range: @history.would_flag(fluid, leaves_at),
   }
 
   @record(truck, :spray(spray), seen)

@@ -49,6 +49,12 @@ pub fn History.band_at(self, at: Moment) -> Band? {
   @bands.first_where(band => band.from_celsius <= period.celsius < band.below_celsius)
 }
 
+// Where there's a forecast temperature, a spray needs a band that allows it.
+pub fn History.would_flag(self, fluid: Fluid, at: Moment) -> Bool {
+  is_allowed = @band_at(at) is some(band) and fluid.is_between(band.min_percent, band.max_percent)
+  @period_at(at) is not none and not is_allowed
+}
+
 // ## Tanks
 
 pub data Account {

@@ -7,8 +7,8 @@ import server/verbs { Verbs }
 import ./access { Departures, Trucks }
 import ./departures
 import ./entries { EntryView, SprayDetails }
-import ./fluid/mixture { Mixture, Volume }
-import ./planning/outlook { Outlook, Weather }
+import ./fluid/mixture { Volume }
+import ./planning/outlook { Weather }
 import ./trucks
 import ./weather
 
@@ -40,14 +40,8 @@ fn record_spray(
     size: departure.size,
     weather: new.weather else expected.period_at(leaves_at)?.weather,
     is_partial: new.is_partial,
-    is_out_of_range: is_out_of_range(truck.tank.mixture, expected, leaves_at),
+    is_out_of_range: expected.rules_out(truck.tank.mixture, leaves_at),
   }
 
   entries.record(caller, edit tx, truck, :spray(new.liters), details)
-}
-
-// Returns none if there's no range to go by.
-fn is_out_of_range(sprayed: Mixture, expected: Outlook, at: Moment) -> Bool? {
-  conditions = expected.conditions_at(at) catch _ { return none }
-  not conditions.range.admits(sprayed)
 }

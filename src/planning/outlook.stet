@@ -1,7 +1,7 @@
 // The forecast and the airline's temperature table, which together say what may be sprayed when.
 import json { Json }
 import sql { Row }
-import /src/fluid/mixture { Percent, StrengthRange, Tenths }
+import /src/fluid/mixture { Mixture, Percent, StrengthRange, Tenths }
 
 pub type Celsius = Tenths where -100 <= it <= 100
 
@@ -65,6 +65,29 @@ pub fn Outlook.conditions_at(self, at: Moment) -> Conditions {
     else fail Unknown.no_range
   range = StrengthRange { min_percent: band.min_percent, max_percent: band.max_percent }
   Conditions { celsius: period.celsius, weather: period.weather, range }
+}
+
+// Whether a spray is out of range for a flight that leaves at this moment. It's none if there's no
+// forecast to go by.
+pub fn Outlook.rules_out(self, sprayed: Mixture, at: Moment) -> Bool? {
+  claim (result is none) == not @periods.any(period => period.starts_at <= at < period.ends_at)
+
+  // With a forecast, a spray passes only on the table's word, and fails only for want of it.
+  claim if @period_at(at) is some(period) {
+    bands = @bands.filter(band => band.from_celsius <= period.celsius < band.below_celsius)
+    if result is some(false) {
+      bands.any(band => band.admits(sprayed))
+    } else {
+      bands.is_empty() or bands.any(band => not band.admits(sprayed))
+    }
+  }
+
+  conditions = @conditions_at(at) catch _ { return none }
+  not conditions.range.admits(sprayed)
+}
+
+spec fn Band.admits(self, sprayed: Mixture) -> Bool {
+  StrengthRange { min_percent: @min_percent, max_percent: @max_percent }.admits(sprayed)
 }
 
 // The forecast has a temperature for this moment, and the table accepts all of `range` at it.
