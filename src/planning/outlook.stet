@@ -82,7 +82,8 @@ pub fn Outlook.rules_out(self, sprayed: Mixture, at: Moment) -> Bool? {
     }
   }
 
-  conditions = @conditions_at(at) catch _ { return none }
+  if @period_at(at) is none { return none }
+  conditions = @conditions_at(at) catch _ { return true }
   not conditions.range.admits(sprayed)
 }
 
