@@ -50,6 +50,16 @@ pub fn load(client: TestClient, truck: Int, concentrate: Int, water: Int) -> Rep
 // Turns a time such as "10:30" into a timestamp on the scene's first day.
 pub fn today(time: Str) -> Text { "2027-03-01T{time}:00Z" }
 
+// When a plan's visit or spray starts and ends, in whole minutes from 09:00.
+pub fn minutes_of(plan: Reply, path: Str) -> (Int, Int) {
+  (minute_at(plan, "{path}.starts_at"), minute_at(plan, "{path}.ends_at"))
+}
+
+fn minute_at(reply: Reply, path: Str) -> Int {
+  dawn = json.decode<Moment>(json.quote(today("09:00")))
+  (json.decode<Moment>(reply.json_at(path)) - dawn).seconds() / 60
+}
+
 pub fn band(from: Int, below: Int, min_percent: Int, max_percent: Int) -> Text {
   json.object()
     .put("from_celsius", from)

@@ -1,13 +1,18 @@
 import keys
 import tasks
 import server/scenarios { Reply, wait }
-import ./scenes { add_departure, add_truck, admin, load, with_storm }
+import ./scenes { add_departure, add_truck, admin, load, minutes_of, with_frost, with_storm }
 
 with scenarios
 with Keys, keys.KeyChecks = scenes.fake_keys()
 
 fn arrive(truck: Int) -> Reply {
   admin().put("/trucks/{truck}/visit", `{"target_percent":45}`)
+}
+
+// The drain, the concentrate and the water of the plan's first visit.
+fn top_up_of(plan: Reply) -> List<Text> {
+  ["drain", "concentrate", "water"].map(name => plan.json_at("visits.0.top_up.{name}_liters"))
 }
 
 test "only one truck gets the last bay, and a load or a check-out frees it" {
@@ -44,16 +49,28 @@ test "a visit that's under way keeps its time, and isn't over until the load is 
   })
 }
 
-test "a truck that breaks down in a bay holds up the next, and sprays nothing" {
-  with_storm(() => {
-    (broken, next) = (add_truck("A", 1000), add_truck("B", 1000))
+test "a truck that breaks down in a bay holds it until it leaves or is mended" {
+  with_frost(() => {
+    (broken, next) = (add_truck("A", 4000), add_truck("B", 4000))
+    _ = add_departure("XY1", "11:00")
     _ = arrive(broken)
     _ = admin().patch("/trucks/{broken}", `{"is_in_service":false}`)
-    _ = add_departure("XY1", "11:00")
+    expect admin().get("/plan").int_at("visits.size") == 0
+    expect admin().get("/plan").text_at("departures.0.problem") == "no_fluid_in_time"
 
-    shown = admin().get("/plan")
-    expect shown.int_at("departures.0.sprays.0.truck_id") == next
-    expect shown.text_at("visits.0.starts_at").starts_with("2027-03-01T09:20")
+    remedy = each("second bay", "check-out", "repair")
+    _ = match remedy {
+      "second bay" => admin().patch("/airport", `{"refill_bays":2}`)
+      "check-out" => admin().delete("/trucks/{broken}/visit")
+      else => admin().patch("/trucks/{broken}", `{"is_in_service":true}`)
+    }
+
+    (shown, truck) = (admin().get("/plan"), if remedy == "repair" { broken } else { next })
+    expect shown.int_at("departures.0.sprays.0.truck_id") == truck
+    expect shown.int_at("visits.size") == 1 and shown.int_at("visits.0.truck_id") == truck
+    expect minutes_of(shown, "visits.0") == (0, 20)
+    expect top_up_of(shown) == ["0.000", "1800.000", "2200.000"]
+    expect arrive(truck).status() == 204
   })
 }
 
