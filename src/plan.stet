@@ -62,7 +62,8 @@ fn Situation.plan(self) -> PlanView {
 
   // Rule 4.
   claim every at: Moment {
-    result.visits.count(visit => visit.covers(at)) <= @airport.refill_bays
+    visiting = result.visits.count(visit => visit.covers(at))
+    visiting == 0 or visiting + @broken_in_bays() <= @airport.refill_bays
   }
 
   claim every visit in result.visits {
@@ -201,6 +202,10 @@ spec fn Situation.has_distinct_ids(self) -> Bool {
   every a in 0..@departures.size {
     every b in 0..@departures.size { a == b or @departures[a].id != @departures[b].id }
   }
+}
+
+spec fn Situation.broken_in_bays(self) -> Int {
+  @trucks.count(truck => truck.visit() is not none and not truck.is_in_service)
 }
 
 // The table allows `range` when the flight is due, or now if that's past, and from then until

@@ -174,8 +174,18 @@ fn Shown.steps_of(self, truck: Int) -> List<Step> {
   })
 }
 
+// A truck that's checked in and out of service holds its bay for the whole plan.
+fn Morning.open_bays(self) -> Int {
+  var open = @bays
+  for vehicle in @vehicles {
+    if vehicle.check_in is not none and not vehicle.is_in_service and open > 0 { open -= 1 }
+  }
+
+  open
+}
+
 fn Morning.can_use(self, vehicle: Vehicle) -> Bool {
-  vehicle.is_in_service and (vehicle.check_in is none or @bays > 0)
+  vehicle.is_in_service and (vehicle.check_in is none or @open_bays() > 0)
 }
 
 // Follows the plan as this truck's crew would, and returns what's left in its tank.
@@ -235,22 +245,11 @@ fn Morning.start_of(self, check_in: CheckIn) -> Moment {
 // More trucks are checked in than there are bays, since some have been closed.
 fn Morning.has_queue(self) -> Bool { @vehicles.count(each => each.check_in is not none) > @bays }
 
-// When each visit starts. A truck that's out of service isn't shown, but it takes up its bay.
-fn Morning.calendar(self, shown: Shown) -> List<Moment> {
-  var starts = shown.visits.map(visit => visit.starts_at)
-  for vehicle in @vehicles {
-    check_in = vehicle.check_in else continue
-    if not vehicle.is_in_service and not @has_queue() { starts.push(@start_of(check_in)) }
-  }
-
-  starts
-}
-
 fn Morning.judge_station(self, shown: Shown) {
-  expect shown.visits.map(visit => visit.starts_at).is_sorted()
-  starts = @calendar(shown)
+  starts = shown.visits.map(visit => visit.starts_at)
+  expect starts.is_sorted()
   for at in starts {
-    expect starts.count(other => other <= at < other + 1m * @refill_minutes) <= @bays
+    expect starts.count(other => other <= at < other + 1m * @refill_minutes) <= @open_bays()
   }
 }
 
@@ -315,15 +314,10 @@ fn Morning.can_finish(self, need: Need, free_at: Moment) -> Bool {
 
 // A bay stays empty for long enough, and soon enough, even with the whole plan's visits booked.
 fn Morning.has_time_to_fill(self, need: Need, free_at: Moment, shown: Shown) -> Bool {
-  // The reply doesn't say where a broken truck is in the queue.
-  if @has_queue() and @vehicles.any(each => each.check_in is not none and not each.is_in_service) {
-    return false
-  }
-
-  (starts, length) = (@calendar(shown), 1m * @refill_minutes)
+  (starts, length) = (shown.visits.map(visit => visit.starts_at), 1m * @refill_minutes)
   chances = starts.map(start => max(start + length, free_at)) + [free_at]
   chances.any(at => {
     @can_finish(need, at + length)
-      and starts.count(other => other < at + length and at < other + length) < @bays
+      and starts.count(other => other < at + length and at < other + length) < @open_bays()
   })
 }
