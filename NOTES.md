@@ -7,7 +7,7 @@ None.
 1. A truck is never assigned when its mixture is outside the airline's range for the forecast temperature. That's the mixture that it will spray, after any top-up, and the temperature at the departure time. With no forecast, or no range for it, no truck is assigned.
 2. A top-up always fits in the tank, and leaves the mixture in range.
 3. Liters of concentrate loaded equal those sprayed, drained and remaining, plus corrections shown separately.
-4. A plan can be carried out: no truck sprays fluid that it won't have or is in two places at once, and no bay of the refill station has two trucks at once. That goes for late sprays too.
+4. A plan can be carried out: no truck sprays fluid that it won't have or is in two places at once, and no bay of the refill station has two trucks at once. No planned visit needs a bay that a broken truck is in. All of that goes for late sprays too.
 5. No waiting departure is forgotten. It gets all of its fluid, in time or marked as late, or the plan says why not.
 6. What a crew records counts exactly once, even if crews write at the same time or retry with the same key within a day.
 7. A flight that's still to come never shows as `sprayed` with a mixture that the table rules out for its forecast temperature, even if the spray and the change arrive together.
@@ -37,4 +37,4 @@ None.
 - A flight that's overdue, or due in less than `spray_minutes`, is late. Its window runs from now for `window_minutes`, or for `refill_minutes` plus `spray_minutes` if that's longer. Its mixture has to suit every moment of that from its departure time on, but not the minutes before. If none does, that's `ranges_conflict`, and it needs a new departure time.
 - A flight that's due within that window, and would get `no_fluid_in_time` or `no_truck_free`, has a second chance as a late one. That never changes another flight's sprays, and if it fails, the problem stays. No spray starts more than `window_minutes` before its departure.
 - An overdue flight stays in the plan until it's sprayed or canceled. Once it's more than three hours overdue, it has no sprays and the problem `needs_new_time`, ahead of any other. It's still `waiting`, and crews can still record sprays on it.
-- A check-in is refused while every bay is taken. A visit that overruns is expected to end in a minute. With no bays the station is closed, and a truck that's still checked in isn't planned.
+- A check-in is refused while every bay is taken. A visit that overruns is expected to end in a minute. A truck that's checked in and out of service holds its bay for the whole plan, until its visit ends or it's back in service. With no other bays the station is closed, and a truck that's still checked in isn't planned.

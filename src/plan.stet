@@ -102,7 +102,7 @@ fn Situation.plan(self) -> PlanView {
     jobs.push(job)
   }
 
-  var refills = Station(@airport.refill_bays, 1m * @airport.refill_minutes)
+  var refills = Station(@open_bays(), 1m * @airport.refill_minutes)
   fleet = @starting_fleet(edit refills)
   plan = planner.make_plan(fleet, refills, jobs)
   reply = PlanView(@now, @until, @trucks, needs, plan)
@@ -111,7 +111,13 @@ fn Situation.plan(self) -> PlanView {
   reply
 }
 
-// Books the visits that are under way, and returns the trucks that are in service.
+// There's no telling when a truck that has broken down in a bay will leave it.
+fn Situation.open_bays(self) -> Size {
+  blocked = @trucks.count(truck => not truck.is_in_service and truck.visit() is not none)
+  max(@airport.refill_bays - blocked, 0)
+}
+
+// Returns the trucks that are in service, and books any visits of theirs that are under way.
 fn Situation.starting_fleet(self, edit refills: Station) -> List<Itinerary> {
   claim planner.is_booked(result, refills)
   claim refills.bay_count() == (old refills).bay_count()
@@ -143,14 +149,15 @@ fn Situation.starting_fleet(self, edit refills: Station) -> List<Itinerary> {
     invariant planner.is_booked(fleet, refills)
     invariant every planned in fleet { planned.sprays().is_empty() and @has_truck_for(planned) }
 
+    if not truck.is_in_service { continue }
     var planned = Itinerary(truck.id.value, truck.tank, @now)
     if truck.visit() is some(visit) {
-      // If the station has closed, there's no telling when this truck will be back.
+      // If no bay is open, there's no telling when this truck will be back.
       span = refills.book(max(visit.since, earliest_start)) else continue
       planned = Itinerary.at_station(truck.id.value, truck.tank, span, visit.target_percent)
     }
 
-    if truck.is_in_service { fleet.push(planned) }
+    fleet.push(planned)
   }
 
   fleet
