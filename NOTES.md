@@ -24,7 +24,7 @@ None.
 - A spray is judged by the forecast for the departure time, or for the moment when it's recorded if that's later.
 - Any spray that isn't partial finishes its flight, even if the plan had other trucks share it.
 - A spray is booked and flagged if it was out of range, or if no band covers the forecast temperature. It and the earlier sprays on that aircraft don't count, so the departure is waiting again. With no forecast, a spray counts.
-- After a change to a departure's time, the forecast or the table, a flight that's still to come starts again if one of its counted sprays, partial or not, would now be flagged. That's just as if a respray had been ordered, so changing back doesn't undo it, and entries, their flags, the books and what's been learned stay as they are.
+- After a change to a departure's time, the forecast or the table, a flight that's still to come starts again if one of its counted sprays, partial or not, would now be flagged. That's just as if a respray had been ordered, so changing back doesn't undo it, and entries, their flags, the books and what's been learned stay as they are. The same check follows the void of a flagged spray, since the sprays before it then count again.
 - A top-up fills the tank, as near to the middle of the range as it can. It drains only if the range is out of reach otherwise, and then enough to reach the middle. In a plan, the range is first narrowed to suit the next departures too.
 - A truck sprays some of each planned top-up before its next visit. A visit that's under way keeps its crew's target, even if the truck then needs another.
 - A canceled flight stays canceled when a respray is ordered.

@@ -109,6 +109,11 @@ pub fn departures_for_staff(_: Staff<Text>) -> sql.Writable<Departures, sql.Ever
   Departures.rows()
 }
 
+// For starting a flight again, which a crew's void can call for too.
+pub fn departures_for_crew(_: SignedIn<Text>) -> sql.Writable<Departures, sql.Everyone> {
+  Departures.rows()
+}
+
 pub type AirportRow {}
 AirportRow is tables.Shared { name = "airport" }
 

@@ -9,8 +9,9 @@ import server/row_ids { Id }
 import server/verbs { Verbs }
 import ./access { Departures }
 import ./entries
-import ./fluid/mixture { Liters }
+import ./fluid/mixture { Liters, Mixture }
 import ./planning/aircraft { AircraftSize }
+import ./weather
 
 pub fn add_routes(edit router: http.Router<Text>) {
   router.query("GET /departures", list_departures)
@@ -130,13 +131,39 @@ fn change_departure(
     set size = {wanted.size}, departs_at = {wanted.departs_at}, is_canceled = {wanted.is_canceled}
     where id = {id}
     """)
+  recheck_sprays(http.caller_of_staff(staff), edit tx, only: id)
   find(edit tx, id)
 }
 
+// ## Starting again
+
 // For an aircraft that has waited too long since it was sprayed.
 fn order_respray(staff: Staff<Text>, edit tx: Tx, id: Id<Departures>) -> Departure {
-  tx.must_change(
-    "update {access.departures_for_staff(staff)} set round = round + 1 where id = {id}"
-  )
+  start_again(http.caller_of_staff(staff), edit tx, [id])
   find(edit tx, id)
+}
+
+fn start_again(caller: SignedIn<Text>, edit tx: Tx, ids: [Id<Departures>]) {
+  tx.execute(
+    "update {access.departures_for_crew(caller)} set round = round + 1 where id = any({ids})"
+  )
+}
+
+data CountedSpray is Row { departure_id: Id<Departures>, departs_at: Moment, mixture: Mixture }
+
+// Keeps rule 7 of NOTES.md. It has to follow, in the same transaction, any change to which sprays
+// count or to what they're judged by.
+pub fn recheck_sprays(caller: SignedIn<Text>, edit tx: Tx, only: Id<Departures>? = none) {
+  var to_come = access.departures().where("departs_at > {Clock.now()}")
+  if only is some(id) { to_come = to_come.where("id = {id}") }
+  counted = tx.all<CountedSpray>("""
+    select spray.departure_id, flight.departs_at, spray.mixture_parts, spray.mixture_whole
+    from {to_come} flight join {entries.effective_sprays()} spray
+      on spray.departure_id = flight.id and spray.round = flight.round
+    """)
+  if counted.is_empty() { return }
+
+  expected = weather.load_outlook(edit tx)
+  unsuited = counted.filter(spray => expected.rules_out(spray.mixture, spray.departs_at) == true)
+  start_again(caller, edit tx, unsuited.map(spray => spray.departure_id))
 }

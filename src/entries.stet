@@ -9,6 +9,7 @@ import server/row
 import server/row_ids { Id }
 import server/verbs { Verbs }
 import ./access { Departures, Trucks }
+import ./departures
 import ./fluid/mixture { Liters, Percent, Volume }
 import ./fluid/tank { Event, Refusal, Tank }
 import ./planning/aircraft { AircraftSize }
@@ -217,6 +218,12 @@ fn void_entry(caller: SignedIn<Text>, edit tx: Tx, id: Int) -> EntryView {
   restored = latest.get(1)?.tank_after else Tank(truck.tank.capacity)
   tx.save(access.trucks_for_crew(caller), truck, Truck { ..truck, tank: restored })
   tx.must_change("update {access.entries_for_crew(caller)} set is_void = true where id = {id}")
+
+  // The sprays that this one had spoiled count again, and the weather may have changed since.
+  if entry.is_out_of_range == true {
+    departures.recheck_sprays(caller, edit tx, only: entry.departure_id)
+  }
+
   Entry { ..entry, is_void: true }.view()
 }
 

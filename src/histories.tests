@@ -57,7 +57,7 @@ fn Shift.new(seed: u64, sizes: [AircraftSize], weathers: [Weather]) -> Shift {
 fn Shift.step(edit self) {
   truck = @rng.between(1, truck_count)
   flight = @rng.below(@history.flights.size)
-  match @rng.below(22) {
+  match @rng.below(23) {
     0..=8 => @spray(truck, flight)
     9 => @record(truck, :load(@draw_amount(), @draw_amount()))
     10 => @record(truck, :drain(@draw_amount()))
@@ -71,8 +71,11 @@ fn Shift.step(edit self) {
     18 => @change_forecast()
     19 => @check_in(truck)
     20 => @set_service(truck, @rng.below(3) > 0)
+    21 => @change_table()
     else => wait(20m)
   }
+
+  @history.start_unsuited_again(Clock.now())
 }
 
 fn Shift.draw_amount(edit self) -> Int { pick(edit @rng, [1, 100_000, @rng.between(1, 600_000)]) }
@@ -92,6 +95,7 @@ fn Shift.spray(edit self, truck: Int, flight: Size) {
     amount: @draw_amount(),
     is_partial: @rng.below(5) < 2,
     is_out_of_range: @history.would_flag(fluid, leaves_at),
+    fluid,
   }
 
   @record(truck, :spray(spray), seen)
@@ -212,6 +216,18 @@ fn Shift.change_forecast(edit self) {
   @history.periods = periods
 }
 
+// Each band may start a little stronger than it first did, or be left out.
+fn Shift.change_table(edit self) {
+  var changed = List<Band>()
+  for band in bands {
+    min_percent = band.min_percent + Tenths(pick(edit @rng, [0, 0, 2, 5]))
+    if @rng.below(8) > 0 { changed.push(Band { ..band, min_percent }) }
+  }
+
+  expect set_table(changed.map(band => json.encode(band))).status() == 204
+  @history.bands = changed
+}
+
 // ## Comparing
 
 data Rate is Json {
@@ -250,6 +266,7 @@ fn compare_departures(history: History) {
     coat = history.coat_of(flight)
     expect listed.int_at("items.{i}.id") == flight.id
     expect listed.text_at("items.{i}.status") == history.status_of(flight)
+    expect listed.int_at("items.{i}.round") == flight.round
     expect milliliters(listed, "items.{i}.sprayed_liters") == coat.amount
     expect listed.json_at("items.{i}.had_out_of_range_spray") == "{coat.was_spoiled}"
   }

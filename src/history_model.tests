@@ -17,6 +17,7 @@ pub data Spray {
   amount: Int,
   is_partial: Bool,
   is_out_of_range: Bool,
+  fluid: Fluid,
 }
 
 pub type Deed = load(Int, Int) | drain(Int) | reading(Percent, Int?) | spray(Spray)
@@ -99,7 +100,12 @@ pub fn History.account_of(self, truck: Int) -> Account {
 // ## Departures
 
 // One round of spraying on one aircraft. `finish` is the entry that finished it.
-pub data Coat { amount: Int = 0, finish: (Int, Spray)? = none, was_spoiled: Bool = false }
+pub data Coat {
+  amount: Int = 0,
+  fluids: List<Fluid> = [],
+  finish: (Int, Spray)? = none,
+  was_spoiled: Bool = false,
+}
 
 fn History.coats(self) -> Map<(Int, Int), Coat> {
   var coats = Map<(Int, Int), Coat>()
@@ -112,6 +118,7 @@ fn History.coats(self) -> Map<(Int, Int), Coat> {
       coat = Coat { was_spoiled: true }
     } else {
       coat.amount += spray.amount
+      coat.fluids.push(spray.fluid)
       if coat.finish is none and not spray.is_partial { coat.finish = (record.id, spray) }
     }
   }
@@ -126,6 +133,15 @@ pub fn History.coat_of(self, flight: Listing) -> Coat {
 pub fn History.status_of(self, flight: Listing) -> Str {
   if flight.is_canceled { return "canceled" }
   if @coat_of(flight).finish is none { "waiting" } else { "sprayed" }
+}
+
+// Whatever has just happened, no flight that's still to come keeps a spray that would be flagged.
+pub fn History.start_unsuited_again(edit self, now: Moment) {
+  for i in 0..@flights.size {
+    flight = @flights[i]
+    is_unsuited = @coat_of(flight).fluids.any(fluid => @would_flag(fluid, flight.departs_at))
+    if flight.departs_at > now and is_unsuited { @flights[i].round += 1 }
+  }
 }
 
 // ## Learning

@@ -91,6 +91,10 @@ pub fn add_departure(flight: Str, time: Str, size: Str = "narrow_body") -> Int {
   admin().post("/departures", body.finish()).int_at("id")
 }
 
+pub fn move_departure(departure: Int, time: Str) -> Reply {
+  admin().patch("/departures/{departure}", json.object().put("departs_at", today(time)).finish())
+}
+
 // It snows lightly all day. Departures need 40% to 50% until noon, and 55% to 65% after that.
 pub fn with_storm(scene: fn()) {
   with_server(() => {

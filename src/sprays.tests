@@ -2,8 +2,8 @@ import keys
 import tasks
 import server/scenarios
 import ./scenes {
-  add_departure, add_filled_truck, add_truck_with, admin, set_forecast, set_frost_all_day, spray,
-  with_frost, with_server, with_storm,
+  add_crew, add_departure, add_filled_truck, add_truck_with, admin, band, move_departure,
+  set_forecast, set_frost_all_day, set_table, spray, with_frost, with_server, with_storm,
 }
 
 with scenarios
@@ -87,5 +87,95 @@ test "sprays that are recorded at once never take more than the tank has" {
     statuses = tasks.map_index(3, i => spray(truck, flights[i], 400).status())
     expect statuses.sorted() == [201, 201, 409]
     expect admin().get("/trucks/{truck}").json_at("tank.liters") == "200.000"
+  })
+}
+
+// ## Starting again
+
+test "a flight that's delayed into colder weather starts again, and its spray stays on the books" {
+  with_frost(() => {
+    (truck, flight) = (add_truck_with("A", 450, 550), add_departure("XY1", "09:20"))
+    entry = spray(truck, flight, 150)
+    learned = admin().get("/consumption").body
+    expect move_departure(flight, "10:00").text_at("status") == "sprayed"
+
+    delayed = move_departure(flight, "14:00")
+    expect delayed.text_at("status") == "waiting" and delayed.json_at("sprayed_liters") == "0.000"
+    plan = admin().get("/plan")
+    expect plan.int_at("covered") == 1 and plan.json_at("departures.0.sprays.0.percent") == "60.00"
+
+    expect move_departure(flight, "10:00").text_at("status") == "waiting"
+    expect admin().get("/trucks/{truck}/entries?kind=spray").json_at("items") == "[{entry.body}]"
+    expect admin().get("/books").json_at("concentrate_liters.sprayed") == "67.500"
+    expect admin().get("/consumption").body == learned
+  })
+}
+
+fn set_warmer_band_from(percent: Str) {
+  warmer = `{"from_celsius":-10,"below_celsius":0,"max_percent":50,"min_percent":` + percent + "}"
+  expect set_table([warmer, band(-25, -10, 55, 65)]).status() == 204
+}
+
+test "a new table or forecast only starts a flight again if it's still to come" {
+  with_frost(() => {
+    truck = add_truck_with("A", 450, 550)
+    flights = ["08:50", "09:20"].map(time => add_departure("XY1", time))
+    for flight in flights { _ = spray(truck, flight, 150) }
+    set_warmer_band_from("45")
+    expect flights.map(status_of) == ["sprayed", "sprayed"]
+
+    match each(0..3) {
+      0 => set_warmer_band_from("45.1")
+      1 => set_frost_all_day(-15)
+      else => set_frost_all_day(-30)
+    }
+
+    expect flights.map(status_of) == ["sprayed", "waiting"]
+  })
+}
+
+test "a spray that had no forecast is judged when one comes, even if it's partial" {
+  with_frost(() => {
+    _ = set_forecast([])
+    (weak, strong) = (add_truck_with("A", 450, 550), add_truck_with("B", 600, 400))
+    flight = add_departure("XY1", "09:20")
+    _ = (spray(weak, flight, 50, is_partial: true), spray(strong, flight, 100))
+    expect move_departure(flight, "09:30").text_at("status") == "sprayed"
+    set_frost_all_day(-15)
+    expect status_of(flight) == "waiting"
+  })
+}
+
+test "voiding a flagged spray only brings back an earlier one that still suits the weather" {
+  with_frost(() => {
+    (good, weak) = (add_truck_with("A", 450, 550), add_truck_with("B", 200, 800))
+    flight = add_departure("XY1", "09:20")
+    _ = spray(good, flight, 150)
+    mistake = spray(weak, flight, 150).int_at("id")
+
+    (celsius, status) = each((-5, "sprayed"), (-15, "waiting"))
+    set_frost_all_day(celsius)
+    expect add_crew("ann").post("/entries/{mistake}/void", "").status() == 200
+    expect status_of(flight) == status
+  })
+}
+
+test "a spray that arrives together with a change never leaves its flight sprayed" {
+  with_frost(() => {
+    (truck, flight) = (add_truck_with("A", 450, 550), add_departure("XY1", "09:20"))
+    (sprayer, change) = (each(0..2), each(0..3))
+    _ = tasks.map_index(2, i => {
+      if i == sprayer {
+        expect spray(truck, flight, 150).status() == 201
+      } else {
+        match change {
+          0 => expect move_departure(flight, "14:00").status() == 200
+          1 => set_frost_all_day(-15)
+          else => set_warmer_band_from("45.1")
+        }
+      }
+    })
+
+    expect status_of(flight) == "waiting"
   })
 }

@@ -5,6 +5,7 @@ import server/db { Tx }
 import server/http { SignedIn, Staff }
 import server/verbs { Verbs }
 import ./access
+import ./departures
 import ./planning/outlook { Band, Outlook, Period }
 
 pub fn add_routes(edit router: http.Router<Text>) {
@@ -36,6 +37,7 @@ fn replace_table(staff: Staff<Text>, edit tx: Tx, new: TemperatureTable) {
   error.check(not outlook.bands_overlap(new.bands), "Two bands overlap.", code: "overlap")
   tx.execute("delete from {access.bands_for_staff(staff)}")
   _ = tx.insert_all(access.bands_for_staff(staff), new.bands)
+  departures.recheck_sprays(http.caller_of_staff(staff), edit tx)
 }
 
 data Forecast is Json { periods: List<Period> }
@@ -48,4 +50,5 @@ fn replace_forecast(staff: Staff<Text>, edit tx: Tx, new: Forecast) {
   error.check(not outlook.periods_overlap(new.periods), "Two periods overlap.", code: "overlap")
   tx.execute("delete from {access.periods_for_staff(staff)}")
   _ = tx.insert_all(access.periods_for_staff(staff), new.periods)
+  departures.recheck_sprays(http.caller_of_staff(staff), edit tx)
 }
