@@ -157,5 +157,26 @@ pub Migrations is db.Schema {
         """,
     ),
     db.step("index_recent_sprays", "create index entry_by_weather on entry (size, weather, id)"),
+    // Applies departures.recheck_sprays, once, to the flights that were sprayed before it existed.
+    db.step(
+      "restart_unsuited_flights",
+      """
+        update departure set round = round + 1
+        where departs_at > now() and exists (
+          select 1 from entry spray, forecast_period
+          where spray.departure_id = departure.id and spray.round = departure.round
+            and not spray.is_void
+            and starts_at <= departure.departs_at and departure.departs_at < ends_at
+            and not exists (
+              select 1 from entry bad
+              where bad.departure_id = spray.departure_id and bad.round = spray.round
+                and bad.id >= spray.id and bad.is_out_of_range and not bad.is_void)
+            and not exists (
+              select 1 from band
+              where from_celsius <= celsius and celsius < below_celsius
+                and spray.mixture_parts * 100
+                  between min_percent * spray.mixture_whole and max_percent * spray.mixture_whole))
+        """,
+    ),
   ]
 }
