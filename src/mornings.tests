@@ -24,10 +24,12 @@ pub fn draw(seed: u64) -> Morning {
     }
   }
 
+  // A flight that was due at `dawn - 3h` is as overdue as one can be and still be planned.
+  shifts: List<Duration> = [0s, 0s, 0s, 0s, 0s, 0s, 1s, 1s, -2h, -3h, -12h]
   flights = List.filled_by(rng.below(30), id => Flight {
     id: 100 - id,
     size: pick(edit rng, AircraftSize.all),
-    departs_at: dawn + 5m * rng.between(-3, slots) + pick(edit rng, [0s, 0s, 0s, 1s, -24h / 2]),
+    departs_at: dawn + 5m * rng.between(-3, slots) + pick(edit rng, shifts),
     sprayed: pick(edit rng, [0, 0, 0, 1, 100_000, 250_000]),
   })
 

@@ -27,6 +27,9 @@ fn show_plan(_: SignedIn<Text>, request: http.Request, horizon: Horizon) -> Plan
   request.compute(() => situation.plan())
 }
 
+// A flight that's more overdue than this has probably left, and nobody closed it.
+const max_overdue = 3h
+
 data Situation {
   now: Moment,
   until: Moment,
@@ -77,14 +80,27 @@ fn Situation.plan(self) -> PlanView {
     }
   }
 
+  // A forgotten flight takes no fluid, and no other is treated as one.
+  claim every view in result.departures {
+    if view.departs_at + 3h < @now {
+      view.problem == "needs_new_time" and view.sprays.is_empty()
+    } else {
+      view.problem != "needs_new_time"
+    }
+  }
+
   var needs = List<Need>(), jobs = List<Job>()
   for position, departure in @departures {
     invariant needs.size == position
     invariant every i, need in needs {
       match need {
-        :unknown(listed, _) => listed == @departures[i]
+        :unknown(listed, _) | :forgotten(listed) => listed == @departures[i]
         :job(listed, job) => listed == @departures[i] and @suits(job, listed) and jobs.has(job)
       }
+    }
+
+    invariant every i, need in needs {
+      (need is :forgotten(_)) == (@departures[i].departs_at + max_overdue < @now)
     }
 
     invariant every job in jobs {
@@ -92,6 +108,11 @@ fn Situation.plan(self) -> PlanView {
     }
 
     invariant if @has_distinct_ids() { planner.has_one_job_each(jobs) }
+
+    if departure.departs_at < @now - max_overdue {
+      needs.push(:forgotten(departure))
+      continue
+    }
 
     job = @job_for(departure) catch unknown {
       needs.push(:unknown(departure, unknown))

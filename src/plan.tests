@@ -7,8 +7,8 @@ import ./fluid/tank { Tank }
 import ./mornings
 import ./plan_model { Morning, Shown, Vehicle }
 import ./scenes {
-  add_departure, add_filled_truck, add_truck, admin, band, period, set_forecast, set_table, spray,
-  today, with_storm,
+  add_departure, add_filled_truck, add_truck, admin, band, move_departure, period, set_forecast,
+  set_table, spray, today, with_frost, with_storm,
 }
 
 with scenarios
@@ -57,11 +57,12 @@ test "every waiting departure is covered, or has a reason" {
 test "an overdue flight goes by the weather that it will really leave in" {
   with_storm(() => {
     (mild, strong) = (add_filled_truck("A", 450, 550), add_filled_truck("B", 600, 400))
-    _ = add_departure("XY1", "08:00")
+    flight = add_departure("XY1", "08:00")
     expect current_plan().int_at("departures.0.sprays.0.truck_id") == mild
     expect current_plan().json_at("departures.0.sprays.0.is_late") == "true"
 
     wait(175m)
+    _ = move_departure(flight, "11:00")
     expect first_problem() == "ranges_conflict"
     wait(5m)
     expect current_plan().int_at("departures.0.sprays.0.truck_id") == strong
@@ -75,6 +76,27 @@ test "a late flight's mixture needn't suit the minutes before it's due" {
     wait(175m)
     expect current_plan().int_at("departures.0.sprays.0.truck_id") == strong
     expect current_plan().json_at("departures.0.sprays.0.is_late") == "true"
+  })
+}
+
+test "a flight that's more than three hours overdue takes no fluid, but can still be sprayed" {
+  with_frost(() => {
+    _ = admin().patch("/airport", `{"refill_bays":0}`)
+    truck = add_truck("A", 4000)
+    _ = admin().post("/trucks/{truck}/loads", `{"concentrate_liters":67.5,"water_liters":82.5}`)
+    (forgotten, _) = (add_departure("XY1", "05:55"), add_departure("XY2", "09:35"))
+    expect first_problem() == "needs_new_time"
+    expect current_plan().int_at("departures.1.sprays.size") == 1
+
+    _ = move_departure(forgotten, "06:05")
+    expect current_plan().int_at("departures.0.sprays.size") == 1
+    expect current_plan().text_at("departures.1.problem") == "no_fluid_in_time"
+
+    _ = set_forecast([])
+    expect move_departure(forgotten, "05:55").text_at("status") == "waiting"
+    expect first_problem() == "needs_new_time"
+    expect spray(truck, forgotten, 150).status() == 201
+    expect current_plan().int_at("departures.size") == 1
   })
 }
 
@@ -229,5 +251,5 @@ test "the drawn mornings reach every kind of answer" {
     }
   }
 
-  expect seen.size == 13 and seen.all((_, count) => count >= 5)
+  expect seen.size == 14 and seen.all((_, count) => count >= 5)
 }

@@ -95,10 +95,11 @@ pub data ShownTopUp {
 // ## What each flight needs
 
 data Need { opens: Moment, closes: Moment, amount: Int, least: Percent, most: Percent }
-type Problem = no_forecast | no_range | ranges_conflict
+type Problem = needs_new_time | no_forecast | no_range | ranges_conflict
 
 // Looks at the forecast for every minute in which the flight might leave.
 fn Morning.need_of(self, flight: Flight) -> Need {
+  if @now - flight.departs_at > 180m { fail Problem.needs_new_time }
   can_be_on_time = @now + 1m * @spray_minutes <= flight.departs_at
   closes = if can_be_on_time { flight.departs_at } else { @now + 1m * @window_minutes }
 

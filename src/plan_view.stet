@@ -11,7 +11,7 @@ import ./readiness { TopUpView }
 import ./trucks { Truck }
 
 // A waiting departure, with its job or the reason that it has none.
-pub type Need = job(Departure, Job) | unknown(Departure, Unknown)
+pub type Need = job(Departure, Job) | unknown(Departure, Unknown) | forgotten(Departure)
 
 pub type PlanView {
   as_of: Moment,
@@ -76,6 +76,7 @@ pub fn PlanView.new(
   sprays = sprays_by_departure(plan, names)
   views = needs.map(need => match need {
     :unknown(departure, unknown) => DepartureView(departure, unknown.name)
+    :forgotten(departure) => DepartureView(departure, "needs_new_time")
     :job(departure, job) => DepartureView {
       ..DepartureView(departure, plan.shortfalls.get(job.departure)?.name),
       liters: job.liters,
@@ -206,6 +207,8 @@ pub spec fn DepartureView.shows(self, need: Need, plan: Plan) -> Bool {
   match need {
     :unknown(departure, unknown) =>
       @is_about(departure) and @problem == unknown.name and @sprays.is_empty()
+    :forgotten(departure) =>
+      @is_about(departure) and @problem == "needs_new_time" and @sprays.is_empty()
     :job(departure, job) => @is_about(departure)
       and @problem == plan.shortfalls.get(job.departure)?.name
       and @liters == job.liters
