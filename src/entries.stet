@@ -113,11 +113,11 @@ pub fn record(
   truck: Truck,
   event: Event,
   spray: SprayDetails? = none,
+  ends_visit: Bool = false,
 ) -> Created<EntryView> {
   before = truck.tank
   after = before.after(event) catch refusal { fail explain(refusal) }
   changed = Truck { ..truck, tank: after }
-  ends_visit = event is :load(_, _)
   tx.save(
     access.trucks_for_crew(caller),
     truck,
@@ -164,7 +164,12 @@ fn explain(refusal: Refusal) -> error.Error {
   error.conflict(message, code: "{refusal}")
 }
 
-data NewLoad is Json { concentrate_liters: Volume = 0, water_liters: Volume = 0 }
+data NewLoad is Json {
+  concentrate_liters: Volume = 0,
+  water_liters: Volume = 0,
+  is_partial: Bool = false,  // More is to come, so the truck keeps its bay.
+}
+
 data NewDrain is Json { liters: Volume }
 data NewReading is Json { percent: Percent, liters: Volume? }
 
@@ -175,7 +180,8 @@ fn record_load(
   new: NewLoad,
 ) -> Created<EntryView> {
   truck = trucks.find(edit tx, id)
-  record(caller, edit tx, truck, :load(new.concentrate_liters, new.water_liters))
+  load = Event.load(new.concentrate_liters, new.water_liters)
+  record(caller, edit tx, truck, load, ends_visit: not new.is_partial)
 }
 
 fn record_drain(

@@ -39,7 +39,7 @@ fn Shift.new(seed: u64, sizes: [AircraftSize], weathers: [Weather]) -> Shift {
   for truck in 1..=truck_count {
     expect add_truck("T{truck}", capacity / 1000) == truck
     concentrate = if truck < truck_count { 7_000_000 } else { 3_000_000 }
-    shift.record(truck, :load(concentrate, 8_000_001))
+    shift.record(truck, :load(concentrate, 8_000_001, false))
   }
 
   for n in 0..3 {
@@ -59,7 +59,7 @@ fn Shift.step(edit self) {
   flight = @rng.below(@history.flights.size)
   match @rng.below(23) {
     0..=8 => @spray(truck, flight)
-    9 => @record(truck, :load(@draw_amount(), @draw_amount()))
+    9 => @record(truck, :load(@draw_amount(), @draw_amount(), @rng.below(2) == 0))
     10 => @record(truck, :drain(@draw_amount()))
     11 => {
       percent: Percent = Tenths.units(pick(edit @rng, [399, 450, 470, 500, 501]))
@@ -104,11 +104,12 @@ fn Shift.spray(edit self, truck: Int, flight: Size) {
 fn send(truck: Int, deed: Deed, seen: Weather?) -> Reply {
   body = json.object()
   (kind, filled) = match deed {
-    :load(concentrate, water) => (
+    :load(concentrate, water, is_partial) => (
       "loads",
       body
         .put("concentrate_liters", Liters.units(concentrate))
-        .put("water_liters", Liters.units(water)),
+        .put("water_liters", Liters.units(water))
+        .put("is_partial", is_partial),
     )
     :drain(amount) => ("drains", body.put("liters", Liters.units(amount)))
     :reading(percent, level) => (
@@ -137,7 +138,7 @@ fn Shift.record(edit self, truck: Int, deed: Deed, seen: Weather? = none) {
   expect reply.status() == if could_happen { 201 } else { 409 }
   if could_happen {
     @history.log.push(Record { id: reply.int_at("id"), truck, deed })
-    if deed is :load(_, _) { _ = @history.check_ins.swap_remove(truck) }
+    if deed is :load(_, _, false) { _ = @history.check_ins.swap_remove(truck) }
   }
 }
 

@@ -20,7 +20,12 @@ pub data Spray {
   fluid: Fluid,
 }
 
-pub type Deed = load(Int, Int) | drain(Int) | reading(Percent, Int?) | spray(Spray)
+pub type Deed =
+  | load(concentrate: Int, water: Int, is_partial: Bool)
+  | drain(Int)
+  | reading(Percent, Int?)
+  | spray(Spray)
+
 pub data Record { id: Int, truck: Int, deed: Deed, is_void: Bool = false }
 
 pub data Listing {
@@ -68,7 +73,7 @@ pub data Account {
 
 pub fn fluid_after(fluid: Fluid, deed: Deed) -> Fluid {
   match deed {
-    :load(concentrate, water) => fluid.mixed_with(concentrate, water, capacity)
+    :load(concentrate, water, _) => fluid.mixed_with(concentrate, water, capacity)
     :drain(amount) => fluid.without(amount)
     :spray(spray) => fluid.without(spray.amount)
     :reading(percent, level) => Fluid {
@@ -87,7 +92,7 @@ pub fn History.account_of(self, truck: Int) -> Account {
     gone = account.fluid.concentrate() - fluid.concentrate()
     account.fluid = fluid
     match record.deed {
-      :load(concentrate, _) => account.loaded += concentrate
+      :load(concentrate, _, _) => account.loaded += concentrate
       :drain(_) => account.drained += gone
       :spray(_) => account.sprayed += gone
       :reading(_, _) => account.corrections += gone

@@ -1,5 +1,5 @@
 // Crews check in at the refill station, so that the plan keeps a visit that's under way. Recording
-// the load ends the visit.
+// a load ends the visit, unless it's partial.
 import error
 import json { Json }
 import server/db { Tx }

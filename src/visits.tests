@@ -1,7 +1,9 @@
 import keys
 import tasks
 import server/scenarios { Reply, wait }
-import ./scenes { add_departure, add_truck, admin, load, minutes_of, with_frost, with_storm }
+import ./scenes {
+  add_departure, add_truck, add_truck_with, admin, load, minutes_of, with_frost, with_storm,
+}
 
 with scenarios
 with Keys, keys.KeyChecks = scenes.fake_keys()
@@ -85,5 +87,42 @@ test "a truck that's at the station when it closes isn't assigned until it check
 
     _ = admin().delete("/trucks/{truck}/visit")
     expect admin().get("/plan").int_at("covered") == 1
+  })
+}
+
+fn load_part(truck: Int, fluid: Str, liters: Str) -> Reply {
+  admin().post("/trucks/{truck}/loads", "\{\"{fluid}_liters\":{liters},\"is_partial\":true\}")
+}
+
+test "a partial load keeps the bay, and the plan shows what's left to load" {
+  with_frost(() => {
+    (first, second) = (add_truck("A", 4000), add_truck("B", 4000))
+    _ = (add_departure("XY1", "10:00"), arrive(first))
+    expect load_part(first, "concentrate", "1800").status() == 201
+    expect admin().get("/books").json_at("concentrate_liters.loaded") == "1800.000"
+    expect arrive(second).text_at("code") == "station_full"
+
+    shown = admin().get("/plan")
+    expect shown.int_at("visits.0.truck_id") == first
+    expect top_up_of(shown) == ["0.000", "0.000", "2200.000"]
+
+    expect admin().post("/trucks/{first}/loads", `{"water_liters":2200}`).status() == 201
+    expect arrive(second).status() == 204
+  })
+}
+
+test "a crew that loads what the plan shows, in either order, isn't told to drain any of it" {
+  with_frost(() => {
+    // This leaves part of a milliliter of concentrate.
+    truck = add_truck_with("A", 1000, 1100)
+    _ = (admin().post("/trucks/{truck}/drains", `{"liters":150}`), arrive(truck))
+    var left = top_up_of(admin().get("/plan"))
+
+    parts = [(1, "concentrate"), (2, "water")]
+    for (position, fluid) in each(parts, [parts[1], parts[0]]) {
+      expect load_part(truck, fluid, left[position]).status() == 201
+      left[position] = "0.000"
+      expect top_up_of(admin().get("/plan")) == left
+    }
   })
 }

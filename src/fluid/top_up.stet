@@ -40,6 +40,24 @@ pub fn calculate(tank: Tank, range: StrengthRange) -> TopUp {
   top_up
 }
 
+// What's left to do for a crew that's filling the tank to `target`. Once they've loaded all of the
+// concentrate it may be over by part of a milliliter, which filling the tank drops.
+pub fn rest_of(tank: Tank, target: Percent) -> TopUp {
+  claim result.fills(tank)
+
+  // If loading alone can finish the job, nothing is drained and just what's missing is loaded.
+  spec missing = tank.capacity.units * target.units / 1000 - tank.concentrate().units
+  claim if tank.room() > 0 and 0 <= missing <= tank.room().units {
+    result.drain == 0 and result.concentrate.units == missing
+  }
+
+  if tank.room() > 0 and tank.concentrate() == concentrate_when_full(tank, target) {
+    return TopUp { drain: 0, concentrate: 0, water: tank.room() }
+  }
+
+  calculate(tank, StrengthRange { min_percent: target, max_percent: target })
+}
+
 // The milliliters of concentrate in a full tank that's in the middle of the range.
 spec fn middle(tank: Tank, range: StrengthRange) -> Int {
   tank.capacity.units * (range.min_percent.units + range.max_percent.units) / 2000

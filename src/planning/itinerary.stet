@@ -49,6 +49,12 @@ pub type Tankful {
   claim if @visit is some(visit) { visit.span.ends_at == @ready_at }
   claim if @sprays.first() is some(first) { @ready_at <= first.span.starts_at }
 
+fn Tankful.new(visit: Visit?, tank: Tank, ready_at: Moment) -> Tankful {
+  proved require if visit is some(planned) { planned.span.ends_at == ready_at }
+
+  Tankful { visit, tank, sprays: [], ready_at, left: tank.volume }
+}
+
 // The truck comes to the station once `previous` is done, and this is the fluid that the top-up
 // makes of what it had left.
 spec fn Tankful.follows(self, previous: Tankful) -> Bool {
@@ -205,10 +211,7 @@ pub fn Itinerary.new(truck: Int, tank: Tank, now: Moment) -> Itinerary {
   claim result.start() == (truck, tank, now)
   claim result.sprays().is_empty() and result.visits().is_empty()
 
-  Itinerary {
-    truck,
-    current: Tankful { visit: none, tank, sprays: [], ready_at: now, left: tank.volume },
-  }
+  Itinerary { truck, current: Tankful(none, tank, now) }
 }
 
 // For a truck that's being filled to `target` already.
@@ -221,10 +224,13 @@ pub fn Itinerary.at_station(
   claim result.start() == (truck, on_arrival, span.starts_at)
   claim result.sprays().is_empty() and result.visits() == [span]
 
-  var planned = Itinerary(truck, on_arrival, span.starts_at)
-  planned.is_checked_in = true
-  planned.insert_visit(0, span, StrengthRange { min_percent: target, max_percent: target })
-  planned
+  amounts = top_up.rest_of(on_arrival, target)
+  Itinerary {
+    truck,
+    is_checked_in: true,
+    earlier: [Tankful(none, on_arrival, span.starts_at)],
+    current: Tankful(Visit { span, top_up: amounts }, amounts.applied_to(on_arrival), span.ends_at),
+  }
 }
 
 pub fn Itinerary.tankfuls(self) -> List<Tankful> {
