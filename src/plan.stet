@@ -204,7 +204,7 @@ fn Situation.job_for(self, departure: Departure) -> Job {
   // might leave at any time in that, so its mixture has to suit all of them.
   is_late = departure.departs_at < @now + length
   window = if is_late {
-    Span(@now, window_length)
+    Span { starts_at: @now, ends_at: @late_deadline() }
   } else {
     Span { starts_at: departure.departs_at - window_length, ends_at: departure.departs_at }
   }
@@ -216,6 +216,11 @@ fn Situation.job_for(self, departure: Departure) -> Job {
   expected = @consumption.liters_for(departure.size, conditions.weather)
   liters = liters_to_finish(expected, departure.sprayed_liters)
   Job { departure: departure.id.value, window, length, liters, range }
+}
+
+// A late flight's window ends here, which leaves time for a top-up and then a spray.
+fn Situation.late_deadline(self) -> Moment {
+  @now + 1m * max(@airport.window_minutes, @airport.refill_minutes + @airport.spray_minutes)
 }
 
 // A flight that has used up its estimate and still isn't finished is allowed as much again.
@@ -279,7 +284,8 @@ spec fn Situation.is_within_window(self, departs_at: Moment, from: Moment, until
   if @now + 1m * @airport.spray_minutes <= departs_at {
     departs_at - window <= from and until <= departs_at
   } else {
-    @now <= from and until <= @now + window
+    with_top_up = 1m * @airport.refill_minutes + 1m * @airport.spray_minutes
+    @now <= from and (until <= @now + window or until <= @now + with_top_up)
   }
 }
 

@@ -7,8 +7,8 @@ import ./fluid/tank { Tank }
 import ./mornings
 import ./plan_model { Morning, Shown, Vehicle }
 import ./scenes {
-  add_departure, add_filled_truck, add_truck, admin, band, move_departure, period, set_forecast,
-  set_table, spray, today, with_frost, with_storm,
+  add_departure, add_filled_truck, add_truck, admin, band, minutes_of, move_departure, period,
+  set_forecast, set_table, spray, today, with_frost, with_storm,
 }
 
 with scenarios
@@ -76,6 +76,16 @@ test "a late flight's mixture needn't suit the minutes before it's due" {
     wait(175m)
     expect current_plan().int_at("departures.0.sprays.0.truck_id") == strong
     expect current_plan().json_at("departures.0.sprays.0.is_late") == "true"
+  })
+}
+
+test "a late flight's window has time for a top-up, however long that takes" {
+  with_frost(() => {
+    _ = admin().patch("/airport", `{"refill_minutes":25}`)
+    _ = (add_truck("A", 4000), add_departure("XY1", "08:55"))
+    shown = current_plan()
+    expect minutes_of(shown, "visits.0") == (0, 25)
+    expect minutes_of(shown, "departures.0.sprays.0") == (25, 35)
   })
 }
 

@@ -101,7 +101,7 @@ type Problem = needs_new_time | no_forecast | no_range | ranges_conflict
 fn Morning.need_of(self, flight: Flight) -> Need {
   if @now - flight.departs_at > 180m { fail Problem.needs_new_time }
   can_be_on_time = @now + 1m * @spray_minutes <= flight.departs_at
-  closes = if can_be_on_time { flight.departs_at } else { @now + 1m * @window_minutes }
+  closes = if can_be_on_time { flight.departs_at } else { @now + 1m * @late_minutes() }
 
   var at = max(@now, flight.departs_at), least: Percent = 0, most: Percent = 100
   var estimate: Int? = none
@@ -119,8 +119,10 @@ fn Morning.need_of(self, flight: Flight) -> Need {
 
   whole = estimate else panic("the window doesn't close before the flight can leave")
   amount = if flight.sprayed < whole { whole - flight.sprayed } else { whole }
-  Need { opens: closes - 1m * @window_minutes, closes, amount, least, most }
+  Need { opens: max(@now, flight.departs_at - 1m * @window_minutes), closes, amount, least, most }
 }
+
+fn Morning.late_minutes(self) -> Int { max(@window_minutes, @refill_minutes + @spray_minutes) }
 
 // ## Judging
 
