@@ -8,7 +8,7 @@ import ./consumption { Consumption }
 import ./departures { Departure }
 import ./fluid/mixture { Liters, StrengthRange }
 import ./plan_view { DepartureView, Need, PlanView, SprayView }
-import ./planning/itinerary { Itinerary, Job }
+import ./planning/itinerary { Itinerary, Job, LateTerms }
 import ./planning/outlook { Outlook }
 import ./planning/planner
 import ./planning/station { Span, Station }
@@ -198,24 +198,36 @@ fn Situation.job_for(self, departure: Departure) -> Job {
   claim if succeeds { @suits(result, departure) }
 
   length = 1m * @airport.spray_minutes
-  window_length = 1m * @airport.window_minutes
-
-  // If it's too late to be on time, the flight gets a whole window from now. Once it's due, it
-  // might leave at any time in that, so its mixture has to suit all of them.
-  is_late = departure.departs_at < @now + length
+  due_at = departure.departs_at
+  is_late = due_at < @now + length
   window = if is_late {
-    Span { starts_at: @now, ends_at: @late_deadline() }
+    @late_window(due_at)
   } else {
-    Span { starts_at: departure.departs_at - window_length, ends_at: departure.departs_at }
+    Span { starts_at: due_at - 1m * @airport.window_minutes, ends_at: due_at }
   }
 
+  // Once a late flight is due, it might leave at any time in its window, so its mixture has to suit
+  // all of them.
   leaves_at = departure.leaves_at(@now)
   conditions = @outlook.conditions_at(leaves_at)
   range = @outlook.range_through(leaves_at, window.ends_at)
 
   expected = @consumption.liters_for(departure.size, conditions.weather)
   liters = liters_to_finish(expected, departure.sprayed_liters)
-  Job { departure: departure.id.value, window, length, liters, range }
+  second_chance = if is_late { none } else { @second_chance(due_at) }
+  Job { departure: departure.id.value, window, length, liters, range, second_chance }
+}
+
+// It's none if the flight isn't due soon enough, or no mixture would suit it as a late one.
+fn Situation.second_chance(self, due_at: Moment) -> LateTerms? {
+  if due_at > @late_deadline() { return none }
+  window = @late_window(due_at)
+  range = @outlook.range_through(due_at, window.ends_at) catch _ { return none }
+  LateTerms { window, range }
+}
+
+fn Situation.late_window(self, due_at: Moment) -> Span {
+  Span { starts_at: max(@now, due_at - 1m * @airport.window_minutes), ends_at: @late_deadline() }
 }
 
 // A late flight's window ends here, which leaves time for a top-up and then a spray.
@@ -281,12 +293,10 @@ spec fn Situation.is_in_time(self, view: DepartureView, spray: SprayView) -> Boo
 
 spec fn Situation.is_within_window(self, departs_at: Moment, from: Moment, until: Moment) -> Bool {
   window = 1m * @airport.window_minutes
-  if @now + 1m * @airport.spray_minutes <= departs_at {
-    departs_at - window <= from and until <= departs_at
-  } else {
-    with_top_up = 1m * @airport.refill_minutes + 1m * @airport.spray_minutes
-    @now <= from and (until <= @now + window or until <= @now + with_top_up)
-  }
+  with_top_up = 1m * @airport.refill_minutes + 1m * @airport.spray_minutes
+  is_on_time = @now + 1m * @airport.spray_minutes <= departs_at and until <= departs_at
+  is_late = @now <= from and max(departs_at, until) <= @now + max(window, with_top_up)
+  departs_at - window <= from and (is_on_time or is_late)
 }
 
 spec fn Situation.suits(self, job: Job, departure: Departure) -> Bool {

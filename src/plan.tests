@@ -20,6 +20,8 @@ fn first_problem() -> Text { current_plan().text_at("departures.0.problem") }
 
 test "an assignment ends when a reading, the forecast or the table puts the truck out of range" {
   with_storm(() => {
+    // With a bay, the truck would be remixed for a late spray.
+    _ = admin().patch("/airport", `{"refill_bays":0}`)
     truck = add_filled_truck("A", 450, 550)
     _ = add_departure("XY1", "09:25")
     expect current_plan().int_at("departures.0.sprays.0.truck_id") == truck
@@ -76,6 +78,35 @@ test "a late flight's mixture needn't suit the minutes before it's due" {
     wait(175m)
     expect current_plan().int_at("departures.0.sprays.0.truck_id") == strong
     expect current_plan().json_at("departures.0.sprays.0.is_late") == "true"
+  })
+}
+
+test "a flight that can't be sprayed in time is sprayed late, unless another needs the truck" {
+  with_frost(() => {
+    _ = (add_truck("A", 4000), add_departure("XY1", "09:25"))
+    (alone, first) = (current_plan(), "departures.0.sprays.0")
+    expect minutes_of(alone, "visits.0") == (0, 20) and minutes_of(alone, first) == (20, 30)
+    expect ["liters", "percent", "needs_top_up", "is_late"].map(
+      name => alone.json_at("{first}.{name}")
+    ) == ["150.000", "45.00", "true", "true"]
+
+    _ = add_departure("XY2", "09:35")
+    both = current_plan()
+    expect minutes_of(both, "visits.0") == (0, 20)
+    expect minutes_of(both, "departures.1.sprays.0") == (20, 30)
+    expect first_problem() == "no_fluid_in_time"
+  })
+}
+
+test "a second chance needs a mixture that suits the weather until its window closes" {
+  with_frost(() => {
+    _ = set_forecast([period("09:00", "09:28", -5), period("09:28", "12:00", -15)])
+    _ = (add_truck("A", 4000), add_departure("XY1", "09:25"))
+    expect first_problem() == "no_fluid_in_time"
+
+    _ = set_table([band(-10, 0, 40, 50), band(-25, -10, 48, 65)])
+    expect current_plan().json_at("departures.0.min_percent") == "48.0"
+    expect current_plan().json_at("departures.0.sprays.0.percent") == "49.00"
   })
 }
 
@@ -254,6 +285,7 @@ test "the drawn mornings reach every kind of answer" {
     shown = judged_plan(morning)
     if shown.visits.any(visit => visit.starts_at < morning.now) { seen.increment("checked in") }
     if shown.visits.any(visit => visit.top_up.drain_liters > 0) { seen.increment("drained") }
+    if morning.second_chances_in(shown).size > 0 { seen.increment("second chance") }
     for flight in shown.departures {
       seen.increment(flight.problem else "in {flight.sprays.size} sprays")
       if flight.sprays.any(each => each.is_late) { seen.increment("late") }
@@ -261,5 +293,5 @@ test "the drawn mornings reach every kind of answer" {
     }
   }
 
-  expect seen.size == 14 and seen.all((_, count) => count >= 5)
+  expect seen.size == 15 and seen.all((_, count) => count >= 5)
 }

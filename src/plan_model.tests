@@ -97,12 +97,23 @@ pub data ShownTopUp {
 data Need { opens: Moment, closes: Moment, amount: Int, least: Percent, most: Percent }
 type Problem = needs_new_time | no_forecast | no_range | ranges_conflict
 
-// Looks at the forecast for every minute in which the flight might leave.
 fn Morning.need_of(self, flight: Flight) -> Need {
   if @now - flight.departs_at > 180m { fail Problem.needs_new_time }
-  can_be_on_time = @now + 1m * @spray_minutes <= flight.departs_at
-  closes = if can_be_on_time { flight.departs_at } else { @now + 1m * @late_minutes() }
+  @need_until(flight, if @can_be_on_time(flight) { flight.departs_at } else { @late_end() })
+}
 
+fn Morning.can_be_on_time(self, flight: Flight) -> Bool {
+  @now + 1m * @spray_minutes <= flight.departs_at
+}
+
+// What it would need if it were planned as a late flight, where it has that second chance.
+fn Morning.late_need_of(self, flight: Flight) -> Need? {
+  if not @can_be_on_time(flight) or flight.departs_at > @late_end() { return none }
+  @need_until(flight, @late_end()) catch _ { return none }
+}
+
+// Looks at the forecast for every minute in which the flight might leave.
+fn Morning.need_until(self, flight: Flight, closes: Moment) -> Need {
   var at = max(@now, flight.departs_at), least: Percent = 0, most: Percent = 100
   var estimate: Int? = none
   while at <= closes {
@@ -122,7 +133,47 @@ fn Morning.need_of(self, flight: Flight) -> Need {
   Need { opens: max(@now, flight.departs_at - 1m * @window_minutes), closes, amount, least, most }
 }
 
-fn Morning.late_minutes(self) -> Int { max(@window_minutes, @refill_minutes + @spray_minutes) }
+fn Morning.late_end(self) -> Moment {
+  @now + 1m * max(@window_minutes, @refill_minutes + @spray_minutes)
+}
+
+// A truck takes its flights in order of urgency, and second chances after them all. So a second
+// chance shows in a spray that's late, or that its truck does out of turn.
+pub fn Morning.second_chances_in(self, shown: Shown) -> Set<Int> {
+  var turns = Map<Int, Int>(), taken = Set<Int>()
+  for turn, (flight, planned, _) in @queue(shown) {
+    turns[flight.id] = turn
+    if @can_be_on_time(flight) and planned.sprays.any(spray => spray.is_late) {
+      taken.add(flight.id)
+    }
+  }
+
+  for _ in @flights {
+    known = taken.size
+    for vehicle in @vehicles {
+      var last_turn = 0
+      for step in shown.steps_of(vehicle.id) {
+        :spray(_, flight) = step else continue
+        if turns[flight.id] < last_turn { taken.add(flight.id) }
+        last_turn = if taken.has(flight.id) { turns.size } else { turns[flight.id] }
+      }
+    }
+
+    if taken.size == known { break }
+  }
+
+  taken
+}
+
+// Flights take their turns by when their windows close.
+fn Morning.queue(self, shown: Shown) -> List<(Flight, ShownFlight, Need)> {
+  var queue = List<(Flight, ShownFlight, Need)>()
+  for i, flight in @flights {
+    queue.push((flight, shown.departures[i], @need_of(flight) catch _ { continue }))
+  }
+
+  queue.sorted_by(((_, _, need)) => need.closes)
+}
 
 // ## Judging
 
@@ -132,17 +183,25 @@ pub fn Morning.judge(self, reply: Str) -> Shown {
   expect shown.covered == shown.departures.count(each => not each.sprays.is_empty())
   expect shown.covered + shown.uncovered == @flights.size
 
-  for i, flight in @flights { @judge_flight(flight, shown.departures[i]) }
+  late = @second_chances_in(shown)
+  for i, flight in @flights {
+    @judge_flight(flight, shown.departures[i], late.has(flight.id))
+  }
+
   for vehicle in @vehicles { _ = @carry_out(vehicle, shown) }
   @judge_station(shown)
-  @judge_shortfalls(shown)
+  @judge_shortfalls(shown, late)
   shown
 }
 
-fn Morning.judge_flight(self, flight: Flight, shown: ShownFlight) {
-  need = @need_of(flight) catch problem {
+fn Morning.judge_flight(self, flight: Flight, shown: ShownFlight, is_second_chance: Bool) {
+  var need = @need_of(flight) catch problem {
     expect shown.problem == problem.name and shown.sprays.is_empty()
     return
+  }
+
+  if is_second_chance {
+    need = @late_need_of(flight) else panic("it has no second chance")
   }
 
   expect shown.liters?.units == need.amount
@@ -258,21 +317,24 @@ fn Morning.judge_station(self, shown: Shown) {
 
 // ## Whether a reason is true
 
-// Flights take their turns by when their windows close, and each is owed what the earlier ones
-// left.
-fn Morning.judge_shortfalls(self, shown: Shown) {
-  var queue = List<(ShownFlight, Need)>(), earlier = Set<Int>()
-  for i, flight in @flights {
-    queue.push((shown.departures[i], @need_of(flight) catch _ { continue }))
-  }
-
-  for (flight, need) in queue.sorted_by(((_, need)) => need.closes) {
-    if flight.problem is some(problem) { @judge_shortfall(problem, need, earlier, shown) }
-    earlier.add(flight.id)
+// Each flight is owed what the earlier ones left, so none is made late or left out for nothing.
+fn Morning.judge_shortfalls(self, shown: Shown, late: Set<Int>) {
+  var earlier = Set<Int>()
+  everyone = Set.of(@flights.map(flight => flight.id))
+  for (flight, planned, need) in @queue(shown) {
+    if late.has(flight.id) {
+      _ = @judge_shortfall(need, earlier, shown)
+    } else if planned.problem is some(problem) {
+      expect problem == @judge_shortfall(need, earlier, shown)
+      if @late_need_of(flight) is some(second) { _ = @judge_shortfall(second, everyone, shown) }
+    } else {
+      earlier.add(flight.id)
+    }
   }
 }
 
-fn Morning.judge_shortfall(self, problem: Str, need: Need, earlier: Set<Int>, shown: Shown) {
+// Expects that the trucks couldn't meet the need after the earlier flights, and returns why not.
+fn Morning.judge_shortfall(self, need: Need, earlier: Set<Int>, shown: Shown) -> Str {
   var has_time = false, on_hand = List<Int>()
   for vehicle in @vehicles {
     if not @can_use(vehicle) { continue }
@@ -284,8 +346,8 @@ fn Morning.judge_shortfall(self, problem: Str, need: Need, earlier: Set<Int>, sh
     if vehicle.capacity >= need.amount { expect not @has_time_to_fill(need, free_at, shown) }
   }
 
-  expect problem == if has_time { "no_fluid_in_time" } else { "no_truck_free" }
   expect on_hand.sorted().last_items(4).sum() < need.amount
+  if has_time { "no_fluid_in_time" } else { "no_truck_free" }
 }
 
 // When a truck is done with these flights, and what it has left. That's none if a top-up may have

@@ -5,8 +5,31 @@ import /src/fluid/top_up { TopUp }
 import ./station { Length, Span, Station }
 
 // The spraying that a departure still needs. It takes `length`, and has to be within `window`.
-pub data Job { departure: Int, window: Span, length: Length, liters: Liters, range: StrengthRange }
-  where liters > 0
+pub data Job {
+  departure: Int,
+  window: Span,
+  length: Length,
+  liters: Liters,
+  range: StrengthRange,
+  second_chance: LateTerms? = none,
+
+  // It has to come after a truck's other work, and leave that as it is.
+  is_second_chance: Bool = false,
+} where liters > 0
+
+// What a job has to keep to instead, if it can't be done in time.
+pub data LateTerms { window: Span, range: StrengthRange }
+
+pub fn Job.as_late(self) -> Job? {
+  late = try @second_chance
+  Job {
+    ..self,
+    window: late.window,
+    range: late.range,
+    second_chance: none,
+    is_second_chance: true,
+  }
+}
 
 // One truck's share of a job.
 pub data Spray { departure: Int, span: Span, liters: Volume, range: StrengthRange }
@@ -114,6 +137,9 @@ fn Tankful.find_stop(self, job: Job, station: Station, can_remix: Bool) -> Stop?
   if job.share(last_visit.ends_at, available) is some(share) {
     return Stop { place: :before(@sprays.size), range, share }
   }
+
+  // An earlier top-up would change the fluid of the sprays after it.
+  if job.is_second_chance { return none }
 
   for position, next in reverse @sprays {
     range = try range.shared_with(next.range)

@@ -9,8 +9,14 @@ const max_shares = 4
 
 pub type Shortfall = no_truck_free | no_fluid_in_time
 
-// `shortfalls` has the departure of each job that isn't covered.
-pub data Plan { itineraries: List<Itinerary>, shortfalls: Map<Int, Shortfall> }
+// `shortfalls` has the departure of each job that isn't covered, and `late` has that of each job
+// that took its second chance.
+pub data Plan { itineraries: List<Itinerary>, shortfalls: Map<Int, Shortfall>, late: Set<Int> }
+
+// Returns the job with the window and the range that its sprays keep to.
+pub fn Plan.as_planned(self, job: Job) -> Job {
+  if @late.has(job.departure) and job.as_late() is some(late) { late } else { job }
+}
 
 // The milliliters that these trucks spray on a departure.
 pub spec fn fluid_for(fleet: [Itinerary], departure: Int) -> Int {
@@ -102,11 +108,12 @@ pub fn make_plan(take fleet: List<Itinerary>, take station: Station, jobs: [Job]
     shortfalls[job.departure] = if has_time { :no_fluid_in_time } else { :no_truck_free }
   }
 
+  late = draft.give_second_chances(queue, edit shortfalls)
   prove every at: Moment { draft.station.trucks_at(at) <= draft.station.bay_count() } by {
     never_more_trucks_than_bays(draft.station, at)
   }
 
-  Plan { itineraries: draft.fleet, shortfalls }
+  Plan { itineraries: draft.fleet, shortfalls, late }
 }
 
 data Draft { fleet: List<Itinerary>, station: Station }
@@ -132,6 +139,24 @@ spec fn Draft.adds(self, before: Draft, job: Job, amount: Int) -> Bool {
       fluid_for(@fleet, departure)
         == fluid_for(before.fleet, departure) + if departure == job.departure { amount } else { 0 }
     }
+}
+
+// Tries again for the jobs that were left out, once every other has its sprays. Returns the
+// departures that it covers.
+fn Draft.give_second_chances(
+  edit self,
+  jobs: [Job],
+  edit shortfalls: Map<Int, Shortfall>,
+) -> Set<Int> {
+  queue = jobs.filter_map(job => if shortfalls.has(job.departure) { job.as_late() } else { none })
+  var late = Set<Int>()
+  for position, job in queue {
+    if not @cover(job, queue[position + 1..]) { continue }
+    _ = shortfalls.swap_remove(job.departure)
+    late.add(job.departure)
+  }
+
+  late
 }
 
 // Plans all of the job, or else none of it, since half a spray only wastes fluid.

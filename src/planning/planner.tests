@@ -1,6 +1,7 @@
 import random
-import /src/fluid/mixture { Liters, StrengthRange, Tenths }
+import /src/fluid/mixture { Liters, Mixture, StrengthRange, Tenths }
 import /src/fluid/tank { Tank }
+import ./itinerary { LateTerms }
 import ./station { Span }
 
 const mild = StrengthRange { min_percent: 40, max_percent: 50 }
@@ -15,16 +16,21 @@ fn filled(liters: Volume) -> Tank { Tank(1000).after(:reading(45, liters)) }
 data Flight { opens: Int, liters: Int, range: StrengthRange = mild }
 data Morning { tanks: List<Tank>, bays: Size, flights: List<Flight> }
 
-// Every plan that a test makes is carried out too.
-fn Morning.plan(self) -> Plan {
-  fleet = List.filled_by(@tanks.size, truck => Itinerary(truck, @tanks[truck], minute(0)))
-  jobs = List.filled_by(@flights.size, departure => {
+fn Morning.jobs(self) -> List<Job> {
+  List.filled_by(@flights.size, departure => {
     flight = @flights[departure]
     window = Span(minute(flight.opens), 30m)
     Job { departure, window, length: 10m, liters: Liters(flight.liters), range: flight.range }
   })
+}
 
-  plan = make_plan(fleet, Station(@bays, 20m), jobs)
+fn Morning.plan_for(self, jobs: [Job]) -> Plan {
+  fleet = List.filled_by(@tanks.size, truck => Itinerary(truck, @tanks[truck], minute(0)))
+  make_plan(fleet, Station(@bays, 20m), jobs)
+}
+
+fn Morning.plan(self) -> Plan {
+  plan = @plan_for(@jobs())
   @carry_out(plan)
   plan
 }
@@ -147,3 +153,30 @@ fn random_morning(seed: u64) -> Morning {
 }
 
 test "the plan for any morning can be carried out" (seed: u64) { _ = random_morning(seed).plan() }
+
+// Each spray, with its truck, its mixture and whether that needs a top-up.
+fn Plan.sprays_except(self, departures: Set<Int>) -> List<(Int, Spray, Mixture, Bool)> {
+  @itineraries.flat_map(planned => planned.tankfuls().flat_map(tankful => {
+    others = tankful.sprays.filter(spray => not departures.has(spray.departure))
+    others.map(spray => (planned.truck, spray, tankful.tank.mixture, tankful.visit is not none))
+  }))
+}
+
+test "second chances change no other flight's sprays, and no problem that they don't solve" (
+  seed: u64,
+) {
+  morning = random_morning(seed)
+  jobs = morning.jobs().map(job => {
+    Job {
+      ..job,
+      second_chance: LateTerms { window: Span(job.window.starts_at, 50m), range: job.range },
+    }
+  })
+
+  (without, plan) = (morning.plan(), morning.plan_for(jobs))
+  expect plan.sprays_except(plan.late) == without.sprays_except(Set())
+  expect without.shortfalls.size == plan.shortfalls.size + plan.late.size
+  expect without.shortfalls.all(
+    (departure, problem) => plan.late.has(departure) or plan.shortfalls.get(departure) == problem
+  )
+}
