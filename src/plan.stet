@@ -300,6 +300,11 @@ spec fn Situation.is_within_window(self, departs_at: Moment, from: Moment, until
 }
 
 spec fn Situation.suits(self, job: Job, departure: Departure) -> Bool {
+  @terms_suit(job, departure)
+    and if job.as_late() is some(second) { @terms_suit(second, departure) }
+}
+
+spec fn Situation.terms_suit(self, job: Job, departure: Departure) -> Bool {
   job.departure == departure.id.value
     and job.length == 1m * @airport.spray_minutes
     and @is_within_window(departure.departs_at, job.window.starts_at, job.window.ends_at)

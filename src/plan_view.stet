@@ -6,7 +6,7 @@ import ./departures { Departure }
 import ./fluid/mixture { Liters, Percent, ShownPercent }
 import ./planning/itinerary { Itinerary, Job, Spray, Tankful }
 import ./planning/outlook { Unknown }
-import ./planning/planner { Plan, fluid_for, trucks_at_station }
+import ./planning/planner { Plan, as_planned, fluid_for, trucks_at_station }
 import ./readiness { TopUpView }
 import ./trucks { Truck }
 
@@ -80,8 +80,8 @@ pub fn PlanView.new(
     :job(departure, job) => DepartureView {
       ..DepartureView(departure, plan.shortfalls.get(job.departure)?.name),
       liters: job.liters,
-      min_percent: plan.as_planned(job).range.min_percent,
-      max_percent: plan.as_planned(job).range.max_percent,
+      min_percent: as_planned(job, plan.late).range.min_percent,
+      max_percent: as_planned(job, plan.late).range.max_percent,
       sprays: in_order(sprays.get(job.departure) else [], departure),
     }
   })
@@ -212,8 +212,8 @@ pub spec fn DepartureView.shows(self, need: Need, plan: Plan) -> Bool {
     :job(departure, job) => @is_about(departure)
       and @problem == plan.shortfalls.get(job.departure)?.name
       and @liters == job.liters
-      and @min_percent == plan.as_planned(job).range.min_percent
-      and @max_percent == plan.as_planned(job).range.max_percent
+      and @min_percent == as_planned(job, plan.late).range.min_percent
+      and @max_percent == as_planned(job, plan.late).range.max_percent
       and total(@sprays) == fluid_for(plan.itineraries, job.departure)
       and every spray in @sprays {
         spray.is_in(plan, job.departure) and spray.is_late == (spray.ends_at > @departs_at)

@@ -14,8 +14,8 @@ pub type Shortfall = no_truck_free | no_fluid_in_time
 pub data Plan { itineraries: List<Itinerary>, shortfalls: Map<Int, Shortfall>, late: Set<Int> }
 
 // Returns the job with the window and the range that its sprays keep to.
-pub fn Plan.as_planned(self, job: Job) -> Job {
-  if @late.has(job.departure) and job.as_late() is some(late) { late } else { job }
+pub fn as_planned(job: Job, late: Set<Int>) -> Job {
+  if late.has(job.departure) and job.as_late() is some(second) { second } else { job }
 }
 
 // The milliliters that these trucks spray on a departure.
@@ -39,6 +39,30 @@ pub spec fn has_one_job_each(jobs: [Job]) -> Bool {
   }
 }
 
+// Every spray keeps to a job. If each departure has one job, that's on the terms that `late` says.
+pub spec fn keeps_to_jobs(fleet: [Itinerary], jobs: [Job], late: Set<Int>) -> Bool {
+  every truck in fleet {
+    every spray in truck.sprays() {
+      any job in jobs {
+        spray.keeps_to(as_planned(job, late))
+          or (spray.keeps_to(job) and not has_one_job_each(jobs))
+      }
+    }
+  }
+}
+
+// A job gets all of its fluid, or else none and a reason.
+spec fn is_all_or_nothing(
+  fleet: [Itinerary],
+  jobs: [Job],
+  shortfalls: Map<Int, Shortfall>,
+) -> Bool {
+  every job in jobs {
+    fluid_for(fleet, job.departure)
+      == if shortfalls.has(job.departure) { 0 } else { job.liters.units }
+  }
+}
+
 pub fn make_plan(take fleet: List<Itinerary>, take station: Station, jobs: [Job]) -> Plan {
   proved require is_booked(fleet, station)
   proved require every truck in fleet { truck.sprays().is_empty() }
@@ -46,16 +70,9 @@ pub fn make_plan(take fleet: List<Itinerary>, take station: Station, jobs: [Job]
   claim result.itineraries.size == (old fleet).size
   claim every i, truck in result.itineraries { truck.start() == (old fleet)[i].start() }
 
-  claim every truck in result.itineraries {
-    every spray in truck.sprays() { jobs.any(job => spray.keeps_to(job)) }
-  }
-
-  // A job gets all of its fluid, or else none and a reason.
+  claim keeps_to_jobs(result.itineraries, jobs, result.late)
   claim if has_one_job_each(jobs) {
-    every job in jobs {
-      fluid_for(result.itineraries, job.departure)
-        == if result.shortfalls.has(job.departure) { 0 } else { job.liters.units }
-    }
+    is_all_or_nothing(result.itineraries, jobs, result.shortfalls)
   }
 
   claim if has_one_job_each(jobs) {
@@ -148,15 +165,46 @@ fn Draft.give_second_chances(
   jobs: [Job],
   edit shortfalls: Map<Int, Shortfall>,
 ) -> Set<Int> {
-  queue = jobs.filter_map(job => if shortfalls.has(job.departure) { job.as_late() } else { none })
+  proved require keeps_to_jobs(@fleet, jobs, Set())
+  proved require if has_one_job_each(jobs) { is_all_or_nothing(@fleet, jobs, shortfalls) }
+
+  claim @continues(old self) and keeps_to_jobs(@fleet, jobs, result)
+  claim if has_one_job_each(jobs) { is_all_or_nothing(@fleet, jobs, shortfalls) }
+
+  // A problem is either solved or left as it was.
+  claim every departure: Int {
+    shortfalls.get(departure)
+      == if result.has(departure) { none } else { (old shortfalls).get(departure) }
+  }
+
   var late = Set<Int>()
-  for position, job in queue {
-    if not @cover(job, queue[position + 1..]) { continue }
+  for job in jobs {
+    invariant @continues(old self) and keeps_to_jobs(@fleet, jobs, late)
+    invariant if has_one_job_each(jobs) { is_all_or_nothing(@fleet, jobs, shortfalls) }
+    invariant every departure: Int {
+      shortfalls.get(departure)
+        == if late.has(departure) { none } else { (old shortfalls).get(departure) }
+    }
+
+    if not shortfalls.has(job.departure) { continue }
+    second = job.as_late() else continue
+    proof no_fluid_means_no_sprays(@fleet, job.departure)
+
+    // These windows all close together, so a mixture for this job suits the later ones too.
+    if not @cover(second, upcoming: []) { continue }
     _ = shortfalls.swap_remove(job.departure)
     late.add(job.departure)
   }
 
   late
+}
+
+proof fn no_fluid_means_no_sprays(fleet: [Itinerary], departure: Int) {
+  claim if fluid_for(fleet, departure) == 0 {
+    every truck in fleet {
+      every spray in truck.sprays() { spray.departure != departure or spray.liters == 0 }
+    }
+  }
 }
 
 // Plans all of the job, or else none of it, since half a spray only wastes fluid.

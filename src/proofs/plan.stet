@@ -30,10 +30,8 @@ proof fn shown_sprays_keep_to_jobs(
     if need is :job(departure, job) { situation.suits(job, departure) and jobs.has(job) }
   }
 
-  require every planned in plan.itineraries {
-    situation.has_truck_for(planned)
-      and every spray in planned.sprays() { jobs.any(job => spray.keeps_to(job)) }
-  }
+  require every planned in plan.itineraries { situation.has_truck_for(planned) }
+  require planner.keeps_to_jobs(plan.itineraries, jobs, plan.late)
 
   claim if planner.has_one_job_each(jobs) {
     every view in views {
@@ -46,7 +44,14 @@ proof fn shown_sprays_keep_to_jobs(
     every spray in view.sprays { situation.accepts(view, spray) and spray.liters > 0 }
   } by {
     if needs[i] is :job(departure, job) {
-      shown_spray_keeps_to_job(situation, plan, departure, job, view, spray)
+      shown_spray_keeps_to_job(
+        situation,
+        plan,
+        departure,
+        planner.as_planned(job, plan.late),
+        view,
+        spray,
+      )
     }
   }
 }
@@ -59,7 +64,7 @@ proof fn shown_spray_keeps_to_job(
   view: DepartureView,
   shown: SprayView,
 ) {
-  require situation.suits(job, departure) and view.is_about(departure)
+  require situation.terms_suit(job, departure) and view.is_about(departure)
   require view.min_percent == job.range.min_percent and view.max_percent == job.range.max_percent
   require shown.is_in(plan, job.departure)
   require every planned in plan.itineraries {
