@@ -86,6 +86,13 @@ spec fn Tankful.follows(self, previous: Tankful) -> Bool {
     and visit.top_up.makes(@tank, previous.tank, previous.left)
 }
 
+spec fn Tankful.only_adds_to(self, before: Tankful) -> Bool {
+  @visit == before.visit
+    and @tank == before.tank
+    and before.sprays.size <= @sprays.size
+    and every i, spray in before.sprays { @sprays[i] == spray }
+}
+
 // When the truck has finished all that comes before the spray at `position`.
 fn Tankful.free_before(self, position: Size) -> Moment {
   if position == 0 { @ready_at } else { @sprays[position - 1].span.ends_at }
@@ -129,6 +136,8 @@ fn Tankful.find_stop(self, job: Job, station: Station, can_remix: Bool) -> Stop?
       :same_visit => can_remix and @sprays.all(spray => spray.range.includes(stop.range))
     }
   }
+
+  claim if job.is_second_chance and result is some(stop) { stop.place == :before(@sprays.size) }
 
   var range = job.range, available: Volume = @tank.capacity
   if job.share(@free_at(), available) is none { return none }
@@ -231,6 +240,12 @@ pub spec fn Itinerary.start(self) -> (Int, Tank, Moment) {
   (@truck, @all()[0].tank, @all()[0].ready_at)
 }
 
+// The visits and sprays of `before` are all still there, with the same fluid.
+pub spec fn Itinerary.only_adds_to(self, before: Itinerary) -> Bool {
+  before.all().size <= @all().size
+    and every i, tankful in before.all() { @all()[i].only_adds_to(tankful) }
+}
+
 pub spec fn Itinerary.free_at(self) -> Moment { @current.free_at() }
 
 pub fn Itinerary.new(truck: Int, tank: Tank, now: Moment) -> Itinerary {
@@ -293,7 +308,7 @@ pub fn Itinerary.take_share(edit self, job: Job) -> Spray? {
   }
 
   claim @start() == (old self).start() and @visits() == (old self).visits()
-  claim @free_at() >= (old self).free_at()
+  claim @free_at() >= (old self).free_at() and @only_adds_to(old self)
 
   @current.take_share(job)
 }
@@ -313,6 +328,7 @@ pub fn Itinerary.offer_with_stop(self, job: Job, station: Station) -> Spray? {
 pub fn Itinerary.add_stop(edit self, job: Job, upcoming: [Job], edit station: Station) {
   claim @start() == (old self).start() and @sprays() == (old self).sprays()
   claim @free_at() >= (old self).free_at()
+  claim if job.is_second_chance { @only_adds_to(old self) }
 
   // The truck and the calendar gain the same visit, if any.
   claim every at: Moment {
@@ -352,6 +368,7 @@ fn Itinerary.insert_visit(edit self, position: Size, span: Span, range: Strength
   proved require @current.has_break_for(position, span, range)
   claim @start() == (old self).start() and @sprays() == (old self).sprays()
   claim @visits() == (old self).visits() + [span] and @free_at() >= (old self).free_at()
+  claim if position == (old self).current.sprays.size { @only_adds_to(old self) }
 
   next = @current.split(position, span, range)
   @earlier.push(replace(edit @current, next))

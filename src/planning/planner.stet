@@ -146,6 +146,11 @@ spec fn Draft.continues(self, before: Draft) -> Bool {
     }
 }
 
+spec fn Draft.only_adds_to(self, before: Draft) -> Bool {
+  @fleet.size == before.fleet.size
+    and every i, truck in @fleet { truck.only_adds_to(before.fleet[i]) }
+}
+
 // Any sprays that it has added are for this job, and come to this many milliliters.
 spec fn Draft.adds(self, before: Draft, job: Job, amount: Int) -> Bool {
   @fleet.size == before.fleet.size
@@ -171,6 +176,9 @@ fn Draft.give_second_chances(
   claim @continues(old self) and keeps_to_jobs(@fleet, jobs, result)
   claim if has_one_job_each(jobs) { is_all_or_nothing(@fleet, jobs, shortfalls) }
 
+  // No other flight's sprays change, and no visit does.
+  claim @only_adds_to(old self)
+
   // A problem is either solved or left as it was.
   claim every departure: Int {
     shortfalls.get(departure)
@@ -180,6 +188,7 @@ fn Draft.give_second_chances(
   var late = Set<Int>()
   for job in jobs {
     invariant @continues(old self) and keeps_to_jobs(@fleet, jobs, late)
+    invariant @only_adds_to(old self)
     invariant if has_one_job_each(jobs) { is_all_or_nothing(@fleet, jobs, shortfalls) }
     invariant every departure: Int {
       shortfalls.get(departure)
@@ -211,6 +220,7 @@ proof fn no_fluid_means_no_sprays(fleet: [Itinerary], departure: Int) {
 fn Draft.cover(edit self, job: Job, upcoming: [Job]) -> Bool {
   claim @continues(old self)
   claim if result { @adds(old self, job, job.liters.units) } else { self == old self }
+  claim if job.is_second_chance { @only_adds_to(old self) }
 
   // It's never left out if one truck could do all of it with the fluid that it has.
   claim result or not (old @fleet).any(truck => truck.could_do(job))
@@ -219,6 +229,7 @@ fn Draft.cover(edit self, job: Job, upcoming: [Job]) -> Bool {
   for round in 0..max_shares {
     invariant rest == Job { ..job, liters: rest.liters }
     invariant @continues(old self) and @adds(old self, job, job.liters.units - rest.liters.units)
+    invariant if job.is_second_chance { @only_adds_to(old self) }
     invariant if checkpoint is some(before) {
       before == old self
     } else {
@@ -273,6 +284,7 @@ fn Draft.best_offer(self, job: Job) -> Offer? {
 
 fn Draft.accept(edit self, offer: Offer, job: Job, upcoming: [Job]) {
   claim @continues(old self) and @adds(old self, job, offer.share.liters.units)
+  claim if job.is_second_chance { @only_adds_to(old self) }
 
   edit truck = @fleet[offer.truck]
   if offer.needs_stop { truck.add_stop(job, upcoming, edit @station) }
