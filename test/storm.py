@@ -107,6 +107,29 @@ def spray_what_is_ready(plan):
     return [entry for entries in at_once(work, by_truck) for entry in entries]
 
 
+def change_table_while_crews_spray(departures):
+    """Whichever is saved first, no flight is left sprayed with a mixture that's now ruled out."""
+    def table(min_percent):
+        band = {"from_celsius": -50, "below_celsius": 5, "min_percent": min_percent, "max_percent": 100}
+        call("PUT", "/temperature-table", {"bands": [band]})
+
+    def spray(departure):
+        call("POST", f"/trucks/{fleet[departure % len(fleet)]}/sprays",
+             {"departure_id": departure, "liters": 0.001})
+
+    table(0)
+    fleet = [truck["id"] for truck in call("GET", "/trucks")["items"] if truck["tank"]["liters"] >= 1]
+    with ThreadPoolExecutor(CREWS) as crews:
+        sprays = [crews.submit(spray, departure) for departure in departures]
+        sprays[len(sprays) // 2].result()
+        started = time.monotonic()
+        table(99)
+        print(f"changed the table in {time.monotonic() - started:.2f} s")
+        for each in sprays:
+            each.result()
+    assert call("GET", "/departures?status=sprayed")["items"] == []
+
+
 def run_storm():
     set_weather()
     call("PATCH", "/airport", {"refill_bays": BAYS})
@@ -123,6 +146,8 @@ def run_storm():
     books = call("GET", "/books")["concentrate_liters"]
     assert books["sprayed"] == sum(entry["concentrate_liters"] for entry in entries)
     assert books.pop("loaded") == sum(books.values()) == 20 * sum(range(TRUCKS))
+
+    change_table_while_crews_spray([departure["id"] for departure in plan["departures"][::2]])
 
 
 with subprocess.Popen([os.environ["PROGRAM"]], env={**os.environ, "ADMIN_TOKEN": TOKEN}) as server:
