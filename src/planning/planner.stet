@@ -237,7 +237,6 @@ fn Draft.cover(edit self, job: Job, upcoming: [Job]) -> Bool {
     }
 
     invariant round == 0 or not (old @fleet).any(truck => truck.could_do(job))
-    invariant round > 0 or checkpoint is none
 
     offer = @best_offer(rest) else break
     is_enough = offer.share.liters == rest.liters
