@@ -44,6 +44,9 @@ pub fn calculate(tank: Tank, range: StrengthRange) -> TopUp {
 // concentrate it may be over by part of a milliliter, which filling the tank drops.
 pub fn rest_of(tank: Tank, target: Percent) -> TopUp {
   claim result.fills(tank)
+  claim StrengthRange { min_percent: target, max_percent: target }.admits(
+    result.applied_to(tank).mixture
+  )
 
   // If loading alone can finish the job, nothing is drained and just what's missing is loaded.
   spec missing = tank.capacity.units * target.units / 1000 - tank.concentrate().units
