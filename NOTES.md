@@ -33,7 +33,7 @@ None.
 - The count of planes pools the in-range fluid of the trucks in service, for each size by itself. It ignores time and top-ups.
 - A plan is made afresh for each request, for the next 24 hours unless `until` says otherwise. It doesn't know of a spray until that's recorded.
 - The plan is greedy, so it can miss one that a person would see. The most urgent departure, whose window closes soonest, is planned first. It may be shared among up to four sprays, and gets none unless they cover it.
-- A truck takes its flights in order of urgency, so it doesn't spray a later one while it waits for a bay. `no_truck_free` means that no truck has time for a flight after its more urgent ones, and `no_fluid_in_time` that one has the time, but the fluid falls short.
+- Apart from second chances, a truck takes its flights in order of urgency, so it doesn't spray a later one while it waits for a bay. `no_truck_free` means that no truck has time for a flight after its more urgent ones, and `no_fluid_in_time` that one has the time, but the fluid falls short.
 - A flight that's overdue, or due in less than `spray_minutes`, is late. Its window runs from now for `window_minutes`, or for `refill_minutes` plus `spray_minutes` if that's longer. Its mixture has to suit every moment of that from its departure time on, but not the minutes before. If none does, that's `ranges_conflict`, and it needs a new departure time.
 - A flight that's due within that window, and would get `no_fluid_in_time` or `no_truck_free`, has a second chance as a late one. It goes after a truck's other planned work, with a top-up if a bay is still free, so it never changes another flight's sprays or moves a visit. If it fails, the problem stays. No spray starts more than `window_minutes` before its departure.
 - An overdue flight stays in the plan until it's sprayed or canceled. Once it's more than three hours overdue, it has no sprays and the problem `needs_new_time`, ahead of any other. It's still `waiting`, and crews can still record sprays on it.

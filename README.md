@@ -36,12 +36,12 @@ Anyone with a token may read. Liters have up to three decimal places, and percen
 
 | Crews and dispatchers send | With |
 |-|-|
-| `POST /trucks/:id/loads` | `concentrate_liters`, `water_liters` or both |
+| `POST /trucks/:id/loads` | `concentrate_liters`, `water_liters` or both. Add `is_partial` if there's more to come |
 | `POST /trucks/:id/sprays` | `departure_id` and `liters`. Add `is_partial` if the aircraft isn't finished, and `weather` if it isn't as forecast |
 | `POST /trucks/:id/drains` | `liters` |
 | `POST /trucks/:id/readings` | `percent`, and `liters` if the level was read too |
 | `POST /entries/:id/void` | Nothing. It undoes a truck's latest entry |
-| `PUT /trucks/:id/visit` | `target_percent`, as a visit to the station begins. The next load ends it, or a `DELETE` |
+| `PUT /trucks/:id/visit` | `target_percent`, as a visit to the station begins. The next load that isn't partial ends it, or a `DELETE` |
 
 | Only dispatchers send | With |
 |-|-|
@@ -55,7 +55,7 @@ Anyone with a token may read. Liters have up to three decimal places, and percen
 | `PUT /forecast` | `periods`, as above. The `weather` is `frost`, `light_snow`, `moderate_snow`, `heavy_snow` or `freezing_rain` |
 | `PATCH /airport` | `refill_bays` (at first 1), `refill_minutes` (20, with the drive), `spray_minutes` (10) or `window_minutes` (30), which is how long before a departure spraying may start |
 
-In a plan, a spray with `needs_top_up` has to wait for its truck's visit, and one with `is_late` ends after the departure time. A departure with no sprays has a `problem`: `no_forecast`, `no_range`, `ranges_conflict`, `no_truck_free` or `no_fluid_in_time`. NOTES.md has the finer rules.
+In a plan, a spray with `needs_top_up` has to wait for its truck's visit, and one with `is_late` ends after the departure time. A departure with no sprays has a `problem`: `needs_new_time` if it's more than three hours overdue, `no_forecast`, `no_range`, `ranges_conflict`, `no_truck_free` or `no_fluid_in_time`. A flight that's still to come is waiting again if a new time, forecast or table rules out what it was sprayed with. NOTES.md has the finer rules.
 
 ## How sure it is
 **Proved,** for every calculation that finishes.
@@ -65,12 +65,18 @@ Of the tanks:
 - Concentrate loaded equals what was sprayed, drained and remains, plus corrections, for each truck and for the fleet. Each entry is booked as its own kind, and a reading sets the strength to what was read.
 - A load's rounding never takes a mixture out of a range that it's really in.
 - A top-up fills the tank exactly, with a mixture that's in range and as near to the middle as it can be. It drains only if no load would reach the range, and then just enough to reach the middle.
+- What's left for a checked-in crew to do fills the tank to their target, and has no drain if loading alone would do.
+
+Of judging a spray:
+- Where there's a forecast temperature, a mixture passes just if the table has a band for it that allows the mixture.
 
 Of what `GET /plan` shows:
 - Each spray is by a truck that's in service, with a mixture that the table allows for the forecast temperature when the flight is due. For a late flight, it also suits every later moment until the spray ends. The mixture is the one on board, or what the planned top-ups make of it.
-- Every waiting departure is listed. It has either a problem and no sprays, or sprays within its window that add up to the liters shown for it.
+- Every waiting departure is listed. It has either a problem and no sprays, or sprays within its window that add up to the liters shown for it. That's a late flight's window only if it's due before that ends, and no spray starts more than `window_minutes` before its departure.
+- A flight gets `needs_new_time`, and no sprays, just when it's more than three hours overdue.
+- The step that gives second chances changes no other flight's sprays and no visit, and leaves a problem as it was unless it solves it.
 - A truck's sprays and visits take their full time and never overlap, and it never sprays more than it will have.
-- No more of the plan's visits are under way at once than the station has bays.
+- No more of the plan's visits are under way at once than the station has bays with no broken truck in them.
 - `no_truck_free` is only given if no truck has time for the flight after its last planned spray or visit. A truck may still be idle before that, as when it waits for a bay.
 
 **Where the proofs stop.** They start from the rows that were read, and end before the reply is turned into JSON. They rely on the database to keep ids unique, and to have one temperature for a moment and one range for a temperature. They show that a plan is safe, and not that it covers as many flights as it could.
@@ -79,13 +85,14 @@ Of what `GET /plan` shows:
 
 **Only tested:**
 - Reading and saving rows, and the JSON. That includes finding the waiting departures, and the range for one truck's top-up.
-- Voiding an entry, flagging a recorded spray as out of range, what's learned, and the count of planes.
-- That a flight is covered when the trucks have the fluid and the time, and that no visit is wasted.
+- Voiding an entry, saving a spray's flag, partial loads, what's learned, and the count of planes.
+- That a flight starts again when its spray no longer suits the weather, even in a race or after an upgrade.
+- That a flight is covered when the trucks have the fluid and the time, if need be by its second chance, that none is made late for nothing, and that no visit is wasted.
 - How many liters a flight needs, that its range is no narrower than it has to be, and that its other problems are the right ones.
-- That nothing new is planned in the past, and the visits of trucks that are checked in, including a broken one that takes up a bay.
+- That nothing new is planned in the past, and the visits of trucks that are checked in.
 - Who may call what, and races, retries and crashes.
 
-Two models share no logic with the service. src/plan_model.tests carries out the plans for drawn mornings, and checks their reasons. src/history_model.tests replays drawn histories of sprays, voids, resprays and changes, for comparison with the server's answers. test/storm.py runs the built server with 100 trucks and 2,000 departures.
+Two models share no logic with the service. src/plan_model.tests carries out the plans for drawn mornings, and checks their reasons. src/history_model.tests replays drawn histories of sprays, voids, resprays and changes, for comparison with the server's answers. test/storm.py runs the built server with 100 trucks and 2,000 departures, and changes the table while crews spray.
 
 The planner is greedy, so when fluid or trucks are short it can leave out a departure that a cleverer plan would cover. REVIEWS.md has examples.
 
