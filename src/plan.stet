@@ -8,10 +8,11 @@ import ./consumption { Consumption }
 import ./departures { Departure }
 import ./fluid/mixture { Liters, StrengthRange }
 import ./plan_view { DepartureView, Need, PlanView, SprayView }
+import ./planning/calendar { Span }
 import ./planning/itinerary { Itinerary, Job, LateTerms }
 import ./planning/outlook { Outlook }
 import ./planning/planner
-import ./planning/station { Span, Station }
+import ./planning/station { Station }
 import ./trucks { Truck }
 import ./weather
 

@@ -2,7 +2,8 @@
 import /src/fluid/mixture { Liters, Percent, StrengthRange, Volume }
 import /src/fluid/tank { Tank }
 import /src/fluid/top_up { TopUp }
-import ./station { Length, Span, Station }
+import ./calendar { Length, Span }
+import ./station { Station }
 
 // The spraying that a departure still needs. It takes `length`, and has to be within `window`.
 pub data Job {

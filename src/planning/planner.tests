@@ -2,7 +2,7 @@ import random
 import /src/fluid/mixture { Liters, Mixture, StrengthRange, Tenths }
 import /src/fluid/tank { Tank }
 import ./itinerary { LateTerms }
-import ./station { Span }
+import ./calendar { Span }
 
 const mild = StrengthRange { min_percent: 40, max_percent: 50 }
 const cool = StrengthRange { min_percent: 48, max_percent: 55 }

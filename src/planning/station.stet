@@ -1,72 +1,23 @@
 // The refill station's calendar.
+import ./calendar { Calendar, Length, Span }
 
-// It includes its start, but not its end.
-pub data Span { starts_at: Moment, ends_at: Moment } where starts_at <= ends_at
-
-pub type Length = Duration where it > 0s
-
-pub fn Span.new(starts_at: Moment, length: Length) -> Span {
-  Span { starts_at, ends_at: starts_at + length }
-}
-
-pub spec fn Span.covers(self, at: Moment) -> Bool { @starts_at <= at < @ends_at }
-
-pub spec fn Span.lasts(self, length: Length) -> Bool { @ends_at == @starts_at + length }
-
-type Bay { visits: List<Span> = [] }
-  // Its visits are in order, and no two overlap.
-  claim every later in 0..@visits.size {
-    every earlier in 0..later { @visits[earlier].ends_at <= @visits[later].starts_at }
-  }
-
-// A free span, and where it would go among a bay's visits.
-data Opening { span: Span, position: Size }
-
-fn Bay.first_opening(self, from: Moment, length: Length) -> Opening {
-  claim result.span.starts_at >= from and result.span.lasts(length)
-  claim result.position <= @visits.size
-  claim every i in 0..result.position { @visits[i].ends_at <= result.span.starts_at }
-  claim every i in result.position..@visits.size { result.span.ends_at <= @visits[i].starts_at }
-
-  var span = Span(from, length)
-  for position, visit in @visits {
-    if span.ends_at <= visit.starts_at { return Opening { span, position } }
-    if visit.ends_at > span.starts_at { span = Span(visit.ends_at, length) }
-  }
-
-  Opening { span, position: @visits.size }
-}
-
-fn Bay.book(edit self, from: Moment, length: Length) -> Span {
-  claim result == (old self).first_opening(from, length).span
-  claim every at: Moment {
-    @trucks_at(at) == (old self).trucks_at(at) + if result.covers(at) { 1 } else { 0 }
-  }
-
-  opening = @first_opening(from, length)
-  @visits.insert(opening.position, opening.span)
-  opening.span
-}
-
-spec fn Bay.trucks_at(self, at: Moment) -> Int { @visits.count(visit => visit.covers(at)) }
-
-pub type Station { bays: List<Bay>, pub readonly visit_length: Length }
+pub type Station { bays: List<Calendar>, pub readonly visit_length: Length }
 
 pub spec fn Station.bay_count(self) -> Int { @bays.size }
 
 // How many visits the calendar has at this moment.
-pub spec fn Station.trucks_at(self, at: Moment) -> Int { @bays.sum(bay => bay.trucks_at(at)) }
+pub spec fn Station.trucks_at(self, at: Moment) -> Int { @bays.sum(bay => bay.count_at(at)) }
 
 pub proof fn never_more_trucks_than_bays(station: Station, at: Moment) {
   claim 0 <= station.trucks_at(at) <= station.bay_count()
 
-  prove every bay in station.bays { 0 <= bay.trucks_at(at) <= 1 }
+  prove every bay in station.bays { 0 <= bay.count_at(at) <= 1 }
 }
 
 pub fn Station.new(bays: Size, visit_length: Length) -> Station {
   claim result.bay_count() == bays and result.visit_length == visit_length
 
-  Station { bays: List.filled(bays, Bay {}), visit_length }
+  Station { bays: List.filled(bays, Calendar()), visit_length }
 }
 
 // Returns the visit that `book` would give, or none if the station has no bays.

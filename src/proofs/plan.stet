@@ -4,7 +4,7 @@ part of plan
 proof fn visits_last_their_time(
   visits: [plan_view.VisitView],
   plan: planner.Plan,
-  length: station.Length,
+  length: calendar.Length,
 ) {
   require every visit in visits { visit.is_in(plan) }
   require every truck in plan.itineraries {
