@@ -191,7 +191,7 @@ spec fn is_usable(truck: Truck, bays: Int) -> Bool {
 
 // It starts from the tank of a truck that's in service.
 spec fn Situation.has_truck_for(self, planned: Itinerary) -> Bool {
-  (id, tank, _) = planned.start()
+  (id, tank, _, _) = planned.start()
   @trucks.any(truck => truck.id.value == id and truck.is_in_service and truck.tank == tank)
 }
 

@@ -60,23 +60,37 @@ fn Job.share(self, free_at: Moment, available: Volume) -> Spray? {
 
 pub data Visit { span: Span, top_up: TopUp }
 
+// The time and the fluid that an open order takes. The planner works around it.
+pub data Reserved { span: Span, liters: Volume } where liters > 0
+
+pub spec fn fit_together(orders: [Reserved], tank: Tank) -> Bool {
+  calendar.are_in_turn(orders.map(order => order.span))
+    and orders.sum(order => order.liters) <= tank.volume
+}
+
 pub type Tankful {
   pub readonly visit: Visit?,  // It's none for the fluid that the truck has now.
   pub readonly tank: Tank,     // As it is before these sprays.
   pub readonly sprays: List<Spray>,
+  pub readonly orders: List<Reserved> = [],
   ready_at: Moment,
   left: Volume,
 }
   claim every spray in @sprays { spray.range.admits(@tank.mixture) }
-  claim @sprays.sum(spray => spray.liters) + @left == @tank.volume
+  claim @sprays.sum(spray => spray.liters) + @orders.sum(order => order.liters) + @left
+    == @tank.volume
   claim every i in 1..@sprays.size { @sprays[i - 1].span.ends_at <= @sprays[i].span.starts_at }
-  claim if @visit is some(visit) { visit.span.ends_at == @ready_at }
+  claim if @visit is some(visit) { visit.span.ends_at == @ready_at and @orders.is_empty() }
   claim if @sprays.first() is some(first) { @ready_at <= first.span.starts_at }
 
-fn Tankful.new(visit: Visit?, tank: Tank, ready_at: Moment) -> Tankful {
-  proved require if visit is some(planned) { planned.span.ends_at == ready_at }
+fn Tankful.new(visit: Visit?, tank: Tank, ready_at: Moment, orders: [Reserved] = []) -> Tankful {
+  proved require fit_together(orders, tank)
+  proved require if visit is some(planned) {
+    planned.span.ends_at == ready_at and orders.is_empty()
+  }
 
-  Tankful { visit, tank, sprays: [], ready_at, left: tank.volume }
+  left = tank.volume - orders.sum(order => order.liters)
+  Tankful { visit, tank, sprays: [], orders, ready_at, left }
 }
 
 // The truck comes to the station once `previous` is done, and this is the fluid that the top-up
@@ -94,9 +108,14 @@ spec fn Tankful.only_adds_to(self, before: Tankful) -> Bool {
     and every i, spray in before.sprays { @sprays[i] == spray }
 }
 
-// When the truck has finished all that comes before the spray at `position`.
+// When the truck is ready, and done with any orders.
+fn Tankful.clear_at(self) -> Moment {
+  if @orders.last() is some(last) { max(@ready_at, last.span.ends_at) } else { @ready_at }
+}
+
+// When the truck has finished its orders, and all that comes before the spray at `position`.
 fn Tankful.free_before(self, position: Size) -> Moment {
-  if position == 0 { @ready_at } else { @sprays[position - 1].span.ends_at }
+  if position == 0 { @clear_at() } else { max(@clear_at(), @sprays[position - 1].span.ends_at) }
 }
 
 fn Tankful.free_at(self) -> Moment { @free_before(@sprays.size) }
@@ -185,6 +204,7 @@ fn Tankful.split(edit self, position: Size, span: Span, range: StrengthRange) ->
   claim result.follows(self) and result.visit?.span == span
   claim @sprays + result.sprays == old @sprays
   claim @visit == old @visit and @tank == old @tank and @ready_at == old @ready_at
+  claim @orders == old @orders
 
   // The top-up fits on top of what the earlier sprays leave.
   claim result.visit is some(visit)
@@ -236,9 +256,9 @@ pub spec fn Itinerary.visits_at(self, at: Moment) -> Int {
   @visits().count(visit => visit.covers(at))
 }
 
-// Which truck it's for, what that has on board, and from when.
-pub spec fn Itinerary.start(self) -> (Int, Tank, Moment) {
-  (@truck, @all()[0].tank, @all()[0].ready_at)
+// Which truck it's for, what that has on board, from when, and its open orders.
+pub spec fn Itinerary.start(self) -> (Int, Tank, Moment, List<Reserved>) {
+  (@truck, @all()[0].tank, @all()[0].ready_at, @all()[0].orders)
 }
 
 // The visits and sprays of `before` are all still there, with the same fluid.
@@ -249,11 +269,17 @@ pub spec fn Itinerary.only_adds_to(self, before: Itinerary) -> Bool {
 
 pub spec fn Itinerary.free_at(self) -> Moment { @current.free_at() }
 
-pub fn Itinerary.new(truck: Int, tank: Tank, now: Moment) -> Itinerary {
-  claim result.start() == (truck, tank, now)
+pub fn Itinerary.new(
+  truck: Int,
+  tank: Tank,
+  now: Moment,
+  orders: List<Reserved> = [],
+) -> Itinerary {
+  proved require fit_together(orders, tank)
+  claim result.start() == (truck, tank, now, orders)
   claim result.sprays().is_empty() and result.visits().is_empty()
 
-  Itinerary { truck, current: Tankful(none, tank, now) }
+  Itinerary { truck, current: Tankful(none, tank, now, orders) }
 }
 
 // For a truck that's being filled to `target` already.
@@ -263,7 +289,7 @@ pub fn Itinerary.at_station(
   span: Span,
   target: Percent,
 ) -> Itinerary {
-  claim result.start() == (truck, on_arrival, span.starts_at)
+  claim result.start() == (truck, on_arrival, span.starts_at, [])
   claim result.sprays().is_empty() and result.visits() == [span]
 
   amounts = top_up.rest_of(on_arrival, target)

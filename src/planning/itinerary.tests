@@ -71,3 +71,28 @@ test "a top-up suits later jobs too, as far as one mixture can" {
     == StrengthRange { min_percent: 46, max_percent: 50 }
   expect narrow(mild, [touching]) == mild
 }
+
+// ## Open orders
+
+// It has 500 liters, and an order for 100 of them at each of these minutes.
+fn with_orders(starts: [Int]) -> Itinerary {
+  orders = starts.map(start => Reserved { span: Span(minute(start), 10m), liters: 100 })
+  Itinerary(1, Tank(1000).after_load(225, 275), minute(0), orders)
+}
+
+test "a truck's next spray leaves its orders their time and their fluid" {
+  var truck = with_orders([0, 10])
+  expect truck.take_share(job(0)) is some(share)
+    and share.liters == 300
+    and share.span.starts_at == minute(20)
+}
+
+test "a stop comes after the last order, however long the truck is idle before it" {
+  var truck = with_orders([0, 60]), bays = Station(1, 20m)
+  expect truck.offer_with_stop(job(60), bays) is none
+  truck.add_stop(job(90), [], edit bays)
+  expect truck.tankfuls()[1].visit == Visit {
+    span: Span(minute(70), 20m),
+    top_up: TopUp { drain: 0, concentrate: 315, water: 385 },
+  }
+}
