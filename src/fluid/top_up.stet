@@ -158,6 +158,17 @@ pub spec fn TopUp.makes(self, after: Tank, before: Tank, left: Volume) -> Bool {
     }
 }
 
+// This was meant for a tank with `left` of `fluid`. Returns the top-up that gives the same mixture
+// if the truck has sprayed `used` of that first.
+pub fn TopUp.making_up_for(self, used: Volume, fluid: Mixture, left: Volume) -> TopUp {
+  require used <= left and @drain <= left
+
+  if used <= @drain { return TopUp { ..self, drain: @drain - used } }
+  concentrate = fluid.concentrate_in(left - @drain) - fluid.concentrate_in(left - used)
+  water = used - @drain - concentrate
+  TopUp { drain: 0, concentrate: @concentrate + concentrate, water: @water + water }
+}
+
 pub fn TopUp.applied_to(self, tank: Tank) -> Tank {
   require @fills(tank)
   claim @makes(result, tank, tank.volume)

@@ -2,7 +2,7 @@
 import /src/fluid/mixture { Liters, Percent, StrengthRange, Volume }
 import /src/fluid/tank { Tank }
 import /src/fluid/top_up { TopUp }
-import ./calendar { Length, Span }
+import ./calendar { Calendar, Length, Span }
 import ./station { Station }
 
 // The spraying that a departure still needs. It takes `length`, and has to be within `window`.
@@ -14,7 +14,7 @@ pub data Job {
   range: StrengthRange,
   second_chance: LateTerms? = none,
 
-  // It has to come after a truck's other work, and leave that as it is.
+  // It has to leave a truck's other work as it is.
   is_second_chance: Bool = false,
 } where liters > 0
 
@@ -73,6 +73,7 @@ pub type Tankful {
   pub readonly tank: Tank,     // As it is before these sprays.
   pub readonly sprays: List<Spray>,
   pub readonly orders: List<Reserved> = [],
+  busy: Calendar = Calendar(),  // The orders, and the sprays that are fitted in before the last.
   ready_at: Moment,
   left: Volume,
 }
@@ -90,7 +91,8 @@ fn Tankful.new(visit: Visit?, tank: Tank, ready_at: Moment, orders: [Reserved] =
   }
 
   left = tank.volume - orders.sum(order => order.liters)
-  Tankful { visit, tank, sprays: [], orders, ready_at, left }
+  busy = Calendar(orders.map(order => order.span))
+  Tankful { visit, tank, sprays: [], orders, busy, ready_at, left }
 }
 
 // The truck comes to the station once `previous` is done, and this is the fluid that the top-up
@@ -104,8 +106,7 @@ spec fn Tankful.follows(self, previous: Tankful) -> Bool {
 spec fn Tankful.only_adds_to(self, before: Tankful) -> Bool {
   @visit == before.visit
     and @tank == before.tank
-    and before.sprays.size <= @sprays.size
-    and every i, spray in before.sprays { @sprays[i] == spray }
+    and every spray in before.sprays { @sprays.has(spray) }
 }
 
 // When the truck is ready, and done with any orders.
@@ -135,6 +136,36 @@ fn Tankful.take_share(edit self, job: Job) -> Spray? {
   @sprays.push(spray)
   @left -= spray.liters
   spray
+}
+
+// Returns as much of the job as this fluid could do in the first gap before an order.
+fn Tankful.share_in_gap(self, job: Job, available: Volume) -> Spray? {
+  from = max(@ready_at, job.window.starts_at)
+  if from >= @clear_at() { return none }
+  gap = @busy.first_opening(from, job.length).span
+  if gap.ends_at <= @clear_at() { job.share(gap.starts_at, available) } else { none }
+}
+
+fn Tankful.offer_in_gap(self, job: Job) -> Spray? {
+  spray = try @share_in_gap(job, @left)
+  if job.range.admits(@tank.mixture) { spray } else { none }
+}
+
+fn Tankful.fit_in(edit self, job: Job) -> Spray? {
+  spray = try @offer_in_gap(job)
+  _ = @busy.book(max(@ready_at, job.window.starts_at), job.length)
+  position = @sprays.find_where(next => spray.span.ends_at <= next.span.starts_at) else @sprays.size
+  @sprays.insert(position, spray)
+  @left -= spray.liters
+  spray
+}
+
+// `previous` has given up `used` since this tankful's visit was planned. The top-up makes up for
+// that, so the sprays after it keep their mixture.
+fn Tankful.make_up_for(edit self, used: Volume, previous: Tankful) {
+  visit = @visit else panic("a later tankful begins with a visit")
+  top_up = visit.top_up.making_up_for(used, previous.tank.mixture, previous.left + used)
+  @visit = Visit { ..visit, top_up }
 }
 
 // A top-up, and the share of a job that it would allow. Any mixture in `range` suits that share and
@@ -338,6 +369,37 @@ pub fn Itinerary.take_share(edit self, job: Job) -> Spray? {
   claim @free_at() >= (old self).free_at() and @only_adds_to(old self)
 
   @current.take_share(job)
+}
+
+// The fluid that the truck has now, which is what its orders use.
+fn Itinerary.on_board(self) -> read Tankful {
+  if @earlier.is_empty() { @current } else { @earlier[0] }
+}
+
+pub fn Itinerary.has_gap_for(self, job: Job) -> Bool {
+  @on_board().share_in_gap(job, @current.tank.capacity) is not none
+}
+
+// Returns the share that `fit_in` would add.
+pub fn Itinerary.offer_in_gap(self, job: Job) -> Spray? {
+  // It would change what a planned visit has to load.
+  if job.is_second_chance and not @earlier.is_empty() { return none }
+  @on_board().offer_in_gap(job)
+}
+
+// Adds a share of the job in the idle time before or between the truck's orders.
+pub fn Itinerary.fit_in(edit self, job: Job) -> Spray? {
+  if @offer_in_gap(job) is none { return none }
+  if @earlier.is_empty() { return @current.fit_in(job) }
+
+  spray = try @earlier[0].fit_in(job)
+  if @earlier.size == 1 {
+    @current.make_up_for(spray.liters, @earlier[0])
+  } else {
+    @earlier[1].make_up_for(spray.liters, @earlier[0])
+  }
+
+  spray
 }
 
 // Its last visit is only planned. One that's under way keeps the mixture that its crew is loading.

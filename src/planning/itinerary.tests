@@ -96,3 +96,29 @@ test "a stop comes after the last order, however long the truck is idle before i
     top_up: TopUp { drain: 0, concentrate: 315, water: 385 },
   }
 }
+
+fn small_job(opens: Int) -> Job { Job { ..job(opens), liters: 50 } }
+
+test "a spray goes before or between orders only if it fits" {
+  var truck = with_orders([10, 29, 49])
+  expect truck.offer_in_gap(job(0, cold)) is none
+  expect truck.fit_in(small_job(25))?.span == Span(minute(39), 10m)
+  expect truck.offer_in_gap(small_job(1)) is none and not truck.has_gap_for(small_job(1))
+  expect truck.fit_in(job(0)) is some(rest)
+    and rest.liters == 150
+    and rest.span.ends_at == minute(10)
+  expect truck.tankfuls()[0].sprays.map(spray => spray.liters) == [150, 50]
+}
+
+test "a top-up makes up for a spray that's fitted in before it, and keeps its mixture" {
+  var truck = with_orders([30]), bays = Station(1, 20m)
+  truck.add_stop(job(60), [], edit bays)
+  _ = truck.take_share(job(60))
+  if each(false, true) { truck.add_stop(job(120, cold), [], edit bays) }
+
+  before = truck.tankfuls().map(tankful => tankful.tank)
+  expect truck.offer_in_gap(Job { ..small_job(0), is_second_chance: true }) is none
+  expect truck.fit_in(small_job(0))?.liters == 50
+  expect truck.tankfuls()[1].visit?.top_up == TopUp { drain: 0, concentrate: 292.5, water: 357.5 }
+  expect truck.tankfuls().map(tankful => tankful.tank) == before
+}

@@ -121,7 +121,7 @@ pub fn make_plan(take fleet: List<Itinerary>, take station: Station, jobs: [Job]
     }
 
     if draft.cover(job, queue[position + 1..]) { continue }
-    has_time = draft.fleet.any(truck => truck.has_time_for(job))
+    has_time = draft.fleet.any(truck => truck.has_time_for(job) or truck.has_gap_for(job))
     shortfalls[job.departure] = if has_time { :no_fluid_in_time } else { :no_truck_free }
   }
 
@@ -251,7 +251,10 @@ fn Draft.cover(edit self, job: Job, upcoming: [Job]) -> Bool {
   false
 }
 
-data Offer { truck: Size, share: Spray, needs_stop: Bool, liters_left: Volume }
+// A share goes before one of the truck's orders, or after all of its work, perhaps with a top-up.
+type Way = in_gap | next | with_stop
+
+data Offer { truck: Size, share: Spray, way: Way, liters_left: Volume }
 
 // Prefers the largest share, then one with no top-up, and then the earliest. Ties go to the
 // emptiest truck, so that trucks run dry one after another and not all at once.
@@ -265,19 +268,25 @@ fn Draft.best_offer(self, job: Job) -> Offer? {
       offers.any(offer => offer.share.liters == job.liters)
     }
 
-    share = planned.offer(job) else continue
-    offers.push(Offer { truck, share, needs_stop: false, liters_left: planned.liters_left() })
+    liters_left = planned.liters_left()
+    if planned.offer_in_gap(job) is some(share) {
+      offers.push(Offer { truck, share, way: :in_gap, liters_left })
+    }
+
+    if planned.offer(job) is some(share) {
+      offers.push(Offer { truck, share, way: :next, liters_left })
+    }
   }
 
   if not offers.any(offer => offer.share.liters == job.liters) {
     for truck, planned in @fleet {
       share = planned.offer_with_stop(job, @station) else continue
-      offers.push(Offer { truck, share, needs_stop: true, liters_left: planned.liters_left() })
+      offers.push(Offer { truck, share, way: :with_stop, liters_left: planned.liters_left() })
     }
   }
 
   offers.min_by(offer => {
-    (-offer.share.liters, offer.needs_stop, offer.share.span.starts_at, offer.liters_left)
+    (-offer.share.liters, offer.way is :with_stop, offer.share.span.starts_at, offer.liters_left)
   })
 }
 
@@ -286,6 +295,7 @@ fn Draft.accept(edit self, offer: Offer, job: Job, upcoming: [Job]) {
   claim if job.is_second_chance { @only_adds_to(old self) }
 
   edit truck = @fleet[offer.truck]
-  if offer.needs_stop { truck.add_stop(job, upcoming, edit @station) }
-  if truck.take_share(job) != offer.share { panic("a truck does what it offered") }
+  if offer.way is :with_stop { truck.add_stop(job, upcoming, edit @station) }
+  taken = if offer.way is :in_gap { truck.fit_in(job) } else { truck.take_share(job) }
+  if taken != offer.share { panic("a truck does what it offered") }
 }

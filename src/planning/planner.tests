@@ -1,7 +1,7 @@
 import random
 import /src/fluid/mixture { Liters, Mixture, StrengthRange, Tenths }
 import /src/fluid/tank { Tank }
-import ./itinerary { LateTerms }
+import ./itinerary { LateTerms, Reserved }
 import ./calendar { Span }
 
 const mild = StrengthRange { min_percent: 40, max_percent: 50 }
@@ -179,4 +179,33 @@ test "second chances change no other flight's sprays, and no problem that they d
   expect without.shortfalls.all(
     (departure, problem) => plan.late.has(departure) or plan.shortfalls.get(departure) == problem
   )
+}
+
+// The one truck has an order for 100 liters at minute 40.
+fn plan_around_order(liters: Volume, jobs: [Job]) -> Plan {
+  order = Reserved { span: Span(minute(40), 10m), liters: 100 }
+  make_plan([Itinerary(0, filled(liters), minute(0), [order])], Station(1, 20m), jobs)
+}
+
+fn job_within(departure: Int, opens: Int, closes: Int, range: StrengthRange = mild) -> Job {
+  window = Span { starts_at: minute(opens), ends_at: minute(closes) }
+  Job { departure, window, length: 10m, liters: 200, range }
+}
+
+test "a flight gets the time before an order, though a more urgent one waits for a top-up" {
+  plan = plan_around_order(300, [job_within(0, 20, 80, cold), job_within(1, 25, 85)])
+  expect plan.shortfalls.is_empty() and plan.visits() == [Span(minute(50), 20m)]
+  expect plan.sprays_except(Set()).map(((_, spray, _, _)) => spray.span.starts_at)
+    == [minute(25), minute(70)]
+}
+
+test "a flight that would take an order's fluid or its time is told which" {
+  expect plan_around_order(299, [job_within(0, 0, 30)]).shortfalls[0] is :no_fluid_in_time
+  expect plan_around_order(300, [job_within(0, 31, 59)]).shortfalls[0] is :no_truck_free
+}
+
+test "a second chance may go before an order" {
+  second_chance = LateTerms { window: Span(minute(0), 30m), range: mild }
+  jobs = [job_within(0, 0, 12), Job { ..job_within(1, 0, 15), second_chance }]
+  expect plan_around_order(500, jobs).late == Set.of([1])
 }
