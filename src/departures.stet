@@ -42,6 +42,9 @@ pub data Departure {
 pub Departure is Json
 pub Departure is Row
 
+// A flight that's more overdue than this has probably left, and nobody closed it.
+pub const max_overdue = 3h
+
 // A flight that's overdue will leave in the present weather, and not that of its scheduled time.
 pub fn Departure.leaves_at(self, now: Moment) -> Moment { max(@departs_at, now) }
 

@@ -5,7 +5,7 @@ import server/http { SignedIn }
 import server/verbs { Verbs }
 import ./airport { Airport }
 import ./consumption { Consumption }
-import ./departures { Departure }
+import ./departures { Departure, max_overdue }
 import ./fluid/mixture { Liters, StrengthRange }
 import ./plan_view { DepartureView, Need, PlanView, SprayView }
 import ./planning/calendar { Span }
@@ -27,9 +27,6 @@ fn show_plan(_: SignedIn<Text>, request: http.Request, horizon: Horizon) -> Plan
   situation = db.snapshot(tx => load_situation(edit tx, now, horizon.until else (now + 24h)))
   request.compute(() => situation.plan())
 }
-
-// A flight that's more overdue than this has probably left, and nobody closed it.
-const max_overdue = 3h
 
 data Situation {
   now: Moment,

@@ -1,0 +1,157 @@
+// Decides which orders can be carried out, and when. The answer is never stored, so no order can
+// stay open past the reading, the forecast or the minute that allowed it.
+import json { Json }
+import sql { Row }
+import server/row_ids { Id }
+import ./access { Departures, Trucks }
+import ./airport { Airport }
+import ./departures
+import ./fluid/mixture { Mixture, StrengthRange, Volume }
+import ./planning/aircraft { AircraftSize }
+import ./planning/calendar { Span }
+import ./planning/outlook { Outlook }
+import ./trucks { Truck }
+
+pub type Reason = flight_changed | truck_away | out_of_range | not_enough_fluid | other_share
+pub Reason is Json
+
+// An order that's neither done nor withdrawn.
+pub data Outstanding {
+  id: Int,
+  departure_id: Id<Departures>,
+  truck_id: Id<Trucks>,
+  liters: Volume,
+
+  // As it was dispatched, and as its flight was then.
+  starts_at: Moment,
+  ends_at: Moment,
+  ordered_round: Int,
+  ordered_size: AircraftSize,
+  ordered_departs_at: Moment,
+
+  // As its flight is now.
+  status: departures.Status,
+  round: Int,
+  size: AircraftSize,
+  departs_at: Moment,
+  is_flagged_since: Bool,
+
+  // When the last of its truck's earlier orders was done, if that's after this one's start.
+  previous_done_at: Moment?,
+} where liters > 0
+
+pub Outstanding is Row
+
+// The orders are by start, and then by id. A flight has at most one for each truck.
+pub data Facts {
+  now: Moment,
+  airport: Airport,
+  outlook: Outlook,
+  trucks: List<Truck>,
+  orders: List<Outstanding>,
+}
+
+// An open order, with its expected time, what's on board, and the strengths that suit it.
+pub data Slot { order: Outstanding, span: Span, mixture: Mixture, range: StrengthRange }
+
+// There's a roster of open orders for each truck, in the same order as the trucks.
+pub data Review { rosters: List<List<Slot>>, held: Map<Int, Reason> }
+
+pub fn Facts.review(self) -> Review {
+  var rosters = List.filled(@trucks.size, List<Slot>()), held = Map<Int, Reason>()
+  for shares in flights_in_turn(@orders) {
+    var changes = List<(Size, List<Slot>)>()
+    for order in shares {
+      position = @trucks.find_where(truck => truck.id == order.truck_id)
+        else panic("an order's truck is in the fleet")
+      roster = @roster_with(order, @trucks[position], rosters[position]) catch reason {
+        held[order.id] = reason
+        continue
+      }
+
+      changes.push((position, roster))
+    }
+
+    if changes.size == shares.size {
+      for (position, roster) in take changes { rosters[position] = roster }
+    } else {
+      for order in shares { _ = held.get_or_insert(order.id, :other_share) }
+    }
+  }
+
+  Review { rosters, held }
+}
+
+// Fails with a Reason unless the truck can carry out this order as well as those that it has.
+fn Facts.roster_with(self, new: Outstanding, truck: Truck, roster: [Slot]) -> List<Slot> {
+  position = roster.count(slot => (slot.order.starts_at, slot.order.id) < (new.starts_at, new.id))
+  var slots = copy roster[..position]
+  slots.push(@slot_after(slots, new, truck))
+  for later in roster[position..] { slots.push(@slot_after(slots, later.order, truck)) }
+  slots
+}
+
+fn Facts.slot_after(self, earlier: [Slot], order: Outstanding, truck: Truck) -> Slot {
+  if @has_flight_changed(order) { fail Reason.flight_changed }
+  if not truck.is_in_service or truck.visit() is not none { fail Reason.truck_away }
+
+  span = @expected_span(order, earlier.last()?.span)
+  range = @outlook.range_through(max(order.departs_at, @now), span.ends_at) catch _ {
+    fail Reason.out_of_range
+  }
+
+  // An empty tank has no strength.
+  if truck.tank.volume > 0 and not range.admits(truck.tank.mixture) { fail Reason.out_of_range }
+  if earlier.sum(slot => slot.order.liters) + order.liters > truck.tank.volume {
+    fail Reason.not_enough_fluid
+  }
+
+  Slot { order, span, mixture: truck.tank.mixture, range }
+}
+
+fn Facts.has_flight_changed(self, order: Outstanding) -> Bool {
+  opens_at = order.departs_at - 1m * @airport.window_minutes
+  is_in_window = opens_at <= order.starts_at and order.ends_at <= order.departs_at
+  order.status is not :waiting
+    or order.departs_at < @now - departures.max_overdue
+    or order.round != order.ordered_round
+    or order.is_flagged_since
+    or order.size != order.ordered_size
+    or (order.departs_at != order.ordered_departs_at and not is_in_window)
+}
+
+fn Facts.expected_span(self, order: Outstanding, previous: Span?) -> Span {
+  var starts_at = order.starts_at
+  if order.previous_done_at is some(done_at) { starts_at = max(starts_at, done_at) }
+  if previous is some(span) { starts_at = max(starts_at, span.ends_at) }
+
+  ends_at = starts_at + 1m * @airport.spray_minutes
+  Span { starts_at, ends_at: if ends_at > @now { ends_at } else { @now + 1m } }
+}
+
+// ## Whose turn it is
+
+// Groups the orders by flight, since a flight's are open or held together. Where it can, it puts a
+// flight after those that come before it on any of its trucks, so that it's judged by the time and
+// the fluid that they really take.
+fn flights_in_turn(orders: [Outstanding]) -> List<List<Outstanding>> {
+  var waits_for = Map<Int, List<Int>>(), latest = Map<Int, Int>()
+  for order in orders {
+    (flight, truck) = (order.departure_id.value, order.truck_id.value)
+    edit earlier = waits_for.get_or_insert(flight, [])
+    if latest.get(truck) is some(other) { earlier.push(other) }
+    latest[truck] = flight
+  }
+
+  shares = orders.group_by(order => order.departure_id.value)
+  var turns = List<Int>()
+  for flight, _ in shares { give_turn(flight, edit waits_for, edit turns) }
+  turns.map(flight => shares[flight])
+}
+
+// A flight leaves `waits_for` as soon as it's reached, so it gets one turn, even in a cycle.
+fn give_turn(flight: Int, edit waits_for: Map<Int, List<Int>>, edit turns: List<Int>) {
+  earlier = waits_for.swap_remove(flight) else return
+  for other in earlier { give_turn(other, edit waits_for, edit turns) }
+  turns.push(flight)
+}
