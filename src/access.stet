@@ -114,6 +114,17 @@ pub fn departures_for_crew(_: SignedIn<Text>) -> sql.Writable<Departures, sql.Ev
   Departures.rows()
 }
 
+pub type Orders {}
+
+Orders is tables.Shared {
+  name = "spray_order"
+  fixed = ["departure_id", "truck_id", "liters", "starts_at"]
+}
+
+pub fn orders() -> sql.Rows<Orders> { Orders.rows().read_only() }
+
+pub fn orders_for_staff(_: Staff<Text>) -> sql.Writable<Orders, sql.Everyone> { Orders.rows() }
+
 pub type AirportRow {}
 AirportRow is tables.Shared { name = "airport" }
 

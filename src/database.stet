@@ -178,5 +178,32 @@ pub Migrations is db.Schema {
                   between min_percent * spray.mixture_whole and max_percent * spray.mixture_whole))
         """,
     ),
+    db.step(
+      "create_spray_order",
+      """
+        create table spray_order (
+          id bigserial primary key,
+          departure_id bigint not null references departure,
+          truck_id bigint not null references truck,
+          liters numeric(9, 3) not null check (liters > 0),
+          starts_at timestamptz not null,
+          ends_at timestamptz not null,
+          round bigint not null,
+          size text not null,
+          departs_at timestamptz not null,
+          last_entry_id bigint not null,
+          last_order_id bigint not null,
+          outcome text check (outcome in ('done', 'withdrawn')),
+          done_by bigint unique references entry,
+          done_at timestamptz,
+          constraint done_by_a_spray check (
+            num_nonnulls(done_by, done_at) = case when outcome = 'done' then 2 else 0 end));
+        create unique index one_order_for_each_share on spray_order (departure_id, truck_id)
+          where outcome is null;
+        create index order_by_departure on spray_order (departure_id);
+        create index order_by_time on spray_order (starts_at, id);
+        create index order_by_truck on spray_order (truck_id, done_at)
+        """,
+    ),
   ]
 }

@@ -49,7 +49,7 @@ pub const max_overdue = 3h
 pub fn Departure.leaves_at(self, now: Moment) -> Moment { max(@departs_at, now) }
 
 // The status comes from the log, so it follows a spray that's voided.
-fn rows() -> sql.Rows<Departure> {
+pub fn rows() -> sql.Rows<Departure> {
   sprays = entries.effective_sprays()
   """
     select id, flight, size, departs_at, round,

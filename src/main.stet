@@ -15,6 +15,7 @@ import ./books
 import ./consumption
 import ./database
 import ./departures
+import ./dispatch
 import ./entries
 import ./plan
 import ./readiness
@@ -36,6 +37,7 @@ fn add_routes(edit router: http.Router<Text>) {
   airport.add_routes(edit router)
   plan.add_routes(edit router)
   visits.add_routes(edit router)
+  dispatch.add_routes(edit router)
   router.health("/healthz", () => true)
 }
 

@@ -1,5 +1,5 @@
-// Plans the waiting departures. A plan is never stored, so no assignment can outlast the reading,
-// the forecast or the table that allowed it.
+// Plans the waiting departures around the open orders. A plan is never stored, so no assignment can
+// outlast the reading, the forecast or the table that allowed it.
 import server/db { Tx }
 import server/http { SignedIn }
 import server/verbs { Verbs }
@@ -7,9 +7,11 @@ import ./airport { Airport }
 import ./consumption { Consumption }
 import ./departures { Departure, max_overdue }
 import ./fluid/mixture { Liters, StrengthRange }
+import ./holds { Facts, Outstanding, Slot }
+import ./orders
 import ./plan_view { DepartureView, Need, PlanView, SprayView }
 import ./planning/calendar { Span }
-import ./planning/itinerary { Itinerary, Job, LateTerms }
+import ./planning/itinerary { Itinerary, Job, LateTerms, Reserved }
 import ./planning/outlook { Outlook }
 import ./planning/planner
 import ./planning/station { Station }
@@ -24,11 +26,11 @@ data Horizon is http.Query { until: Moment? }
 
 fn show_plan(_: SignedIn<Text>, request: http.Request, horizon: Horizon) -> PlanView {
   now = Clock.now()
-  situation = db.snapshot(tx => load_situation(edit tx, now, horizon.until else (now + 24h)))
+  situation = db.snapshot(tx => load_situation(edit tx, now, horizon.until))
   request.compute(() => situation.plan())
 }
 
-data Situation {
+pub data Situation {
   now: Moment,
   until: Moment,
   airport: Airport,
@@ -36,9 +38,11 @@ data Situation {
   consumption: Consumption,
   trucks: List<Truck>,
   departures: List<Departure>,
+  orders: List<Outstanding>,  // Even those whose flights are after `until`.
 }
 
-fn load_situation(edit tx: Tx, now: Moment, until: Moment) -> Situation {
+pub fn load_situation(edit tx: Tx, now: Moment, horizon: Moment? = none) -> Situation {
+  until = horizon else (now + 24h)
   Situation {
     now,
     until,
@@ -47,10 +51,15 @@ fn load_situation(edit tx: Tx, now: Moment, until: Moment) -> Situation {
     consumption: consumption.learn(edit tx),
     trucks: trucks.all(edit tx),
     departures: departures.waiting_until(edit tx, until),
+    orders: orders.outstanding(edit tx),
   }
 }
 
-fn Situation.plan(self) -> PlanView {
+pub fn Situation.facts(self) -> Facts {
+  Facts { now: @now, airport: @airport, outlook: @outlook, trucks: @trucks, orders: @orders }
+}
+
+pub fn Situation.plan(self) -> PlanView {
   claim result.departures.size == @departures.size
   claim every i, view in result.departures { view.is_about(@departures[i]) }
 
@@ -87,12 +96,15 @@ fn Situation.plan(self) -> PlanView {
     }
   }
 
+  rosters = @facts().review().rosters
+  ordered = rosters.flat_map(roster => roster).group_by(slot => slot.order.departure_id.value)
+
   var needs = List<Need>(), jobs = List<Job>()
   for position, departure in @departures {
     invariant needs.size == position
     invariant every i, need in needs {
       match need {
-        :unknown(listed, _) | :forgotten(listed) => listed == @departures[i]
+        :unknown(listed, _) | :forgotten(listed) | :ordered(listed, _) => listed == @departures[i]
         :job(listed, job) => listed == @departures[i] and @suits(job, listed) and jobs.has(job)
       }
     }
@@ -112,6 +124,11 @@ fn Situation.plan(self) -> PlanView {
       continue
     }
 
+    if ordered.get(departure.id.value) is some(slots) {
+      needs.push(:ordered(departure, slots))
+      continue
+    }
+
     job = @job_for(departure) catch unknown {
       needs.push(:unknown(departure, unknown))
       continue
@@ -122,7 +139,7 @@ fn Situation.plan(self) -> PlanView {
   }
 
   var refills = Station(@open_bays(), 1m * @airport.refill_minutes)
-  fleet = @starting_fleet(edit refills)
+  fleet = @starting_fleet(rosters, edit refills)
   plan = planner.make_plan(fleet, refills, jobs)
   reply = PlanView(@now, @until, @trucks, needs, plan)
   proof visits_last_their_time(reply.visits, plan, 1m * @airport.refill_minutes)
@@ -137,7 +154,7 @@ fn Situation.open_bays(self) -> Size {
 }
 
 // Returns the trucks that are in service, and books any visits of theirs that are under way.
-fn Situation.starting_fleet(self, edit refills: Station) -> List<Itinerary> {
+fn Situation.starting_fleet(self, rosters: [List<Slot>], edit refills: Station) -> List<Itinerary> {
   claim planner.is_booked(result, refills)
   claim refills.bay_count() == (old refills).bay_count()
   claim refills.visit_length == (old refills).visit_length
@@ -169,7 +186,8 @@ fn Situation.starting_fleet(self, edit refills: Station) -> List<Itinerary> {
     invariant every planned in fleet { planned.sprays().is_empty() and @has_truck_for(planned) }
 
     if not truck.is_in_service { continue }
-    var planned = Itinerary(truck.id.value, truck.tank, @now)
+    reserved = rosters[done].map(slot => Reserved { span: slot.span, liters: slot.order.liters })
+    var planned = Itinerary(truck.id.value, truck.tank, @now, reserved)
     if truck.visit() is some(visit) {
       // If no bay is open, there's no telling when this truck will be back.
       span = refills.book(max(visit.since, earliest_start)) else continue

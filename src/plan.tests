@@ -264,6 +264,7 @@ fn judged_plan(morning: Morning) -> Shown {
       sprayed_liters: Liters.units(flight.sprayed),
       had_out_of_range_spray: false,
     }),
+    orders: [],
   }
 
   morning.judge(json.encode(situation.plan()))

@@ -4,14 +4,19 @@ import server/row_ids { Id }
 import ./access { Departures }
 import ./departures { Departure }
 import ./fluid/mixture { Liters, Percent, ShownPercent }
+import ./holds { Slot }
 import ./planning/itinerary { Itinerary, Job, Spray, Tankful }
 import ./planning/outlook { Unknown }
 import ./planning/planner { Plan, as_planned, fluid_for, trucks_at_station }
 import ./readiness { TopUpView }
 import ./trucks { Truck }
 
-// A waiting departure, with its job or the reason that it has none.
-pub type Need = job(Departure, Job) | unknown(Departure, Unknown) | forgotten(Departure)
+// A waiting departure, with its job, its open orders or the reason that it has neither.
+pub type Need =
+  | job(Departure, Job)
+  | ordered(Departure, List<Slot>)
+  | unknown(Departure, Unknown)
+  | forgotten(Departure)
 
 pub type PlanView {
   as_of: Moment,
@@ -45,6 +50,7 @@ pub data SprayView {
   needs_top_up: Bool,
   is_partial: Bool = true,
   is_late: Bool = false,
+  order_id: Int? = none,
 }
 
 pub data VisitView {
@@ -77,6 +83,7 @@ pub fn PlanView.new(
   views = needs.map(need => match need {
     :unknown(departure, unknown) => DepartureView(departure, unknown.name)
     :forgotten(departure) => DepartureView(departure, "needs_new_time")
+    :ordered(departure, slots) => DepartureView.ordered(departure, slots, names)
     :job(departure, job) => DepartureView {
       ..DepartureView(departure, plan.shortfalls.get(job.departure)?.name),
       liters: job.liters,
@@ -107,6 +114,29 @@ fn DepartureView.new(departure: Departure, problem: Str?) -> DepartureView {
 }
 
 type Names = Map<Int, trucks.Name>
+
+fn DepartureView.ordered(departure: Departure, slots: [Slot], names: Names) -> DepartureView {
+  sprays = slots.map(slot => SprayView {
+    truck_id: slot.order.truck_id.value,
+    truck: name_of(slot.order.truck_id.value, names),
+    starts_at: slot.span.starts_at,
+    ends_at: slot.span.ends_at,
+    liters: slot.order.liters,
+    percent: slot.mixture.shown_percent(),
+    needs_top_up: false,
+    order_id: slot.order.id,
+  })
+
+  // A share that ends later may have a narrower range, which the others needn't keep to.
+  first = slots.min_by(slot => slot.span.ends_at) else panic("an ordered flight has an order")
+  DepartureView {
+    ..DepartureView(departure, none),
+    liters: sprays.sum(spray => spray.liters),
+    min_percent: first.range.min_percent,
+    max_percent: first.range.max_percent,
+    sprays: in_order(sprays, departure),
+  }
+}
 
 fn sprays_by_departure(plan: Plan, names: Names) -> Map<Int, List<SprayView>> {
   claim are_all_in(result, plan)
@@ -209,6 +239,7 @@ pub spec fn DepartureView.shows(self, need: Need, plan: Plan) -> Bool {
       @is_about(departure) and @problem == unknown.name and @sprays.is_empty()
     :forgotten(departure) =>
       @is_about(departure) and @problem == "needs_new_time" and @sprays.is_empty()
+    :ordered(departure, _) => @is_about(departure) and @problem is none
     :job(departure, job) => @is_about(departure)
       and @problem == plan.shortfalls.get(job.departure)?.name
       and @liters == job.liters

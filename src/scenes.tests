@@ -7,6 +7,7 @@ import server/db { Schema }
 import server/scenarios { Reply, TestClient, as_user }
 import server/test_db
 import ./database
+import ./fluid/mixture { Liters }
 import ./main
 
 const admin_token: Str = "the admin's token for tests"
@@ -55,7 +56,7 @@ pub fn minutes_of(plan: Reply, path: Str) -> (Int, Int) {
   (minute_at(plan, "{path}.starts_at"), minute_at(plan, "{path}.ends_at"))
 }
 
-fn minute_at(reply: Reply, path: Str) -> Int {
+pub fn minute_at(reply: Reply, path: Str) -> Int {
   dawn = json.decode<Moment>(json.quote(today("09:00")))
   (json.decode<Moment>(reply.json_at(path)) - dawn).seconds() / 60
 }
@@ -126,6 +127,20 @@ pub fn add_truck_with(name: Str, concentrate: Int, water: Int) -> Int {
   truck
 }
 
+// It has a tank of 4,000 liters, with this much at 45%.
+pub fn add_truck_at_45(name: Str, liters: Int) -> Int {
+  truck = add_truck(name, 4000)
+  load_at_45(truck, liters)
+  truck
+}
+
+pub fn load_at_45(truck: Int, liters: Int) {
+  body = json.object()
+    .put("concentrate_liters", Liters.units(450 * liters))
+    .put("water_liters", Liters.units(550 * liters))
+  expect admin().post("/trucks/{truck}/loads", body.finish()).status() == 201
+}
+
 pub fn add_filled_truck(name: Str, concentrate: Int, water: Int) -> Int {
   truck = add_truck(name, concentrate + water)
   expect load(admin(), truck, concentrate, water).status() == 201
@@ -135,4 +150,22 @@ pub fn add_filled_truck(name: Str, concentrate: Int, water: Int) -> Int {
 pub fn spray(truck: Int, departure: Int, liters: Int, is_partial: Bool = false) -> Reply {
   body = json.object().put("departure_id", departure).put("liters", liters)
   admin().post("/trucks/{truck}/sprays", body.put("is_partial", is_partial).finish())
+}
+
+pub fn dispatch_for(minutes: Int) -> Reply {
+  admin().post("/dispatch", json.object().put("minutes", minutes).finish())
+}
+
+// Dispatches, and returns each new order's truck, the minute when it starts, and its liters.
+pub fn dispatched(minutes: Int = 60) -> List<(Int, Int, Liters)> {
+  reply = dispatch_for(minutes)
+  expect reply.status() == 200
+  List.filled_by(
+    reply.int_at("orders.size"),
+    i => (
+      reply.int_at("orders.{i}.truck_id"),
+      minute_at(reply, "orders.{i}.starts_at"),
+      json.decode<Liters>(reply.json_at("orders.{i}.liters")),
+    ),
+  )
 }

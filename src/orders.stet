@@ -1,0 +1,116 @@
+// The sprays that have been handed to crews. The table only says whether an order is done or
+// withdrawn, and holds.stet decides whether any other is open or held.
+import json { Json }
+import sql { Row }
+import server/db { Tx }
+import server/http { Staff }
+import server/row
+import server/row_ids { Id }
+import ./access { Departures, Trucks }
+import ./departures
+import ./fluid/mixture { Volume }
+import ./holds { Outstanding, Reason }
+import ./planning/aircraft { AircraftSize }
+
+pub type Status = open | held | done | withdrawn
+pub Status is Row
+
+data Order is Row {
+  id: Int,
+  departure_id: Id<Departures>,
+  flight: Text,
+  truck_id: Id<Trucks>,
+  liters: Volume,
+  starts_at: Moment,
+}
+
+pub data OrderView {
+  id: Int,
+  departure_id: Id<Departures>,
+  flight: Text,
+  truck_id: Id<Trucks>,
+  liters: Volume,
+  starts_at: Moment,
+  status: Status,
+  reason: Reason?,
+}
+
+pub OrderView is Json
+
+fn Order.view(self, status: Status, reason: Reason? = none) -> OrderView {
+  OrderView {
+    id: @id,
+    departure_id: @departure_id,
+    flight: @flight,
+    truck_id: @truck_id,
+    liters: @liters,
+    starts_at: @starts_at,
+    status,
+    reason,
+  }
+}
+
+fn rows() -> sql.Rows<Order> {
+  """
+    select spray_order.id, departure_id, flight, truck_id, liters, starts_at
+    from {access.orders()} join {access.departures()} on departure.id = spray_order.departure_id
+    """
+}
+
+pub fn outstanding(edit tx: Tx) -> List<Outstanding> {
+  tx.all<Outstanding>("""
+    select given.id, given.departure_id, given.truck_id, given.liters, given.starts_at,
+      given.ends_at, given.round as ordered_round, given.size as ordered_size,
+      given.departs_at as ordered_departs_at,
+      flight.status, flight.round, flight.size, flight.departs_at,
+      exists (
+        select 1 from {access.entries()} spray
+        where spray.departure_id = given.departure_id and spray.id > given.last_entry_id
+          and spray.is_out_of_range and not spray.is_void) as is_flagged_since,
+      (select max(previous.done_at) from {access.orders()} previous
+        where previous.truck_id = given.truck_id and previous.done_at > given.starts_at
+          and (previous.starts_at, previous.id) < (given.starts_at, given.id)) as previous_done_at
+    from {access.orders()} given join {departures.rows()} flight on flight.id = given.departure_id
+    where given.outcome is null
+    order by given.starts_at, given.id
+    """)
+}
+
+// ## Giving and withdrawing
+
+// A spray to order, with its flight as it is now.
+pub data NewOrder {
+  departure_id: Id<Departures>,
+  truck_id: Int,
+  liters: Volume,
+  starts_at: Moment,
+  ends_at: Moment,
+  round: Int,
+  size: AircraftSize,
+  departs_at: Moment,
+}
+
+pub NewOrder is Row
+
+// The latest ids at a dispatch, which tell what has happened since.
+data Marks is Row { last_entry_id: Int, last_order_id: Int }
+data MarkedOrder is Row { order: NewOrder, marks: Marks }
+
+// Saves one dispatch's orders, which have to be ones that their trucks can carry out.
+pub fn give(staff: Staff<Text>, edit tx: Tx, new: [NewOrder]) -> List<OrderView> {
+  marks = row.required(tx.one<Marks>("""
+    select (select coalesce(max(id), 0) from {access.entries()}) as last_entry_id,
+      (select coalesce(max(id), 0) from {access.orders()}) as last_order_id
+    """))
+  _ = tx.insert_all(access.orders_for_staff(staff), new.map(order => MarkedOrder { order, marks }))
+  given = tx.all<Order>(
+    "select * from {rows()} given where id > {marks.last_order_id} order by starts_at, id"
+  )
+  given.map(order => order.view(:open))
+}
+
+pub fn withdraw(staff: Staff<Text>, edit tx: Tx, ids: [Int]) {
+  tx.execute(
+    "update {access.orders_for_staff(staff)} set outcome = 'withdrawn' where id = any({ids})"
+  )
+}
