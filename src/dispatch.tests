@@ -26,6 +26,7 @@ test "dispatched sprays keep their trucks" {
     }
 
     expect not shown.json_at("departures.3.sprays.0").contains("order_id")
+    expect admin().get("/orders?truck_id={a}").int_at("items.size") == 2
   })
 }
 

@@ -17,6 +17,7 @@ import ./database
 import ./departures
 import ./dispatch
 import ./entries
+import ./orders
 import ./plan
 import ./readiness
 import ./sprays
@@ -38,6 +39,7 @@ fn add_routes(edit router: http.Router<Text>) {
   plan.add_routes(edit router)
   visits.add_routes(edit router)
   dispatch.add_routes(edit router)
+  orders.add_routes(edit router)
   router.health("/healthz", () => true)
 }
 

@@ -22,6 +22,7 @@ fn set_up_crew(name: Str) -> Customer {
   (truck, flight) = (add_filled_truck(name, 450, 550), add_departure(name, "10:00"))
   _ = add_departure(name, "13:00")
   _ = spray(truck, flight, 100, is_partial: true)
+  _ = scenes.dispatch_for(60)
   _ = crew.post("/trucks/{truck}/drains", `{"liters":10}`)
   _ = crew.post("/trucks/{truck}/loads", `{"concentrate_liters":1,"water_liters":1}`)
   _ = crew.post("/trucks/{truck}/readings", `{"percent":44,"liters":800}`)

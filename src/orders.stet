@@ -2,15 +2,25 @@
 // withdrawn, and holds.stet decides whether any other is open or held.
 import json { Json }
 import sql { Row }
-import server/db { Tx }
-import server/http { Staff }
+import server/db { Page, Tx }
+import server/http { SignedIn, Staff }
+import server/owned
 import server/row
 import server/row_ids { Id }
+import server/verbs { Verbs }
 import ./access { Departures, Trucks }
+import ./airport
 import ./departures
 import ./fluid/mixture { Volume }
-import ./holds { Outstanding, Reason }
+import ./holds { Facts, Outstanding, Reason }
 import ./planning/aircraft { AircraftSize }
+import ./trucks
+import ./weather
+
+pub fn add_routes(edit router: http.Router<Text>) {
+  router.query("GET /orders", list_orders)
+  router.change("DELETE /departures/:id/orders", withdraw_for_flight)
+}
 
 pub type Status = open | held | done | withdrawn
 pub Status is Row
@@ -22,6 +32,7 @@ data Order is Row {
   truck_id: Id<Trucks>,
   liters: Volume,
   starts_at: Moment,
+  outcome: Status?,
 }
 
 pub data OrderView {
@@ -52,7 +63,7 @@ fn Order.view(self, status: Status, reason: Reason? = none) -> OrderView {
 
 fn rows() -> sql.Rows<Order> {
   """
-    select spray_order.id, departure_id, flight, truck_id, liters, starts_at
+    select spray_order.id, departure_id, flight, truck_id, liters, starts_at, outcome
     from {access.orders()} join {access.departures()} on departure.id = spray_order.departure_id
     """
 }
@@ -113,4 +124,54 @@ pub fn withdraw(staff: Staff<Text>, edit tx: Tx, ids: [Int]) {
   tx.execute(
     "update {access.orders_for_staff(staff)} set outcome = 'withdrawn' where id = any({ids})"
   )
+}
+
+fn withdraw_for_flight(staff: Staff<Text>, edit tx: Tx, id: Id<Departures>) {
+  departure = departures.find(edit tx, id)
+  tx.execute("""
+    update {access.orders_for_staff(staff)} set outcome = 'withdrawn'
+    where departure_id = {departure.id} and outcome is null
+    """)
+}
+
+// ## Listing
+
+data Filter is http.Query { truck_id: Id<Trucks>?, status: Status? }
+
+fn list_orders(
+  _: SignedIn<Text>,
+  edit tx: Tx,
+  filter: Filter,
+  paging: owned.Wanted<100>,
+) -> Page<OrderView> {
+  review = load_facts(edit tx).review()
+  open = Set.of(review.rosters.flat_map(roster => roster.map(slot => slot.order.id)))
+
+  var wanted = rows()
+  if filter.truck_id is some(truck) { wanted = wanted.where("truck_id = {truck}") }
+  match filter.status {
+    some(:open) => wanted = wanted.where("id = any({open.keys()})")
+    some(:held) => wanted = wanted.where("id = any({review.held.keys()})")
+    some(outcome) => wanted = wanted.where("outcome = {outcome}")
+    none => {}
+  }
+
+  page = tx.page<Order>(wanted, "starts_at, id", paging.page())
+  items = page.items.map(order => match order.outcome {
+    some(outcome) => order.view(outcome)
+    none if open.has(order.id) => order.view(:open)
+    none => order.view(:held, review.held[order.id])
+  })
+
+  Page { items, next: page.next }
+}
+
+fn load_facts(edit tx: Tx) -> Facts {
+  Facts {
+    now: Clock.now(),
+    airport: airport.load(edit tx),
+    outlook: weather.load_outlook(edit tx),
+    trucks: trucks.all(edit tx),
+    orders: outstanding(edit tx),
+  }
 }
