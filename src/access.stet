@@ -125,6 +125,9 @@ pub fn orders() -> sql.Rows<Orders> { Orders.rows().read_only() }
 
 pub fn orders_for_staff(_: Staff<Text>) -> sql.Writable<Orders, sql.Everyone> { Orders.rows() }
 
+// For marking an order as done, and undoing that.
+pub fn orders_for_crew(_: SignedIn<Text>) -> sql.Writable<Orders, sql.Everyone> { Orders.rows() }
+
 pub type AirportRow {}
 AirportRow is tables.Shared { name = "airport" }
 

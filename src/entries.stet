@@ -12,6 +12,7 @@ import ./access { Departures, Trucks }
 import ./departures
 import ./fluid/mixture { Liters, Percent, Volume }
 import ./fluid/tank { Event, Refusal, Tank }
+import ./orders
 import ./planning/aircraft { AircraftSize }
 import ./planning/outlook { Weather }
 import ./trucks { Contents, Truck }
@@ -230,6 +231,7 @@ fn void_entry(caller: SignedIn<Text>, edit tx: Tx, id: Int) -> EntryView {
     departures.recheck_sprays(caller, edit tx, only: entry.departure_id)
   }
 
+  if entry.departure_id is some(flight) { orders.undo(caller, edit tx, flight, id) }
   Entry { ..entry, is_void: true }.view()
 }
 

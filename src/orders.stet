@@ -11,6 +11,7 @@ import server/verbs { Verbs }
 import ./access { Departures, Trucks }
 import ./airport
 import ./departures
+import ./entries { EntryView }
 import ./fluid/mixture { Volume }
 import ./holds { Facts, Outstanding, Reason }
 import ./planning/aircraft { AircraftSize }
@@ -131,6 +132,40 @@ fn withdraw_for_flight(staff: Staff<Text>, edit tx: Tx, id: Id<Departures>) {
   tx.execute("""
     update {access.orders_for_staff(staff)} set outcome = 'withdrawn'
     where departure_id = {departure.id} and outcome is null
+    """)
+}
+
+// ## Carrying out
+
+// The trucks that have an open or held order for this flight.
+pub fn trucks_ordered_to(edit tx: Tx, flight: Id<Departures>) -> List<Id<Trucks>> {
+  tx.all<Id<Trucks>>(
+    "select truck_id from {access.orders()} where departure_id = {flight} and outcome is null"
+  )
+}
+
+pub fn mark_done(
+  caller: SignedIn<Text>,
+  edit tx: Tx,
+  truck: Id<Trucks>,
+  flight: Id<Departures>,
+  spray: EntryView,
+) {
+  tx.must_change("""
+    update {access.orders_for_crew(caller)}
+    set outcome = 'done', done_by = {spray.id}, done_at = {spray.recorded_at}
+    where departure_id = {flight} and truck_id = {truck} and outcome is null
+    """)
+}
+
+// Brings back any order that a spray had done, once that's void, unless its flight has moved on.
+pub fn undo(caller: SignedIn<Text>, edit tx: Tx, flight: Id<Departures>, spray: Int) {
+  if departures.find(edit tx, flight).status is not :waiting { return }
+  tx.execute("""
+    update {access.orders_for_crew(caller)} set outcome = null, done_by = null, done_at = null
+    where done_by = {spray} and not exists (
+      select 1 from {access.orders()} later
+      where later.departure_id = {flight} and later.last_order_id >= spray_order.id)
     """)
 }
 

@@ -1,8 +1,9 @@
 import keys
+import tasks
 import server/scenarios { Reply, wait }
 import ./scenes {
-  add_crew, add_departure, add_truck_at_45, admin, dispatched, minutes_of, move_departure, period,
-  set_forecast, set_frost_all_day, spray, with_frost,
+  add_crew, add_departure, add_truck_at_45, admin, dispatch_for, dispatched, minutes_of,
+  move_departure, period, set_forecast, set_frost_all_day, spray, with_frost,
 }
 
 with scenarios
@@ -128,5 +129,144 @@ test "an order is held once delays would carry it into weather that its mixture 
     shown = admin().get("/plan")
     expect minutes_of(shown, "departures.0.sprays.0") == (0, 23)
     expect shown.text_at("departures.1.problem") == "ranges_conflict"
+  })
+}
+
+// ## Recording
+
+fn status_of(flight: Int) -> Text { admin().get("/departures/{flight}").text_at("status") }
+
+test "a spray that takes too much holds its truck's next order, until it's voided" {
+  with_frost(() => {
+    _ = admin().patch("/airport", `{"refill_bays":0}`)
+    a = add_truck_at_45("A", 310)
+    (first, _) = (add_departure("XY1", "09:40"), add_departure("XY2", "10:00"))
+    expect dispatched() == [(a, 10, 150), (a, 30, 150)]
+    b = add_truck_at_45("B", 1000)
+
+    entry = spray(a, first, 165)
+    expect status_of(first) == "sprayed" and standings() == ["done", "not_enough_fluid"]
+    shown = admin().get("/plan")
+    expect shown.int_at("departures.0.sprays.0.truck_id") == b
+    expect shown.json_at("departures.0.sprays.0.liters") == "155.000"
+
+    void(entry)
+    expect standings() == ["open", "open"]
+    _ = spray(a, first, 165)
+    expect dispatched() == [(b, 30, 155)] and standings() == ["done", "withdrawn", "open"]
+  })
+}
+
+// Trucks A and B have orders for 100 and 50 liters of one flight.
+fn with_shared_flight(scene: fn(Int, Int, Int)) {
+  with_frost(() => {
+    _ = admin().patch("/airport", `{"refill_bays":0}`)
+    (a, b) = (add_truck_at_45("A", 100), add_truck_at_45("B", 80))
+    flight = add_departure("XY1", "09:40")
+    expect dispatched() == [(a, 10, 100), (b, 10, 50)]
+    scene(a, b, flight)
+  })
+}
+
+test "only the last share finishes a flight" {
+  with_shared_flight((a, b, flight) => {
+    first = spray(b, flight, 50)
+    expect first.json_at("is_partial") == "true" and status_of(flight) == "waiting"
+    shown = admin().get("/plan")
+    expect shown.int_at("departures.0.sprays.size") == 1
+    expect shown.int_at("departures.0.sprays.0.truck_id") == a
+    expect shown.json_at("departures.0.liters") == "100.000"
+
+    _ = spray(a, flight, 100)
+    expect status_of(flight) == "sprayed" and standings() == ["done", "done"]
+    expect admin().get("/departures/{flight}").json_at("sprayed_liters") == "150.000"
+
+    // The flight isn't waiting, so the order doesn't come back.
+    void(first)
+    expect standings() == ["done", "done"]
+  })
+}
+
+test "a held share keeps another from finishing the flight" {
+  with_shared_flight((a, b, flight) => {
+    _ = admin().patch("/trucks/{a}", `{"is_in_service":false}`)
+    expect standings() == ["truck_away", "other_share"]
+    expect admin().get("/plan").text_at("departures.0.problem") == "no_fluid_in_time"
+
+    _ = spray(b, flight, 50)
+    expect standings() == ["truck_away", "done"] and status_of(flight) == "waiting"
+    _ = admin().delete("/departures/{flight}/orders")
+    _ = admin().patch("/trucks/{a}", `{"is_in_service":true}`)
+    expect standings() == ["withdrawn", "done"]
+  })
+}
+
+test "of two shares that are recorded at once, just one finishes the flight" {
+  with_shared_flight((a, b, flight) => {
+    flags = simulate(only: [], () => {
+      tasks.map([a, b], truck => spray(truck, flight, 50).json_at("is_partial"))
+    })
+
+    expect flags.sorted() == ["false", "true"]
+    expect status_of(flight) == "sprayed" and standings() == ["done", "done"]
+  })
+}
+
+test "a truck with no order can't finish a flight that another has one for" {
+  with_one_order((_, flight) => {
+    expect spray(add_truck_at_45("B", 500), flight, 150).json_at("is_partial") == "true"
+    expect status_of(flight) == "waiting" and standings() == ["open"]
+  })
+}
+
+test "a spray and a dispatch that arrive together never leave a sprayed flight with an order" {
+  with_frost(() => {
+    (_, b) = (add_truck_at_45("A", 500), add_truck_at_45("B", 1000))
+    flight = add_departure("XY1", "09:40")
+    simulate(only: [], () => {
+      tasks.each_index(2, i => _ = if i == 0 { dispatch_for(60) } else { spray(b, flight, 150) })
+    })
+
+    expect standings() == if status_of(flight) == "sprayed" { [] } else { ["open"] }
+  })
+}
+
+test "a flagged spray doesn't do an order" {
+  with_one_order((truck, flight) => {
+    set_frost_all_day(-15)
+    _ = spray(truck, flight, 150)
+    expect standings() == ["flight_changed"]
+  })
+}
+
+test "a void doesn't bring an order back once its flight has been dispatched again" {
+  with_one_order((truck, flight) => {
+    entry = spray(truck, flight, 100, is_partial: true)
+    expect dispatched() == [(truck, 10, 50)]
+    if each(false, true) { _ = admin().delete("/departures/{flight}/orders") }
+    void(entry)
+    expect standings()[0] == "done"
+  })
+}
+
+test "an order that overruns, or is done late, delays its truck's next" {
+  with_frost(() => {
+    truck = add_truck_at_45("A", 1000)
+    (flight, _) = (add_departure("XY1", "09:25"), add_departure("XY2", "09:30"))
+    expect dispatched() == [(truck, 0, 150), (truck, 10, 150)]
+    (first, second) = ("departures.0.sprays.0", "departures.1.sprays.0")
+
+    wait(5m)
+    early = admin().get("/plan")
+    expect minutes_of(early, first) == (0, 10) and minutes_of(early, second) == (10, 20)
+
+    wait(17m)
+    late = admin().get("/plan")
+    expect minutes_of(late, first) == (0, 23) and minutes_of(late, second) == (23, 33)
+    expect late.json_at("{first}.is_late") == "false" and late.json_at("{second}.is_late") == "true"
+
+    _ = spray(truck, flight, 150)
+    wait(3m)
+    expect minutes_of(admin().get("/plan"), first) == (22, 32)
   })
 }

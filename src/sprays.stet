@@ -8,6 +8,7 @@ import ./access { Departures, Trucks }
 import ./departures
 import ./entries { EntryView, SprayDetails }
 import ./fluid/mixture { Volume }
+import ./orders
 import ./planning/outlook { Weather }
 import ./trucks
 import ./weather
@@ -34,14 +35,20 @@ fn record_spray(
   departure = departures.find(edit tx, new.departure_id)
   expected = weather.load_outlook(edit tx)
   leaves_at = departure.leaves_at(Clock.now())
+  ordered = orders.trucks_ordered_to(edit tx, departure.id)
   details = SprayDetails {
     departure_id: departure.id,
     round: departure.round,
     size: departure.size,
     weather: new.weather else expected.period_at(leaves_at)?.weather,
-    is_partial: new.is_partial,
+    is_partial: new.is_partial or ordered.any(other => other != truck.id),  // Rule 10 of NOTES.md.
     is_out_of_range: expected.rules_out(truck.tank.mixture, leaves_at),
   }
 
-  entries.record(caller, edit tx, truck, :spray(new.liters), details)
+  entry = entries.record(caller, edit tx, truck, :spray(new.liters), details)
+  if ordered.has(truck.id) and details.is_out_of_range != true {
+    orders.mark_done(caller, edit tx, truck.id, departure.id, entry.value)
+  }
+
+  entry
 }
