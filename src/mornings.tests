@@ -1,6 +1,7 @@
 // Draws mornings for plan_model.tests to judge.
 import random { Rng }
 import ./fluid/mixture { Tenths }
+import ./order_model { Order }
 import ./plan_model { CheckIn, Flight, Fluid, Morning, Vehicle }
 import ./planning/aircraft { AircraftSize }
 import ./planning/outlook { Band, Period, Weather }
@@ -63,6 +64,51 @@ pub fn draw_front(seed: u64) -> Morning {
   morning.flights.truncate(6)
   for edit flight in morning.flights { flight.departs_at = turns_at + 1m * rng.between(-10, 10) }
   morning.flights.sort_by(flight => (flight.departs_at, flight.id))
+  morning
+}
+
+// A few trucks have orders, with gaps between them, and most can be carried out. All trucks take
+// their flights in the same order, though not at the same pace.
+pub fn draw_with_orders(seed: u64) -> Morning {
+  var rng = random.new(seed), morning = draw(seed)
+  dawn = morning.now.round_down(1m)
+  if rng.below(4) > 0 {
+    turns_at = dawn + 15m * rng.between(2, 16)
+    morning.periods = [
+      Period { starts_at: dawn, ends_at: turns_at, celsius: -8, weather: :frost },
+      Period { starts_at: turns_at, ends_at: dawn + 24h, celsius: -12, weather: :frost },
+    ]
+  }
+
+  morning.vehicles.truncate(rng.between(1, 4))
+  for edit vehicle in morning.vehicles {
+    volume = vehicle.capacity / pick(edit rng, [1, 1, 2])
+    fluid = Fluid { volume, parts: 45, whole: 100 }
+    if rng.below(5) > 0 {
+      vehicle = Vehicle { id: vehicle.id, capacity: vehicle.capacity, fluid }
+    }
+  }
+
+  var clocks = morning.vehicles.map(_ => dawn + 5m * rng.between(-6, 6))
+  for flight in copy morning.flights {
+    if rng.below(3) > 0 { continue }
+    has_flight_changed = rng.below(10) == 0
+    for i, vehicle in copy morning.vehicles {
+      if rng.below(morning.vehicles.size) > 0 { continue }
+      morning.orders.push(Order {
+        id: morning.orders.size,
+        flight: flight.id,
+        truck: vehicle.id,
+        amount: 50_000 * rng.between(1, 4),
+        starts_at: clocks[i],
+        has_flight_changed,
+        done_before: if rng.below(8) == 0 { morning.now - 5m * rng.below(3) } else { none },
+      })
+
+      clocks[i] += 1m * morning.spray_minutes + pick(edit rng, [0m, 0m, 5m, 10m, 25m, 50m])
+    }
+  }
+
   morning
 }
 

@@ -5,6 +5,7 @@ import server/scenarios { Reply, wait }
 import ./access { Departures, Trucks }
 import ./fluid/tank { Tank }
 import ./mornings
+import ./order_model { Order }
 import ./plan_model { Morning, Shown, Vehicle }
 import ./scenes {
   add_departure, add_filled_truck, add_truck, admin, band, minutes_of, move_departure, period,
@@ -241,6 +242,27 @@ fn consumption_from(morning: Morning) -> Consumption {
   json.decode<Consumption>(`{"items":[` + rates.join(",") + "]}")
 }
 
+fn outstanding_from(order: Order, morning: Morning) -> Outstanding {
+  flight = morning.flights.first_where(each => each.id == order.flight) else panic("it's waiting")
+  Outstanding {
+    id: order.id,
+    departure_id: Id<Departures>(order.flight),
+    truck_id: Id<Trucks>(order.truck),
+    liters: Liters.units(order.amount),
+    starts_at: order.starts_at,
+    ends_at: order.starts_at + 1m * morning.spray_minutes,
+    ordered_round: 1,
+    ordered_size: flight.size,
+    ordered_departs_at: flight.departs_at,
+    status: :waiting,
+    round: 1,
+    size: flight.size,
+    departs_at: flight.departs_at,
+    is_flagged_since: order.has_flight_changed,
+    previous_done_at: order.done_before,
+  }
+}
+
 fn judged_plan(morning: Morning) -> Shown {
   situation = Situation {
     now: morning.now,
@@ -264,9 +286,13 @@ fn judged_plan(morning: Morning) -> Shown {
       sprayed_liters: Liters.units(flight.sprayed),
       had_out_of_range_spray: false,
     }),
-    orders: [],
+    orders: morning.orders
+      .map(order => outstanding_from(order, morning))
+      .sorted_by(order => order.starts_at),
   }
 
+  held = Map.of_pairs(situation.facts().review().held.map((id, reason) => (id, copy reason.name)))
+  expect held == order_model.standings(morning).held
   morning.judge(json.encode(situation.plan()))
 }
 
@@ -295,4 +321,27 @@ test "the drawn mornings reach every kind of answer" {
   }
 
   expect seen.size == 15 and seen.all((_, count) => count >= 5)
+}
+
+test "the reply keeps the rules when trucks have orders" (seed: u64) {
+  for n in 0..20 { _ = judged_plan(mornings.draw_with_orders(seed +% u64(n))) }
+}
+
+test "the drawn orders are held for every reason, and have other sprays among them" {
+  var seen = Map<Text, Int>()
+  for seed in 0..300 {
+    morning = mornings.draw_with_orders(u64(seed))
+    shown = judged_plan(morning)
+    for _, reason in order_model.standings(morning).held { seen.increment(reason) }
+    for flight in shown.departures {
+      if flight.is_ordered() { seen.increment("ordered, shared: {flight.sprays.size > 1}") }
+      for each in flight.sprays {
+        if flight.is_ordered() or not shown.is_among_orders(each) { continue }
+        has_visit = shown.visits.any(visit => visit.truck_id == each.truck_id)
+        seen.increment("fitted in, before a visit: {has_visit}")
+      }
+    }
+  }
+
+  expect seen.size == 9 and seen.all((_, count) => count >= 20)
 }

@@ -1,6 +1,7 @@
 // Judges the JSON of a plan by NOTES.md, with none of the planner's code. Fluid is in milliliters.
 import json { Json }
 import ./fluid/mixture { Liters, Percent, ShownPercent }
+import ./order_model { Expected, Order }
 import ./planning/aircraft { AircraftSize }
 import ./planning/outlook { Band, Period, Weather }
 
@@ -49,6 +50,7 @@ pub data Morning {
   estimates: Map<(AircraftSize, Weather), Int>,
   vehicles: List<Vehicle>,
   flights: List<Flight>,
+  orders: List<Order> = [],
 }
 
 // ## What's sent
@@ -80,7 +82,10 @@ pub data ShownSpray {
   needs_top_up: Bool,
   is_partial: Bool,
   is_late: Bool,
+  order_id: Int?,
 }
+
+pub fn ShownFlight.is_ordered(self) -> Bool { @sprays.any(spray => spray.order_id is not none) }
 
 pub data ShownVisit { truck_id: Int, starts_at: Moment, ends_at: Moment, top_up: ShownTopUp }
 pub data ShownTank { liters: Liters, concentrate_liters: Liters }
@@ -94,8 +99,8 @@ pub data ShownTopUp {
 
 // ## What each flight needs
 
-data Need { opens: Moment, closes: Moment, amount: Int, least: Percent, most: Percent }
-type Problem = needs_new_time | no_forecast | no_range | ranges_conflict
+pub data Need { opens: Moment, closes: Moment, amount: Int, least: Percent, most: Percent }
+pub type Problem = needs_new_time | no_forecast | no_range | ranges_conflict
 
 fn Morning.need_of(self, flight: Flight) -> Need {
   if @now - flight.departs_at > 180m { fail Problem.needs_new_time }
@@ -113,7 +118,7 @@ fn Morning.late_need_of(self, flight: Flight) -> Need? {
 }
 
 // Looks at the forecast for every minute in which the flight might leave.
-fn Morning.need_until(self, flight: Flight, closes: Moment) -> Need {
+pub fn Morning.need_until(self, flight: Flight, closes: Moment) -> Need {
   var at = max(@now, flight.departs_at), least: Percent = 0, most: Percent = 100
   var estimate: Int? = none
   while at <= closes {
@@ -138,7 +143,7 @@ fn Morning.late_end(self) -> Moment {
 }
 
 // A truck takes its flights in order of urgency, and second chances after them all. So a second
-// chance shows in a spray that's late, or that its truck does out of turn.
+// chance shows in a spray that's late, or that its truck does out of turn after its orders.
 pub fn Morning.second_chances_in(self, shown: Shown) -> Set<Int> {
   var turns = Map<Int, Int>(), taken = Set<Int>()
   for turn, (flight, planned, _) in @queue(shown) {
@@ -153,7 +158,8 @@ pub fn Morning.second_chances_in(self, shown: Shown) -> Set<Int> {
     for vehicle in @vehicles {
       var last_turn = 0
       for step in shown.steps_of(vehicle.id) {
-        :spray(_, flight) = step else continue
+        :spray(spray, flight) = step else continue
+        if shown.is_among_orders(spray) { continue }
         if turns[flight.id] < last_turn { taken.add(flight.id) }
         last_turn = if taken.has(flight.id) { turns.size } else { turns[flight.id] }
       }
@@ -169,6 +175,7 @@ pub fn Morning.second_chances_in(self, shown: Shown) -> Set<Int> {
 fn Morning.queue(self, shown: Shown) -> List<(Flight, ShownFlight, Need)> {
   var queue = List<(Flight, ShownFlight, Need)>()
   for i, flight in @flights {
+    if shown.departures[i].is_ordered() { continue }
     queue.push((flight, shown.departures[i], @need_of(flight) catch _ { continue }))
   }
 
@@ -183,9 +190,15 @@ pub fn Morning.judge(self, reply: Str) -> Shown {
   expect shown.covered == shown.departures.count(each => not each.sprays.is_empty())
   expect shown.covered + shown.uncovered == @flights.size
 
-  late = @second_chances_in(shown)
+  (late, open) = (@second_chances_in(shown), order_model.standings(self).open)
   for i, flight in @flights {
-    @judge_flight(flight, shown.departures[i], late.has(flight.id))
+    orders = open.filter(each => each.order.flight == flight.id)
+    expect shown.departures[i].is_ordered() == not orders.is_empty()
+    if orders.is_empty() {
+      @judge_flight(flight, shown.departures[i], late.has(flight.id))
+    } else {
+      judge_ordered(flight, shown.departures[i], orders)
+    }
   }
 
   for vehicle in @vehicles { _ = @carry_out(vehicle, shown) }
@@ -217,6 +230,31 @@ fn Morning.judge_flight(self, flight: Flight, shown: ShownFlight, is_second_chan
     expect spray.is_late == (spray.ends_at > flight.departs_at)
     expect spray.is_partial == (i < shown.sprays.size - 1)
   }
+}
+
+fn judge_ordered(flight: Flight, shown: ShownFlight, orders: [Expected]) {
+  expect shown.problem is none and shown.liters?.units == orders.sum(each => each.order.amount)
+  expect shown.min_percent == orders.map(each => each.least).min()
+  expect shown.max_percent == orders.map(each => each.most).max()
+  expect shown.sprays.size == orders.size and shown.sprays.map(spray => spray.starts_at).is_sorted()
+
+  for each in orders {
+    i = shown.sprays.find_where(spray => spray.order_id == each.order.id) else panic("it's shown")
+    spray = shown.sprays[i]
+    expect spray.truck_id == each.order.truck and spray.liters.units == each.order.amount
+    expect spray.starts_at == each.starts_at and spray.ends_at == each.ends_at
+    expect spray.is_late == (spray.ends_at > flight.departs_at) and not spray.needs_top_up
+    expect spray.is_partial == (i < shown.sprays.size - 1)
+  }
+}
+
+// It's an order, or comes before one of its truck's.
+pub fn Shown.is_among_orders(self, spray: ShownSpray) -> Bool {
+  @departures.any(
+    flight => flight.is_ordered() and flight.sprays.any(order => {
+      order.truck_id == spray.truck_id and spray.starts_at <= order.starts_at
+    })
+  )
 }
 
 type Step = spray(ShownSpray, ShownFlight) | visit(ShownVisit)
@@ -264,6 +302,11 @@ fn Morning.carry_out(self, vehicle: Vehicle, shown: Shown) -> Fluid {
       == vehicle.capacity * check_in.target.units
   }
 
+  // Only an order can have begun already.
+  if steps.first() is some(:spray(first, _)) and first.order_id is not none {
+    free_at = min(free_at, first.starts_at)
+  }
+
   for step in steps {
     match step {
       :visit(visit) => {
@@ -280,7 +323,8 @@ fn Morning.carry_out(self, vehicle: Vehicle, shown: Shown) -> Fluid {
         is_topped_up = true
       }
       :spray(spray, flight) => {
-        expect max(free_at, @now) <= spray.starts_at and spray.liters.units <= fluid.volume
+        expect free_at <= spray.starts_at and spray.liters.units <= fluid.volume
+        expect @now <= spray.starts_at or spray.order_id is not none
         expect fluid.is_between(flight.min_percent else 100, flight.max_percent else 0)
         expect (spray.percent.units * fluid.whole - 10_000 * fluid.parts).abs() * 2 <= fluid.whole
         expect spray.needs_top_up == is_topped_up
@@ -319,14 +363,16 @@ fn Morning.judge_station(self, shown: Shown) {
 
 // Each flight is owed what the earlier ones left, so none is made late or left out for nothing.
 fn Morning.judge_shortfalls(self, shown: Shown, late: Set<Int>) {
-  var earlier = Set<Int>()
+  var earlier = Set.of(shown.departures.filter(each => each.is_ordered()).map(each => each.id))
   everyone = Set.of(@flights.map(flight => flight.id))
   for (flight, planned, need) in @queue(shown) {
     if late.has(flight.id) {
       _ = @judge_shortfall(need, earlier, shown)
     } else if planned.problem is some(problem) {
       expect problem == @judge_shortfall(need, earlier, shown)
-      if @late_need_of(flight) is some(second) { _ = @judge_shortfall(second, everyone, shown) }
+      if @late_need_of(flight) is some(second) {
+        _ = @judge_shortfall(second, everyone, shown, is_second_chance: true)
+      }
     } else {
       earlier.add(flight.id)
     }
@@ -334,10 +380,23 @@ fn Morning.judge_shortfalls(self, shown: Shown, late: Set<Int>) {
 }
 
 // Expects that the trucks couldn't meet the need after the earlier flights, and returns why not.
-fn Morning.judge_shortfall(self, need: Need, earlier: Set<Int>, shown: Shown) -> Str {
+fn Morning.judge_shortfall(
+  self,
+  need: Need,
+  earlier: Set<Int>,
+  shown: Shown,
+  is_second_chance: Bool = false,
+) -> Str {
   var has_time = false, on_hand = List<Int>()
   for vehicle in @vehicles {
     if not @can_use(vehicle) { continue }
+    has_visit = shown.visits.any(visit => visit.truck_id == vehicle.id)
+    if @has_gap(need, earlier, vehicle, shown) and not (is_second_chance and has_visit) {
+      has_time = true
+      spare = spare_on_board(earlier, vehicle, shown)
+      expect spare < need.amount or not vehicle.fluid.is_between(need.least, need.most)
+    }
+
     (free_at, fluid) = @state_after(earlier, vehicle, shown)
     if not @can_finish(need, free_at) { continue }
 
@@ -348,6 +407,33 @@ fn Morning.judge_shortfall(self, need: Need, earlier: Set<Int>, shown: Shown) ->
 
   expect on_hand.sorted().last_items(4).sum() < need.amount
   if has_time { "no_fluid_in_time" } else { "no_truck_free" }
+}
+
+// The truck is idle for long enough before one of its orders, whatever it does for these flights.
+fn Morning.has_gap(self, need: Need, flights: Set<Int>, vehicle: Vehicle, shown: Shown) -> Bool {
+  var free_at = @now, has_been_idle = false
+  for step in shown.steps_of(vehicle.id) {
+    :spray(spray, flight) = step else continue
+    if not flights.has(flight.id) { continue }
+    ends_at = max(free_at, need.opens) + 1m * @spray_minutes
+    if ends_at <= min(spray.starts_at, need.closes) { has_been_idle = true }
+    if has_been_idle and spray.order_id is not none { return true }
+    free_at = spray.ends_at
+  }
+
+  false
+}
+
+// The least that these flights left of the fluid on board. One that's shown after a top-up may have
+// had some of it, until a later flight put the top-up first.
+fn spare_on_board(flights: Set<Int>, vehicle: Vehicle, shown: Shown) -> Int {
+  vehicle.fluid.volume - shown.steps_of(vehicle.id).sum(step => match step {
+    :spray(spray, flight)
+      if flights.has(flight.id)
+        and vehicle.fluid.is_between(flight.min_percent else 100, flight.max_percent else 0) =>
+          spray.liters.units
+    else => 0
+  })
 }
 
 // When a truck is done with these flights, and what it has left. That's none if a top-up may have
