@@ -4,12 +4,15 @@ import keys
 import random { Rng }
 import server/scenarios { Reply, wait }
 import ./fluid/mixture { Liters, Percent, Tenths }
-import ./history_model { Deed, History, Listing, Record, Spray, capacity, fluid_after, truck_count }
+import ./history_model {
+  Deed, Given, History, Listing, Record, Spray, capacity, fluid_after, truck_count,
+}
 import ./mornings { pick }
-import ./plan_model { CheckIn }
+import ./order_model
+import ./plan_model { CheckIn, Shown }
 import ./planning/aircraft { AircraftSize }
 import ./planning/outlook { Band, Period, Weather }
-import ./scenes { add_truck, admin, set_forecast, set_table, with_server }
+import ./scenes { add_truck, admin, dispatch_for, set_forecast, set_table, with_server }
 
 with scenarios
 with Keys, keys.KeyChecks = scenes.fake_keys()
@@ -42,14 +45,15 @@ fn Shift.new(seed: u64, sizes: [AircraftSize], weathers: [Weather]) -> Shift {
     shift.record(truck, :load(concentrate, 8_000_001, false))
   }
 
-  for n in 0..3 {
-    (size, departs_at) = (pick(edit shift.rng, sizes), shift.draw_time())
-    body = json.object().put("flight", "XY{n}").put("size", size).put("departs_at", departs_at)
-    id = admin().post("/departures", body.finish()).int_at("id")
-    shift.history.flights.push(Listing { id, size, departs_at })
-  }
-
+  for _ in 0..3 { shift.add_flight() }
   shift
+}
+
+fn Shift.add_flight(edit self) {
+  (name, size, departs_at) = ("XY{@history.flights.size}", pick(edit @rng, @sizes), @draw_time())
+  body = json.object().put("flight", name).put("size", size).put("departs_at", departs_at)
+  id = admin().post("/departures", body.finish()).int_at("id")
+  @history.flights.push(Listing { id, size, departs_at })
 }
 
 // ## Steps
@@ -137,7 +141,15 @@ fn Shift.record(edit self, truck: Int, deed: Deed, seen: Weather? = none) {
   reply = send(truck, deed, seen)
   expect reply.status() == if could_happen { 201 } else { 409 }
   if could_happen {
-    @history.log.push(Record { id: reply.int_at("id"), truck, deed })
+    var booked = deed
+    if edit booked is :spray(spray) {
+      spray.is_partial = spray.is_partial or @history.is_anothers(spray.flight, truck)
+      expect reply.json_at("is_partial") == "{spray.is_partial}"
+      at = json.decode<Moment>(reply.json_at("recorded_at"))
+      @history.do_order(truck, spray, reply.int_at("id"), at)
+    }
+
+    @history.log.push(Record { id: reply.int_at("id"), truck, deed: booked })
     if deed is :load(_, _, false) { _ = @history.check_ins.swap_remove(truck) }
   }
 }
@@ -150,7 +162,10 @@ fn Shift.void(edit self) {
     or @history.log[chosen + 1..].all(later => later.truck != record.truck or later.is_void)
   expect admin().post("/entries/{record.id}/void", "").status()
     == if is_allowed { 200 } else { 409 }
-  if is_allowed { @history.log[chosen].is_void = true }
+  if is_allowed and not record.is_void {
+    @history.log[chosen].is_void = true
+    @history.undo_order(record.id)
+  }
 }
 
 fn Shift.respray(edit self, flight: Size) {
@@ -229,6 +244,81 @@ fn Shift.change_table(edit self) {
   @history.bands = changed
 }
 
+// ## Steps for orders
+
+fn Shift.step_with_orders(edit self) {
+  outstanding = @history.orders.filter(order => order.fate is :outstanding)
+  match (@rng.below(16), @rng.choice(outstanding)) {
+    (0..=2, _) => @dispatch(pick(edit @rng, [1, 15, 60, 60]))
+    (3..=5, some(order)) => @spray(order.truck, order.flight.id - 1)
+    (6, some(order)) => @withdraw(order.flight.id)
+    (3..=6, none) => @add_flight()
+
+    // With so little, trucks have to share flights.
+    (7 | 8, _) => @record(@rng.between(1, truck_count), :reading(47, 60_000 * @rng.between(1, 9)))
+    (9, _) => @void()
+    (10, _) => wait(7m)
+    else => @step()
+  }
+
+  @history.start_unsuited_again(Clock.now())
+}
+
+data ShownOrder is Json {
+  id: Int,
+  departure_id: Int,
+  truck_id: Int,
+  liters: Liters,
+  starts_at: Moment,
+  status: Text,
+  reason: Text?,
+}
+
+fn Shift.dispatch(edit self, minutes: Int) {
+  last_start = Clock.now() + 1m * minutes
+  ready = compare_plan(@history).departures.filter(flight => {
+    not flight.is_ordered()
+      and flight.sprays.all(spray => spray.starts_at <= last_start and not spray.needs_top_up)
+  })
+
+  held = order_model.standings(@history.morning(Clock.now())).held
+  for edit order in @history.orders {
+    if held.has(order.id) { order.fate = :withdrawn }
+  }
+
+  new = json.decode<List<ShownOrder>>(dispatch_for(minutes).json_at("orders"))
+  expect new.map(order => order.starts_at).is_sorted()
+  expect new.map(order => (order.departure_id, order.truck_id, order.liters.units)).sorted()
+    == ready
+      .flat_map(flight => flight.sprays.map(spray => {
+        (flight.id, spray.truck_id, spray.liters.units)
+      }))
+      .sorted()
+
+  dispatch = @history.orders.size
+  for order in new {
+    @history.orders.push(Given {
+      id: order.id,
+      dispatch,
+      flight: @history.listing_of(order.departure_id),
+      log_size: @history.log.size,
+      truck: order.truck_id,
+      amount: order.liters.units,
+      starts_at: order.starts_at,
+    })
+  }
+
+  // The new orders can be carried out, and so can all of those that could before.
+  expect order_model.standings(@history.morning(Clock.now())).held.is_empty()
+}
+
+fn Shift.withdraw(edit self, flight: Int) {
+  expect admin().delete("/departures/{flight}/orders").status() == 204
+  for edit order in @history.orders {
+    if order.flight.id == flight and order.fate is :outstanding { order.fate = :withdrawn }
+  }
+}
+
 // ## Comparing
 
 data Rate is Json {
@@ -280,9 +370,27 @@ fn compare_estimates(history: History) {
   }
 }
 
-fn compare_plan(history: History) {
+fn compare_orders(history: History) {
+  listed = json.decode<List<ShownOrder>>(admin().get("/orders").json_at("items"))
+  held = order_model.standings(history.morning(Clock.now())).held
+  expected = history.orders.sorted_by(order => (order.starts_at, order.id))
+  expect listed.size == expected.size
+  for i, order in expected {
+    shown = listed[i]
+    expect (shown.id, shown.truck_id, shown.liters.units, shown.starts_at)
+      == (order.id, order.truck, order.amount, order.starts_at)
+    expect shown.reason == held.get(order.id)
+      and shown.status == match order.fate {
+        :outstanding => if held.has(order.id) { "held" } else { "open" }
+        :withdrawn => "withdrawn"
+        :done(_, _) => "done"
+      }
+  }
+}
+
+fn compare_plan(history: History) -> Shown {
   plan = admin().get("/plan")
-  _ = history.morning(json.decode<Moment>(plan.json_at("as_of"))).judge(plan.body)
+  history.morning(json.decode<Moment>(plan.json_at("as_of"))).judge(plan.body)
 }
 
 fn compare_count_of_planes(history: History) {
@@ -310,7 +418,7 @@ fn Shift.run(edit self, steps: Int) {
     if step % 8 == 0 {
       compare_books(@history)
       compare_estimates(@history)
-      compare_plan(@history)
+      _ = compare_plan(@history)
       compare_count_of_planes(@history)
     }
   }
@@ -330,5 +438,38 @@ test "a long history gives them too, once flights are being forgotten" {
     var shift = Shift(1, [:narrow_body], [:light_snow])
     shift.run(800)
     while shift.history.finished(:narrow_body, :light_snow).size < 25 { shift.run(40) }
+  })
+}
+
+fn Shift.run_with_orders(edit self, steps: Int) {
+  for _ in 0..steps {
+    @step_with_orders()
+    compare_orders(@history)
+  }
+
+  compare_departures(@history)
+  _ = compare_plan(@history)
+}
+
+test "any mix of dispatches, sprays and changes gives the model's orders" (seed: u64) {
+  set_time_limit(5m)
+  with_server(() => {
+    var shift = Shift(seed, [:regional, :narrow_body], [:frost])
+    shift.run_with_orders(40)
+  })
+}
+
+test "a long history of orders gives them too" {
+  set_time_limit(5m)
+  with_server(() => {
+    var shift = Shift(1, [:regional, :narrow_body], [:frost])
+    for _ in 0..10 {
+      shift.change_forecast()
+      shift.run_with_orders(40)
+    }
+
+    orders = shift.history.orders
+    expect orders.count(order => order.fate is :done(_, _)) >= 10
+    expect orders.count(order => order.fate is :withdrawn) >= 10
   })
 }

@@ -1,6 +1,7 @@
 // What the log should come to, by NOTES.md. Each answer replays it from the start, with none of the
 // service's code. Fluid is in milliliters.
 import ./fluid/mixture { Percent }
+import ./order_model { Order }
 import ./plan_model { CheckIn, Flight, Fluid, Morning, Vehicle }
 import ./planning/aircraft { AircraftSize }
 import ./planning/outlook { Band, Period, Weather }
@@ -36,6 +37,20 @@ pub data Listing {
   is_canceled: Bool = false,
 }
 
+// An order, with its flight and the size of the log as they were at its dispatch.
+pub data Given {
+  id: Int,
+  dispatch: Int,
+  flight: Listing,
+  log_size: Size,
+  truck: Int,
+  amount: Int,
+  starts_at: Moment,
+  fate: Fate = :outstanding,
+}
+
+pub type Fate = outstanding | withdrawn | done(entry: Int, at: Moment)
+
 pub data History {
   bands: List<Band>,
   periods: List<Period> = [],
@@ -44,6 +59,7 @@ pub data History {
   out_of_service: Set<Int> = Set(),
   check_ins: Map<Int, CheckIn> = Map(),
   log: List<Record> = [],
+  orders: List<Given> = [],
 }
 
 pub fn History.period_at(self, at: Moment) -> Period? {
@@ -168,6 +184,63 @@ pub fn History.estimate(self, size: AircraftSize, weather: Weather) -> Int {
   amounts.sum().ceil_div(amounts.size).round_up(1000)
 }
 
+// ## Orders
+
+pub fn History.is_anothers(self, flight: Int, truck: Int) -> Bool {
+  @orders.any(order => {
+    order.flight.id == flight and order.truck != truck and order.fate is :outstanding
+  })
+}
+
+pub fn History.do_order(edit self, truck: Int, spray: Spray, entry: Int, at: Moment) {
+  for edit order in @orders {
+    is_its_own = order.flight.id == spray.flight and order.truck == truck
+    if is_its_own and order.fate is :outstanding and not spray.is_out_of_range {
+      order.fate = :done(entry, at)
+    }
+  }
+}
+
+// The entry has just been voided.
+pub fn History.undo_order(edit self, entry: Int) {
+  i = @orders.find_where(order => order.fate is :done(by, _) and by == entry) else return
+  (flight, dispatch) = (@orders[i].flight.id, @orders[i].dispatch)
+  is_latest = @orders.all(other => other.flight.id != flight or other.dispatch <= dispatch)
+  if is_latest and @status_of(@listing_of(flight)) == "waiting" { @orders[i].fate = :outstanding }
+}
+
+pub fn History.listing_of(self, flight: Int) -> Listing {
+  @flights.first_where(listing => listing.id == flight) else panic("it's listed")
+}
+
+fn History.order_from(self, given: Given) -> Order {
+  (then, now) = (given.flight, @listing_of(given.flight.id))
+  is_flagged = @log[given.log_size..].any(record => {
+    not record.is_void
+      and record.deed is :spray(spray)
+      and spray.flight == now.id
+      and spray.is_out_of_range
+  })
+
+  is_moved =
+    now.departs_at != then.departs_at and not (10m <= now.departs_at - given.starts_at <= 30m)
+  earlier = @orders.filter(other => {
+    other.truck == given.truck and (other.starts_at, other.id) < (given.starts_at, given.id)
+  })
+
+  Order {
+    id: given.id,
+    flight: now.id,
+    truck: given.truck,
+    amount: given.amount,
+    starts_at: given.starts_at,
+    has_flight_changed: now.round != then.round or now.size != then.size or is_flagged or is_moved,
+    done_before: earlier
+      .filter_map(other => if other.fate is :done(_, at) { at } else { none })
+      .max(),
+  }
+}
+
 // ## Planning
 
 pub fn History.morning(self, now: Moment) -> Morning {
@@ -199,5 +272,6 @@ pub fn History.morning(self, now: Moment) -> Morning {
       departs_at: flight.departs_at,
       sprayed: @coat_of(flight).amount,
     }),
+    orders: @orders.filter(order => order.fate is :outstanding).map(order => @order_from(order)),
   }
 }
