@@ -58,10 +58,19 @@ pub data Slot { order: Outstanding, span: Span, mixture: Mixture, range: Strengt
 pub data Review { rosters: List<List<Slot>>, held: Map<Int, Reason> }
 
 pub fn Facts.review(self) -> Review {
+  // Rule 8 of NOTES.md.
+  claim @can_carry_out_all(result.rosters)
+
   var rosters = List.filled(@trucks.size, List<Slot>()), held = Map<Int, Reason>()
   for shares in flights_in_turn(@orders) {
+    invariant @can_carry_out_all(rosters)
+
     var changes = List<(Size, List<Slot>)>()
     for order in shares {
+      invariant every change in changes {
+        change.0 < @trucks.size and @can_carry_out(@trucks[change.0], change.1)
+      }
+
       position = @trucks.find_where(truck => truck.id == order.truck_id)
         else panic("an order's truck is in the fleet")
       roster = @roster_with(order, @trucks[position], rosters[position]) catch reason {
@@ -73,7 +82,11 @@ pub fn Facts.review(self) -> Review {
     }
 
     if changes.size == shares.size {
-      for (position, roster) in take changes { rosters[position] = roster }
+      for (position, roster) in changes {
+        invariant @can_carry_out_all(rosters)
+
+        rosters[position] = roster
+      }
     } else {
       for order in shares { _ = held.get_or_insert(order.id, :other_share) }
     }
@@ -84,14 +97,29 @@ pub fn Facts.review(self) -> Review {
 
 // Fails with a Reason unless the truck can carry out this order as well as those that it has.
 fn Facts.roster_with(self, new: Outstanding, truck: Truck, roster: [Slot]) -> List<Slot> {
+  proved require @orders.has(new) and new.truck_id == truck.id and @can_carry_out(truck, roster)
+  claim if succeeds { @can_carry_out(truck, result) }
+
   position = roster.count(slot => (slot.order.starts_at, slot.order.id) < (new.starts_at, new.id))
   var slots = copy roster[..position]
   slots.push(@slot_after(slots, new, truck))
-  for later in roster[position..] { slots.push(@slot_after(slots, later.order, truck)) }
+  for later in roster[position..] {
+    invariant @can_carry_out(truck, slots)
+
+    slots.push(@slot_after(slots, later.order, truck))
+  }
+
   slots
 }
 
 fn Facts.slot_after(self, earlier: [Slot], order: Outstanding, truck: Truck) -> Slot {
+  proved require @orders.has(order) and order.truck_id == truck.id
+  claim if succeeds { @allows(result, truck) and result.order == order }
+  claim if succeeds and earlier.last() is some(last) { last.span.ends_at <= result.span.starts_at }
+  claim if succeeds {
+    earlier.sum(slot => slot.order.liters) + order.liters <= truck.tank.volume
+  }
+
   if @has_flight_changed(order) { fail Reason.flight_changed }
   if not truck.is_in_service or truck.visit() is not none { fail Reason.truck_away }
 
@@ -135,6 +163,8 @@ fn Facts.expected_span(self, order: Outstanding, previous: Span?) -> Span {
 // flight after those that come before it on any of its trucks, so that it's judged by the time and
 // the fluid that they really take.
 fn flights_in_turn(orders: [Outstanding]) -> List<List<Outstanding>> {
+  claim every shares in result { shares.all(order => orders.has(order)) }
+
   var waits_for = Map<Int, List<Int>>(), latest = Map<Int, Int>()
   for order in orders {
     (flight, truck) = (order.departure_id.value, order.truck_id.value)
@@ -150,8 +180,45 @@ fn flights_in_turn(orders: [Outstanding]) -> List<List<Outstanding>> {
 }
 
 // A flight leaves `waits_for` as soon as it's reached, so it gets one turn, even in a cycle.
+// allow(deep-input): it only goes deeper through flights that start between one flight's shares
 fn give_turn(flight: Int, edit waits_for: Map<Int, List<Int>>, edit turns: List<Int>) {
+  decreases waits_for.size
+  claim waits_for.size <= (old waits_for).size
+
   earlier = waits_for.swap_remove(flight) else return
   for other in earlier { give_turn(other, edit waits_for, edit turns) }
   turns.push(flight)
+}
+
+// ## What it means that orders can be carried out
+
+pub spec fn Facts.can_carry_out_all(self, rosters: [List<Slot>]) -> Bool {
+  rosters.size == @trucks.size and every i, roster in rosters { @can_carry_out(@trucks[i], roster) }
+}
+
+pub spec fn Facts.can_carry_out(self, truck: Truck, roster: [Slot]) -> Bool {
+  roster.sum(slot => slot.order.liters) <= truck.tank.volume
+    and roster.all(slot => @allows(slot, truck))
+    and every later in 0..roster.size {
+      every earlier in 0..later { roster[earlier].span.ends_at <= roster[later].span.starts_at }
+    }
+}
+
+pub spec fn Facts.allows(self, slot: Slot, truck: Truck) -> Bool {
+  (order, span) = (slot.order, slot.span)
+  leaves_at = max(order.departs_at, @now)
+  @orders.has(order)
+    and order.status is :waiting
+    and @now <= order.departs_at + 3h
+    and order.truck_id == truck.id
+    and truck.is_in_service
+    and truck.visit() is none
+    and order.starts_at <= span.starts_at
+    and span.starts_at + 1m * @airport.spray_minutes <= span.ends_at
+    and @now < span.ends_at
+    and slot.mixture == truck.tank.mixture
+    and slot.range.admits(slot.mixture)
+    and every at: Moment {
+      if leaves_at <= at <= max(leaves_at, span.ends_at) { @outlook.allows(slot.range, at) }
+    }
 }

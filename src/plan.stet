@@ -63,10 +63,12 @@ pub fn Situation.plan(self) -> PlanView {
   claim result.departures.size == @departures.size
   claim every i, view in result.departures { view.is_about(@departures[i]) }
 
-  // Rule 1 of NOTES.md.
+  // Rules 1, 8 and 9 of NOTES.md.
   claim if @has_distinct_ids() {
     every view in result.departures {
-      every spray in view.sprays { @is_in_range(view, spray) }
+      every spray in view.sprays {
+        if spray.order_id is none { @is_in_range(view, spray) } else { @is_as_ordered(view, spray) }
+      }
     }
   }
 
@@ -104,7 +106,8 @@ pub fn Situation.plan(self) -> PlanView {
     invariant needs.size == position
     invariant every i, need in needs {
       match need {
-        :unknown(listed, _) | :forgotten(listed) | :ordered(listed, _) => listed == @departures[i]
+        :unknown(listed, _) | :forgotten(listed) => listed == @departures[i]
+        :ordered(listed, slots) => listed == @departures[i] and @are_open(slots, listed.id.value)
         :job(listed, job) => listed == @departures[i] and @suits(job, listed) and jobs.has(job)
       }
     }
@@ -155,10 +158,14 @@ fn Situation.open_bays(self) -> Size {
 
 // Returns the trucks that are in service, and books any visits of theirs that are under way.
 fn Situation.starting_fleet(self, rosters: [List<Slot>], edit refills: Station) -> List<Itinerary> {
+  proved require @facts().can_carry_out_all(rosters)
   claim planner.is_booked(result, refills)
   claim refills.bay_count() == (old refills).bay_count()
   claim refills.visit_length == (old refills).visit_length
   claim every planned in result { planned.sprays().is_empty() and @has_truck_for(planned) }
+
+  // Rule 9 of NOTES.md. An itinerary keeps its other work clear of the orders that it starts with.
+  claim every planned in result { @has_orders_of(rosters, planned) }
 
   // Each truck that can be used is there once, so none is planned twice over or left idle.
   claim every id: Int {
@@ -183,6 +190,7 @@ fn Situation.starting_fleet(self, rosters: [List<Slot>], edit refills: Station) 
     }
 
     invariant planner.is_booked(fleet, refills)
+    invariant every planned in fleet { @has_orders_of(rosters, planned) }
     invariant every planned in fleet { planned.sprays().is_empty() and @has_truck_for(planned) }
 
     if not truck.is_in_service { continue }
@@ -208,6 +216,16 @@ spec fn is_usable(truck: Truck, bays: Int) -> Bool {
 spec fn Situation.has_truck_for(self, planned: Itinerary) -> Bool {
   (id, tank, _, _) = planned.start()
   @trucks.any(truck => truck.id.value == id and truck.is_in_service and truck.tank == tank)
+}
+
+// It sets aside the time and the fluid of each of its truck's open orders.
+spec fn Situation.has_orders_of(self, rosters: [List<Slot>], planned: Itinerary) -> Bool {
+  (id, _, _, reserved) = planned.start()
+  rosters.size == @trucks.size and any i, roster in rosters {
+    @trucks[i].id.value == id and reserved.size == roster.size and every j, slot in roster {
+      reserved[j].span == slot.span and reserved[j].liters == slot.order.liters
+    }
+  }
 }
 
 fn Situation.job_for(self, departure: Departure) -> Job {
@@ -296,10 +314,39 @@ spec fn Situation.is_in_range(self, view: DepartureView, spray: SprayView) -> Bo
   }
 }
 
+// It has its order's flight, truck and liters, and that truck can spray it with what's on board.
+spec fn Situation.is_as_ordered(self, view: DepartureView, spray: SprayView) -> Bool {
+  any order in @orders {
+    spray.order_id == order.id
+      and view.id.value == order.departure_id.value
+      and spray.truck_id == order.truck_id.value
+      and spray.liters == order.liters
+      and order.starts_at <= spray.starts_at
+      and spray.starts_at + 1m * @airport.spray_minutes <= spray.ends_at
+      and any truck in @trucks {
+        truck.id == order.truck_id
+          and truck.is_in_service
+          and truck.visit() is none
+          and any range: StrengthRange {
+            range.admits(truck.tank.mixture)
+              and @allows_until(range, order.departs_at, spray.ends_at)
+          }
+      }
+  }
+}
+
+// They're open orders for this flight.
+spec fn Situation.are_open(self, slots: [Slot], departure: Int) -> Bool {
+  every slot in slots {
+    slot.order.departure_id.value == departure
+      and @trucks.any(truck => @facts().allows(slot, truck))
+  }
+}
+
 spec fn Situation.is_covered(self, view: DepartureView) -> Bool {
   view.liters is some(liters)
     and 0 < liters.units == plan_view.total(view.sprays)
-    and view.sprays.all(spray => @is_in_time(view, spray))
+    and view.sprays.all(spray => spray.order_id is not none or @is_in_time(view, spray))
 }
 
 spec fn Situation.is_in_time(self, view: DepartureView, spray: SprayView) -> Bool {

@@ -116,6 +116,8 @@ fn DepartureView.new(departure: Departure, problem: Str?) -> DepartureView {
 type Names = Map<Int, trucks.Name>
 
 fn DepartureView.ordered(departure: Departure, slots: [Slot], names: Names) -> DepartureView {
+  claim result.is_about(departure) and result.shows_orders(slots)
+
   sprays = slots.map(slot => SprayView {
     truck_id: slot.order.truck_id.value,
     truck: name_of(slot.order.truck_id.value, names),
@@ -183,7 +185,7 @@ fn sprays_by_departure(plan: Plan, names: Names) -> Map<Int, List<SprayView>> {
 
 // Sorts one departure's sprays, and marks the one that finishes it and any that hold it up.
 fn in_order(take sprays: List<SprayView>, departure: Departure) -> List<SprayView> {
-  claim total(result) == total(old sprays)
+  claim total(result) == total(old sprays) and result.size == (old sprays).size
   claim every spray in result {
     spray.is_late == (spray.ends_at > departure.departs_at)
       and (old sprays).any(given => given.unmarked() == spray.unmarked())
@@ -239,7 +241,7 @@ pub spec fn DepartureView.shows(self, need: Need, plan: Plan) -> Bool {
       @is_about(departure) and @problem == unknown.name and @sprays.is_empty()
     :forgotten(departure) =>
       @is_about(departure) and @problem == "needs_new_time" and @sprays.is_empty()
-    :ordered(departure, _) => @is_about(departure) and @problem is none
+    :ordered(departure, slots) => @is_about(departure) and @shows_orders(slots)
     :job(departure, job) => @is_about(departure)
       and @problem == plan.shortfalls.get(job.departure)?.name
       and @liters == job.liters
@@ -250,6 +252,26 @@ pub spec fn DepartureView.shows(self, need: Need, plan: Plan) -> Bool {
         spray.is_in(plan, job.departure) and spray.is_late == (spray.ends_at > @departs_at)
       }
   }
+}
+
+pub spec fn DepartureView.shows_orders(self, slots: [Slot]) -> Bool {
+  @problem is none
+    and @liters is some(liters)
+    and 0 < liters.units == total(@sprays)
+    and @sprays.size == slots.size
+    and every spray in @sprays {
+      slots.any(slot => spray.shows_order(slot)) and spray.is_late == (spray.ends_at > @departs_at)
+    }
+}
+
+pub spec fn SprayView.shows_order(self, slot: Slot) -> Bool {
+  @order_id == slot.order.id
+    and @truck_id == slot.order.truck_id.value
+    and @liters == slot.order.liters
+    and @starts_at == slot.span.starts_at
+    and @ends_at == slot.span.ends_at
+    and @percent == slot.mixture.shown_percent()
+    and not @needs_top_up
 }
 
 pub spec fn DepartureView.is_about(self, departure: Departure) -> Bool {
@@ -273,6 +295,7 @@ pub spec fn SprayView.shows(self, spray: Spray, tankful: Tankful) -> Bool {
     and @liters == spray.liters
     and @percent == tankful.tank.mixture.shown_percent()
     and @needs_top_up == (tankful.visit is not none)
+    and @order_id is none
 }
 
 spec fn SprayView.unmarked(self) -> SprayView {

@@ -49,6 +49,15 @@ pub spec fn total_for(sprays: [Spray], departure: Int) -> Int {
   sprays.sum(spray => if spray.departure == departure { spray.liters.units } else { 0 })
 }
 
+// `after` has the sprays of `before`, and `added` somewhere among them.
+pub spec fn adds_one(after: [Spray], before: [Spray], added: Spray) -> Bool {
+  before.all(spray => after.has(spray))
+    and after.all(spray => spray == added or before.has(spray))
+    and every departure: Int {
+      total_for(after, departure) == total_for(before, departure) + total_for([added], departure)
+    }
+}
+
 // Returns as much of the job as a truck with this fluid could do, as early as it could.
 fn Job.share(self, free_at: Moment, available: Volume) -> Spray? {
   span = Span(max(free_at, @window.starts_at), @length)
@@ -83,11 +92,20 @@ pub type Tankful {
   claim every i in 1..@sprays.size { @sprays[i - 1].span.ends_at <= @sprays[i].span.starts_at }
   claim if @visit is some(visit) { visit.span.ends_at == @ready_at and @orders.is_empty() }
   claim if @sprays.first() is some(first) { @ready_at <= first.span.starts_at }
+  claim @visit is none or @tank.volume == @tank.capacity
+
+  // No spray delays an order.
+  claim every spray in @sprays { @orders.all(order => spray.span.is_apart_from(order.span)) }
+  claim every order in @orders { @busy.booked.has(order.span) }
+  claim every span in @busy.booked { span.ends_at <= @clear_at() }
+  claim every spray in @sprays {
+    @busy.booked.has(spray.span) or @clear_at() <= spray.span.starts_at
+  }
 
 fn Tankful.new(visit: Visit?, tank: Tank, ready_at: Moment, orders: [Reserved] = []) -> Tankful {
   proved require fit_together(orders, tank)
   proved require if visit is some(planned) {
-    planned.span.ends_at == ready_at and orders.is_empty()
+    planned.span.ends_at == ready_at and orders.is_empty() and tank.volume == tank.capacity
   }
 
   left = tank.volume - orders.sum(order => order.liters)
@@ -100,6 +118,7 @@ fn Tankful.new(visit: Visit?, tank: Tank, ready_at: Moment, orders: [Reserved] =
 spec fn Tankful.follows(self, previous: Tankful) -> Bool {
   visit = @visit else return false
   previous.free_at() <= visit.span.starts_at
+    and previous.orders.all(order => order.span.ends_at <= visit.span.starts_at)
     and visit.top_up.makes(@tank, previous.tank, previous.left)
 }
 
@@ -140,10 +159,21 @@ fn Tankful.take_share(edit self, job: Job) -> Spray? {
 
 // Returns as much of the job as this fluid could do in the first gap before an order.
 fn Tankful.share_in_gap(self, job: Job, available: Volume) -> Spray? {
+  claim if @has_gap_for(job) and available > 0 { result?.liters == min(job.liters, available) }
+
   from = max(@ready_at, job.window.starts_at)
   if from >= @clear_at() { return none }
   gap = @busy.first_opening(from, job.length).span
   if gap.ends_at <= @clear_at() { job.share(gap.starts_at, available) } else { none }
+}
+
+// It's idle for long enough within the job's window, and before its last order.
+spec fn Tankful.has_gap_for(self, job: Job) -> Bool {
+  any at: Moment {
+    max(@ready_at, job.window.starts_at) <= at < @clear_at()
+      and at + job.length <= min(@clear_at(), job.window.ends_at)
+      and @busy.is_free(at, job.length)
+  }
 }
 
 fn Tankful.offer_in_gap(self, job: Job) -> Spray? {
@@ -152,6 +182,17 @@ fn Tankful.offer_in_gap(self, job: Job) -> Spray? {
 }
 
 fn Tankful.fit_in(edit self, job: Job) -> Spray? {
+  claim result == (old self).offer_in_gap(job)
+  claim @visit == old @visit and @tank == old @tank and @ready_at == old @ready_at
+  claim @orders == old @orders and @free_at() == (old self).free_at()
+  claim if result is some(added) {
+    adds_one(@sprays, old @sprays, added)
+      and added.keeps_to(job)
+      and @left + added.liters == old @left < @tank.volume
+  } else {
+    self == old self
+  }
+
   spray = try @offer_in_gap(job)
   _ = @busy.book(max(@ready_at, job.window.starts_at), job.length)
   position = @sprays.find_where(next => spray.span.ends_at <= next.span.starts_at) else @sprays.size
@@ -163,6 +204,8 @@ fn Tankful.fit_in(edit self, job: Job) -> Spray? {
 // `previous` has given up `used` since this tankful's visit was planned. The top-up makes up for
 // that, so the sprays after it keep their mixture.
 fn Tankful.make_up_for(edit self, used: Volume, previous: Tankful) {
+  claim self == Tankful { ..old self, visit: @visit } and @visit?.span == (old @visit)?.span
+
   visit = @visit else panic("a later tankful begins with a visit")
   top_up = visit.top_up.making_up_for(used, previous.tank.mixture, previous.left + used)
   @visit = Visit { ..visit, top_up }
@@ -351,6 +394,15 @@ pub spec fn Itinerary.could_do(self, job: Job) -> Bool {
     and @current.left >= job.liters
 }
 
+// The same, but in idle time before one of its orders, and with the fluid on board.
+pub spec fn Itinerary.could_fit_in(self, job: Job) -> Bool {
+  first = @all()[0]
+  not job.is_second_chance
+    and job.range.admits(first.tank.mixture)
+    and first.left >= job.liters
+    and first.has_gap_for(job)
+}
+
 pub fn Itinerary.has_time_for(self, job: Job) -> Bool {
   claim result == not @is_too_late_for(job)
 
@@ -382,6 +434,8 @@ pub fn Itinerary.has_gap_for(self, job: Job) -> Bool {
 
 // Returns the share that `fit_in` would add.
 pub fn Itinerary.offer_in_gap(self, job: Job) -> Spray? {
+  claim if @could_fit_in(job) { result?.liters == job.liters }
+
   // It would change what a planned visit has to load.
   if job.is_second_chance and not @earlier.is_empty() { return none }
   @on_board().offer_in_gap(job)
@@ -389,6 +443,14 @@ pub fn Itinerary.offer_in_gap(self, job: Job) -> Spray? {
 
 // Adds a share of the job in the idle time before or between the truck's orders.
 pub fn Itinerary.fit_in(edit self, job: Job) -> Spray? {
+  claim if result is some(added) {
+    adds_one(@sprays(), (old self).sprays(), added) and added.keeps_to(job)
+  }
+
+  claim @start() == (old self).start() and @visits() == (old self).visits()
+  claim @free_at() == (old self).free_at()
+  claim if job.is_second_chance { @only_adds_to(old self) }
+
   if @offer_in_gap(job) is none { return none }
   if @earlier.is_empty() { return @current.fit_in(job) }
 
@@ -399,7 +461,19 @@ pub fn Itinerary.fit_in(edit self, job: Job) -> Spray? {
     @earlier[1].make_up_for(spray.liters, @earlier[0])
   }
 
+  proof only_first_gains(@all(), (old self).all(), spray)
   spray
+}
+
+proof fn only_first_gains(after: [Tankful], before: [Tankful], added: Spray) {
+  require after.size == before.size > 0 and adds_one(after[0].sprays, before[0].sprays, added)
+  require every i in 1..after.size { after[i].sprays == before[i].sprays }
+  claim adds_one(after.flat_map(each => each.sprays), before.flat_map(each => each.sprays), added)
+
+  rest = before[1..].flat_map(each => each.sprays)
+  prove after[1..].flat_map(each => each.sprays) == rest
+  prove before.flat_map(each => each.sprays) == before[0].sprays + rest
+  prove after.flat_map(each => each.sprays) == after[0].sprays + rest
 }
 
 // Its last visit is only planned. One that's under way keeps the mixture that its crew is loading.

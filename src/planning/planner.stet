@@ -216,6 +216,10 @@ proof fn no_fluid_means_no_sprays(fleet: [Itinerary], departure: Int) {
   }
 }
 
+spec fn could_cover(truck: Itinerary, job: Job) -> Bool {
+  truck.could_do(job) or truck.could_fit_in(job)
+}
+
 // Plans all of the job, or else none of it, since half a spray only wastes fluid.
 fn Draft.cover(edit self, job: Job, upcoming: [Job]) -> Bool {
   claim @continues(old self)
@@ -223,7 +227,7 @@ fn Draft.cover(edit self, job: Job, upcoming: [Job]) -> Bool {
   claim if job.is_second_chance { @only_adds_to(old self) }
 
   // It's never left out if one truck could do all of it with the fluid that it has.
-  claim result or not (old @fleet).any(truck => truck.could_do(job))
+  claim result or not (old @fleet).any(truck => could_cover(truck, job))
 
   var rest = job, checkpoint: Draft? = none
   for round in 0..max_shares {
@@ -236,7 +240,7 @@ fn Draft.cover(edit self, job: Job, upcoming: [Job]) -> Bool {
       self == old self and rest == job
     }
 
-    invariant round == 0 or not (old @fleet).any(truck => truck.could_do(job))
+    invariant round == 0 or not (old @fleet).any(truck => could_cover(truck, job))
 
     offer = @best_offer(rest) else break
     is_enough = offer.share.liters == rest.liters
@@ -259,12 +263,12 @@ data Offer { truck: Size, share: Spray, way: Way, liters_left: Volume }
 // Prefers the largest share, then one with no top-up, and then the earliest. Ties go to the
 // emptiest truck, so that trucks run dry one after another and not all at once.
 fn Draft.best_offer(self, job: Job) -> Offer? {
-  claim if @fleet.any(truck => truck.could_do(job)) { result?.share.liters == job.liters }
+  claim if @fleet.any(truck => could_cover(truck, job)) { result?.share.liters == job.liters }
 
   var offers = List<Offer>()
   for truck, planned in @fleet {
     invariant every offer in offers { offer.share.liters <= job.liters }
-    invariant if @fleet[..truck].any(each => each.could_do(job)) {
+    invariant if @fleet[..truck].any(each => could_cover(each, job)) {
       offers.any(offer => offer.share.liters == job.liters)
     }
 

@@ -15,7 +15,11 @@ proof fn visits_last_their_time(
 }
 
 spec fn Situation.accepts(self, view: DepartureView, spray: SprayView) -> Bool {
-  @is_in_range(view, spray) and @is_in_time(view, spray)
+  if spray.order_id is none {
+    @is_in_range(view, spray) and @is_in_time(view, spray)
+  } else {
+    @is_as_ordered(view, spray)
+  }
 }
 
 proof fn shown_sprays_keep_to_jobs(
@@ -28,6 +32,10 @@ proof fn shown_sprays_keep_to_jobs(
   require views.size == needs.size and every i, view in views { view.shows(needs[i], plan) }
   require every need in needs {
     if need is :job(departure, job) { situation.suits(job, departure) and jobs.has(job) }
+  }
+
+  require every need in needs {
+    if need is :ordered(departure, slots) { situation.are_open(slots, departure.id.value) }
   }
 
   require every planned in plan.itineraries { situation.has_truck_for(planned) }
