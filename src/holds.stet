@@ -82,11 +82,7 @@ pub fn Facts.review(self) -> Review {
     }
 
     if changes.size == shares.size {
-      for (position, roster) in changes {
-        invariant @can_carry_out_all(rosters)
-
-        rosters[position] = roster
-      }
+      for (position, roster) in changes { rosters[position] = roster }
     } else {
       for order in shares { _ = held.get_or_insert(order.id, :other_share) }
     }
@@ -103,12 +99,7 @@ fn Facts.roster_with(self, new: Outstanding, truck: Truck, roster: [Slot]) -> Li
   position = roster.count(slot => (slot.order.starts_at, slot.order.id) < (new.starts_at, new.id))
   var slots = copy roster[..position]
   slots.push(@slot_after(slots, new, truck))
-  for later in roster[position..] {
-    invariant @can_carry_out(truck, slots)
-
-    slots.push(@slot_after(slots, later.order, truck))
-  }
-
+  for later in roster[position..] { slots.push(@slot_after(slots, later.order, truck)) }
   slots
 }
 

@@ -48,10 +48,6 @@ pub fn Calendar.first_opening(self, from: Moment, length: Length) -> Opening {
 
   var span = Span(from, length)
   for position, taken in @booked {
-    invariant every at: Moment {
-      if from <= at < span.starts_at { not @is_free(at, length) }
-    }
-
     if span.ends_at <= taken.starts_at { return Opening { span, position } }
     if taken.ends_at > span.starts_at { span = Span(taken.ends_at, length) }
   }

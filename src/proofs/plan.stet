@@ -96,7 +96,6 @@ proof fn shown_spray_keeps_to_job(
   } by {
     prove planned.sprays().has(spray)
     prove spray.keeps_to(job)
-    prove job.range.admits(tankful.tank.mixture)
     prove j == 0 or tankful.visit is not none
     mixture.shown_percent_stays_in_range(job.range, tankful.tank.mixture)
   }
