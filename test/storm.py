@@ -6,6 +6,7 @@ import random
 import subprocess
 import time
 import urllib.error
+import urllib.parse
 import urllib.request
 from concurrent.futures import ThreadPoolExecutor
 from datetime import datetime, timedelta, timezone
@@ -107,12 +108,13 @@ def spray_what_is_ready(plan):
     return [entry for entries in at_once(work, by_truck) for entry in entries]
 
 
+def table(min_percent):
+    band = {"from_celsius": -50, "below_celsius": 5, "min_percent": min_percent, "max_percent": 100}
+    call("PUT", "/temperature-table", {"bands": [band]})
+
+
 def change_table_while_crews_spray(departures):
     """Whichever is saved first, no flight is left sprayed with a mixture that's now ruled out."""
-    def table(min_percent):
-        band = {"from_celsius": -50, "below_celsius": 5, "min_percent": min_percent, "max_percent": 100}
-        call("PUT", "/temperature-table", {"bands": [band]})
-
     def spray(departure):
         call("POST", f"/trucks/{fleet[departure % len(fleet)]}/sprays",
              {"departure_id": departure, "liters": 0.001})
@@ -128,6 +130,47 @@ def change_table_while_crews_spray(departures):
         for each in sprays:
             each.result()
     assert call("GET", "/departures?status=sprayed")["items"] == []
+
+
+def list_orders():
+    orders, after = [], ""
+    while after is not None:
+        page = call("GET", f"/orders?after={urllib.parse.quote(after)}")
+        orders, after = orders + page["items"], page.get("next")
+    return orders
+
+
+def dispatch_while_crews_spray():
+    """No flight is ordered twice, and each gets just what was ordered for it."""
+    def dispatch(_):
+        return call("POST", "/dispatch", {"minutes": 60})["orders"]
+
+    def carry_out(order):
+        body = {"departure_id": order["departure_id"], "liters": order["liters"]}
+        call("POST", f"/trucks/{order['truck_id']}/sprays", body)
+
+    table(0)
+    call("PATCH", "/airport", {"refill_bays": 0, "window_minutes": 1440})
+    for n, truck in enumerate(call("GET", "/trucks")["items"]):
+        call("POST", f"/trucks/{truck['id']}/readings", {"percent": 50, "liters": 3000 + 10 * n})
+
+    started = time.monotonic()
+    *others, orders = sorted(at_once(dispatch, range(8)), key=len)
+    print(f"made {len(orders)} orders in {time.monotonic() - started:.2f} s")
+    assert len(orders) > TRUCKS and not any(others)
+    assert list_orders() == orders
+
+    work = [(carry_out, order) for order in orders] + [(dispatch, None)] * 8
+    random.Random(0).shuffle(work)
+    at_once(lambda task: task[0](task[1]), work)
+
+    status = {order["id"]: order["status"] for order in list_orders()}
+    assert all(status.pop(order["id"]) == "done" for order in orders)
+    assert set(status.values()) <= {"open"}
+    for flight in {order["departure_id"] for order in orders}:
+        shown = call("GET", f"/departures/{flight}")
+        liters = sum(order["liters"] for order in orders if order["departure_id"] == flight)
+        assert (shown["status"], shown["sprayed_liters"]) == ("sprayed", liters), shown
 
 
 def run_storm():
@@ -148,6 +191,7 @@ def run_storm():
     assert books.pop("loaded") == sum(books.values()) == 20 * sum(range(TRUCKS))
 
     change_table_while_crews_spray([departure["id"] for departure in plan["departures"][::2]])
+    dispatch_while_crews_spray()
 
 
 with subprocess.Popen([os.environ["PROGRAM"]], env={**os.environ, "ADMIN_TOKEN": TOKEN}) as server:
