@@ -39,7 +39,7 @@
 - The plan is greedy, so it can miss one that a person would see. The most urgent departure, whose window closes soonest, is planned first. It may be shared among up to four sprays, and gets none unless they cover it.
 - Apart from orders, the idle time before them and second chances, a truck takes its flights in order of urgency, so it doesn't spray a later one while it waits for a bay. `no_truck_free` means that no truck has time for a flight, after its more urgent ones or before an order, and `no_fluid_in_time` that one has the time, but the fluid falls short.
 - A flight that's overdue, or due in less than `spray_minutes`, is late. Its window runs from now for `window_minutes`, or for `refill_minutes` plus `spray_minutes` if that's longer. Its mixture has to suit every moment of that from its departure time on, but not the minutes before. If none does, that's `ranges_conflict`, and it needs a new departure time.
-- A flight that's due within that window, and would get `no_fluid_in_time` or `no_truck_free`, has a second chance as a late one. It goes after a truck's other planned work, with a top-up if a bay is still free, or before an order of a truck that has no visit planned. So it never changes another flight's sprays or moves a visit. If it fails, the problem stays. No spray starts more than `window_minutes` before its departure.
+- A flight that's due within that window, and would get `no_fluid_in_time` or `no_truck_free`, has a second chance as a late one. It goes after a truck's other planned work, with a top-up if a bay is still free, or before an order of a truck that has no visit planned. So it never changes another flight's sprays or moves a visit. If it fails, the problem stays. No spray is planned to start more than `window_minutes` before its departure.
 - An overdue flight stays in the plan until it's sprayed or canceled. Once it's more than three hours overdue, it has no sprays and the problem `needs_new_time`, ahead of any other. It's still `waiting`, and crews can still record sprays on it.
 - A check-in is refused while every bay is taken. A visit that overruns is expected to end in a minute. A truck that's checked in and out of service holds its bay for the whole plan, until its visit ends or it's back in service. With no other bays the station is closed, and a truck that's still checked in isn't planned.
 

@@ -1,6 +1,6 @@
 # Deicing Trucks Before Dawn
 
-An HTTP service on Postgres that derives the strength of the fluid in each deicing truck, and schedules top-ups so that the morning's departures can all be sprayed. Crews record loads, sprays, drains and readings. Dispatchers supply the airline's temperature table, the forecast and the departures. It serves one airline at one airport.
+An HTTP service on Postgres that derives the strength of the fluid in each deicing truck, and schedules top-ups so that the morning's departures can all be sprayed. Crews record loads, sprays, drains and readings. Dispatchers supply the airline's temperature table, the forecast and the departures, and hand the next sprays to crews as orders. It serves one airline at one airport.
 
 ## Running it
 Build it with `stet build`, and point `DATABASE_URL` at Postgres 14 or later. It creates its own tables, and listens on `HOST` and `PORT`, or 127.0.0.1:8080.
@@ -23,12 +23,13 @@ api GET /plan
 At 40%, the truck is too weak. So the plan has it load 1,800 liters of concentrate and 1,200 of water, and then spray XY101 at 55%.
 
 ## Routes
-Anyone with a token may read. Liters have up to three decimal places, and percentages and degrees have one. Times are RFC 3339. Send an `Idempotency-Key` header to make a write safe to retry. Entries and departures come in pages, by `limit` and `after`.
+Anyone with a token may read. Liters have up to three decimal places, and percentages and degrees have one. Times are RFC 3339. Send an `Idempotency-Key` header to make a write safe to retry. Entries, departures and orders come in pages, by `limit` and `after`.
 
 | To ask | Send |
 |-|-|
 | How many more planes of each size the fluid on board would spray | `GET /capacity?at=` |
 | Which truck sprays which departure, and when each visits the station | `GET /plan?until=` |
+| What crews have been told to spray, by start time | `GET /orders?truck_id=&status=` |
 | What would fill one truck with the right mixture | `GET /trucks/:id/top-up?at=` |
 | Where the concentrate went | `GET /books` |
 | What a flight is expected to use | `GET /consumption` |
@@ -51,11 +52,15 @@ Anyone with a token may read. Liters have up to three decimal places, and percen
 | `POST /departures` | `flight`, `departs_at`, and a `size` of `regional`, `narrow_body` or `wide_body` |
 | `PATCH /departures/:id` | `departs_at`, `size` or `is_canceled` |
 | `POST /departures/:id/respray` | Nothing. The flight is waiting again |
+| `POST /dispatch` | `minutes`, from 1 to 60. It withdraws the held orders, and orders each flight whose sprays all start by then with no top-up |
+| `DELETE /departures/:id/orders` | Nothing. It withdraws the flight's open and held orders |
 | `PUT /temperature-table` | `bands`, as above |
 | `PUT /forecast` | `periods`, as above. The `weather` is `frost`, `light_snow`, `moderate_snow`, `heavy_snow` or `freezing_rain` |
 | `PATCH /airport` | `refill_bays` (at first 1), `refill_minutes` (20, with the drive), `spray_minutes` (10) or `window_minutes` (30), which is how long before a departure spraying may start |
 
-In a plan, a spray with `needs_top_up` has to wait for its truck's visit, and one with `is_late` ends after the departure time. A departure with no sprays has a `problem`: `needs_new_time` if it's more than three hours overdue, `no_forecast`, `no_range`, `ranges_conflict`, `no_truck_free` or `no_fluid_in_time`. A flight that's still to come is waiting again if a new time, forecast or table rules out what it was sprayed with. NOTES.md has the finer rules.
+In a plan, a spray with `needs_top_up` has to wait for its truck's visit, and one with `is_late` ends after the departure time. A departure with no sprays has a `problem`: `needs_new_time` if it's more than three hours overdue, `no_forecast`, `no_range`, `ranges_conflict`, `no_truck_free` or `no_fluid_in_time`. A flight that's still to come is waiting again if a new time, forecast or table rules out what it was sprayed with.
+
+An order keeps its truck and its liters, and shows in the plan as a spray with an `order_id`. It's `open` until its truck's spray makes it `done`, or it's `withdrawn`. While it can't be carried out it's `held`, and its flight is planned afresh. The `reason` is `flight_changed`, `truck_away`, `out_of_range`, `not_enough_fluid` or `other_share`. While another truck has an open or held order for a flight, a spray on it is booked as partial. NOTES.md has the finer rules.
 
 ## How sure it is
 **Proved,** for every calculation that finishes.
@@ -64,15 +69,22 @@ Of the tanks:
 - A tank never holds more than its capacity. It only refuses an entry that has no fluid, or that would overfill or overdraw it.
 - Concentrate loaded equals what was sprayed, drained and remains, plus corrections, for each truck and for the fleet. Each entry is booked as its own kind, and a reading sets the strength to what was read.
 - A load's rounding never takes a mixture out of a range that it's really in.
-- A top-up fills the tank exactly, with a mixture that's in range and as near to the middle as it can be. It drains only if no load would reach the range, and then just enough to reach the middle.
+- A top-up fills the tank exactly, with a mixture that's in range and as near to the middle as it can be. It drains only if no load would reach the range, and then just enough to reach the middle. That's as it's first worked out: if a plan then fits a spray in before it, it's only proved to fill the tank with the same mixture.
 - What's left for a checked-in crew to do fills the tank to their target, and has no drain if loading alone would do.
 
 Of judging a spray:
 - Where there's a forecast temperature, a mixture passes just if the table has a band for it that allows the mixture.
 
+Of deciding which orders are open:
+- An open order's flight is waiting, and at most three hours overdue. Its truck is in service and not checked in.
+- The mixture on board suits the flight when it's due, or now if that's past, and every later moment until the order is expected to end.
+- A truck has the fluid for all of its open orders together. They never overlap, and none starts before it was dispatched to.
+
 Of what `GET /plan` shows:
-- Each spray is by a truck that's in service, with a mixture that the table allows for the forecast temperature when the flight is due. For a late flight, it also suits every later moment until the spray ends. The mixture is the one on board, or what the planned top-ups make of it.
-- Every waiting departure is listed. It has either a problem and no sprays, or sprays within its window that add up to the liters shown for it. That's a late flight's window only if it's due before that ends, and no spray starts more than `window_minutes` before its departure.
+- A spray with an `order_id` has that order's flight, truck and liters. Its truck is in service and not checked in, with a mixture that suits it as above.
+- No other spray overlaps an open order or uses its fluid, and a truck's visits come after its orders.
+- Each other spray is by a truck that's in service, with a mixture that the table allows for the forecast temperature when the flight is due. For a late flight, it also suits every later moment until the spray ends. The mixture is the one on board, or what the planned top-ups make of it.
+- Every waiting departure is listed. It has either a problem and no sprays, or sprays that add up to the liters shown for it. Those that aren't orders are within its window. That's a late flight's window only if it's due before that ends, and none of them starts more than `window_minutes` before its departure.
 - A flight gets `needs_new_time`, and no sprays, just when it's more than three hours overdue.
 - The step that gives second chances changes no other flight's sprays and no visit, and leaves a problem as it was unless it solves it.
 - A truck's sprays and visits take their full time and never overlap, and it never sprays more than it will have.
@@ -81,7 +93,7 @@ Of what `GET /plan` shows:
 
 **Where the proofs stop.** They start from the rows that were read, and end before the reply is turned into JSON. They rely on the database to keep ids unique, and to have one temperature for a moment and one range for a temperature. They show that a plan is safe, and not that it covers as many flights as it could.
 
-**Checked on every write,** by the database: the fluid fits, the books add up, their totals match the log, and no two bands or periods overlap.
+**Checked on every write,** by the database: the fluid fits, the books add up, their totals match the log, no two bands or periods overlap, and a truck has at most one open or held order for a flight.
 
 **Only tested:**
 - Reading and saving rows, and the JSON. That includes finding the waiting departures, and the range for one truck's top-up.
@@ -89,12 +101,15 @@ Of what `GET /plan` shows:
 - That a flight starts again when its spray no longer suits the weather, even in a race or after an upgrade.
 - That a flight is covered when the trucks have the fluid and the time, if need be by its second chance, that none is made late for nothing, and that no visit is wasted.
 - How many liters a flight needs, that its range is no narrower than it has to be, and that its other problems are the right ones.
+- Which sprays a dispatch orders, that an order is held only when it has to be and for the right reason, and its exact times.
+- That a flight gets a truck's idle time before an order, if that has the time and the fluid.
+- That a spray does its order and a void undoes that, and that only the last share finishes a flight.
 - That nothing new is planned in the past, and the visits of trucks that are checked in.
-- Who may call what, and races, retries and crashes.
+- Who may call what, and races, retries and crashes. That includes dispatches that arrive together.
 
-Two models share no logic with the service. src/plan_model.tests carries out the plans for drawn mornings, and checks their reasons. src/history_model.tests replays drawn histories of sprays, voids, resprays and changes, for comparison with the server's answers. test/storm.py runs the built server with 100 trucks and 2,000 departures, and changes the table while crews spray.
+Three models share no logic with the service. src/plan_model.tests carries out the plans for drawn mornings, and checks their reasons. src/order_model.tests says which orders are open, and when. src/history_model.tests replays drawn histories of sprays, voids, resprays, dispatches and changes, for comparison with the server's answers. test/storm.py runs the built server with 100 trucks and 2,000 departures, and changes the table and dispatches while crews spray.
 
 The planner is greedy, so when fluid or trucks are short it can leave out a departure that a cleverer plan would cover. REVIEWS.md has examples.
 
 ## The code
-src/fluid/ has tanks and top-ups, and src/planning/ has the planner. Neither touches the database. The rest of src/ is routes, with the tables in database.stet and the roles in access.stet. The claims about a whole plan are in plan.stet, and their lemmas in src/proofs/.
+src/fluid/ has tanks and top-ups, and src/planning/ has the planner. Neither touches the database, and nor does holds.stet, which decides which orders are open. The rest of src/ is routes, with the tables in database.stet and the roles in access.stet. The claims about a whole plan are in plan.stet, and their lemmas in src/proofs/.
