@@ -78,7 +78,7 @@ Of judging a spray:
 Of deciding which orders are open:
 - An open order's flight is waiting, and at most three hours overdue. Its truck is in service and not checked in.
 - The mixture on board suits the flight when it's due, or now if that's past, and every later moment until the order is expected to end.
-- A truck has the fluid for all of its open orders together. They never overlap, and none starts before it was dispatched to.
+- A truck has the fluid for all of its open orders together. They never overlap, and none is expected before the start that it was given.
 
 Of what `GET /plan` shows:
 - A spray with an `order_id` has that order's flight, truck and liters. Its truck is in service and not checked in, with a mixture that suits it as above.
