@@ -1,8 +1,8 @@
 # Notes
 
 ## Open questions
-- Should a void bring back one share of a flight whose other shares were withdrawn? It does, as the ticket says, so the plan then shows only that share's liters. Deleting the flight's orders again has it planned in full.
-- Voiding a flagged spray brings back the sprays before it. If one of those had finished the flight, it's `sprayed` again, and any order dispatched in between is held with `flight_changed`. Rule 10 is taken to be about the moment when a spray is recorded. Should such a flight stay waiting instead?
+- What should happen when a truck would have more on board than its capacity? The ticket doesn't say. A capacity below the level gets 409, and so does a void that would put back more than the tank now holds. Accepting either would overfill the tank or change the books.
+- Should a void bring back one share if the other's spray is void too, and its order is `done` for good? That happens when both shares are recorded, and the first is voided before the last. Nothing was withdrawn, so the last comes back, and the plan shows only its liters. Deleting the flight's orders has it planned in full.
 
 ## Rules that must always hold
 1. A truck is never assigned when its mixture is outside the airline's range for the forecast temperature. That's the mixture that it will spray, after any top-up, and the temperature at the departure time. With no forecast, or no range for it, no truck is assigned.
@@ -15,12 +15,16 @@
 8. An order is `open` only while its truck can carry it out, in service and with enough fluid in range, whatever changes and however much time passes.
 9. An order that can be carried out keeps its truck and its liters, and dispatches that arrive together never order the same work twice. No other spray or visit delays it or takes its fluid.
 10. A spray never finishes a flight while another truck has an open or held order for it.
+11. Changing a capacity changes no fluid on board, no entry, no order and nothing in the books.
+12. A void never brings back a share of a flight after another share from the same dispatch was withdrawn.
 
 ## Other rules
 - Strength is the concentrate's share of the volume. A range includes both ends, and is compared with the mixture itself, not the rounded percentage that's shown.
 - A load rounds the concentrate in the tank down to a microliter, or to a milliliter if it fills the tank. That never takes a mixture out of a range that it's really in.
 - A band includes `from_celsius` but not `below_celsius`, and a period its start but not its end. Overlaps are refused.
 - An entry that would overfill or overdraw a tank, or that has no fluid, gets 409. A reading with `liters` puts a wrong level right.
+- A truck's capacity holds until a dispatcher changes it, whatever is voided. A change isn't an entry, and a checked-in truck keeps its visit and its target.
+- A capacity below what's on board gets 409 with `over_capacity`, so a drain or a reading has to come first. A void gets the same if the tank had more before that entry than it holds now.
 - Entries apply in the order that they're received, and a reading mends any drift.
 - A reading is believed over the books. Its correction is positive when it finds less concentrate than the books had, and negative when it finds more.
 - Any crew may void an entry, whoever recorded it. It stays in the log, and the one before it can then be voided too. Voiding a load doesn't bring back the visit that it ended.
@@ -56,4 +60,5 @@
   4. `not_enough_fluid`: the truck has too little left after its earlier open orders.
   5. `other_share`: another of the flight's orders is held.
 - If trucks take shared flights in opposite orders and can't do them all, a flight may be held for the sake of a later order on its truck. It then has the reason that the later one would have had.
-- A truck's unflagged spray, partial or not, makes its open or held order for that flight `done`, whatever its liters. Voiding the spray undoes that, if the flight is then waiting and hasn't been dispatched again. Otherwise the order stays `done` for good.
+- A truck's unflagged spray, partial or not, makes its open or held order for that flight `done`, whatever its liters. Voiding the spray undoes that, if the flight is then waiting and hasn't been dispatched again, and no order that was dispatched with it for that flight has been withdrawn. Otherwise the order stays `done` for good.
+- Voiding a flagged spray can make a flight `sprayed` again by an earlier one. Any order that was dispatched in between is then held, since rule 10 is about the moment when a spray is recorded.
