@@ -206,6 +206,8 @@ pub fn History.undo_order(edit self, entry: Int) {
   i = @orders.find_where(order => order.fate is :done(by, _) and by == entry) else return
   (flight, dispatch) = (@orders[i].flight.id, @orders[i].dispatch)
   is_latest = @orders.all(other => other.flight.id != flight or other.dispatch <= dispatch)
+  shares = @orders.filter(other => other.flight.id == flight and other.dispatch == dispatch)
+  if shares.any(share => share.fate is :withdrawn) { return }
   if is_latest and @status_of(@listing_of(flight)) == "waiting" { @orders[i].fate = :outstanding }
 }
 

@@ -158,14 +158,17 @@ pub fn mark_done(
     """)
 }
 
-// Brings back any order that a spray had done, once that's void, unless its flight has moved on.
+// Brings back any order that a spray had done, once that's void, unless its flight has moved on
+// or another share has been withdrawn. The orders of one dispatch have the same `last_order_id`.
 pub fn undo(caller: SignedIn<Text>, edit tx: Tx, flight: Id<Departures>, spray: Int) {
   if departures.find(edit tx, flight).status is not :waiting { return }
   tx.execute("""
     update {access.orders_for_crew(caller)} set outcome = null, done_by = null, done_at = null
     where done_by = {spray} and not exists (
-      select 1 from {access.orders()} later
-      where later.departure_id = {flight} and later.last_order_id >= spray_order.id)
+      select 1 from {access.orders()} other
+      where other.departure_id = {flight} and (
+        other.last_order_id >= spray_order.id
+        or (other.last_order_id = spray_order.last_order_id and other.outcome = 'withdrawn')))
     """)
 }
 

@@ -249,6 +249,71 @@ test "a void doesn't bring an order back once its flight has been dispatched aga
   })
 }
 
+test "a void doesn't bring back a share once the flight's other orders have been deleted" {
+  with_shared_flight((a, b, flight) => {
+    entry = spray(b, flight, 50)
+    expect admin().delete("/departures/{flight}/orders").status() == 204
+    void(entry)
+    expect standings() == ["withdrawn", "done"]
+
+    shown = admin().get("/plan")
+    expect shown.json_at("departures.0.liters") == "150.000" and not shown.contains("order_id")
+    expect shown.int_at("departures.0.sprays.size") == 2
+    for i, (truck, liters) in [(a, "100.000"), (b, "50.000")] {
+      expect shown.int_at("departures.0.sprays.{i}.truck_id") == truck
+      expect shown.json_at("departures.0.sprays.{i}.liters") == liters
+    }
+  })
+}
+
+test "a void doesn't bring back a share once a dispatch has withdrawn the other" {
+  with_shared_flight((a, b, flight) => {
+    entry = spray(b, flight, 50)
+    _ = admin().patch("/trucks/{a}", `{"is_in_service":false}`)
+    expect dispatched().is_empty()
+    void(entry)
+    expect standings() == ["withdrawn", "done"]
+
+    shown = admin().get("/plan")
+    expect shown.text_at("departures.0.problem") == "no_fluid_in_time"
+    expect shown.json_at("departures.0.liters") == "150.000"
+  })
+}
+
+test "a void brings back a share if only an earlier dispatch's orders were withdrawn" {
+  with_shared_flight((a, b, flight) => {
+    _ = admin().delete("/departures/{flight}/orders")
+    expect dispatched() == [(a, 10, 100), (b, 10, 50)]
+    void(spray(b, flight, 50))
+    expect standings() == ["withdrawn", "withdrawn", "open", "open"]
+  })
+}
+
+test "a void brings back an order if only another flight's was withdrawn" {
+  with_frost(() => {
+    truck = add_truck_at_45("A", 1000)
+    (first, second) = (add_departure("XY1", "09:40"), add_departure("XY2", "10:00"))
+    expect dispatched() == [(truck, 10, 150), (truck, 30, 150)]
+    _ = admin().delete("/departures/{second}/orders")
+    void(spray(truck, first, 150))
+    expect standings() == ["open", "withdrawn"]
+  })
+}
+
+test "a void and a withdrawal that arrive together never leave one share by itself" {
+  with_shared_flight((_, b, flight) => {
+    entry = spray(b, flight, 50)
+    simulate(only: [], () => {
+      tasks.each_index(2, i => {
+        if i == 0 { void(entry) } else { _ = admin().delete("/departures/{flight}/orders") }
+      })
+    })
+
+    expect standings() is ["withdrawn", "withdrawn" | "done"]
+    expect admin().get("/plan").json_at("departures.0.liters") == "150.000"
+  })
+}
+
 test "an order that overruns, or is done late, delays its truck's next" {
   with_frost(() => {
     truck = add_truck_at_45("A", 1000)
