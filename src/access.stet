@@ -56,11 +56,7 @@ pub fn accounts_for_staff(staff: Staff<Text>) -> sql.Writable<Accounts, sql.Ever
 }
 
 pub type Trucks {}
-
-Trucks is tables.Shared {
-  name = "truck"
-  fixed = ["capacity"]
-}
+Trucks is tables.Shared { name = "truck" }
 
 pub Trucks is row_ids.Table {
   Key = Int

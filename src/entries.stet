@@ -1,4 +1,4 @@
-// The log of what crews do to each tank. A tank only changes here, together with its log.
+// The log of what crews do to each tank. Its fluid only changes here, together with its log.
 import error
 import json { Json }
 import sql { Row }
@@ -222,7 +222,16 @@ fn void_entry(caller: SignedIn<Text>, edit tx: Tx, id: Int) -> EntryView {
   }
 
   truck = trucks.find(edit tx, entry.truck_id)
-  restored = latest.get(1)?.tank_after else Tank(truck.tank.capacity)
+  earlier = latest.get(1)?.tank_after else Tank(truck.tank.capacity)
+
+  // The capacity may have changed since then, and a void doesn't undo that.
+  restored = earlier.with_capacity(truck.tank.capacity) catch _ {
+    fail error.conflict(
+      "That would put back more than the tank now holds. If its level is wrong, record a reading.",
+      code: "over_capacity",
+    )
+  }
+
   tx.save(access.trucks_for_crew(caller), truck, Truck { ..truck, tank: restored })
   tx.must_change("update {access.entries_for_crew(caller)} set is_void = true where id = {id}")
 

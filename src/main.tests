@@ -26,6 +26,7 @@ fn set_up_crew(name: Str) -> Customer {
   _ = crew.post("/trucks/{truck}/drains", `{"liters":10}`)
   _ = crew.post("/trucks/{truck}/loads", `{"concentrate_liters":1,"water_liters":1}`)
   _ = crew.post("/trucks/{truck}/readings", `{"percent":44,"liters":800}`)
+  _ = scenes.set_capacity(truck, 900)
   Customer {
     people: [admin(), crew],
     refused: [

@@ -43,6 +43,10 @@ pub fn add_truck(name: Str, capacity: Int) -> Int {
   admin().post("/trucks", body).int_at("id")
 }
 
+pub fn set_capacity(truck: Int, liters: Int) -> Reply {
+  admin().patch("/trucks/{truck}", json.object().put("capacity_liters", liters).finish())
+}
+
 pub fn load(client: TestClient, truck: Int, concentrate: Int, water: Int) -> Reply {
   body = json.object().put("concentrate_liters", concentrate).put("water_liters", water).finish()
   client.post("/trucks/{truck}/loads", body)

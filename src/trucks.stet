@@ -103,7 +103,7 @@ fn register_truck(staff: Staff<Text>, edit tx: Tx, new: NewTruck) -> Created<Tru
   Created(truck.view())
 }
 
-data TruckChanges is Json { name: Name, is_in_service: Bool }
+data TruckChanges is Json { name: Name, is_in_service: Bool, capacity_liters: Capacity }
 
 fn change_truck(
   staff: Staff<Text>,
@@ -112,8 +112,20 @@ fn change_truck(
   patch: http.Patch<TruckChanges>,
 ) -> TruckView {
   truck = find(edit tx, id)
-  wanted = patch.applied_to(TruckChanges { name: truck.name, is_in_service: truck.is_in_service })
-  changed = Truck { ..truck, name: wanted.name, is_in_service: wanted.is_in_service }
+  wanted = patch.applied_to(TruckChanges {
+    name: truck.name,
+    is_in_service: truck.is_in_service,
+    capacity_liters: truck.tank.capacity,
+  })
+
+  resized = truck.tank.with_capacity(wanted.capacity_liters) catch _ {
+    fail error.conflict(
+      "There's more than that in the tank. Record a drain or a reading first.",
+      code: "over_capacity",
+    )
+  }
+
+  changed = Truck { ..truck, name: wanted.name, is_in_service: wanted.is_in_service, tank: resized }
   tx.save(access.trucks_for_staff(staff), truck, changed)
   changed.view()
 }

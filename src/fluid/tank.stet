@@ -37,6 +37,22 @@ pub fn Tank.concentrate(self) -> Volume { @mixture.concentrate_in(@volume) }
 
 pub fn Tank.room(self) -> Volume { @capacity - @volume }
 
+// The same fluid and books, in a tank of another size.
+pub fn Tank.with_capacity(self, capacity: Capacity) -> Tank {
+  claim succeeds == (@volume <= capacity)
+  claim if succeeds { result.capacity == capacity }
+
+  // Rule 11 of NOTES.md.
+  claim if succeeds { result.volume == @volume and result.mixture == @mixture }
+  claim if succeeds { result.loaded == @loaded and result.sprayed == @sprayed }
+  claim if succeeds {
+    result.drained == @drained and result.corrections == @corrections
+  }
+
+  if @volume > capacity { fail Refusal.over_capacity }
+  Tank { ..self, capacity }
+}
+
 // Returns why the event can't have happened to this tank, if it can't.
 pub fn Tank.refusal(self, event: Event) -> Refusal? {
   // Nothing that could have happened is refused.
