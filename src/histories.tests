@@ -5,14 +5,16 @@ import random { Rng }
 import server/scenarios { Reply, wait }
 import ./fluid/mixture { Liters, Percent, Tenths }
 import ./history_model {
-  Deed, Given, History, Listing, Record, Spray, capacity, fluid_after, truck_count,
+  Deed, Given, History, Listing, Record, Spray, first_capacity, fluid_after, truck_count,
 }
 import ./mornings { pick }
 import ./order_model
 import ./plan_model { CheckIn, Shown }
 import ./planning/aircraft { AircraftSize }
 import ./planning/outlook { Band, Period, Weather }
-import ./scenes { add_truck, admin, dispatch_for, set_forecast, set_table, with_server }
+import ./scenes {
+  add_truck, admin, dispatch_for, set_capacity, set_forecast, set_table, with_server,
+}
 
 with scenarios
 with Keys, keys.KeyChecks = scenes.fake_keys()
@@ -40,7 +42,7 @@ fn Shift.new(seed: u64, sizes: [AircraftSize], weathers: [Weather]) -> Shift {
 
   // The last truck starts out too weak for any weather.
   for truck in 1..=truck_count {
-    expect add_truck("T{truck}", capacity / 1000) == truck
+    expect add_truck("T{truck}", first_capacity / 1000) == truck
     concentrate = if truck < truck_count { 7_000_000 } else { 3_000_000 }
     shift.record(truck, :load(concentrate, 8_000_001, false))
   }
@@ -61,7 +63,7 @@ fn Shift.add_flight(edit self) {
 fn Shift.step(edit self) {
   truck = @rng.between(1, truck_count)
   flight = @rng.below(@history.flights.size)
-  match @rng.below(23) {
+  match @rng.below(25) {
     0..=8 => @spray(truck, flight)
     9 => @record(truck, :load(@draw_amount(), @draw_amount(), @rng.below(2) == 0))
     10 => @record(truck, :drain(@draw_amount()))
@@ -76,6 +78,7 @@ fn Shift.step(edit self) {
     19 => @check_in(truck)
     20 => @set_service(truck, @rng.below(3) > 0)
     21 => @change_table()
+    22 | 23 => @change_capacity(truck)
     else => wait(20m)
   }
 
@@ -134,9 +137,9 @@ fn send(truck: Int, deed: Deed, seen: Weather?) -> Reply {
 }
 
 fn Shift.record(edit self, truck: Int, deed: Deed, seen: Weather? = none) {
-  before = @history.account_of(truck).fluid
+  (before, capacity) = (@history.account_of(truck).fluid, @history.capacity_of(truck))
   has_no_fluid = before.volume == 0 and deed is :reading(_, none)
-  could_happen = 0 <= fluid_after(before, deed).volume <= capacity and not has_no_fluid
+  could_happen = 0 <= fluid_after(before, deed, capacity).volume <= capacity and not has_no_fluid
 
   reply = send(truck, deed, seen)
   expect reply.status() == if could_happen { 201 } else { 409 }
@@ -149,7 +152,7 @@ fn Shift.record(edit self, truck: Int, deed: Deed, seen: Weather? = none) {
       @history.do_order(truck, spray, reply.int_at("id"), at)
     }
 
-    @history.log.push(Record { id: reply.int_at("id"), truck, deed: booked })
+    @history.log.push(Record { id: reply.int_at("id"), truck, deed: booked, capacity })
     if deed is :load(_, _, false) { _ = @history.check_ins.swap_remove(truck) }
   }
 }
@@ -158,8 +161,8 @@ fn Shift.record(edit self, truck: Int, deed: Deed, seen: Weather? = none) {
 fn Shift.void(edit self) {
   chosen = @history.log.size - 1 - @rng.below(3)
   record = @history.log[chosen]
-  is_allowed = record.is_void
-    or @history.log[chosen + 1..].all(later => later.truck != record.truck or later.is_void)
+  is_latest = @history.log[chosen + 1..].all(later => later.truck != record.truck or later.is_void)
+  is_allowed = record.is_void or (is_latest and @history.fits_without(record))
   expect admin().post("/entries/{record.id}/void", "").status()
     == if is_allowed { 200 } else { 409 }
   if is_allowed and not record.is_void {
@@ -214,6 +217,16 @@ fn Shift.set_service(edit self, truck: Int, is_in_service: Bool) {
   } else {
     @history.out_of_service.add(truck)
   }
+}
+
+// It's often as small as the fluid allows, or a liter smaller.
+fn Shift.change_capacity(edit self, truck: Int) {
+  volume = @history.account_of(truck).fluid.volume
+  least = volume.ceil_div(1000)
+  liters = max(1, pick(edit @rng, [least - 1, least, least, @rng.between(15_000, 30_000)]))
+  fits = volume <= liters * 1000
+  expect set_capacity(truck, liters).status() == if fits { 200 } else { 409 }
+  if fits { @history.changed_capacities[truck] = liters * 1000 }
 }
 
 // Some hours have no forecast, and some are too cold for the table.
@@ -351,6 +364,14 @@ fn compare_books(history: History) {
   }
 }
 
+fn compare_tanks(history: History) {
+  fleet = admin().get("/trucks")
+  for i in 0..truck_count {
+    expect milliliters(fleet, "items.{i}.capacity_liters") == history.capacity_of(i + 1)
+    expect milliliters(fleet, "items.{i}.tank.liters") == history.account_of(i + 1).fluid.volume
+  }
+}
+
 fn compare_departures(history: History) {
   listed = admin().get("/departures")
   for i, flight in history.flights.sorted_by(flight => flight.departs_at) {
@@ -417,6 +438,7 @@ fn Shift.run(edit self, steps: Int) {
     compare_departures(@history)
     if step % 8 == 0 {
       compare_books(@history)
+      compare_tanks(@history)
       compare_estimates(@history)
       _ = compare_plan(@history)
       compare_count_of_planes(@history)

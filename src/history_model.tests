@@ -8,7 +8,7 @@ import ./planning/outlook { Band, Period, Weather }
 
 // Trucks have the ids from 1 up, and the station has its first settings.
 pub const truck_count = 3
-pub const capacity = 20_000_000
+pub const first_capacity = 20_000_000
 
 pub data Spray {
   flight: Int,
@@ -27,7 +27,8 @@ pub type Deed =
   | reading(Percent, Int?)
   | spray(Spray)
 
-pub data Record { id: Int, truck: Int, deed: Deed, is_void: Bool = false }
+// `capacity` is the truck's when the entry was made.
+pub data Record { id: Int, truck: Int, deed: Deed, capacity: Int, is_void: Bool = false }
 
 pub data Listing {
   id: Int,
@@ -56,6 +57,7 @@ pub data History {
   periods: List<Period> = [],
   starting_figures: Map<(AircraftSize, Weather), Int>,
   flights: List<Listing> = [],
+  changed_capacities: Map<Int, Int> = Map(),
   out_of_service: Set<Int> = Set(),
   check_ins: Map<Int, CheckIn> = Map(),
   log: List<Record> = [],
@@ -87,7 +89,11 @@ pub data Account {
   corrections: Int = 0,
 }
 
-pub fn fluid_after(fluid: Fluid, deed: Deed) -> Fluid {
+pub fn History.capacity_of(self, truck: Int) -> Int {
+  @changed_capacities.get(truck) else first_capacity
+}
+
+pub fn fluid_after(fluid: Fluid, deed: Deed, capacity: Int) -> Fluid {
   match deed {
     :load(concentrate, water, _) => fluid.mixed_with(concentrate, water, capacity)
     :drain(amount) => fluid.without(amount)
@@ -104,7 +110,7 @@ pub fn History.account_of(self, truck: Int) -> Account {
   var account = Account {}
   for record in @log {
     if record.truck != truck or record.is_void { continue }
-    fluid = fluid_after(account.fluid, record.deed)
+    fluid = fluid_after(account.fluid, record.deed, record.capacity)
     gone = account.fluid.concentrate() - fluid.concentrate()
     account.fluid = fluid
     match record.deed {
@@ -116,6 +122,12 @@ pub fn History.account_of(self, truck: Int) -> Account {
   }
 
   account
+}
+
+// Whether the truck's fluid would still fit in its tank without this entry.
+pub fn History.fits_without(self, entry: Record) -> Bool {
+  rest = History { ..self, log: @log.filter(record => record.id != entry.id) }
+  rest.account_of(entry.truck).fluid.volume <= @capacity_of(entry.truck)
 }
 
 // ## Departures
@@ -263,7 +275,7 @@ pub fn History.morning(self, now: Moment) -> Morning {
     estimates,
     vehicles: List.filled_by(truck_count, i => Vehicle {
       id: i + 1,
-      capacity,
+      capacity: @capacity_of(i + 1),
       fluid: @account_of(i + 1).fluid,
       is_in_service: not @out_of_service.has(i + 1),
       check_in: @check_ins.get(i + 1),
