@@ -173,6 +173,36 @@ def dispatch_while_crews_spray():
         assert (shown["status"], shown["sprayed_liters"]) == ("sprayed", liters), shown
 
 
+def shrink_tanks_while_crews_load():
+    """Each truck gets its smaller tank or its load, and never both. Only the loads are booked."""
+    def is_accepted(request):
+        try:
+            call(*request)
+            return True
+        except AssertionError as refusal:
+            assert ": 409 " in str(refusal) and "over_capacity" in str(refusal), refusal
+            return False
+
+    fleet, books = call("GET", "/trucks")["items"], call("GET", "/books")["concentrate_liters"]
+    requests = []
+    for truck in fleet:
+        path, smaller = f"/trucks/{truck['id']}", int(truck["tank"]["liters"]) + 1
+        requests.append(("PATCH", path, {"capacity_liters": smaller}))
+        requests.append(("POST", f"{path}/loads", {"concentrate_liters": 2}))
+
+    accepted = at_once(is_accepted, requests)
+    shrunk, loaded = accepted[::2], accepted[1::2]
+    for n, now in enumerate(call("GET", "/trucks")["items"]):
+        liters = fleet[n]["tank"]["liters"]
+        assert shrunk[n] != loaded[n], now
+        expected = (int(liters) + 1, liters) if shrunk[n] else (8000, liters + 2)
+        assert (now["capacity_liters"], now["tank"]["liters"]) == expected, now
+
+    for total in ("loaded", "remaining"):
+        books[total] += 2 * sum(loaded)
+    assert call("GET", "/books")["concentrate_liters"] == books
+
+
 def run_storm():
     set_weather()
     call("PATCH", "/airport", {"refill_bays": BAYS})
@@ -192,6 +222,7 @@ def run_storm():
 
     change_table_while_crews_spray([departure["id"] for departure in plan["departures"][::2]])
     dispatch_while_crews_spray()
+    shrink_tanks_while_crews_load()
 
 
 with subprocess.Popen([os.environ["PROGRAM"]], env={**os.environ, "ADMIN_TOKEN": TOKEN}) as server:
