@@ -51,8 +51,9 @@ fn Shift.new(seed: u64, sizes: [AircraftSize], weathers: [Weather]) -> Shift {
   shift
 }
 
-fn Shift.add_flight(edit self) {
-  (name, size, departs_at) = ("XY{@history.flights.size}", pick(edit @rng, @sizes), @draw_time())
+fn Shift.add_flight(edit self, at: Moment? = none) {
+  (name, size) = ("XY{@history.flights.size}", pick(edit @rng, @sizes))
+  departs_at = at else @draw_time()
   body = json.object().put("flight", name).put("size", size).put("departs_at", departs_at)
   id = admin().post("/departures", body.finish()).int_at("id")
   @history.flights.push(Listing { id, size, departs_at })
@@ -89,7 +90,7 @@ fn Shift.draw_amount(edit self) -> Int { pick(edit @rng, [1, 100_000, @rng.betwe
 
 fn Shift.draw_time(edit self) -> Moment { Clock.now().round_down(20m) + 20m * @rng.between(-1, 6) }
 
-fn Shift.spray(edit self, truck: Int, flight: Size) {
+fn Shift.spray(edit self, truck: Int, flight: Size, amount: Int? = none) {
   listing = @history.flights[flight]
   leaves_at = max(listing.departs_at, Clock.now())
   fluid = @history.account_of(truck).fluid
@@ -99,7 +100,7 @@ fn Shift.spray(edit self, truck: Int, flight: Size) {
     round: listing.round,
     size: listing.size,
     weather: seen else @history.period_at(leaves_at)?.weather,
-    amount: @draw_amount(),
+    amount: amount else @draw_amount(),
     is_partial: @rng.below(5) < 2,
     is_out_of_range: @history.would_flag(fluid, leaves_at),
     fluid,
@@ -158,8 +159,9 @@ fn Shift.record(edit self, truck: Int, deed: Deed, seen: Weather? = none) {
 }
 
 // It's one of the last few entries, which may be void already, or have a later one on its truck.
-fn Shift.void(edit self) {
-  chosen = @history.log.size - 1 - @rng.below(3)
+fn Shift.void(edit self) { @void_at(@history.log.size - 1 - @rng.below(3)) }
+
+fn Shift.void_at(edit self, chosen: Size) {
   record = @history.log[chosen]
   is_latest = @history.log[chosen + 1..].all(later => later.truck != record.truck or later.is_void)
   is_allowed = record.is_void or (is_latest and @history.fits_without(record))
@@ -493,5 +495,61 @@ test "a long history of orders gives them too" {
     orders = shift.history.orders
     expect orders.count(order => order.fate is :done(_, _)) >= 10
     expect orders.count(order => order.fate is :withdrawn) >= 10
+  })
+}
+
+// No truck has enough for the new flight by itself. It's canceled at the end, to free their fluid.
+fn Shift.share_a_flight(edit self) {
+  for truck in 1..=truck_count {
+    @set_service(truck, true)
+    @record(truck, :reading(47, pick(edit @rng, [60_000, 100_000])))
+  }
+
+  @add_flight(at: Clock.now().round_down(1m) + 15m)
+  flight = @history.flights.size - 1
+  @dispatch(60)
+  log_size = @history.log.size
+  for _ in 0..8 {
+    (truck, sprays) = (@rng.between(1, truck_count), @history.log.size - log_size)
+    match if sprays == 0 { 0 } else { @rng.below(8) } {
+      0 | 1 => @spray(truck, flight, amount: 30_000)
+      2..=4 => @void_at(log_size + @rng.below(sprays))
+      5 => @withdraw(flight + 1)
+      6 => @set_service(truck, false)
+      else => @dispatch(60)
+    }
+
+    compare_orders(@history)
+  }
+
+  _ = compare_plan(@history)
+  @cancel(flight)
+}
+
+fn Shift.cancel(edit self, flight: Size) {
+  expect admin().patch("/departures/{flight + 1}", `{"is_canceled":true}`).status() == 200
+  @history.flights[flight].is_canceled = true
+}
+
+test "shares that are sprayed, withdrawn and voided in any order give the model's orders" {
+  set_time_limit(5m)
+  with_server(() => {
+    var shift = Shift(1, [:narrow_body], [:frost])
+    starts_at = Clock.now().round_down(1h)
+    frost = Period { starts_at, ends_at: starts_at + 4h, celsius: -5, weather: :frost }
+    expect set_forecast([json.encode(frost)]).status() == 204
+    shift.history.periods = [frost]
+    for flight in 0..shift.history.flights.size { shift.cancel(flight) }
+    for _ in 0..25 { shift.share_a_flight() }
+
+    // Some orders were left done by a void, beside a share that was withdrawn.
+    (orders, log) = (shift.history.orders, shift.history.log)
+    kept = orders.filter(order => {
+      order.fate is :done(entry, _) and log.any(record => record.id == entry and record.is_void)
+    })
+
+    expect kept.any(order => {
+      orders.any(other => other.dispatch == order.dispatch and other.fate is :withdrawn)
+    })
   })
 }
