@@ -41,14 +41,14 @@ Anyone with a token may read. Liters have up to three decimal places, and percen
 | `POST /trucks/:id/sprays` | `departure_id` and `liters`. Add `is_partial` if the aircraft isn't finished, and `weather` if it isn't as forecast |
 | `POST /trucks/:id/drains` | `liters` |
 | `POST /trucks/:id/readings` | `percent`, and `liters` if the level was read too |
-| `POST /entries/:id/void` | Nothing. It undoes a truck's latest entry |
+| `POST /entries/:id/void` | Nothing. It undoes a truck's latest entry, if the fluid from before that still fits in the tank |
 | `PUT /trucks/:id/visit` | `target_percent`, as a visit to the station begins. The next load that isn't partial ends it, or a `DELETE` |
 
 | Only dispatchers send | With |
 |-|-|
 | `POST /accounts`, then `POST /accounts/:id/token` | `name`, and a `role` of `crew` or `dispatcher`. A new token ends the last |
 | `POST /trucks` | `name` and a whole `capacity_liters` |
-| `PATCH /trucks/:id` | `name` or `is_in_service` |
+| `PATCH /trucks/:id` | `name`, `is_in_service` or `capacity_liters`, which can't be less than what's on board |
 | `POST /departures` | `flight`, `departs_at`, and a `size` of `regional`, `narrow_body` or `wide_body` |
 | `PATCH /departures/:id` | `departs_at`, `size` or `is_canceled` |
 | `POST /departures/:id/respray` | Nothing. The flight is waiting again |
@@ -67,6 +67,7 @@ An order keeps its truck and its liters, and shows in the plan as a spray with a
 
 Of the tanks:
 - A tank never holds more than its capacity. It only refuses an entry that has no fluid, or that would overfill or overdraw it.
+- A tank that's given a new capacity keeps its fluid, its mixture and its books. It only refuses one that's less than what's on board.
 - Concentrate loaded equals what was sprayed, drained and remains, plus corrections, for each truck and for the fleet. Each entry is booked as its own kind, and a reading sets the strength to what was read.
 - A load's rounding never takes a mixture out of a range that it's really in.
 - A top-up fills the tank exactly, with a mixture that's in range and as near to the middle as it can be. It drains only if no load would reach the range, and then just enough to reach the middle. That's as it's first worked out: if a plan then fits a spray in before it, it's only proved to fill the tank with the same mixture.
@@ -98,16 +99,17 @@ Of what `GET /plan` shows:
 **Only tested:**
 - Reading and saving rows, and the JSON. That includes finding the waiting departures, and the range for one truck's top-up.
 - Voiding an entry, saving a spray's flag, partial loads, what's learned, and the count of planes.
+- That a change of capacity leaves the log, the orders and a visit alone, and that a void keeps the new capacity.
 - That a flight starts again when its spray no longer suits the weather, even in a race or after an upgrade.
 - That a flight is covered when the trucks have the fluid and the time, if need be by its second chance, that none is made late for nothing, and that no visit is wasted.
 - How many liters a flight needs, that its range is no narrower than it has to be, and that its other problems are the right ones.
 - Which sprays a dispatch orders, that an order is held only when it has to be and for the right reason, and its exact times.
 - That a flight gets a truck's idle time before an order, if that has the time and the fluid.
-- That a spray does its order and a void undoes that, and that only the last share finishes a flight.
+- That a spray does its order and a void undoes that, unless another share was withdrawn, and that only the last share finishes a flight.
 - That nothing new is planned in the past, and the visits of trucks that are checked in.
 - Who may call what, and races, retries and crashes. That includes dispatches that arrive together.
 
-Three models share no logic with the service. src/plan_model.tests carries out the plans for drawn mornings, and checks their reasons. src/order_model.tests says which orders are open, and when. src/history_model.tests replays drawn histories of sprays, voids, resprays, dispatches and changes, for comparison with the server's answers. test/storm.py runs the built server with 100 trucks and 2,000 departures, and changes the table and dispatches while crews spray.
+Three models share no logic with the service. src/plan_model.tests carries out the plans for drawn mornings, and checks their reasons. src/order_model.tests says which orders are open, and when. src/history_model.tests replays drawn histories of sprays, voids, resprays, dispatches and changes, for comparison with the server's answers. test/storm.py runs the built server with 100 trucks and 2,000 departures, changes the table and dispatches while crews spray, and shrinks tanks while they load.
 
 The planner is greedy, so when fluid or trucks are short it can leave out a departure that a cleverer plan would cover. REVIEWS.md has examples.
 
