@@ -290,8 +290,10 @@ data ShownOrder is Json {
 }
 
 fn Shift.dispatch(edit self, minutes: Int) {
-  last_start = Clock.now() + 1m * minutes
-  ready = compare_plan(@history).departures.filter(flight => {
+  // This goes by the plan's clock, since a spray after an overrun starts just a minute from then.
+  shown = compare_plan(@history)
+  last_start = shown.as_of + 1m * minutes
+  ready = shown.departures.filter(flight => {
     not flight.is_ordered()
       and flight.sprays.all(spray => spray.starts_at <= last_start and not spray.needs_top_up)
   })

@@ -314,6 +314,14 @@ test "a void and a withdrawal that arrive together never leave one share by itse
   })
 }
 
+test "a dispatch for one minute orders the spray that follows an overrun" {
+  with_one_order((truck, _) => {
+    wait(25m)
+    _ = add_departure("XY2", "09:50")
+    expect dispatched(1) == [(truck, 26, 150)]
+  })
+}
+
 test "an order that overruns, or is done late, delays its truck's next" {
   with_frost(() => {
     truck = add_truck_at_45("A", 1000)

@@ -56,6 +56,7 @@ pub data Morning {
 // ## What's sent
 
 pub data Shown {
+  as_of: Moment,
   covered: Int,
   uncovered: Int,
   departures: List<ShownFlight>,
