@@ -22,3 +22,31 @@ Each of these was seen, and could hurt, but SPEC.md doesn't settle it. Settings 
 8. **A spray that's recorded after the departure time is judged by the weather then.** If it has turned colder since, a good spray is flagged, and a flight that has left is waiting again. Crews could send the time of the spray.
 9. **A shared flight is finished by whichever spray isn't partial.** The plan had two trucks start together, with 1,000 liters and the last 50. When the second recorded first, the flight was `sprayed` with 50 liters. It could wait for the other share.
 10. **Any crew can void anyone's entries,** back to a truck's first, and the entry doesn't say who did. Accounts can't be listed or removed, and a dispatcher can get a token for any of them, even the admin's.
+
+## 2027-01-08: second review, after orders and changes of capacity
+Read all of the code and its claims, and ran the built server on Postgres. Tried strangers and crews on the new routes, odd capacities, ten repeats of one dispatch at once, races of a void with a withdrawal and a smaller tank, a kill and a restart, and the gaps that README.md and NOTES.md name. In 926 drawn histories of 30 steps, with time passing, every plan could be carried out, the books added up, and no dispatch held or delayed an open order. With 300 trucks and 6,000 flights, a plan or a dispatch takes 0.4 s. After 50,000 sprayed flights it takes a second, and a dispatch took up to 8 s while crews recorded ten sprays a second.
+
+The settings are those of the cases in TICKET.md, so a flight needs 150 liters. "The shared flight" is case 7's: there are no bays, A has 100 liters and B has 80, and a flight at 40 is dispatched, A for 100 and B for 50.
+
+### Bugs
+1. **A void leaves a 150-liter flight with just 50 liters, if the rest of it has been dispatched again.**
+   - Input: on the shared flight, A records 100. B is put out of service, and C is added with 1,000 liters. A dispatch withdraws B's order, and orders C for the other 50. A's spray is then voided.
+   - Right answer: the plan gives the flight 150 liters, since nothing has been sprayed and the trucks have plenty. TICKET.md says that once another share has been withdrawn, the voided order stays `done` "and the flight is planned afresh", and it names 50 liters for 150 as the harm. Rule 5 of NOTES.md says that a flight gets all of its fluid, or the plan says why not. Rule 9 keeps C's order as it is, but doesn't excuse the missing 100.
+   - What it did: the flight had `sprayed_liters` 0, and the plan counted it as covered, with `liters` 50 and no problem. Another dispatch ordered nothing. C recorded its 50, the flight was `sprayed`, and the estimate for narrow-bodies fell to 117.
+   - Case 7 with a dispatch just before the void does the same, with 100 liters. So does a flight with no shares: record a partial 100 on it by mistake, dispatch, and void that. It keeps an order for 50.
+
+### For the owner to decide
+Each of these was seen, and follows the rules as they're written, but could hurt.
+1. **A spray by a stand-in truck can't finish the flight, so it's sprayed twice.** A's order was held, with A out of service, and the plan gave B all 150 liters, with `is_partial` false. B recorded that, and it was booked as partial. The next dispatch ordered 150 more, and the estimate rose to 200 once that was recorded. If A came back first, its order was open again. Only another spray can finish the flight. Dispatching before B sprays avoids it. A held order could give way to a spray that covers the flight.
+2. **Crews who send the plan's `is_partial` can leave a shared flight waiting.** The plan marks A's share as partial and B's as the last, though they start together. B recorded first, and then A, each as marked. Both were booked as partial, and with fluid to spare the plan gave the flight another 150 liters.
+3. **An order keeps its liters when the weather gets worse.** The forecast went from frost to heavy snow at the same temperature. The order stayed open for 150 liters and the flight counted as covered, though a fresh plan gave it 1,200. It could be held, as it is for another size.
+4. **A shared flight can come up short in other ways, with no warning.** Deleting its orders has a waiting one planned in full.
+   - Both shares were recorded, and A's was voided. The flight stayed `sprayed` with 50 liters. Voiding B's too brought back B's order alone, which is the open question in NOTES.md.
+   - A recorded its share, and that was voided while the flight was canceled. Once it was restored, its plan was B's 50 liters.
+   - A recorded just 10 of its 100, as partial. Nobody was given the other 90, and B's share made the flight `sprayed` with 60.
+5. **A flight stays `sprayed` when its size changes.** A regional that was sprayed with 80 liters became a wide-body. That's right for a typo, but if the aircraft was swapped, the new one hasn't been sprayed.
+6. **An order far ahead can cost an earlier flight its spray.** A had 150 liters, and a flight at 85 was dispatched. One added at 60 got `no_fluid_in_time`, while A and the bay stood idle for 55 minutes, since visits come after orders. With the order deleted, both were covered.
+7. **A plan can have a visit or a drain that isn't needed.**
+   - Two trucks of 1,000 each had 999 liters in range, and a flight in heavy snow needed 1,200. One was sent to the station for 20 minutes to load one liter, so the flight couldn't be dispatched.
+   - With `window_minutes` at 90, a spray was fitted in before an order and a planned top-up. The top-up still drained 291 liters, though loading alone would then have reached the range.
+8. **A smaller tank can block a void,** which is the other open question in NOTES.md. A had 3,000 liters, sprayed 1,500 and was set to 2,000. The void got 409, and its message says to record a reading, which wouldn't take the spray off its flight. Raising the capacity let the void through.
