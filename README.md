@@ -70,7 +70,8 @@ Of the tanks:
 - A tank that's given a new capacity keeps its fluid, its mixture and its books. It only refuses one that's less than what's on board.
 - Concentrate loaded equals what was sprayed, drained and remains, plus corrections, for each truck and for the fleet. Each entry is booked as its own kind, and a reading sets the strength to what was read.
 - A load's rounding never takes a mixture out of a range that it's really in.
-- A top-up fills the tank exactly, with a mixture that's in range and as near to the middle as it can be. It drains only if no load would reach the range, and then just enough to reach the middle. That's as it's first worked out: if a plan then fits a spray in before it, it's only proved to fill the tank with the same mixture.
+- A top-up fills the tank exactly, with a mixture that's in range.
+- The top-up for one truck gets as near to the middle of the range as loading can. It drains only if no load would reach the range, and then just enough to reach the middle. A top-up in a plan may drain more than that, to suit later flights too, or to keep its mixture when a spray is fitted in before it.
 - What's left for a checked-in crew to do fills the tank to their target, and has no drain if loading alone would do.
 
 Of judging a spray:
@@ -81,18 +82,23 @@ Of deciding which orders are open:
 - The mixture on board suits the flight when it's due, or now if that's past, and every later moment until the order is expected to end.
 - A truck has the fluid for all of its open orders together. They never overlap, and none is expected before the start that it was given.
 
-Of what `GET /plan` shows:
-- A spray with an `order_id` has that order's flight, truck and liters. Its truck is in service and not checked in, with a mixture that suits it as above.
-- No other spray overlaps an open order or uses its fluid, and a truck's visits come after its orders.
-- Each other spray is by a truck that's in service, with a mixture that the table allows for the forecast temperature when the flight is due. For a late flight, it also suits every later moment until the spray ends. The mixture is the one on board, or what the planned top-ups make of it.
-- Every waiting departure is listed. It has either a problem and no sprays, or sprays that add up to the liters shown for it. Those that aren't orders are within its window. That's a late flight's window only if it's due before that ends, and none of them starts more than `window_minutes` before its departure.
-- A flight gets `needs_new_time`, and no sprays, just when it's more than three hours overdue.
-- The step that gives second chances changes no other flight's sprays and no visit, and leaves a problem as it was unless it solves it.
-- A truck's sprays and visits take their full time and never overlap, and it never sprays more than it will have.
-- No more of the plan's visits are under way at once than the station has bays with no broken truck in them.
-- `no_truck_free` is only given if no truck has time for the flight after its last planned spray or visit. A truck may still be idle before that, as when it waits for a bay.
+Of the flights in `GET /plan`:
+- Every waiting flight that's due by `until` is listed. It has either a problem and no sprays, or sprays that add up to the `liters` shown for it.
+- A flight gets `needs_new_time` just when it's more than three hours overdue.
+- A flight gets `no_truck_free` only if no truck has time for it after its last order, spray or visit. A truck may still be idle before that, as when it waits for a bay.
+- Trying a left-out flight again as a late one changes no other flight's sprays, and no visit that's already planned. If that fails, its problem stays as it was.
 
-**Where the proofs stop.** They start from the rows that were read, and end before the reply is turned into JSON. They rely on the database to keep ids unique, and to have one temperature for a moment and one range for a temperature. They show that a plan is safe, and not that it covers as many flights as it could.
+Of the sprays and visits in it:
+- A spray with an `order_id` has that order's flight, truck and liters. Its truck is in service and not checked in, with a mixture that suits it as above.
+- Any other spray is by a truck that's in service, with a mixture that the table allows for the forecast temperature when the flight is due. For a late flight, it also suits every later moment until the spray ends. The mixture is the one on board, or what the planned top-ups make of it.
+- Such a spray starts at most `window_minutes` before its departure, and ends by the departure time. Only a flight that's overdue or due soon may be sprayed later, and that spray ends soon too. "Soon" is within `window_minutes` from now, or the time for a visit and a spray if that's longer.
+- No other spray overlaps an open order or uses its fluid, and a truck's visits come after its orders.
+- A truck's sprays and visits take their full time and never overlap, and it never sprays more than it will have.
+- The plan never has more visits at once than there are bays. A bay with a broken truck in it doesn't count.
+
+**Where the proofs stop.** They start from the rows that were read, and end before the reply is turned into JSON. They rely on the database to keep ids unique, and to have one temperature for a moment and one range for a temperature. They show that a plan can be carried out, and not that it covers as many flights as it could.
+
+Nor do they show that a flight's `liters` are enough for it. For a flight with open orders, that's just their sum, so it can count as covered with too little, as after a void or when the weather gets worse. REVIEWS.md has the cases.
 
 **Checked on every write,** by the database: the fluid fits, the books add up, their totals match the log, no two bands or periods overlap, and a truck has at most one open or held order for a flight.
 
@@ -101,9 +107,10 @@ Of what `GET /plan` shows:
 - Voiding an entry, saving a spray's flag, partial loads, what's learned, and the count of planes.
 - That a change of capacity leaves the log, the orders and a visit alone, and that a void keeps the new capacity.
 - That a flight starts again when its spray no longer suits the weather, even in a race or after an upgrade.
-- That a flight is covered when the trucks have the fluid and the time, if need be by its second chance, that none is made late for nothing, and that no visit is wasted.
+- That a flight is covered when the trucks have the fluid and the time, if need be by its second chance, that none is made late for nothing, and that a truck sprays some of each planned top-up.
 - How many liters a flight needs, that its range is no narrower than it has to be, and that its other problems are the right ones.
-- Which sprays a dispatch orders, that an order is held only when it has to be and for the right reason, and its exact times.
+- Which sprays a dispatch orders, their exact times, and that the plan shows every open order of a listed flight.
+- That an order is held after a respray, a flagged spray, a new size or a time that doesn't suit it, or when another share is held. Also that it's held only when it has to be, and for the right reason.
 - That a flight gets a truck's idle time before an order, if that has the time and the fluid.
 - That a spray does its order and a void undoes that, unless another share was withdrawn, and that only the last share finishes a flight.
 - That nothing new is planned in the past, and the visits of trucks that are checked in.
