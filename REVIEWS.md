@@ -50,3 +50,32 @@ Each of these was seen, and follows the rules as they're written, but could hurt
    - Two trucks of 1,000 each had 999 liters in range, and a flight in heavy snow needed 1,200. One was sent to the station for 20 minutes to load one liter, so the flight couldn't be dispatched.
    - With `window_minutes` at 90, a spray was fitted in before an order and a planned top-up. The top-up still drained 291 liters, though loading alone would then have reached the range.
 8. **A smaller tank can block a void,** which is the other open question in NOTES.md. A had 3,000 liters, sprayed 1,500 and was set to 2,000. The void got 409, and its message says to record a reading, which wouldn't take the spray off its flight. Raising the capacity let the void through.
+
+## 2027-01-08: third review, where the second didn't look
+Read all of the code, and ran the built server on Postgres. The second review's bug is still open. Nothing else turned up in these:
+- 70 drawn mornings, with crews doing what the plan said every five minutes. Every flight was sprayed, and nothing was refused, flagged or held. One morning had one flight fewer on time than was first planned.
+- 9,000 drawn steps of loads, sprays, drains, readings, voids and top-ups, in tanks of 1 to 100,000 liters, compared with exact fractions.
+- Two copies on one database, with racing check-ins and forecasts, replaced tokens, and two crews using one key. While connections to the database were being killed, 2,000 retried sprays each counted once. Forecasts that race to replace an empty one can get 409, and a whole one is kept.
+- An upgrade from the version of the first review, and then voids of its entries.
+- Misspelled fields, odd numbers and times, and paging one row at a time.
+- Too little fluid for 5,000 flights and 100 trucks. A plan or a dispatch took about 2 s at most, with up to 20 bays. With 100 bays, tanks of 1,000 liters, a day's window and a new temperature each hour, a plan took 13 s, and a dispatch ran out of its 3 s and got 500.
+
+Settings are the first ones, and tanks hold 4,000 liters. The table has 40% to 50% from -10° to below 0°, and 50% to 60% for the ten degrees below. Unless it says otherwise, the forecast is frost at -5°, fluid is at 45%, and flights are narrow-bodies. Times are minutes from now.
+
+### Bugs
+1. **Rounding at one load puts a truck out of range at the next, though it's at exactly 50%.** It's rare, since the mixture has to land just on the lower end of a range.
+   - Input: the forecast is -15°. Load 1,600 liters of concentrate and 1,400 of water, and spray 1,000. Load 600 and 400, and spray 1,200. Load 200 of water.
+   - Right answer: the truck has 2,000 liters, and is in range. The second load left 5/9 concentrate, so the 1,800 liters after the spray had exactly 1,000. NOTES.md says that a range includes both ends, and that a load's rounding "never takes a mixture out of a range that it's really in". README.md calls that proved.
+   - What it did: the truck showed 50.00%, with 999.999 liters of concentrate, and was listed as out of range. The count of planes was 0, and a flight at 20 was planned late, after a top-up. A spray from the truck was flagged, and its flight stayed `waiting`. A reading of 50% put the truck back in range.
+
+### For the owner to decide
+Each of these was seen, and follows the rules as they're written, but could hurt.
+1. **A reading that finds weak fluid doesn't call back the flight that was just sprayed with it.** A truck sprayed a flight at 20, and its next entry was a reading of 20%. The books took a correction, but the flight stayed `sprayed`, with no flag. Flights that are still to come, and were sprayed since the last load, could start again.
+2. **Mending a typo can cancel a respray.** A crew recorded 1,500 liters for 150, and a respray was then ordered. The crew voided its entry and recorded 150. That counted as the respray, so the flight was `sprayed` and left the plan, though nobody had sprayed it again.
+3. **A spray never wears off, and worse weather at the same temperature doesn't undo it.** A flight that was sprayed in heavy snow stayed `sprayed` when it was delayed by nearly ten hours. So did one with 150 liters for frost, when the forecast became freezing rain, which needs 1,200. A spray that was recorded on tomorrow's flight still counted the next day. Each needs a dispatcher to think of a respray.
+4. **An overdue flight keeps a partial spray that the weather now rules out.** One at -1 had 100 liters at 45%, and the forecast became -15°. The plan gave it just the other 50, at 55%, and it was then `sprayed`. Rule 7 leaves out overdue flights, but one that's still `waiting` could start again.
+5. **A flight that needs two top-ups can be left with none for good.** Two trucks of 2,000 liters were empty, and a wide-body at 45 needed 2,800 in heavy snow. It had `no_fluid_in_time` for the two and a half hours that it was followed, and no visit was ever planned. Once one truck was filled without being told to, the plan covered it.
+6. **A truck can idle for hours, and then be sent to fill up in the middle of a rush.** It had 2,000 liters, in moderate snow, with a wide-body at 300 and narrow-bodies at 310 and 315. The plan had it visit from 280 to 300, and the last flight got `no_truck_free`. With a full tank all three were covered, and the bay was free until 280.
+7. **A flight that's hours away takes another's second chance.** A full truck had flights at 12 and 13, and the second was planned from 10 to 20, as late. When one was added at 600, the second got `no_truck_free`, though the truck was idle from 10 to 570. So on a day when every truck has later work, second chances do little.
+8. **The weather that a crew reports on a partial spray is ignored.** 600 liters were recorded as partial with `heavy_snow`, and 600 more with no weather. All 1,200 were learned as frost, whose estimate went from 150 to 500. Between the two, the plan gave the flight the 150 for frost.
+9. **One mistyped spray skews the estimate, even after a reading mends the level.** Sprays of 1,500, meant as 150, and then 150 made the estimate 600. It stays in the mean for 20 flights, unless it and all of the truck's later entries are voided.
