@@ -1,6 +1,8 @@
 import keys
 import tasks
 import server/scenarios { Reply, wait }
+import ./fluid/mixture { Liters }
+import ./plan_model
 import ./scenes {
   add_crew, add_departure, add_truck_at_45, admin, dispatch_for, dispatched, minutes_of,
   move_departure, period, set_forecast, set_frost_all_day, spray, with_frost,
@@ -22,6 +24,18 @@ fn void(entry: Reply) {
 
 fn change_flight(flight: Int, changes: Str) {
   expect admin().patch("/departures/{flight}", changes).status() == 200
+}
+
+fn set_service(truck: Int, is_in_service: Bool) {
+  body = json.object().put("is_in_service", is_in_service).finish()
+  expect admin().patch("/trucks/{truck}", body).status() == 200
+}
+
+// The truck and the liters of each spray that the plan gives its first flight, with no orders.
+fn planned_afresh() -> List<(Int, Liters)> {
+  flight = json.decode<plan_model.Shown>(admin().get("/plan").body).departures[0]
+  expect not flight.is_ordered() and flight.liters == flight.sprays.sum(each => each.liters)
+  flight.sprays.map(each => (each.truck_id, each.liters))
 }
 
 // Truck A has 1,000 liters, and an order at minute 10 for a flight at 40.
@@ -341,5 +355,38 @@ test "an order that overruns, or is done late, delays its truck's next" {
     _ = spray(truck, flight, 150)
     wait(3m)
     expect minutes_of(admin().get("/plan"), first) == (22, 32)
+  })
+}
+
+// ## Sprays that an order relied on
+
+test "an order for the rest of a flight is held once the spray before it is void" {
+  with_shared_flight((a, b, flight) => {
+    entry = spray(a, flight, 100)
+    set_service(b, false)
+    c = add_truck_at_45("C", 1000)
+    expect dispatched() == [(c, 10, 50)]
+
+    void(entry)
+    expect standings() == ["done", "withdrawn", "flight_changed"]
+    expect planned_afresh() == [(c, 150)] and dispatched() == [(c, 10, 150)]
+    expect standings() == ["done", "withdrawn", "withdrawn", "open"]
+  })
+}
+
+test "a share is held if another stays done with a void spray" {
+  with_shared_flight((a, b, flight) => {
+    for entry in [spray(b, flight, 50), spray(a, flight, 100)] { void(entry) }
+    expect standings() == ["flight_changed", "done"]
+    expect planned_afresh() == [(a, 100), (b, 50)]
+  })
+}
+
+test "a share that used less than was ordered holds nothing, and nor does one that comes back" {
+  with_shared_flight((a, _, flight) => {
+    entry = spray(a, flight, 90)
+    expect standings() == ["done", "open"]
+    void(entry)
+    expect standings() == ["open", "open"]
   })
 }
