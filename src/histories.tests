@@ -314,10 +314,12 @@ fn Shift.dispatch(edit self, minutes: Int) {
 
   dispatch = @history.orders.size
   for order in new {
+    flight = @history.listing_of(order.departure_id)
     @history.orders.push(Given {
       id: order.id,
       dispatch,
-      flight: @history.listing_of(order.departure_id),
+      flight,
+      coat: @history.coat_of(flight),
       log_size: @history.log.size,
       truck: order.truck_id,
       amount: order.liters.units,
@@ -513,12 +515,16 @@ fn Shift.share_a_flight(edit self) {
   log_size = @history.log.size
   for _ in 0..8 {
     (truck, sprays) = (@rng.between(1, truck_count), @history.log.size - log_size)
-    match if sprays == 0 { 0 } else { @rng.below(8) } {
+    match if sprays == 0 { 0 } else { @rng.below(10) } {
       0 | 1 => @spray(truck, flight, amount: 30_000)
       2..=4 => @void_at(log_size + @rng.below(sprays))
       5 => @withdraw(flight + 1)
       6 => @set_service(truck, false)
-      else => @dispatch(60)
+      7 => @dispatch(60)
+      else => {
+        @withdraw(flight + 1)
+        @dispatch(60)
+      }
     }
 
     compare_orders(@history)
@@ -553,5 +559,10 @@ test "shares that are sprayed, withdrawn and voided in any order give the model'
     expect kept.any(order => {
       orders.any(other => other.dispatch == order.dispatch and other.fate is :withdrawn)
     })
+
+    // Some were for the rest of a flight, after a spray that was then voided.
+    expect orders.any(
+      order => log.any(record => record.is_void and order.coat.entries.has(record.id))
+    )
   })
 }

@@ -38,11 +38,13 @@ pub data Listing {
   is_canceled: Bool = false,
 }
 
-// An order, with its flight and the size of the log as they were at its dispatch.
+// An order, with its flight, that flight's coat and the size of the log as they were at its
+// dispatch.
 pub data Given {
   id: Int,
   dispatch: Int,
   flight: Listing,
+  coat: Coat,
   log_size: Size,
   truck: Int,
   amount: Int,
@@ -135,6 +137,7 @@ pub fn History.fits_without(self, entry: Record) -> Bool {
 // One round of spraying on one aircraft. `finish` is the entry that finished it.
 pub data Coat {
   amount: Int = 0,
+  entries: List<Int> = [],
   fluids: List<Fluid> = [],
   finish: (Int, Spray)? = none,
   was_spoiled: Bool = false,
@@ -151,6 +154,7 @@ fn History.coats(self) -> Map<(Int, Int), Coat> {
       coat = Coat { was_spoiled: true }
     } else {
       coat.amount += spray.amount
+      coat.entries.push(record.id)
       coat.fluids.push(spray.fluid)
       if coat.finish is none and not spray.is_partial { coat.finish = (record.id, spray) }
     }
@@ -227,6 +231,17 @@ pub fn History.listing_of(self, flight: Int) -> Listing {
   @flights.first_where(listing => listing.id == flight) else panic("it's listed")
 }
 
+fn History.has_lost_a_spray(self, given: Given) -> Bool {
+  shares = @orders.filter(other => {
+    other.flight.id == given.flight.id and other.dispatch == given.dispatch
+  })
+
+  @log.filter(record => record.is_void).any(record => {
+    given.coat.entries.has(record.id)
+      or shares.any(share => share.fate is :done(by, _) and by == record.id)
+  })
+}
+
 fn History.order_from(self, given: Given) -> Order {
   (then, now) = (given.flight, @listing_of(given.flight.id))
   is_flagged = @log[given.log_size..].any(record => {
@@ -248,7 +263,11 @@ fn History.order_from(self, given: Given) -> Order {
     truck: given.truck,
     amount: given.amount,
     starts_at: given.starts_at,
-    has_flight_changed: now.round != then.round or now.size != then.size or is_flagged or is_moved,
+    has_flight_changed: now.round != then.round
+      or now.size != then.size
+      or is_flagged
+      or is_moved
+      or @has_lost_a_spray(given),
     done_before: earlier
       .filter_map(other => if other.fate is :done(_, at) { at } else { none })
       .max(),

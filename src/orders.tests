@@ -5,7 +5,7 @@ import ./fluid/mixture { Liters }
 import ./plan_model
 import ./scenes {
   add_crew, add_departure, add_truck_at_45, admin, dispatch_for, dispatched, minutes_of,
-  move_departure, period, set_forecast, set_frost_all_day, spray, with_frost,
+  move_departure, period, set_forecast, set_frost_all_day, set_service, spray, with_frost,
 }
 
 with scenarios
@@ -24,11 +24,6 @@ fn void(entry: Reply) {
 
 fn change_flight(flight: Int, changes: Str) {
   expect admin().patch("/departures/{flight}", changes).status() == 200
-}
-
-fn set_service(truck: Int, is_in_service: Bool) {
-  body = json.object().put("is_in_service", is_in_service).finish()
-  expect admin().patch("/trucks/{truck}", body).status() == 200
 }
 
 // The truck and the liters of each spray that the plan gives its first flight, with no orders.

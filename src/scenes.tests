@@ -47,6 +47,11 @@ pub fn set_capacity(truck: Int, liters: Int) -> Reply {
   admin().patch("/trucks/{truck}", json.object().put("capacity_liters", liters).finish())
 }
 
+pub fn set_service(truck: Int, is_in_service: Bool) {
+  body = json.object().put("is_in_service", is_in_service).finish()
+  expect admin().patch("/trucks/{truck}", body).status() == 200
+}
+
 pub fn load(client: TestClient, truck: Int, concentrate: Int, water: Int) -> Reply {
   body = json.object().put("concentrate_liters", concentrate).put("water_liters", water).finish()
   client.post("/trucks/{truck}/loads", body)

@@ -1,0 +1,76 @@
+// Whatever happens between a dispatch and its sprays, a flight is never planned less than it needs.
+// This knows nothing of when an order is held, so it doesn't share a gap in those rules.
+import json { Json }
+import keys
+import random { Rng }
+import server/scenarios
+import ./fluid/mixture { Liters }
+import ./mornings { pick }
+import ./scenes { add_departure, add_truck, admin, dispatched, set_service, with_frost }
+
+with scenarios
+with Keys, keys.KeyChecks = scenes.fake_keys()
+
+const trucks: List<Int> = [1, 2, 3]
+
+// One flight, from when it's listed until it's canceled. `sprays` are its entries.
+data Turnaround { flight: Int, needs: Liters = 150, sprays: List<Int> = [] }
+
+data OpenOrder is Json { truck_id: Int, liters: Liters }
+
+// Crews spray just what was ordered. They report other weather than the forecast's, so that what's
+// learned doesn't change what a flight needs.
+fn Turnaround.carry_out_an_order(edit self, edit rng: Rng) {
+  open = json.decode<List<OpenOrder>>(admin().get("/orders?status=open").json_at("items"))
+  order = rng.choice(open) else return
+  body = json.object().put("departure_id", @flight).put("liters", order.liters)
+  entry =
+    admin().post("/trucks/{order.truck_id}/sprays", body.put("weather", "freezing_rain").finish())
+  @sprays.push(entry.int_at("id"))
+}
+
+fn Turnaround.step(edit self, edit rng: Rng) {
+  match rng.below(10) {
+    0 | 1 => @carry_out_an_order(edit rng)
+    2..=4 => if rng.choice(@sprays) is some(entry) { _ = admin().post("/entries/{entry}/void", "") }
+    5 => _ = admin().delete("/departures/{@flight}/orders")
+    6 => set_service(pick(edit rng, trucks), false)
+    else => _ = dispatched()
+  }
+}
+
+fn Turnaround.expect_enough(self) {
+  flight = admin().get("/departures/{@flight}")
+  if flight.text_at("status") != "waiting" { return }
+  planned = json.decode<Liters>(admin().get("/plan").json_at("departures.0.liters"))
+  expect json.decode<Liters>(flight.json_at("sprayed_liters")) + planned >= @needs
+}
+
+// No truck has enough for the flight by itself.
+fn follow_a_flight(name: Str, edit rng: Rng) {
+  for truck in trucks {
+    set_service(truck, true)
+    level = json.object().put("percent", 45).put("liters", pick(edit rng, [60, 100, 140]))
+    expect admin().post("/trucks/{truck}/readings", level.finish()).status() == 201
+  }
+
+  var turnaround = Turnaround { flight: add_departure(name, "09:40") }
+  expect dispatched().size > 1
+  turnaround.carry_out_an_order(edit rng)
+  for _ in 0..10 {
+    turnaround.step(edit rng)
+    turnaround.expect_enough()
+  }
+
+  _ = admin().patch("/departures/{turnaround.flight}", `{"is_canceled":true}`)
+}
+
+test "what a waiting flight has had and what's planned for it are always enough" (seed: u64) {
+  set_time_limit(5m)
+  with_frost(() => {
+    var rng = random.new(seed)
+    _ = admin().patch("/airport", `{"refill_bays":0}`)
+    for truck in trucks { expect add_truck("T{truck}", 4000) == truck }
+    for n in 0..3 { follow_a_flight("XY{n}", edit rng) }
+  })
+}
