@@ -1,8 +1,7 @@
 # Notes
 
 ## Open questions
-- What should happen when a truck would have more on board than its capacity? The ticket doesn't say. A capacity below the level gets 409, and so does a void that would put back more than the tank now holds. Accepting either would overfill the tank or change the books.
-- Should a void bring back one share if the other's spray is void too, and its order is `done` for good? That happens when both shares are recorded, and the first is voided before the last. Nothing was withdrawn, so the last comes back, and the plan shows only its liters. Deleting the flight's orders has it planned in full.
+None.
 
 ## Rules that must always hold
 1. A truck is never assigned when its mixture is outside the airline's range for the forecast temperature. That's the mixture that it will spray, after any top-up, and the temperature at the departure time. With no forecast, or no range for it, no truck is assigned.
@@ -17,6 +16,7 @@
 10. A spray never finishes a flight while another truck has an open or held order for it.
 11. Changing a capacity changes no fluid on board, no entry, no order and nothing in the books.
 12. A void never brings back a share of a flight after another share from the same dispatch was withdrawn.
+13. No open order relies on a void spray.
 
 ## Other rules
 - Strength is the concentrate's share of the volume. A range includes both ends, and is compared with the mixture itself, not the rounded percentage that's shown.
@@ -54,11 +54,12 @@
 - Other sprays may use a truck's idle time before and between its orders, with the fluid that those leave. A flight isn't left out if, after the more urgent ones, one truck could do all of it that way in time.
 - A truck's planned visits come after its last open order. If a spray is fitted in before one that's already planned, the top-up keeps its mixture, and drains less or loads more.
 - An order that can't be carried out is held, with the first reason that fits. It takes no time or fluid, its flight is planned afresh, and it's open again if the cause goes.
-  1. `flight_changed`: the flight isn't waiting, or is more than three hours overdue. Or, since the dispatch, it has started again, had a flagged spray that isn't void, or has another size, or another time whose window doesn't contain the order as dispatched. That window is the `window_minutes` before the new time, even if the flight is late.
+  1. `flight_changed`: the flight isn't waiting, or is more than three hours overdue. Or, since the dispatch, it has started again, had a flagged spray that isn't void, or has another size, or another time whose window doesn't contain the order as dispatched. That window is the `window_minutes` before the new time, even if the flight is late. Or a spray that the order relies on is void.
   2. `truck_away`: the truck is out of service or checked in.
   3. `out_of_range`: the mixture on board doesn't suit the departure time, or now if that's later, and every moment from then until the order is expected to end. That includes having no forecast or band. An empty tank has no mixture to be out of range.
   4. `not_enough_fluid`: the truck has too little left after its earlier open orders.
   5. `other_share`: another of the flight's orders is held.
+- An order relies on the sprays that counted on its flight at the dispatch, and on any that did another share from that dispatch, while that share stays `done`. A share that used fewer liters than were ordered holds nothing. An order from before this rule also relies on an earlier partial spray that's void, unless the log shows that it didn't count at the dispatch.
 - If trucks take shared flights in opposite orders and can't do them all, a flight may be held for the sake of a later order on its truck. It then has the reason that the later one would have had.
 - A truck's unflagged spray, partial or not, makes its open or held order for that flight `done`, whatever its liters. Voiding the spray undoes that, if the flight is then waiting and hasn't been dispatched again, and no order that was dispatched with it for that flight has been withdrawn. Otherwise the order stays `done` for good.
 - Voiding a flagged spray can make a flight `sprayed` again by an earlier one. Any order that was dispatched in between is then held, since rule 10 is about the moment when a spray is recorded.

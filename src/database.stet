@@ -205,5 +205,33 @@ pub Migrations is db.Schema {
         create index order_by_truck on spray_order (truck_id, done_at)
         """,
     ),
+    db.step(
+      "add_relied_on",
+      "alter table spray_order add relied_on bigint[] not null default array[]::bigint[]",
+    ),
+    // The log doesn't say when an entry was voided. So a void spray is taken to have counted at a
+    // later dispatch, unless it would have finished the flight or its truck had moved on by then.
+    db.step(
+      "fill_relied_on",
+      """
+        update spray_order set relied_on = found.sprays
+        from (
+          select given.id, array_agg(spray.id) as sprays
+          from spray_order given join entry spray using (departure_id, round)
+          where spray.id <= given.last_entry_id and spray.is_partial
+            and spray.is_out_of_range is not true
+            and not exists (
+              select 1 from entry bad
+              where bad.departure_id = spray.departure_id and bad.round = spray.round
+                and bad.id between spray.id and given.last_entry_id
+                and bad.is_out_of_range and not bad.is_void)
+            and not (spray.is_void and exists (
+              select 1 from entry later
+              where later.truck_id = spray.truck_id and not later.is_void
+                and later.id between spray.id and given.last_entry_id))
+          group by given.id) found
+        where found.id = spray_order.id
+        """,
+    ),
   ]
 }

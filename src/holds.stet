@@ -36,6 +36,9 @@ pub data Outstanding {
   departs_at: Moment,
   is_flagged_since: Bool,
 
+  // A spray that counted at the dispatch is void, or one that another share stays done by.
+  relies_on_void_spray: Bool,
+
   // When the last of its truck's earlier orders was done, if that's after this one's start.
   previous_done_at: Moment?,
 } where liters > 0
@@ -58,7 +61,7 @@ pub data Slot { order: Outstanding, span: Span, mixture: Mixture, range: Strengt
 pub data Review { rosters: List<List<Slot>>, held: Map<Int, Reason> }
 
 pub fn Facts.review(self) -> Review {
-  // Rule 8 of NOTES.md.
+  // Rules 8 and 13 of NOTES.md.
   claim @can_carry_out_all(result.rosters)
 
   var rosters = List.filled(@trucks.size, List<Slot>()), held = Map<Int, Reason>()
@@ -135,6 +138,7 @@ fn Facts.has_flight_changed(self, order: Outstanding) -> Bool {
     or order.departs_at < @now - departures.max_overdue
     or order.round != order.ordered_round
     or order.is_flagged_since
+    or order.relies_on_void_spray
     or order.size != order.ordered_size
     or (order.departs_at != order.ordered_departs_at and not is_in_window)
 }
@@ -200,6 +204,7 @@ pub spec fn Facts.allows(self, slot: Slot, truck: Truck) -> Bool {
   leaves_at = max(order.departs_at, @now)
   @orders.has(order)
     and order.status is :waiting
+    and not order.relies_on_void_spray
     and @now <= order.departs_at + 3h
     and order.truck_id == truck.id
     and truck.is_in_service

@@ -21,6 +21,7 @@ fn order_of(flight: Int, truck: Int, starts: Int) -> Outstanding {
     size: :regional,
     departs_at: minute(60),
     is_flagged_since: false,
+    relies_on_void_spray: false,
     previous_done_at: none,
   }
 }

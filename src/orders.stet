@@ -79,6 +79,12 @@ pub fn outstanding(edit tx: Tx) -> List<Outstanding> {
         select 1 from {access.entries()} spray
         where spray.departure_id = given.departure_id and spray.id > given.last_entry_id
           and spray.is_out_of_range and not spray.is_void) as is_flagged_since,
+      exists (
+        select 1 from {access.entries()} spray
+        where spray.departure_id = given.departure_id and spray.is_void and (
+          spray.id = any(given.relied_on) or given.last_order_id = (
+            select share.last_order_id from {access.orders()} share where share.done_by = spray.id))
+      ) as relies_on_void_spray,
       (select max(previous.done_at) from {access.orders()} previous
         where previous.truck_id = given.truck_id and previous.done_at > given.starts_at
           and (previous.starts_at, previous.id) < (given.starts_at, given.id)) as previous_done_at
@@ -115,6 +121,12 @@ pub fn give(staff: Staff<Text>, edit tx: Tx, new: [NewOrder]) -> List<OrderView>
       (select coalesce(max(id), 0) from {access.orders()}) as last_order_id
     """))
   _ = tx.insert_all(access.orders_for_staff(staff), new.map(order => MarkedOrder { order, marks }))
+  tx.execute("""
+    update {access.orders_for_staff(staff)} set relied_on = array(
+      select spray.id from {entries.effective_sprays()} spray
+      where spray.departure_id = spray_order.departure_id and spray.round = spray_order.round)
+    where id > {marks.last_order_id}
+    """)
   given = tx.all<Order>(
     "select * from {rows()} given where id > {marks.last_order_id} order by starts_at, id"
   )

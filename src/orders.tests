@@ -385,3 +385,32 @@ test "a share that used less than was ordered holds nothing, and nor does one th
     expect standings() == ["open", "open"]
   })
 }
+
+test "an order doesn't rely on a spray that didn't count at its dispatch" {
+  with_frost(() => {
+    (a, flight) = (add_truck_at_45("A", 1000), add_departure("XY1", "09:40"))
+    (entry, weak) = (spray(a, flight, 100, is_partial: true), scenes.add_truck_with("B", 100, 900))
+    match each(0..3) {
+      0 => void(entry)
+      1 => _ = spray(weak, flight, 10)
+      else => _ = admin().post("/departures/{flight}/respray", "")
+    }
+
+    expect dispatched() == [(a, 10, 150)]
+    void(entry)
+    void(spray(add_truck_at_45("C", 100), flight, 100))
+    expect standings() == ["open"]
+  })
+}
+
+test "a void and a dispatch that arrive together never leave a flight short" {
+  with_frost(() => {
+    (a, flight) = (add_truck_at_45("A", 1000), add_departure("XY1", "09:40"))
+    entry = spray(a, flight, 100, is_partial: true)
+    simulate(only: [], () => {
+      tasks.each_index(2, i => if i == 0 { void(entry) } else { _ = dispatched() })
+    })
+
+    expect admin().get("/plan").json_at("departures.0.liters") == "150.000"
+  })
+}

@@ -259,6 +259,7 @@ fn outstanding_from(order: Order, morning: Morning) -> Outstanding {
     size: flight.size,
     departs_at: flight.departs_at,
     is_flagged_since: order.has_flight_changed,
+    relies_on_void_spray: false,
     previous_done_at: order.done_before,
   }
 }
