@@ -5,7 +5,8 @@ import ./fluid/mixture { Liters }
 import ./plan_model
 import ./scenes {
   add_crew, add_departure, add_truck_at_45, admin, dispatch_for, dispatched, minutes_of,
-  move_departure, period, set_forecast, set_frost_all_day, set_service, spray, with_frost,
+  move_departure, period, set_forecast, set_frost_all_day, set_service, set_weather_all_day, spray,
+  with_frost,
 }
 
 with scenarios
@@ -412,5 +413,39 @@ test "a void and a dispatch that arrive together never leave a flight short" {
     })
 
     expect admin().get("/plan").json_at("departures.0.liters") == "150.000"
+  })
+}
+
+// ## The weather that an order was made for
+
+test "an order for frost is held in heavy snow, and one for heavy snow stands in frost" {
+  with_frost(() => {
+    (a, _) = (add_truck_at_45("A", 4000), add_departure("XY1", "09:40"))
+    expect dispatched() == [(a, 10, 150)]
+    set_weather_all_day("heavy_snow")
+    expect standings() == ["flight_changed"] and planned_afresh() == [(a, 1200)]
+
+    set_weather_all_day("frost")
+    expect standings() == ["open"]
+      and admin().get("/plan").json_at("departures.0.liters") == "150.000"
+
+    set_weather_all_day("heavy_snow")
+    expect dispatched() == [(a, 10, 1200)]
+    set_weather_all_day("frost")
+    expect standings() == ["withdrawn", "open"]
+    expect admin().get("/plan").json_at("departures.0.liters") == "1200.000"
+  })
+}
+
+test "an order is held if its flight is moved into worse weather, or is overdue in it" {
+  with_one_order((_, flight) => {
+    _ = set_forecast([
+      period("09:00", "09:38", -5, "light_snow"),
+      period("09:38", "09:45", -5, "frost"),
+      period("09:45", "17:00", -5, "light_snow"),
+    ])
+    expect standings() == ["open"]
+    if each(true, false) { _ = move_departure(flight, "09:35") } else { wait(45m) }
+    expect standings() == ["flight_changed"]
   })
 }

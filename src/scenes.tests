@@ -129,6 +129,10 @@ pub fn set_frost_all_day(celsius: Int) {
   expect set_forecast([period("09:00", "17:00", celsius, "frost")]).status() == 204
 }
 
+pub fn set_weather_all_day(weather: Str) {
+  expect set_forecast([period("09:00", "17:00", -5, weather)]).status() == 204
+}
+
 // It has a tank of 4,000 liters.
 pub fn add_truck_with(name: Str, concentrate: Int, water: Int) -> Int {
   truck = add_truck(name, 4000)
