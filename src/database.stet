@@ -233,5 +233,6 @@ pub Migrations is db.Schema {
         where found.id = spray_order.id
         """,
     ),
+    db.step("add_weather_to_order", "alter table spray_order add weather text"),
   ]
 }

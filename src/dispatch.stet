@@ -5,7 +5,7 @@ import server/http { Staff }
 import server/verbs { Verbs }
 import ./departures { Departure }
 import ./orders { NewOrder, OrderView }
-import ./plan
+import ./plan { Situation }
 import ./plan_view { DepartureView }
 
 pub fn add_routes(edit router: http.Router<Text>) {
@@ -26,19 +26,25 @@ fn dispatch(staff: Staff<Text>, edit tx: Tx, wanted: Wanted) -> Dispatched {
   // Held orders take no time or fluid, so the plan is the same without them.
   var new = List<NewOrder>()
   for i, planned in situation.plan().departures {
-    new.append(orders_for(situation.departures[i], planned, now + 1m * wanted.minutes))
+    new.append(orders_for(situation, situation.departures[i], planned, now + 1m * wanted.minutes))
   }
 
   Dispatched { orders: orders.give(staff, edit tx, new.sorted_by(order => order.starts_at)) }
 }
 
 // A flight's sprays are ordered together or not at all.
-fn orders_for(departure: Departure, planned: DepartureView, last_start: Moment) -> List<NewOrder> {
+fn orders_for(
+  situation: Situation,
+  departure: Departure,
+  planned: DepartureView,
+  last_start: Moment,
+) -> List<NewOrder> {
   is_ready = planned.sprays.all(spray => {
     spray.order_id is none and spray.starts_at <= last_start and not spray.needs_top_up
   })
 
   if not is_ready { return [] }
+  forecast = situation.outlook.period_at(departure.leaves_at(situation.now))
   planned.sprays.map(spray => NewOrder {
     departure_id: departure.id,
     truck_id: spray.truck_id,
@@ -48,5 +54,6 @@ fn orders_for(departure: Departure, planned: DepartureView, last_start: Moment) 
     round: departure.round,
     size: departure.size,
     departs_at: departure.departs_at,
+    weather: forecast?.weather else panic("a flight with sprays has a forecast"),
   })
 }

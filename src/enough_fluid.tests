@@ -6,7 +6,9 @@ import random { Rng }
 import server/scenarios
 import ./fluid/mixture { Liters }
 import ./mornings { pick }
-import ./scenes { add_departure, add_truck, admin, dispatched, set_service, with_frost }
+import ./scenes {
+  add_departure, add_truck, admin, dispatched, set_service, set_weather_all_day, with_frost,
+}
 
 with scenarios
 with Keys, keys.KeyChecks = scenes.fake_keys()
@@ -29,12 +31,19 @@ fn Turnaround.carry_out_an_order(edit self, edit rng: Rng) {
   @sprays.push(entry.int_at("id"))
 }
 
+fn Turnaround.change_weather(edit self, edit rng: Rng) {
+  (weather, liters) = pick(edit rng, [("frost", 150), ("light_snow", 450), ("heavy_snow", 1200)])
+  set_weather_all_day(weather)
+  @needs = Liters(liters)
+}
+
 fn Turnaround.step(edit self, edit rng: Rng) {
-  match rng.below(10) {
+  match rng.below(11) {
     0 | 1 => @carry_out_an_order(edit rng)
     2..=4 => if rng.choice(@sprays) is some(entry) { _ = admin().post("/entries/{entry}/void", "") }
     5 => _ = admin().delete("/departures/{@flight}/orders")
     6 => set_service(pick(edit rng, trucks), false)
+    7 => @change_weather(edit rng)
     else => _ = dispatched()
   }
 }
@@ -54,6 +63,7 @@ fn follow_a_flight(name: Str, edit rng: Rng) {
     expect admin().post("/trucks/{truck}/readings", level.finish()).status() == 201
   }
 
+  set_weather_all_day("frost")
   var turnaround = Turnaround { flight: add_departure(name, "09:40") }
   expect dispatched().size > 1
   turnaround.carry_out_an_order(edit rng)

@@ -320,6 +320,7 @@ fn Shift.dispatch(edit self, minutes: Int) {
       dispatch,
       flight,
       coat: @history.coat_of(flight),
+      weather: @history.period_at(max(flight.departs_at, shown.as_of))?.weather,
       log_size: @history.log.size,
       truck: order.truck_id,
       amount: order.liters.units,
@@ -482,7 +483,7 @@ fn Shift.run_with_orders(edit self, steps: Int) {
 test "any mix of dispatches, sprays and changes gives the model's orders" (seed: u64) {
   set_time_limit(5m)
   with_server(() => {
-    var shift = Shift(seed, [:regional, :narrow_body], [:frost])
+    var shift = Shift(seed, [:regional, :narrow_body], [:frost, :frost, :light_snow])
     shift.run_with_orders(40)
   })
 }
@@ -490,7 +491,7 @@ test "any mix of dispatches, sprays and changes gives the model's orders" (seed:
 test "a long history of orders gives them too" {
   set_time_limit(5m)
   with_server(() => {
-    var shift = Shift(1, [:regional, :narrow_body], [:frost])
+    var shift = Shift(1, [:regional, :narrow_body], [:frost, :frost, :light_snow])
     for _ in 0..10 {
       shift.change_forecast()
       shift.run_with_orders(40)

@@ -38,13 +38,14 @@ pub data Listing {
   is_canceled: Bool = false,
 }
 
-// An order, with its flight, that flight's coat and the size of the log as they were at its
-// dispatch.
+// An order, with its flight, that flight's coat and weather, and the size of the log, as they were
+// at its dispatch.
 pub data Given {
   id: Int,
   dispatch: Int,
   flight: Listing,
   coat: Coat,
+  weather: Weather?,
   log_size: Size,
   truck: Int,
   amount: Int,
@@ -263,6 +264,7 @@ fn History.order_from(self, given: Given) -> Order {
     truck: given.truck,
     amount: given.amount,
     starts_at: given.starts_at,
+    weather: given.weather,
     has_flight_changed: now.round != then.round
       or now.size != then.size
       or is_flagged

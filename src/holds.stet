@@ -9,7 +9,7 @@ import ./departures
 import ./fluid/mixture { Mixture, StrengthRange, Volume }
 import ./planning/aircraft { AircraftSize }
 import ./planning/calendar { Span }
-import ./planning/outlook { Outlook }
+import ./planning/outlook { Outlook, Weather }
 import ./trucks { Truck }
 
 pub type Reason = flight_changed | truck_away | out_of_range | not_enough_fluid | other_share
@@ -28,6 +28,7 @@ pub data Outstanding {
   ordered_round: Int,
   ordered_size: AircraftSize,
   ordered_departs_at: Moment,
+  ordered_weather: Weather?,  // It's none for an order from before this was recorded.
 
   // As its flight is now.
   status: departures.Status,
@@ -205,6 +206,10 @@ pub spec fn Facts.allows(self, slot: Slot, truck: Truck) -> Bool {
   @orders.has(order)
     and order.status is :waiting
     and not order.relies_on_void_spray
+    and if order.ordered_weather is some(ordered)
+        and @outlook.period_at(leaves_at) is some(period) {
+          Int(period.weather) <= Int(ordered)
+        }
     and @now <= order.departs_at + 3h
     and order.truck_id == truck.id
     and truck.is_in_service

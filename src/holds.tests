@@ -16,6 +16,7 @@ fn order_of(flight: Int, truck: Int, starts: Int) -> Outstanding {
     ordered_round: 1,
     ordered_size: :regional,
     ordered_departs_at: minute(60),
+    ordered_weather: :frost,
     status: :waiting,
     round: 1,
     size: :regional,
@@ -79,6 +80,18 @@ test "a new time holds an order unless its window contains all of it" {
 
   // This one was late when it was dispatched.
   expect facts_of([100], [order_of(1, 0, 55)]).held().is_empty()
+}
+
+test "only worse weather holds an order, and not one that doesn't know what it was made for" {
+  weathers: List<Weather> = [:frost, :light_snow, :moderate_snow, :heavy_snow, :freezing_rain]
+  (then, now) = (each(0..5), each(0..5))
+  var facts = facts_of([100], [order_of(1, 0, 30)])
+  facts.orders[0].ordered_weather = weathers[then]
+  facts.outlook.periods[0].weather = weathers[now]
+  expect facts.held() == if now > then { [(10, :flight_changed)] } else { [] }
+
+  facts.orders[0].ordered_weather = none
+  expect facts.held().is_empty()
 }
 
 test "an order is held once its flight is more than three hours overdue" {

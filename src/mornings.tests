@@ -93,6 +93,7 @@ pub fn draw_with_orders(seed: u64) -> Morning {
   for flight in copy morning.flights {
     if rng.below(3) > 0 { continue }
     has_flight_changed = rng.below(10) == 0
+    weather = pick(edit rng, Weather.all)
     for i, vehicle in copy morning.vehicles {
       if rng.below(morning.vehicles.size) > 0 { continue }
       morning.orders.push(Order {
@@ -101,6 +102,7 @@ pub fn draw_with_orders(seed: u64) -> Morning {
         truck: vehicle.id,
         amount: 50_000 * rng.between(1, 4),
         starts_at: clocks[i],
+        weather,
         has_flight_changed,
         done_before: if rng.below(8) == 0 { morning.now - 5m * rng.below(3) } else { none },
       })

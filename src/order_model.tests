@@ -2,6 +2,7 @@
 // code. Fluid is in milliliters.
 import ./fluid/mixture { Percent }
 import ./plan_model { Morning }
+import ./planning/outlook { Weather }
 
 // `done_before` is when the last of its truck's earlier orders was done.
 pub data Order {
@@ -10,6 +11,7 @@ pub data Order {
   truck: Int,
   amount: Int,
   starts_at: Moment,
+  weather: Weather?,
   has_flight_changed: Bool = false,
   done_before: Moment? = none,
 }
@@ -25,6 +27,16 @@ pub data Expected {
 pub data Standings { open: List<Expected> = [], held: Map<Int, Text> = Map() }
 
 type Hold = flight_changed | truck_away | out_of_range | not_enough_fluid
+
+const mildest_first: List<Weather> = [
+  :frost,
+  :light_snow,
+  :moderate_snow,
+  :heavy_snow,
+  :freezing_rain,
+]
+
+fn rank_of(weather: Weather) -> Int { mildest_first.find(weather) else panic("it's listed") }
 
 // Judges every order by a guess at which others are open, until the guess is borne out.
 pub fn standings(morning: Morning) -> Standings {
@@ -56,6 +68,14 @@ fn judge(morning: Morning, order: Order, open: [Order]) -> Expected {
   flight =
     morning.flights.first_where(each => each.id == order.flight) else fail Hold.flight_changed
   if order.has_flight_changed or morning.now - flight.departs_at > 180m { fail Hold.flight_changed }
+
+  leaves_at = max(flight.departs_at, morning.now)
+  forecast = morning.periods.first_where(each => each.starts_at <= leaves_at < each.ends_at)
+  if forecast is some(period)
+      and order.weather is some(then)
+      and rank_of(then) < rank_of(period.weather) {
+    fail Hold.flight_changed
+  }
 
   vehicle = morning.vehicles.first_where(each => each.id == order.truck) else panic("it's listed")
   if vehicle.check_in is not none or not vehicle.is_in_service { fail Hold.truck_away }

@@ -15,6 +15,7 @@ import ./entries { EntryView }
 import ./fluid/mixture { Volume }
 import ./holds { Facts, Outstanding, Reason }
 import ./planning/aircraft { AircraftSize }
+import ./planning/outlook { Weather }
 import ./trucks
 import ./weather
 
@@ -73,7 +74,7 @@ pub fn outstanding(edit tx: Tx) -> List<Outstanding> {
   tx.all<Outstanding>("""
     select given.id, given.departure_id, given.truck_id, given.liters, given.starts_at,
       given.ends_at, given.round as ordered_round, given.size as ordered_size,
-      given.departs_at as ordered_departs_at,
+      given.departs_at as ordered_departs_at, given.weather as ordered_weather,
       flight.status, flight.round, flight.size, flight.departs_at,
       exists (
         select 1 from {access.entries()} spray
@@ -106,6 +107,7 @@ pub data NewOrder {
   round: Int,
   size: AircraftSize,
   departs_at: Moment,
+  weather: Weather,
 }
 
 pub NewOrder is Row

@@ -254,6 +254,7 @@ fn outstanding_from(order: Order, morning: Morning) -> Outstanding {
     ordered_round: 1,
     ordered_size: flight.size,
     ordered_departs_at: flight.departs_at,
+    ordered_weather: order.weather,
     status: :waiting,
     round: 1,
     size: flight.size,

@@ -5,6 +5,7 @@ import /src/fluid/mixture { Mixture, Percent, StrengthRange, Tenths }
 
 pub type Celsius = Tenths where -100 <= it <= 100
 
+// From mildest to worst, since they're compared by position.
 pub type Weather = frost | light_snow | moderate_snow | heavy_snow | freezing_rain
 pub Weather is Json
 pub Weather is Row
