@@ -16,7 +16,7 @@ None.
 10. A spray never finishes a flight while another truck has an open or held order for it.
 11. Changing a capacity changes no fluid on board, no entry, no order and nothing in the books.
 12. A void never brings back a share of a flight after another share from the same dispatch was withdrawn.
-13. No open order relies on a void spray.
+13. No open order relies on a void spray, or was made for milder weather.
 
 ## Other rules
 - Strength is the concentrate's share of the volume. A range includes both ends, and is compared with the mixture itself, not the rounded percentage that's shown.
@@ -54,7 +54,7 @@ None.
 - Other sprays may use a truck's idle time before and between its orders, with the fluid that those leave. A flight isn't left out if, after the more urgent ones, one truck could do all of it that way in time.
 - A truck's planned visits come after its last open order. If a spray is fitted in before one that's already planned, the top-up keeps its mixture, and drains less or loads more.
 - An order that can't be carried out is held, with the first reason that fits. It takes no time or fluid, its flight is planned afresh, and it's open again if the cause goes.
-  1. `flight_changed`: the flight isn't waiting, or is more than three hours overdue. Or, since the dispatch, it has started again, had a flagged spray that isn't void, or has another size, or another time whose window doesn't contain the order as dispatched. That window is the `window_minutes` before the new time, even if the flight is late. Or a spray that the order relies on is void.
+  1. `flight_changed`: the flight isn't waiting, or is more than three hours overdue. Or, since the dispatch, it has started again, had a flagged spray that isn't void, or has another size, or another time whose window doesn't contain the order as dispatched. That window is the `window_minutes` before the new time, even if the flight is late. Or a spray that the order relies on is void. Or the forecast's weather for the departure time, or for now if that's later, is worse than it was at the dispatch. An order from before that was recorded isn't held for the weather.
   2. `truck_away`: the truck is out of service or checked in.
   3. `out_of_range`: the mixture on board doesn't suit the departure time, or now if that's later, and every moment from then until the order is expected to end. That includes having no forecast or band. An empty tank has no mixture to be out of range.
   4. `not_enough_fluid`: the truck has too little left after its earlier open orders.

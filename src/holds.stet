@@ -142,6 +142,13 @@ fn Facts.has_flight_changed(self, order: Outstanding) -> Bool {
     or order.relies_on_void_spray
     or order.size != order.ordered_size
     or (order.departs_at != order.ordered_departs_at and not is_in_window)
+    or @has_weather_worsened(order)
+}
+
+fn Facts.has_weather_worsened(self, order: Outstanding) -> Bool {
+  ordered = order.ordered_weather else return false
+  forecast = @outlook.period_at(max(order.departs_at, @now)) else return false
+  Int(forecast.weather) > Int(ordered)
 }
 
 fn Facts.expected_span(self, order: Outstanding, previous: Span?) -> Span {
