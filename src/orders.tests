@@ -6,7 +6,7 @@ import ./plan_model
 import ./scenes {
   add_crew, add_departure, add_truck_at_45, admin, dispatch_for, dispatched, minutes_of,
   move_departure, period, set_forecast, set_frost_all_day, set_service, set_weather_all_day, spray,
-  with_frost,
+  void, with_frost,
 }
 
 with scenarios
@@ -17,10 +17,6 @@ fn standings(query: Str = "") -> List<Text> {
   listed = json.decode<List<OrderView>>(admin().get("/orders{query}").json_at("items"))
   expect listed.all(order => (order.status is :held) == (order.reason is not none))
   listed.map(order => copy (order.reason?.name else order.status.name))
-}
-
-fn void(entry: Reply) {
-  expect admin().post("/entries/{entry.int_at("id")}/void", "").status() == 200
 }
 
 fn change_flight(flight: Int, changes: Str) {

@@ -165,6 +165,10 @@ pub fn spray(truck: Int, departure: Int, liters: Int, is_partial: Bool = false) 
   admin().post("/trucks/{truck}/sprays", body.put("is_partial", is_partial).finish())
 }
 
+pub fn void(entry: Reply) {
+  expect admin().post("/entries/{entry.int_at("id")}/void", "").status() == 200
+}
+
 pub fn dispatch_for(minutes: Int) -> Reply {
   admin().post("/dispatch", json.object().put("minutes", minutes).finish())
 }

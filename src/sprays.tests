@@ -1,9 +1,11 @@
+import json
 import keys
 import tasks
-import server/scenarios
+import server/scenarios { Reply }
 import ./scenes {
-  add_crew, add_departure, add_filled_truck, add_truck_with, admin, band, move_departure,
-  set_forecast, set_frost_all_day, set_table, spray, with_frost, with_server, with_storm,
+  add_crew, add_departure, add_filled_truck, add_truck_at_45, add_truck_with, admin, band, load,
+  move_departure, period, set_forecast, set_frost_all_day, set_table, spray, void, with_frost,
+  with_server, with_storm,
 }
 
 with scenarios
@@ -174,6 +176,92 @@ test "a spray that arrives together with a change never leaves its flight spraye
           else => set_warmer_band_from("45.1")
         }
       }
+    })
+
+    expect status_of(flight) == "waiting"
+  })
+}
+
+// ## Readings
+
+fn take_reading(truck: Int, percent: Int, liters: Int? = none) -> Reply {
+  body = json.object().put("percent", percent).put("liters", liters).finish()
+  reply = admin().post("/trucks/{truck}/readings", body)
+  expect reply.status() == 201
+  reply
+}
+
+test "a weak reading calls back the flights to come that were sprayed since the last one" {
+  with_frost(() => {
+    _ = set_forecast([period("08:00", "12:00", -5, "frost")])
+    truck = add_truck_at_45("A", 1000)
+    flights = ["09:20", "09:25", "08:55"].map(time => add_departure("XY1", time))
+    _ = (spray(truck, flights[0], 150), take_reading(truck, 45))
+    for flight in flights[1..] { _ = spray(truck, flight, 150) }
+
+    weak = take_reading(truck, 20)
+    expect flights.map(status_of) == ["sprayed", "waiting", "sprayed"]
+    expect admin().get("/departures/{flights[1]}").json_at("sprayed_liters") == "0.000"
+    expect not admin().get("/trucks/{truck}/entries").body.contains(`"is_out_of_range":true`)
+    expect admin().get("/books").json_at("concentrate_liters")
+      == `{"loaded":450.000,"sprayed":202.500,"drained":0.000,"remaining":110.000,"corrections":137.500}`
+
+    void(weak)
+    expect status_of(flights[1]) == "waiting"
+  })
+}
+
+test "a reading calls nothing back if it's in range, follows a load, or finds the tank empty" {
+  with_frost(() => {
+    trucks = ["A", "B", "C"].map(name => add_truck_at_45(name, 1000))
+    flights = ["XY1", "XY2", "XY3"].map(name => add_departure(name, "09:20"))
+    for i, truck in trucks { _ = spray(truck, flights[i], 150) }
+
+    _ = take_reading(trucks[0], 40)
+    _ = (load(admin(), trucks[1], 0, 500), take_reading(trucks[1], 28))
+    _ = take_reading(trucks[2], 0, liters: 0)
+    expect flights.map(status_of) == ["sprayed", "sprayed", "sprayed"]
+  })
+}
+
+test "a reading that's too strong looks back past a drain, and past a void load or reading" {
+  with_frost(() => {
+    (truck, flight) = (add_truck_at_45("A", 1000), add_departure("XY1", "09:20"))
+    _ = (spray(truck, flight, 100, is_partial: true), spray(truck, flight, 50))
+    _ = admin().post("/trucks/{truck}/drains", `{"liters":10}`)
+    void(load(admin(), truck, 0, 500))
+    void(take_reading(truck, 45))
+
+    _ = take_reading(truck, 51)
+    expect status_of(flight) == "waiting"
+      and admin().get("/departures/{flight}").int_at("round") == 2
+  })
+}
+
+test "a reading doesn't call a flight back for a spray that no longer counts" {
+  with_frost(() => {
+    (a, b) = (add_truck_at_45("A", 1000), add_truck_at_45("B", 1000))
+    flight = add_departure("XY1", "09:20")
+    entry = spray(a, flight, 150)
+    match each(0..3) {
+      0 => void(entry)
+      1 => _ = spray(add_truck_with("C", 100, 900), flight, 10)
+      else => _ = admin().post("/departures/{flight}/respray", "")
+    }
+
+    _ = (spray(b, flight, 150), take_reading(a, 20))
+    expect status_of(flight) == "sprayed"
+  })
+}
+
+test "a spray and a weak reading that arrive together never leave the flight sprayed" {
+  with_frost(() => {
+    (truck, flight) = (add_truck_at_45("A", 1000), add_departure("XY1", "09:20"))
+    simulate(only: [], () => {
+      tasks.each_index(
+        2,
+        i => _ = if i == 0 { spray(truck, flight, 150) } else { take_reading(truck, 20) },
+      )
     })
 
     expect status_of(flight) == "waiting"
