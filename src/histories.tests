@@ -68,10 +68,7 @@ fn Shift.step(edit self) {
     0..=8 => @spray(truck, flight)
     9 => @record(truck, :load(@draw_amount(), @draw_amount(), @rng.below(2) == 0))
     10 => @record(truck, :drain(@draw_amount()))
-    11 => {
-      percent: Percent = Tenths.units(pick(edit @rng, [399, 450, 470, 500, 501]))
-      @record(truck, :reading(percent, pick(edit @rng, [none, none, some(15_000_000)])))
-    }
+    11 => @record(truck, :reading(@draw_percent(), pick(edit @rng, [none, none, some(15_000_000)])))
     12..=14 => @void()
     15 | 16 => @respray(flight)
     17 => @change_flight(flight)
@@ -87,6 +84,10 @@ fn Shift.step(edit self) {
 }
 
 fn Shift.draw_amount(edit self) -> Int { pick(edit @rng, [1, 100_000, @rng.between(1, 600_000)]) }
+
+fn Shift.draw_percent(edit self) -> Percent {
+  Tenths.units(pick(edit @rng, [399, 450, 470, 500, 501]))
+}
 
 fn Shift.draw_time(edit self) -> Moment { Clock.now().round_down(20m) + 20m * @rng.between(-1, 6) }
 
@@ -140,7 +141,8 @@ fn send(truck: Int, deed: Deed, seen: Weather?) -> Reply {
 fn Shift.record(edit self, truck: Int, deed: Deed, seen: Weather? = none) {
   (before, capacity) = (@history.account_of(truck).fluid, @history.capacity_of(truck))
   has_no_fluid = before.volume == 0 and deed is :reading(_, none)
-  could_happen = 0 <= fluid_after(before, deed, capacity).volume <= capacity and not has_no_fluid
+  after = fluid_after(before, deed, capacity)
+  could_happen = 0 <= after.volume <= capacity and not has_no_fluid
 
   reply = send(truck, deed, seen)
   expect reply.status() == if could_happen { 201 } else { 409 }
@@ -153,6 +155,7 @@ fn Shift.record(edit self, truck: Int, deed: Deed, seen: Weather? = none) {
       @history.do_order(truck, spray, reply.int_at("id"), at)
     }
 
+    if deed is :reading(_, _) { @history.call_back(truck, after, Clock.now()) }
     @history.log.push(Record { id: reply.int_at("id"), truck, deed: booked, capacity })
     if deed is :load(_, _, false) { _ = @history.check_ins.swap_remove(truck) }
   }
@@ -467,6 +470,29 @@ test "a long history gives them too, once flights are being forgotten" {
     var shift = Shift(1, [:narrow_body], [:light_snow])
     shift.run(800)
     while shift.history.finished(:narrow_body, :light_snow).size < 25 { shift.run(40) }
+  })
+}
+
+test "a history that's full of readings calls back the same flights as the model" {
+  set_time_limit(5m)
+  with_server(() => {
+    var shift = Shift(1, [:narrow_body], [:frost]), called_back = 0
+    for _ in 0..90 {
+      shift.change_forecast()
+      shift.history.start_unsuited_again(Clock.now())
+      shift.add_flight()
+      truck = shift.rng.between(1, truck_count)
+      shift.spray(truck, shift.history.flights.size - 1)
+      for _ in 0..shift.rng.below(5) { shift.step() }
+
+      rounds = shift.history.flights.sum(each => each.round)
+      level = pick(edit shift.rng, [none, some(0), some(15_000_000), some(15_000_000)])
+      shift.record(truck, :reading(shift.draw_percent(), level))
+      called_back += shift.history.flights.sum(each => each.round) - rounds
+      compare_departures(shift.history)
+    }
+
+    expect called_back >= 5
   })
 }
 

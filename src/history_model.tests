@@ -182,6 +182,25 @@ pub fn History.start_unsuited_again(edit self, now: Moment) {
   }
 }
 
+// The truck is about to log a reading, which speaks for all that it has sprayed of that fluid.
+pub fn History.call_back(edit self, truck: Int, found: Fluid, now: Moment) {
+  var same_fluid = List<Int>()
+  for record in @log {
+    if record.truck != truck or record.is_void { continue }
+    match record.deed {
+      :load(_, _, _) | :reading(_, _) => same_fluid.clear()
+      :spray(_) | :drain(_) => same_fluid.push(record.id)
+    }
+  }
+
+  for i in 0..@flights.size {
+    flight = @flights[i]
+    had_some = @coat_of(flight).entries.any(entry => same_fluid.has(entry))
+    is_unsuited = found.volume > 0 and @would_flag(found, flight.departs_at)
+    if flight.departs_at > now and had_some and is_unsuited { @flights[i].round += 1 }
+  }
+}
+
 // ## Learning
 
 // What each finished flight of this size used in this weather, oldest first.
