@@ -17,6 +17,7 @@ None.
 11. Changing a capacity changes no fluid on board, no entry, no order and nothing in the books.
 12. A void never brings back a share of a flight after another share from the same dispatch was withdrawn.
 13. No open order relies on a void spray, or was made for milder weather.
+14. A reading calls back every coming flight whose counted spray it shows was out of range.
 
 ## Other rules
 - Strength is the concentrate's share of the volume. A range includes both ends, and is compared with the mixture itself, not the rounded percentage that's shown.
@@ -33,6 +34,7 @@ None.
 - Any spray that isn't partial finishes its flight, even if the plan had other trucks share it. But while another truck has an open or held order for the flight, every spray is booked as partial.
 - A spray is booked and flagged if it was out of range, or if no band covers the forecast temperature. It and the earlier sprays on that aircraft don't count, so the departure is waiting again. With no forecast, a spray counts.
 - After a change to a departure's time, the forecast or the table, a flight that's still to come starts again if one of its counted sprays, partial or not, would now be flagged. That's just as if a respray had been ordered, so changing back doesn't undo it, and entries, their flags, the books and what's been learned stay as they are. The same check follows the void of a flagged spray, since the sprays before it then count again.
+- A reading checks its truck's counted sprays, partial or not, since the last load or reading that isn't void. A flight that's still to come starts again in the same way, if a spray of the strength that was read would be flagged on it. Voiding the reading doesn't undo that. A reading of 0 liters calls nothing back, but the next one still only looks back as far as it.
 - A top-up fills the tank, as near to the middle of the range as it can. It drains only if the range is out of reach otherwise, and then enough to reach the middle. In a plan, the range is first narrowed to suit the next departures too.
 - A truck sprays some of each planned top-up before its next visit. A visit that's under way keeps its crew's target, even if the truck then needs another.
 - A canceled flight stays canceled when a respray is ordered.

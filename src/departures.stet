@@ -152,21 +152,36 @@ fn start_again(caller: SignedIn<Text>, edit tx: Tx, ids: [Id<Departures>]) {
   )
 }
 
-data CountedSpray is Row { departure_id: Id<Departures>, departs_at: Moment, mixture: Mixture }
-
 // Keeps rule 7 of NOTES.md. It has to follow, in the same transaction, any change to which sprays
 // count or to what they're judged by.
 pub fn recheck_sprays(caller: SignedIn<Text>, edit tx: Tx, only: Id<Departures>? = none) {
-  var to_come = access.departures().where("departs_at > {Clock.now()}")
-  if only is some(id) { to_come = to_come.where("id = {id}") }
+  var sprays = entries.effective_sprays()
+  if only is some(id) { sprays = sprays.where("departure_id = {id}") }
+  start_unsuited_again(caller, edit tx, sprays)
+}
+
+data CountedSpray is Row { departure_id: Id<Departures>, departs_at: Moment, mixture: Mixture }
+
+// Starts a flight that's still to come again, if one of these sprays counts on it and would be
+// flagged. Each is judged by its own mixture, unless a reading has `found` another.
+pub fn start_unsuited_again(
+  caller: SignedIn<Text>,
+  edit tx: Tx,
+  sprays: sql.Rows<access.Entries>,
+  found: Mixture? = none,
+) {
   counted = tx.all<CountedSpray>("""
     select spray.departure_id, flight.departs_at, spray.mixture_parts, spray.mixture_whole
-    from {to_come} flight join {entries.effective_sprays()} spray
+    from {access.departures()} flight join {sprays} spray
       on spray.departure_id = flight.id and spray.round = flight.round
+    where flight.departs_at > {Clock.now()}
     """)
   if counted.is_empty() { return }
 
   expected = weather.load_outlook(edit tx)
-  unsuited = counted.filter(spray => expected.rules_out(spray.mixture, spray.departs_at) == true)
+  unsuited = counted.filter(spray => {
+    expected.rules_out(found else spray.mixture, spray.departs_at) == true
+  })
+
   start_again(caller, edit tx, unsuited.map(spray => spray.departure_id))
 }

@@ -10,7 +10,7 @@ import server/row_ids { Id }
 import server/verbs { Verbs }
 import ./access { Departures, Trucks }
 import ./departures
-import ./fluid/mixture { Liters, Percent, Volume }
+import ./fluid/mixture { Liters, Mixture, Percent, Volume }
 import ./fluid/tank { Event, Refusal, Tank }
 import ./orders
 import ./planning/aircraft { AircraftSize }
@@ -202,7 +202,30 @@ fn record_reading(
   new: NewReading,
 ) -> Created<EntryView> {
   truck = trucks.find(edit tx, id)
-  record(caller, edit tx, truck, :reading(new.percent, new.liters))
+  entry = record(caller, edit tx, truck, :reading(new.percent, new.liters))
+
+  // Rule 14 of NOTES.md. An empty tank has no strength to go by.
+  if new.liters != 0 {
+    sprays = sprays_checked_by(entry.value.id, truck.id)
+    departures.start_unsuited_again(
+      caller,
+      edit tx,
+      sprays,
+      found: Mixture.from_percent(new.percent),
+    )
+  }
+
+  entry
+}
+
+// A load changes the fluid, and an earlier reading has already spoken for the sprays before it.
+fn sprays_checked_by(reading: Int, truck: Id<Trucks>) -> sql.Rows<access.Entries> {
+  effective_sprays().where("""
+    truck_id = {truck} and id > (
+      select max(earlier.id) from {access.entries()} earlier
+      where earlier.truck_id = {truck} and earlier.id < {reading}
+        and earlier.kind in ('load', 'reading') and not earlier.is_void)
+    """)
 }
 
 // ## Undoing a mistake

@@ -482,11 +482,12 @@ test "a history that's full of readings calls back the same flights as the model
       shift.history.start_unsuited_again(Clock.now())
       shift.add_flight()
       truck = shift.rng.between(1, truck_count)
-      shift.spray(truck, shift.history.flights.size - 1)
+      shift.record(truck, :reading(47, shift.history.capacity_of(truck)))
+      shift.spray(truck, shift.history.flights.size - 1, amount: 100)
       for _ in 0..shift.rng.below(5) { shift.step() }
 
       rounds = shift.history.flights.sum(each => each.round)
-      level = pick(edit shift.rng, [none, some(0), some(15_000_000), some(15_000_000)])
+      level = pick(edit shift.rng, [none, none, some(0), some(1000)])
       shift.record(truck, :reading(shift.draw_percent(), level))
       called_back += shift.history.flights.sum(each => each.round) - rounds
       compare_departures(shift.history)
