@@ -193,13 +193,13 @@ test "only the last share finishes a flight" {
   })
 }
 
-test "a held share keeps another from finishing the flight" {
+test "one of two held shares isn't enough to finish the flight" {
   with_shared_flight((a, b, flight) => {
     _ = admin().patch("/trucks/{a}", `{"is_in_service":false}`)
     expect standings() == ["truck_away", "other_share"]
     expect admin().get("/plan").text_at("departures.0.problem") == "no_fluid_in_time"
 
-    _ = spray(b, flight, 50)
+    expect spray(b, flight, 50).json_at("is_partial") == "true"
     expect standings() == ["truck_away", "done"] and status_of(flight) == "waiting"
     _ = admin().delete("/departures/{flight}/orders")
     _ = admin().patch("/trucks/{a}", `{"is_in_service":true}`)
@@ -443,5 +443,60 @@ test "an order is held if its flight is moved into worse weather, or is overdue 
     expect standings() == ["open"]
     if each(true, false) { _ = move_departure(flight, "09:35") } else { wait(45m) }
     expect standings() == ["flight_changed"]
+  })
+}
+
+// ## Standing in for a held order
+
+test "a stand-in finishes a flight while its order is held, but not once that's open again" {
+  with_one_order((a, flight) => {
+    b = add_truck_at_45("B", 1000)
+    set_service(a, false)
+    entry = spray(b, flight, 140)
+    expect entry.json_at("is_partial") == "false" and status_of(flight) == "sprayed"
+    expect admin().get("/capacity").json_at("by_size.1.liters_per_flight") == "147.000"
+
+    set_service(a, true)
+    expect standings() == ["flight_changed"]
+    void(entry)
+    expect standings() == ["open"]
+    expect spray(b, flight, 150).json_at("is_partial") == "true" and status_of(flight) == "waiting"
+  })
+}
+
+test "a truck with a held share finishes the flight by spraying all of the held shares" {
+  with_shared_flight((a, b, flight) => {
+    set_service(a, false)
+    scenes.load_at_45(b, 100)
+    short = spray(b, flight, 149)
+    expect short.json_at("is_partial") == "true"
+    void(short)
+
+    expect spray(b, flight, 150).json_at("is_partial") == "false" and status_of(flight) == "sprayed"
+    expect standings() == ["flight_changed", "done"]
+    expect dispatched().is_empty() and standings() == ["withdrawn", "done"]
+  })
+}
+
+test "a truck whose held order is the flight's only one finishes it with any liters" {
+  with_one_order((a, flight) => {
+    set_service(a, false)
+    expect spray(a, flight, 140).json_at("is_partial") == "false"
+  })
+}
+
+test "a stand-in that races the ordered truck's return never finishes the flight of an open order" {
+  with_one_order((a, flight) => {
+    b = add_truck_at_45("B", 1000)
+    set_service(a, false)
+    simulate(only: [], () => {
+      tasks.each_index(2, i => if i == 0 {
+        set_service(a, true)
+      } else {
+        _ = spray(b, flight, 150)
+      })
+    })
+
+    expect standings() == if status_of(flight) == "sprayed" { ["flight_changed"] } else { ["open"] }
   })
 }
