@@ -1,5 +1,6 @@
-// Whatever happens between a dispatch and its sprays, a flight is never planned less than it needs.
-// This knows nothing of when an order is held, so it doesn't share a gap in those rules.
+// Whatever happens between a dispatch and its sprays, a flight is never planned less than it needs,
+// and a stand-in that follows the plan finishes it. This knows nothing of when an order is held or
+// a spray is partial, so it doesn't share a gap in those rules.
 import json { Json }
 import keys
 import random { Rng }
@@ -7,28 +8,34 @@ import server/scenarios
 import ./fluid/mixture { Liters }
 import ./mornings { pick }
 import ./scenes {
-  add_departure, add_truck, admin, dispatched, set_service, set_weather_all_day, with_frost,
+  add_departure, add_truck, add_truck_at_45, admin, dispatched, set_service, set_weather_all_day,
+  with_frost,
 }
 
 with scenarios
 with Keys, keys.KeyChecks = scenes.fake_keys()
 
 const trucks: List<Int> = [1, 2, 3]
+const spare_truck = 4
 
-// One flight, from when it's listed until it's canceled. `sprays` are its entries.
+// One flight, from when it's listed until it's sprayed. `sprays` are its entries.
 data Turnaround { flight: Int, needs: Liters = 150, sprays: List<Int> = [] }
 
-data OpenOrder is Json { truck_id: Int, liters: Liters }
+// An order, or a spray in the plan.
+data Task is Json { truck_id: Int, liters: Liters }
 
-// Crews spray just what was ordered. They report other weather than the forecast's, so that what's
-// learned doesn't change what a flight needs.
-fn Turnaround.carry_out_an_order(edit self, edit rng: Rng) {
-  open = json.decode<List<OpenOrder>>(admin().get("/orders?status=open").json_at("items"))
-  order = rng.choice(open) else return
-  body = json.object().put("departure_id", @flight).put("liters", order.liters)
+// Crews spray just what they're told to. They report other weather than the forecast's, so that
+// what's learned doesn't change what a flight needs.
+fn Turnaround.carry_out(edit self, task: Task) {
+  body = json.object().put("departure_id", @flight).put("liters", task.liters)
   entry =
-    admin().post("/trucks/{order.truck_id}/sprays", body.put("weather", "freezing_rain").finish())
+    admin().post("/trucks/{task.truck_id}/sprays", body.put("weather", "freezing_rain").finish())
   @sprays.push(entry.int_at("id"))
+}
+
+fn Turnaround.carry_out_an_order(edit self, edit rng: Rng) {
+  open = json.decode<List<Task>>(admin().get("/orders?status=open").json_at("items"))
+  if rng.choice(open) is some(order) { @carry_out(order) }
 }
 
 fn Turnaround.change_weather(edit self, edit rng: Rng) {
@@ -55,6 +62,15 @@ fn Turnaround.expect_enough(self) {
   expect json.decode<Liters>(flight.json_at("sprayed_liters")) + planned >= @needs
 }
 
+fn Turnaround.status(self) -> Text { admin().get("/departures/{@flight}").text_at("status") }
+
+fn Turnaround.finish_with_spare_truck(edit self) {
+  for truck in trucks { set_service(truck, false) }
+  set_service(spare_truck, true)
+  @carry_out(json.decode<Task>(admin().get("/plan").json_at("departures.0.sprays.0")))
+  set_service(spare_truck, false)
+}
+
 // No truck has enough for the flight by itself.
 fn follow_a_flight(name: Str, edit rng: Rng) {
   for truck in trucks {
@@ -72,15 +88,20 @@ fn follow_a_flight(name: Str, edit rng: Rng) {
     turnaround.expect_enough()
   }
 
-  _ = admin().patch("/departures/{turnaround.flight}", `{"is_canceled":true}`)
+  if turnaround.status() == "waiting" { turnaround.finish_with_spare_truck() }
+  expect turnaround.status() == "sprayed"
 }
 
-test "what a waiting flight has had and what's planned for it are always enough" (seed: u64) {
+test "a flight is always planned enough fluid, and a stand-in that follows the plan finishes it" (
+  seed: u64,
+) {
   set_time_limit(5m)
   with_frost(() => {
     var rng = random.new(seed)
     _ = admin().patch("/airport", `{"refill_bays":0}`)
     for truck in trucks { expect add_truck("T{truck}", 4000) == truck }
+    expect add_truck_at_45("Spare", 4000) == spare_truck
+    set_service(spare_truck, false)
     for n in 0..3 { follow_a_flight("XY{n}", edit rng) }
   })
 }

@@ -149,7 +149,7 @@ fn Shift.record(edit self, truck: Int, deed: Deed, seen: Weather? = none) {
   if could_happen {
     var booked = deed
     if edit booked is :spray(spray) {
-      spray.is_partial = spray.is_partial or @history.is_anothers(spray.flight, truck)
+      spray.is_partial = spray.is_partial or @history.leaves_a_share(truck, spray, Clock.now())
       expect reply.json_at("is_partial") == "{spray.is_partial}"
       at = json.decode<Moment>(reply.json_at("recorded_at"))
       @history.do_order(truck, spray, reply.int_at("id"), at)
@@ -543,12 +543,13 @@ fn Shift.share_a_flight(edit self) {
   log_size = @history.log.size
   for _ in 0..8 {
     (truck, sprays) = (@rng.between(1, truck_count), @history.log.size - log_size)
-    match if sprays == 0 { 0 } else { @rng.below(10) } {
+    match if sprays == 0 { 0 } else { @rng.below(11) } {
       0 | 1 => @spray(truck, flight, amount: 30_000)
       2..=4 => @void_at(log_size + @rng.below(sprays))
       5 => @withdraw(flight + 1)
       6 => @set_service(truck, false)
       7 => @dispatch(60)
+      8 => @stand_in(truck, flight)
       else => {
         @withdraw(flight + 1)
         @dispatch(60)
@@ -560,6 +561,18 @@ fn Shift.share_a_flight(edit self) {
 
   _ = compare_plan(@history)
   @cancel(flight)
+}
+
+// The next truck breaks down, and this one sprays all that's ordered, or a milliliter less.
+fn Shift.stand_in(edit self, truck: Int, flight: Size) {
+  ordered = @history.orders
+    .filter(order => order.flight.id == flight + 1 and order.fate is :outstanding)
+    .sum(order => order.amount)
+  if ordered == 0 { return }
+
+  @set_service(truck % truck_count + 1, false)
+  @record(truck, :reading(47, ordered))
+  @spray(truck, flight, amount: ordered - @rng.below(min(ordered, 2)))
 }
 
 fn Shift.cancel(edit self, flight: Size) {

@@ -222,10 +222,15 @@ pub fn History.estimate(self, size: AircraftSize, weather: Weather) -> Int {
 
 // ## Orders
 
-pub fn History.is_anothers(self, flight: Int, truck: Int) -> Bool {
-  @orders.any(order => {
-    order.flight.id == flight and order.truck != truck and order.fate is :outstanding
-  })
+// The spray is about to be logged.
+pub fn History.leaves_a_share(self, truck: Int, spray: Spray, now: Moment) -> Bool {
+  shares = @orders.filter(order => order.flight.id == spray.flight and order.fate is :outstanding)
+  if shares.all(order => order.truck == truck) { return false }
+
+  reasons = order_model.standings(@morning(now)).held
+  held = shares.filter(order => reasons.has(order.id))
+  shares.any(order => order.truck != truck and not reasons.has(order.id))
+    or (held.any(order => order.truck == truck) and spray.amount < held.sum(order => order.amount))
 }
 
 pub fn History.do_order(edit self, truck: Int, spray: Spray, entry: Int, at: Moment) {
