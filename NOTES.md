@@ -13,7 +13,7 @@ None.
 7. A flight that's still to come never shows as `sprayed` with a mixture that the table rules out for its forecast temperature, even if the spray and the change arrive together.
 8. An order is `open` only while its truck can carry it out, in service and with enough fluid in range, whatever changes and however much time passes.
 9. An order that can be carried out keeps its truck and its liters, and dispatches that arrive together never order the same work twice. No other spray or visit delays it or takes its fluid.
-10. A spray never finishes a flight while another truck has an open or held order for it.
+10. A spray never finishes a flight while another truck has an open order for it.
 11. Changing a capacity changes no fluid on board, no entry, no order and nothing in the books.
 12. A void never brings back a share of a flight after another share from the same dispatch was withdrawn.
 13. No open order relies on a void spray, or was made for milder weather.
@@ -31,7 +31,7 @@ None.
 - Any crew may void an entry, whoever recorded it. It stays in the log, and the one before it can then be voided too. Voiding a load doesn't bring back the visit that it ended.
 - A partial load is booked like any other, but doesn't end the visit, and the plan shows what's left to load.
 - A spray is judged by the forecast for the departure time, or for the moment when it's recorded if that's later.
-- Any spray that isn't partial finishes its flight, even if the plan had other trucks share it. But while another truck has an open or held order for the flight, every spray is booked as partial.
+- Any spray that isn't partial finishes its flight, even if the plan had other trucks share it. But it's booked as partial if another truck has an open order for the flight. So is one by a truck that shares held orders for it with another, unless it has at least the liters of them all. Orders are judged as they are just before the spray.
 - A spray is booked and flagged if it was out of range, or if no band covers the forecast temperature. It and the earlier sprays on that aircraft don't count, so the departure is waiting again. With no forecast, a spray counts.
 - After a change to a departure's time, the forecast or the table, a flight that's still to come starts again if one of its counted sprays, partial or not, would now be flagged. That's just as if a respray had been ordered, so changing back doesn't undo it, and entries, their flags, the books and what's been learned stay as they are. The same check follows the void of a flagged spray, since the sprays before it then count again.
 - A reading checks its truck's counted sprays, partial or not, since the last load or reading that isn't void. A flight that's still to come starts again in the same way, if a spray of the strength that was read would be flagged on it. Voiding the reading doesn't undo that. A reading of 0 liters calls nothing back, but the next one still only looks back as far as it.

@@ -160,6 +160,27 @@ fn Facts.expected_span(self, order: Outstanding, previous: Span?) -> Span {
   Span { starts_at, ends_at: if ends_at > @now { ends_at } else { @now + 1m } }
 }
 
+// ## Finishing a flight
+
+// Whether a spray has to be booked as partial, for the sake of another truck's order.
+pub fn Facts.leaves_a_share(
+  self,
+  flight: Id<Departures>,
+  truck: Id<Trucks>,
+  liters: Volume,
+) -> Bool {
+  shares = @orders.filter(order => order.departure_id == flight)
+  others = shares.filter(order => order.truck_id != truck)
+  if others.is_empty() { return false }
+
+  // Rule 10 of NOTES.md.
+  held = @review().held
+  if others.any(order => not held.has(order.id)) { return true }
+
+  // All of the shares are held. A crew that has one may only have done its own.
+  others.size < shares.size and liters < shares.sum(order => order.liters)
+}
+
 // ## Whose turn it is
 
 // Groups the orders by flight, since a flight's are open or held together. Where it can, it puts a

@@ -218,7 +218,7 @@ fn list_orders(
   Page { items, next: page.next }
 }
 
-fn load_facts(edit tx: Tx) -> Facts {
+pub fn load_facts(edit tx: Tx) -> Facts {
   Facts {
     now: Clock.now(),
     airport: airport.load(edit tx),

@@ -36,12 +36,18 @@ fn record_spray(
   expected = weather.load_outlook(edit tx)
   leaves_at = departure.leaves_at(Clock.now())
   ordered = orders.trucks_ordered_to(edit tx, departure.id)
+
+  // Which orders are held depends on the whole fleet, so that's only read if it could matter.
+  is_partial = new.is_partial
+    or (ordered.any(other => other != truck.id)
+      and orders.load_facts(edit tx).leaves_a_share(departure.id, truck.id, new.liters))
+
   details = SprayDetails {
     departure_id: departure.id,
     round: departure.round,
     size: departure.size,
     weather: new.weather else expected.period_at(leaves_at)?.weather,
-    is_partial: new.is_partial or ordered.any(other => other != truck.id),  // Rule 10 of NOTES.md.
+    is_partial,
     is_out_of_range: expected.rules_out(truck.tank.mixture, leaves_at),
   }
 
