@@ -140,15 +140,24 @@ def list_orders():
     return orders
 
 
+def dispatch(_):
+    return call("POST", "/dispatch", {"minutes": 60})["orders"]
+
+
+def carry_out(order):
+    body = {"departure_id": order["departure_id"], "liters": order["liters"]}
+    return call("POST", f"/trucks/{order['truck_id']}/sprays", body)
+
+
+def check_sprayed_as_ordered(orders):
+    for flight in {order["departure_id"] for order in orders}:
+        shown = call("GET", f"/departures/{flight}")
+        liters = sum(order["liters"] for order in orders if order["departure_id"] == flight)
+        assert (shown["status"], shown["sprayed_liters"]) == ("sprayed", liters), shown
+
+
 def dispatch_while_crews_spray():
     """No flight is ordered twice, and each gets just what was ordered for it."""
-    def dispatch(_):
-        return call("POST", "/dispatch", {"minutes": 60})["orders"]
-
-    def carry_out(order):
-        body = {"departure_id": order["departure_id"], "liters": order["liters"]}
-        call("POST", f"/trucks/{order['truck_id']}/sprays", body)
-
     table(0)
     call("PATCH", "/airport", {"refill_bays": 0, "window_minutes": 1440})
     for n, truck in enumerate(call("GET", "/trucks")["items"]):
@@ -167,10 +176,30 @@ def dispatch_while_crews_spray():
     status = {order["id"]: order["status"] for order in list_orders()}
     assert all(status.pop(order["id"]) == "done" for order in orders)
     assert set(status.values()) <= {"open"}
-    for flight in {order["departure_id"] for order in orders}:
-        shown = call("GET", f"/departures/{flight}")
-        liters = sum(order["liters"] for order in orders if order["departure_id"] == flight)
-        assert (shown["status"], shown["sprayed_liters"]) == ("sprayed", liters), shown
+    check_sprayed_as_ordered(orders)
+
+
+def spray_shares_at_once():
+    """Trucks get a little at a time, so every flight is shared. Just one share finishes each."""
+    for flight in {order["departure_id"] for order in list_orders() if order["status"] == "open"}:
+        call("DELETE", f"/departures/{flight}/orders")
+
+    call("PATCH", "/airport", {"spray_minutes": 5})
+    rates = call("GET", "/consumption")["items"]
+    share = min(rate["liters_per_flight"] for rate in rates if rate["weather"] == "moderate_snow") / 2
+    fleet, orders = call("GET", "/trucks")["items"], []
+    for turn in range(1, 6):
+        for truck in fleet:
+            call("POST", f"/trucks/{truck['id']}/readings", {"percent": 50, "liters": turn * share})
+        orders += dispatch(None)
+    flights = {order["departure_id"] for order in orders}
+    assert len(orders) >= 2 * len(flights) > TRUCKS, (len(orders), len(flights))
+
+    started = time.monotonic()
+    entries = at_once(carry_out, orders)
+    print(f"recorded {len(orders)} shares in {time.monotonic() - started:.2f} s")
+    assert sum(not entry["is_partial"] for entry in entries) == len(flights)
+    check_sprayed_as_ordered(orders)
 
 
 def shrink_tanks_while_crews_load():
@@ -222,6 +251,7 @@ def run_storm():
 
     change_table_while_crews_spray([departure["id"] for departure in plan["departures"][::2]])
     dispatch_while_crews_spray()
+    spray_shares_at_once()
     shrink_tanks_while_crews_load()
 
 
