@@ -1,8 +1,8 @@
 import keys
 import server/scenarios
 import ./scenes {
-  add_departure, add_filled_truck, add_truck, admin, band, load, set_table, spray, today,
-  with_storm,
+  add_departure, add_filled_truck, add_truck, admin, band, load, set_frost_all_day, set_table,
+  spray, today, with_server, with_storm,
 }
 
 with scenarios
@@ -61,5 +61,31 @@ test "a truck on the end of a range stays in it when more of the same mixture is
 
     expect admin().get("/capacity").json_at("usable_liters") == "2621.459"
     expect spray(truck, add_departure("XY1", "09:30"), 400).json_at("is_out_of_range") == "false"
+  })
+}
+
+// It's left with exactly 1,000 liters of concentrate in 1,800.
+fn add_truck_at_five_ninths(name: Str, capacity: Int) -> Int {
+  truck = add_truck(name, capacity)
+  _ = (load(admin(), truck, 1600, 1400), admin().post("/trucks/{truck}/drains", `{"liters":1000}`))
+  _ = (load(admin(), truck, 600, 400), admin().post("/trucks/{truck}/drains", `{"liters":1200}`))
+  truck
+}
+
+test "a truck that several loads leave at exactly 50% is in range, and a weaker one isn't" {
+  with_server(() => {
+    _ = set_table([band(-10, 0, 40, 50), band(-20, -10, 50, 60)])
+    set_frost_all_day(-15)
+
+    // The first two loads fill the smaller tank.
+    capacity = each(4000, 3000)
+    (a, b) = (add_truck_at_five_ninths("A", capacity), add_truck_at_five_ninths("B", capacity))
+    expect load(admin(), a, 0, 200).json_at("tank_after.concentrate_liters") == "1000.000"
+    _ = admin().post("/trucks/{b}/loads", `{"water_liters":200.001}`)
+
+    shown = admin().get("/capacity")
+    expect shown.json_at("trucks_out_of_range") == "[{b}]"
+      and shown.int_at("by_size.1.planes") == 13
+    expect spray(a, add_departure("XY1", "09:20"), 150).json_at("is_out_of_range") == "false"
   })
 }
