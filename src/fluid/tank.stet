@@ -125,11 +125,16 @@ pub fn Tank.after_load(self, concentrate: Volume, water: Volume) -> Tank {
   claim result.concentrate() == @concentrate() + concentrate
   claim result.volume == @volume + concentrate + water
 
-  // Rounding never takes a mixture out of a range that it's really in.
+  // Rounding never takes a mixture out of a range, and only brings one in if it's a full tank's
+  // and has less than a milliliter too much concentrate.
   claim every range: StrengthRange {
     if @excess(concentrate.units, water.units, range.min_percent) >= 0
         and @excess(concentrate.units, water.units, range.max_percent) <= 0 {
       range.admits(result.mixture)
+    } else {
+      not range.admits(result.mixture)
+        or (result.volume == @capacity
+          and result.concentrate().units * 1000 == @capacity.units * range.max_percent.units)
     }
   }
 

@@ -70,6 +70,33 @@ test "a tank that's only ever given one strength keeps exactly that strength" (
   }
 }
 
+// In lots of 200 liters. The tank is drained until it has `kept`, and is then loaded.
+type Lots = Int where 1 <= it <= 5
+data Turn { kept: Lots, concentrate: Lots, water: Lots }
+
+test "loads that come to exactly 50% are there, and a milliliter more is outside" (
+  turns: [Turn; 3],
+) {
+  // The strength is `parts` out of `whole`, which nothing rounds.
+  var tank = Tank(2000).after(:load(0, 2000)), parts = 0, whole = 1
+  for turn in turns {
+    kept = min(turn.kept, tank.volume.units / 200_000)
+    water = min(turn.water, 10 - kept - turn.concentrate)
+    tank = tank.after_drain(tank.volume - Liters(200 * kept))
+      .after_load(Liters(200 * turn.concentrate), Liters(200 * water))
+    parts = kept * parts + turn.concentrate * whole
+    whole *= kept + turn.concentrate + water
+  }
+
+  // It keeps `whole` deciliters, and gets as much of each fluid as it has of the other.
+  left = tank.after_drain(tank.volume - Liters.units(100 * whole))
+  (concentrate, water) = (Liters.units(100 * (whole - parts)), Liters.units(100 * parts))
+  half = StrengthRange { min_percent: 50, max_percent: 50 }
+  expect half.admits(left.after_load(concentrate, water).mixture)
+  expect not half.admits(left.after_load(concentrate + 0.001, water).mixture)
+  expect not half.admits(left.after_load(concentrate, water + 0.001).mixture)
+}
+
 test "the concentrate is within a milliliter an event of a model in floats" (events: List<Event>) {
   var tank = Tank(100_000), volume = 0.0, concentrate = 0.0
   for event in events {
