@@ -21,7 +21,7 @@ None.
 
 ## Other rules
 - Strength is the concentrate's share of the volume. A range includes both ends, and is compared with the mixture itself, not the rounded percentage that's shown.
-- A load rounds the concentrate in the tank down to a microliter, or to a milliliter if it fills the tank. That never takes a mixture out of a range that it's really in.
+- Concentrate is shown and booked rounded down to a milliliter, which doesn't change the strength.
 - A band includes `from_celsius` but not `below_celsius`, and a period its start but not its end. Overlaps are refused.
 - An entry that would overfill or overdraw a tank, or that has no fluid, gets 409. A reading with `liters` puts a wrong level right.
 - A truck's capacity holds until a dispatcher changes it, whatever is voided. A change isn't an entry, and a checked-in truck keeps its visit and its target.
@@ -54,7 +54,7 @@ None.
 - A flight with open orders shows just those, and its `liters` is their sum, whatever has been learned since. Its range is that of the order that ends first. Orders take their time and fluid even if `until` leaves their flight out.
 - A truck's orders go by their starts as dispatched. One keeps its start, even once that's past, unless an earlier one ends later or was done later. It lasts `spray_minutes`, and once those have run out it's expected to end in a minute.
 - Other sprays may use a truck's idle time before and between its orders, with the fluid that those leave. A flight isn't left out if, after the more urgent ones, one truck could do all of it that way in time.
-- A truck's planned visits come after its last open order. If a spray is fitted in before one that's already planned, the top-up keeps its mixture, and drains less or loads more.
+- A truck's planned visits come after its last open order. If a spray is fitted in before one that's already planned, the top-up drains less or loads more. It and any later ones keep their mixtures, to a milliliter of concentrate.
 - An order that can't be carried out is held, with the first reason that fits. It takes no time or fluid, its flight is planned afresh, and it's open again if the cause goes.
   1. `flight_changed`: the flight isn't waiting, or is more than three hours overdue. Or, since the dispatch, it has started again, had a flagged spray that isn't void, or has another size, or another time whose window doesn't contain the order as dispatched. That window is the `window_minutes` before the new time, even if the flight is late. Or a spray that the order relies on is void. Or the forecast's weather for the departure time, or for now if that's later, is worse than it was at the dispatch. An order from before that was recorded isn't held for the weather.
   2. `truck_away`: the truck is out of service or checked in.

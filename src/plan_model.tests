@@ -17,9 +17,19 @@ pub fn Fluid.without(self, amount: Int) -> Fluid { Fluid { ..self, volume: @volu
 pub fn Fluid.mixed_with(self, concentrate: Int, water: Int, capacity: Int) -> Fluid {
   if concentrate + water == 0 { return self }
   volume = @volume + concentrate + water
-  per_milliliter = if volume == capacity { 1 } else { 1000 }
-  before = Fluid { ..self, volume: @volume * per_milliliter }.concentrate()
-  Fluid { volume, parts: before + concentrate * per_milliliter, whole: volume * per_milliliter }
+  (parts, whole) = (i128(@volume) * @parts + i128(concentrate) * @whole, i128(volume) * @whole)
+  milliliters = Int(parts / @whole)
+  if volume == capacity and milliliters % (capacity / 1000) == 0 {
+    return Fluid { volume, parts: milliliters, whole: volume }
+  }
+
+  var divisor = whole, rest = parts
+  while rest > 0 { rest = replace(edit divisor, rest) % rest }
+  if whole / divisor <= 10.pow(14) {
+    Fluid { volume, parts: Int(parts / divisor), whole: Int(whole / divisor) }
+  } else {
+    Fluid { volume, parts: Int(parts * 1000 / @whole) * 10 + 5, whole: volume * 10_000 }
+  }
 }
 
 pub fn Fluid.is_between(self, least: Percent, most: Percent) -> Bool {

@@ -12,9 +12,10 @@ pub type Volume = Liters where 0 <= it <= Liters(max_liters)
 pub type Tenths = Decimal(1)
 pub type Percent = Tenths where 0 <= it <= 100
 
-// A fraction, which is fine enough to count the microliters in the largest tank.
-pub data Mixture { parts: Int, whole: Int }
-  where 0 <= parts <= whole and 1 <= whole <= max_liters * 1_000_000
+// This leaves room in an Int to work out a percentage.
+const max_whole = 100_000_000_000_000
+
+pub data Mixture { parts: Int, whole: Int } where 0 <= parts <= whole and 1 <= whole <= max_whole
 
 pub Mixture is Row {
   parts as "mixture_parts"
@@ -34,11 +35,146 @@ pub fn Mixture.concentrate_in(self, volume: Volume) -> Volume {
 }
 
 // The same, but to a microliter. Any Percent of any Volume is a whole number of those.
-pub fn Mixture.microliters_in(self, volume: Volume) -> Int {
+fn Mixture.microliters_in(self, volume: Volume) -> Int {
   claim result * @whole <= volume.units * 1000 * @parts < (result + 1) * @whole
   claim result / 1000 == @concentrate_in(volume).units
 
   Int(i128(volume.units) * 1000 * @parts / @whole)
+}
+
+// The strength of `volume`, which is `kept` of this mixture, some `concentrate`, and water.
+pub fn Mixture.blended(self, kept: Volume, concentrate: Volume, volume: Volume) -> Mixture {
+  require 0 < volume and kept + concentrate <= volume
+  claim result.concentrate_in(volume) == @concentrate_in(kept) + concentrate
+  claim result.stands_for(kept.units * @parts + concentrate.units * @whole, volume.units * @whole)
+
+  parts = i128(kept.units) * @parts + i128(concentrate.units) * @whole
+  whole = i128(volume.units) * @whole
+  (top, bottom) = lowest_terms(parts, whole)
+  if bottom <= max_whole {
+    exact = Mixture { parts: Int(top), whole: Int(bottom) }
+    proof stands_for_its_equal(exact, parts, whole)
+    return exact
+  }
+
+  // The concentrate is between two microliters, where no range ends, so it's put halfway.
+  microliters = @microliters_in(kept) + concentrate.units * 1000
+  prove every exact: Mixture { not are_equal(exact.parts, exact.whole, parts, whole) }
+  prove not are_equal(microliters, 1000 * volume.units, parts, whole)
+  proof compare_by_floor(parts, whole, microliters, volume.units)
+  Mixture { parts: 2 * microliters + 1, whole: 2000 * volume.units }
+}
+
+// The same, for a load that fills its tank. If that's less than a milliliter of concentrate over
+// some Percent, it's taken to be that Percent, or no top-up could hit one exact strength.
+pub fn Mixture.filled(self, kept: Volume, concentrate: Volume, volume: Volume) -> Mixture {
+  require 0 < volume and kept + concentrate <= volume and volume.units % 1000 == 0
+  claim result.concentrate_in(volume) == @concentrate_in(kept) + concentrate
+  claim result.is_filled_from(self, kept, concentrate, volume)
+  claim every range: StrengthRange {
+    range.admits(result) == range.spans(result.concentrate_in(volume), volume)
+  }
+
+  total = @concentrate_in(kept) + concentrate
+  if total.units * 1000 % volume.units == 0 {
+    Mixture { parts: total.units, whole: volume.units }
+  } else {
+    mixture = @blended(kept, concentrate, volume)
+    proof compare_by_floor(mixture.parts, mixture.whole, total.units, volume.units / 1000)
+    prove every percent: Percent { total.units != percent.units * (volume.units / 1000) }
+    mixture
+  }
+}
+
+pub spec fn Mixture.is_filled_from(
+  self,
+  before: Mixture,
+  kept: Volume,
+  concentrate: Volume,
+  volume: Volume,
+) -> Bool {
+  opaque
+  total = before.concentrate_in(kept).units + concentrate.units
+  volume > 0
+    and if total * 1000 % volume.units == 0 {
+      @parts == total and @whole == volume.units
+    } else {
+      @stands_for(
+        kept.units * before.parts + concentrate.units * before.whole,
+        volume.units * before.whole,
+      )
+    }
+}
+
+// It's this fraction, if any Mixture is. If not, it's still on the same side of every Percent.
+pub spec fn Mixture.stands_for(self, parts: Int, whole: Int) -> Bool {
+  every exact: Mixture {
+    if are_equal(exact.parts, exact.whole, parts, whole) { are_equal(@parts, @whole, parts, whole) }
+  }
+    and every percent: Percent {
+      (@parts * 1000 >= percent.units * @whole) == (parts * 1000 >= percent.units * whole)
+        and (@parts * 1000 <= percent.units * @whole) == (parts * 1000 <= percent.units * whole)
+    }
+}
+
+proof fn stands_for_its_equal(mixture: Mixture, parts: Int, whole: Int) {
+  require whole > 0 and mixture.parts * whole == parts * mixture.whole
+  claim mixture.stands_for(parts, whole)
+
+  prove every percent: Percent {
+    (mixture.parts * 1000 - percent.units * mixture.whole) * whole
+      == (parts * 1000 - percent.units * whole) * mixture.whole
+  }
+}
+
+// The fraction is `floor` out of `1000 * scale`, once it's rounded down. Any Percent is a whole
+// number of those, so that's nearly enough to compare the two.
+pub proof fn compare_by_floor(parts: Int, whole: Int, floor: Int, scale: Int) {
+  require whole > 0 and scale > 0
+  require floor * whole <= parts * 1000 * scale < (floor + 1) * whole
+  claim every percent: Percent {
+    (parts * 1000 >= percent.units * whole) == (floor >= percent.units * scale)
+      and (parts * 1000 <= percent.units * whole)
+        == (floor < percent.units * scale
+          or (floor == percent.units * scale and floor * whole == parts * 1000 * scale))
+  }
+}
+
+// This is Euclid's algorithm, since `gcd` only takes an Int.
+// allow(deep-input): the numbers at least halve in every two steps
+fn lowest_terms(parts: i128, whole: i128) -> (i128, i128) {
+  require 0 <= parts <= whole and whole > 0
+  decreases parts
+  claim 0 <= result.0 <= result.1 and 0 < result.1 <= whole
+  claim result.0 * whole == parts * result.1
+  claim every top: Int {
+    every bottom: Int {
+      if are_equal(top, bottom, parts, whole) { result.0 <= top and result.1 <= bottom }
+    }
+  }
+
+  if parts == 0 { return (0, 1) }
+  (times, remainder) = (whole / parts, whole % parts)
+  (rest, reduced) = lowest_terms(remainder, parts)
+  prove every top: Int {
+    every bottom: Int {
+      if are_equal(top, bottom, parts, whole) {
+        reduced <= top and times * reduced + rest <= bottom
+      }
+    }
+  } by {
+    if are_equal(top, bottom, parts, whole) {
+      prove are_equal(bottom - times * top, top, remainder, parts)
+      prove reduced <= top and rest <= bottom - times * top
+    }
+  }
+
+  (reduced, times * reduced + rest)
+}
+
+spec fn are_equal(top: Int, bottom: Int, parts: Int, whole: Int) -> Bool {
+  opaque
+  bottom > 0 and top * whole == parts * bottom
 }
 
 pub type ShownPercent = Decimal(2)
@@ -54,6 +190,10 @@ pub data StrengthRange { min_percent: Percent, max_percent: Percent }
 
 pub fn StrengthRange.admits(self, mixture: Mixture) -> Bool {
   @min_percent.units * mixture.whole <= mixture.parts * 1000 <= @max_percent.units * mixture.whole
+}
+
+pub spec fn StrengthRange.spans(self, concentrate: Volume, volume: Volume) -> Bool {
+  @min_percent.units * volume.units <= concentrate.units * 1000 <= @max_percent.units * volume.units
 }
 
 pub fn StrengthRange.includes(self, other: StrengthRange) -> Bool {

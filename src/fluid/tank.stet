@@ -1,6 +1,6 @@
 // What's in one truck's tank, and the account of all the concentrate that has been through it.
 import sql { Row }
-import ./mixture { Liters, Mixture, Percent, StrengthRange, Volume }
+import ./mixture { Liters, Mixture, Percent, StrengthRange, Volume, compare_by_floor }
 
 // Whole liters, so that any Percent of a full tank is a whole number of milliliters.
 pub type Capacity = Volume
@@ -125,6 +125,23 @@ pub fn Tank.after_load(self, concentrate: Volume, water: Volume) -> Tank {
   claim result.concentrate() == @concentrate() + concentrate
   claim result.volume == @volume + concentrate + water
 
+  // The strength is kept exactly where it can be, so that the next load starts from the truth.
+  claim if result.volume == @capacity {
+    result.mixture.is_filled_from(@mixture, @volume, concentrate, @capacity)
+  } else {
+    result.mixture.stands_for(
+      @volume.units * @mixture.parts + concentrate.units * @mixture.whole,
+      result.volume.units * @mixture.whole,
+    )
+  }
+
+  // A tank that has just been filled is in range if its whole milliliters are.
+  claim every range: StrengthRange {
+    if result.volume == @capacity {
+      range.admits(result.mixture) == range.spans(result.concentrate(), @capacity)
+    }
+  }
+
   // Rounding never takes a mixture out of a range, and only brings one in if it's a full tank's
   // and has less than a milliliter too much concentrate.
   claim every range: StrengthRange {
@@ -139,13 +156,16 @@ pub fn Tank.after_load(self, concentrate: Volume, water: Volume) -> Tank {
   }
 
   volume = @volume + concentrate + water
-
-  // A full tank drops any part of a milliliter, or no top-up could hit one exact strength.
   mixture = if volume == @capacity {
-    Mixture { parts: (@concentrate() + concentrate).units, whole: volume.units }
+    proof compare_by_floor(
+      @volume.units * @mixture.parts + concentrate.units * @mixture.whole,
+      volume.units * @mixture.whole,
+      @concentrate().units + concentrate.units,
+      volume.units / 1000,
+    )
+    @mixture.filled(@volume, concentrate, volume)
   } else {
-    parts = @mixture.microliters_in(@volume) + concentrate.units * 1000
-    Mixture { parts, whole: volume.units * 1000 }
+    @mixture.blended(@volume, concentrate, volume)
   }
 
   Tank { ..self, volume, mixture, loaded: @loaded + concentrate }

@@ -42,6 +42,16 @@ test "a mixture that only rounds to the end of a range is outside it" {
   expect not range.admits(Tank(4000).after(:load(2400.001, 1599.999)).mixture)
 }
 
+test "a mixture that's too fine to keep exactly stays outside a range that it's just over" {
+  // Each turn leaves it nearer to 50%, and soon by far less than a microliter.
+  var tank = Tank(100_000).after(:load(49_999.001, 49_999))
+  for _ in 0..5 {
+    tank = tank.after_drain(tank.volume - 0.007).after(:load(49_999.003, 49_999.003))
+    expect StrengthRange { min_percent: 50, max_percent: 60 }.admits(tank.mixture)
+    expect not StrengthRange { min_percent: 40, max_percent: 50 }.admits(tank.mixture)
+  }
+}
+
 // Some milliliters are drawn, and then whole liters are loaded, in one entry or two.
 data Refill { drawn: u16, liters: u16, way: Way }
 type Way = together | concentrate_first | water_first

@@ -35,9 +35,8 @@ pub fn calculate(tank: Tank, range: StrengthRange) -> TopUp {
 
   room = tank.capacity - kept
   concentrate = (aim - tank.mixture.concentrate_in(kept)).clamp(0, room)
-  top_up = TopUp { drain: tank.volume - kept, concentrate, water: room - concentrate }
-  proof full_tank_is_in_range(top_up.applied_to(tank), range)
-  top_up
+  proof range_of_full_tank(tank, range)
+  TopUp { drain: tank.volume - kept, concentrate, water: room - concentrate }
 }
 
 // What's left to do for a crew that's filling the tank to `target`. Once they've loaded all of the
@@ -93,15 +92,16 @@ pub proof fn no_load_would_do_instead(
     or tank.excess(concentrate.units, water.units, range.min_percent) < 0
 }
 
-proof fn full_tank_is_in_range(tank: Tank, range: StrengthRange) {
-  require tank.volume == tank.capacity
-  require tank.concentrate() >= concentrate_when_full(tank, range.min_percent)
-  require not has_more_than(
-    tank.mixture,
-    tank.volume,
-    concentrate_when_full(tank, range.max_percent),
-  )
-  claim range.admits(tank.mixture)
+proof fn range_of_full_tank(tank: Tank, range: StrengthRange) {
+  claim if tank.volume == tank.capacity {
+    range.admits(tank.mixture)
+      == (range.spans(tank.concentrate(), tank.capacity)
+        and not has_more_than(
+          tank.mixture,
+          tank.volume,
+          concentrate_when_full(tank, range.max_percent),
+        ))
+  }
 }
 
 fn concentrate_when_full(tank: Tank, percent: Percent) -> Volume {
@@ -153,25 +153,57 @@ pub spec fn TopUp.makes(self, after: Tank, before: Tank, left: Volume) -> Bool {
     and if @concentrate + @water == 0 {
       after.mixture == before.mixture
     } else {
-      after.mixture.parts == (before.mixture.concentrate_in(kept) + @concentrate).units
-        and after.mixture.whole == after.volume.units
+      after.concentrate() == before.mixture.concentrate_in(kept) + @concentrate
+        and after.mixture.is_filled_from(before.mixture, kept, @concentrate, after.volume)
     }
 }
 
-// This was meant for a tank with `left` of `fluid`. Returns the top-up that gives the same mixture
-// if the truck has sprayed `used` of that first.
-pub fn TopUp.making_up_for(self, used: Volume, fluid: Mixture, left: Volume) -> TopUp {
-  require used <= left and @drain <= left
+// This was meant to make `planned`, but the truck will now arrive with `tank`. Returns the top-up
+// that leaves as much concentrate, to the milliliter.
+pub fn TopUp.adjusted_to(self, tank: Tank, planned: Tank) -> TopUp {
+  require @concentrate + @water <= tank.capacity
+  require planned.volume == planned.capacity == tank.capacity
+  claim result.fills(tank)
+  claim result.applied_to(tank).concentrate() == planned.concentrate()
+  claim every range: StrengthRange {
+    if range.admits(planned.mixture) { range.admits(result.applied_to(tank).mixture) }
+  }
 
-  if used <= @drain { return TopUp { ..self, drain: @drain - used } }
-  concentrate = fluid.concentrate_in(left - @drain) - fluid.concentrate_in(left - used)
-  water = used - @drain - concentrate
-  TopUp { drain: 0, concentrate: @concentrate + concentrate, water: @water + water }
+  wanted = planned.concentrate()
+  prove every range: StrengthRange {
+    if range.admits(planned.mixture) {
+      range.spans(wanted, tank.capacity)
+        and if tank.room() == 0
+            and tank.concentrate() == wanted
+            and not has_more_than(tank.mixture, tank.volume, wanted) {
+              range.admits(tank.mixture)
+            }
+    }
+  } by {
+    range_of_full_tank(planned, range)
+    range_of_full_tank(tank, range)
+  }
+
+  drained = tank.after_drain(max(@concentrate + @water - tank.room(), 0))
+  needs_only_water = drained.room() > 0 and drained.concentrate() == wanted
+  kept = if needs_only_water {
+    drained.volume
+  } else {
+    volume_to_keep(drained, wanted, wanted, wanted)
+  }
+
+  concentrate = wanted - tank.mixture.concentrate_in(kept)
+  TopUp { drain: tank.volume - kept, concentrate, water: tank.capacity - kept - concentrate }
 }
 
 pub fn TopUp.applied_to(self, tank: Tank) -> Tank {
   require @fills(tank)
   claim @makes(result, tank, tank.volume)
+  claim every range: StrengthRange {
+    if @concentrate + @water > 0 {
+      range.admits(result.mixture) == range.spans(result.concentrate(), tank.capacity)
+    }
+  }
 
   drained = tank.after_drain(@drain)
   if @concentrate + @water == 0 { drained } else { drained.after_load(@concentrate, @water) }

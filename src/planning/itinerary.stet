@@ -201,14 +201,28 @@ fn Tankful.fit_in(edit self, job: Job) -> Spray? {
   spray
 }
 
-// `previous` has given up `used` since this tankful's visit was planned. The top-up makes up for
-// that, so the sprays after it keep their mixture.
-fn Tankful.make_up_for(edit self, used: Volume, previous: Tankful) {
-  claim self == Tankful { ..old self, visit: @visit } and @visit?.span == (old @visit)?.span
+// What `previous` leaves may have changed since this tankful's visit was planned. The top-up makes
+// up for that, so the sprays after it keep their mixture, to a milliliter of concentrate.
+fn Tankful.make_up_for(edit self, previous: Tankful) {
+  require @tank.capacity == previous.tank.capacity
+  claim @is_like(old self)
+  claim @visit is some(visit) and visit.top_up.makes(@tank, previous.tank, previous.left)
 
   visit = @visit else panic("a later tankful begins with a visit")
-  top_up = visit.top_up.making_up_for(used, previous.tank.mixture, previous.left + used)
-  @visit = Visit { ..visit, top_up }
+  on_arrival = previous.tank.after_spray(previous.tank.volume - previous.left)
+  amounts = visit.top_up.adjusted_to(on_arrival, @tank)
+  @tank = amounts.applied_to(on_arrival)
+  @visit = Visit { ..visit, top_up: amounts }
+}
+
+// It differs only in its top-up, and the fluid that that makes.
+spec fn Tankful.is_like(self, before: Tankful) -> Bool {
+  @visit?.span == before.visit?.span
+    and @sprays == before.sprays
+    and @orders == before.orders
+    and @ready_at == before.ready_at
+    and @left == before.left
+    and @tank.concentrate() == before.tank.concentrate()
 }
 
 // A top-up, and the share of a job that it would allow. Any mixture in `range` suits that share and
@@ -455,12 +469,16 @@ pub fn Itinerary.fit_in(edit self, job: Job) -> Spray? {
   if @earlier.is_empty() { return @current.fit_in(job) }
 
   spray = try @earlier[0].fit_in(job)
-  if @earlier.size == 1 {
-    @current.make_up_for(spray.liters, @earlier[0])
-  } else {
-    @earlier[1].make_up_for(spray.liters, @earlier[0])
+  spec fitted = @earlier
+  for i in 1..@earlier.size {
+    invariant @earlier.size == fitted.size and @earlier[0] == fitted[0]
+    invariant every j in 1..fitted.size { @earlier[j].is_like(fitted[j]) }
+    invariant every j in 1..i { @earlier[j].follows(@earlier[j - 1]) }
+
+    @earlier[i].make_up_for(@earlier[i - 1])
   }
 
+  @current.make_up_for(@earlier[@earlier.size - 1])
   proof only_first_gains(@all(), (old self).all(), spray)
   spray
 }

@@ -116,9 +116,34 @@ test "a top-up makes up for a spray that's fitted in before it, and keeps its mi
   _ = truck.take_share(job(60))
   if each(false, true) { truck.add_stop(job(120, cold), [], edit bays) }
 
-  before = truck.tankfuls().map(tankful => tankful.tank)
+  before = truck.tankfuls().map(tankful => (tankful.tank.volume, tankful.tank.mixture))
   expect truck.offer_in_gap(Job { ..small_job(0), is_second_chance: true }) is none
   expect truck.fit_in(small_job(0))?.liters == 50
   expect truck.tankfuls()[1].visit?.top_up == TopUp { drain: 0, concentrate: 292.5, water: 357.5 }
-  expect truck.tankfuls().map(tankful => tankful.tank) == before
+  expect truck.tankfuls().map(tankful => (tankful.tank.volume, tankful.tank.mixture)) == before
+}
+
+test "every later top-up makes up for a spray that's fitted in, down to the milliliter" {
+  // Water alone leaves the first top-up short of the middle, with part of a milliliter to spare.
+  tank = Tank(1000).after_load(800, 100)
+  var truck = Itinerary(1, tank, minute(0), [Reserved { span: Span(minute(30), 10m), liters: 350 }])
+  var bays = Station(1, 20m)
+  exact = StrengthRange { min_percent: 55, max_percent: 55 }
+  for later in [job(60), job(120, exact)] {
+    truck.add_stop(later, [], edit bays)
+    expect truck.take_share(later) is not none
+  }
+
+  strong = StrengthRange { min_percent: 80, max_percent: 90 }
+  expect truck.fit_in(Job { ..job(0, strong), liters: Liters(each(1..10)) }) is not none
+
+  // A crew that follows the plan has just the fluid that it shows.
+  var followed = tank.after_spray(350)
+  for tankful in truck.tankfuls() {
+    if tankful.visit is some(visit) { followed = visit.top_up.applied_to(followed) }
+    expect followed.mixture == tankful.tank.mixture
+    followed = followed.after_spray(tankful.sprays.sum(spray => spray.liters))
+  }
+
+  expect exact.admits(followed.mixture)
 }
