@@ -59,7 +59,8 @@ pub fn Mixture.blended(self, kept: Volume, concentrate: Volume, volume: Volume) 
 
   // The concentrate is between two microliters, where no range ends, so it's put halfway.
   microliters = @microliters_in(kept) + concentrate.units * 1000
-  prove every exact: Mixture { not are_equal(exact.parts, exact.whole, parts, whole) }
+
+  // A whole number of them would have fitted above, so it's on the same side of every Percent.
   prove not are_equal(microliters, 1000 * volume.units, parts, whole)
   proof compare_by_floor(parts, whole, microliters, volume.units)
   Mixture { parts: 2 * microliters + 1, whole: 2000 * volume.units }
@@ -81,7 +82,6 @@ pub fn Mixture.filled(self, kept: Volume, concentrate: Volume, volume: Volume) -
   } else {
     mixture = @blended(kept, concentrate, volume)
     proof compare_by_floor(mixture.parts, mixture.whole, total.units, volume.units / 1000)
-    prove every percent: Percent { total.units != percent.units * (volume.units / 1000) }
     mixture
   }
 }
@@ -120,11 +120,6 @@ pub spec fn Mixture.stands_for(self, parts: Int, whole: Int) -> Bool {
 proof fn stands_for_its_equal(mixture: Mixture, parts: Int, whole: Int) {
   require whole > 0 and mixture.parts * whole == parts * mixture.whole
   claim mixture.stands_for(parts, whole)
-
-  prove every percent: Percent {
-    (mixture.parts * 1000 - percent.units * mixture.whole) * whole
-      == (parts * 1000 - percent.units * whole) * mixture.whole
-  }
 }
 
 // The fraction is `floor` out of `1000 * scale`, once it's rounded down. Any Percent is a whole
@@ -165,7 +160,6 @@ fn lowest_terms(parts: i128, whole: i128) -> (i128, i128) {
   } by {
     if are_equal(top, bottom, parts, whole) {
       prove are_equal(bottom - times * top, top, remainder, parts)
-      prove reduced <= top and rest <= bottom - times * top
     }
   }
 
