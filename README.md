@@ -60,7 +60,18 @@ Anyone with a token may read. Liters have up to three decimal places, and percen
 
 In a plan, a spray with `needs_top_up` has to wait for its truck's visit, and one with `is_late` ends after the departure time. A departure with no sprays has a `problem`: `needs_new_time` if it's more than three hours overdue, `no_forecast`, `no_range`, `ranges_conflict`, `no_truck_free` or `no_fluid_in_time`. A flight that's still to come is waiting again if a new time, forecast or table rules out what it was sprayed with.
 
-An order keeps its truck and its liters, and shows in the plan as a spray with an `order_id`. It's `open` until its truck's spray makes it `done`, or it's `withdrawn`. While it can't be carried out it's `held`, and its flight is planned afresh. The `reason` is `flight_changed`, `truck_away`, `out_of_range`, `not_enough_fluid` or `other_share`. While another truck has an open or held order for a flight, a spray on it is booked as partial. NOTES.md has the finer rules.
+A reading calls such a flight back too, if its truck has sprayed it since the last load or reading, and the strength that was read is out of range for it. That check is made once, when the reading is recorded. A later change of time, forecast or table goes by the strength that the spray was booked with, and so does a spray that only counts again later.
+
+An order keeps its truck and its liters, and shows in the plan as a spray with an `order_id`. It's `open` until its truck's spray makes it `done`, or it's `withdrawn`. While it can't be carried out it's `held`, and its flight is planned afresh. The `reason` is `flight_changed`, `truck_away`, `out_of_range`, `not_enough_fluid` or `other_share`. `flight_changed` includes worse weather than at the dispatch, and the void of a spray that the order relied on.
+
+While another truck has an open order for a flight, a spray on it is booked as partial. If that order is held, a stand-in can finish the flight, but one that has a held share of its own has to spray at least the liters of all the held shares. NOTES.md has the finer rules.
+
+## How exact a strength is
+A tank's strength is kept as an exact fraction from one load to the next, with two limits:
+- A load that fills the tank, and leaves it less than a milliliter of concentrate over a tenth of a percent, counts as exactly that percentage. Otherwise no top-up could meet a range that's one exact strength.
+- A fraction whose denominator would be over 10^14 is rounded, by less than a microliter of concentrate. In whole liters and a tank of 4,000, that takes at least four loads since it was last read or empty.
+
+Later loads start from the rounded strength. So after either, a mixture that's within that much of the end of a range can be judged on the wrong side. So can one from an earlier version, which rounded at every load. A reading puts it right.
 
 ## How sure it is
 **Proved,** for every calculation that finishes.
@@ -69,7 +80,7 @@ Of the tanks:
 - A tank never holds more than its capacity. It only refuses an entry that has no fluid, or that would overfill or overdraw it.
 - A tank that's given a new capacity keeps its fluid, its mixture and its books. It only refuses one that's less than what's on board.
 - Concentrate loaded equals what was sprayed, drained and remains, plus corrections, for each truck and for the fleet. Each entry is booked as its own kind, and a reading sets the strength to what was read.
-- A load's rounding never takes a mixture out of a range that it's really in.
+- One load, from the strength that's stored, gives the exact new strength, apart from the two limits above. Even then, it never takes that out of a range, and only brings it into one by the first limit.
 - A top-up fills the tank exactly, with a mixture that's in range.
 - The top-up for one truck gets as near to the middle of the range as loading can. It drains only if no load would reach the range, and then just enough to reach the middle. A top-up in a plan may drain more than that, to suit later flights too, or to keep its mixture when a spray is fitted in before it.
 - What's left for a checked-in crew to do fills the tank to their target, and has no drain if loading alone would do.
@@ -79,6 +90,7 @@ Of judging a spray:
 
 Of deciding which orders are open:
 - An open order's flight is waiting, and at most three hours overdue. Its truck is in service and not checked in.
+- The forecast's weather when the flight is due, or now if that's past, is no worse than what's recorded with the order. An order from an earlier version has none recorded.
 - The mixture on board suits the flight when it's due, or now if that's past, and every later moment until the order is expected to end.
 - A truck has the fluid for all of its open orders together. They never overlap, and none is expected before the start that it was given.
 
@@ -98,7 +110,7 @@ Of the sprays and visits in it:
 
 **Where the proofs stop.** They start from the rows that were read, and end before the reply is turned into JSON. They rely on the database to keep ids unique, and to have one temperature for a moment and one range for a temperature. They show that a plan can be carried out, and not that it covers as many flights as it could.
 
-Nor do they show that a flight's `liters` are enough for it. For a flight with open orders, that's just their sum, so it can count as covered with too little, as after a void or when the weather gets worse. REVIEWS.md has the cases.
+Nor do they show that a flight's `liters` are enough for it. For a flight with open orders, that's just their sum, so it can count as covered with too little, as when another share used fewer liters than were ordered.
 
 **Checked on every write,** by the database: the fluid fits, the books add up, their totals match the log, no two bands or periods overlap, and a truck has at most one open or held order for a flight.
 
@@ -107,16 +119,18 @@ Nor do they show that a flight's `liters` are enough for it. For a flight with o
 - Voiding an entry, saving a spray's flag, partial loads, what's learned, and the count of planes.
 - That a change of capacity leaves the log, the orders and a visit alone, and that a void keeps the new capacity.
 - That a flight starts again when its spray no longer suits the weather, even in a race or after an upgrade.
+- That a reading calls back the flights that it should, and no others.
 - That a flight is covered when the trucks have the fluid and the time, if need be by its second chance, that none is made late for nothing, and that a truck sprays some of each planned top-up.
 - How many liters a flight needs, that its range is no narrower than it has to be, and that its other problems are the right ones.
 - Which sprays a dispatch orders, their exact times, and that the plan shows every open order of a listed flight.
 - That an order is held after a respray, a flagged spray, a new size or a time that doesn't suit it, or when another share is held. Also that it's held only when it has to be, and for the right reason.
+- That an order is held once a spray that it relied on is void, and that a dispatch records the right weather.
 - That a flight gets a truck's idle time before an order, if that has the time and the fluid.
-- That a spray does its order and a void undoes that, unless another share was withdrawn, and that only the last share finishes a flight.
+- That a spray does its order and a void undoes that, unless another share was withdrawn, that no spray finishes a flight while another truck has an open order for it, and that a stand-in can if that's held.
 - That nothing new is planned in the past, and the visits of trucks that are checked in.
 - Who may call what, and races, retries and crashes. That includes dispatches that arrive together.
 
-Three models share no logic with the service. src/plan_model.tests carries out the plans for drawn mornings, and checks their reasons. src/order_model.tests says which orders are open, and when. src/history_model.tests replays drawn histories of sprays, voids, resprays, dispatches and changes, for comparison with the server's answers. test/storm.py runs the built server with 100 trucks and 2,000 departures, changes the table and dispatches while crews spray, and shrinks tanks while they load.
+Three models share no logic with the service. src/plan_model.tests carries out the plans for drawn mornings, and checks their reasons. src/order_model.tests says which orders are open, and when. src/history_model.tests replays drawn histories of sprays, readings, voids, resprays, dispatches and changes, for comparison with the server's answers. src/enough_fluid.tests knows none of the rules for orders, and expects a flight to be planned enough through drawn voids, breakdowns and changes of weather. test/storm.py runs the built server with 100 trucks and 2,000 departures, changes the table and dispatches while crews spray, records many shares at once, and shrinks tanks while they load.
 
 The planner is greedy, so when fluid or trucks are short it can leave out a departure that a cleverer plan would cover. REVIEWS.md has examples.
 

@@ -29,6 +29,7 @@ Read all of the code and its claims, and ran the built server on Postgres. Tried
 The settings are those of the cases in TICKET.md, so a flight needs 150 liters. "The shared flight" is case 7's: there are no bays, A has 100 liters and B has 80, and a flight at 40 is dispatched, A for 100 and B for 50.
 
 ### Bugs
+It's fixed.
 1. **A void leaves a 150-liter flight with just 50 liters, if the rest of it has been dispatched again.**
    - Input: on the shared flight, A records 100. B is put out of service, and C is added with 1,000 liters. A dispatch withdraws B's order, and orders C for the other 50. A's spray is then voided.
    - Right answer: the plan gives the flight 150 liters, since nothing has been sprayed and the trucks have plenty. TICKET.md says that once another share has been withdrawn, the voided order stays `done` "and the flight is planned afresh", and it names 50 liters for 150 as the harm. Rule 5 of NOTES.md says that a flight gets all of its fluid, or the plan says why not. Rule 9 keeps C's order as it is, but doesn't excuse the missing 100.
@@ -36,7 +37,7 @@ The settings are those of the cases in TICKET.md, so a flight needs 150 liters. 
    - Case 7 with a dispatch just before the void does the same, with 100 liters. So does a flight with no shares: record a partial 100 on it by mistake, dispatch, and void that. It keeps an order for 50.
 
 ### For the owner to decide
-Each of these was seen, and follows the rules as they're written, but could hurt.
+Each of these was seen, and follows the rules as they're written, but could hurt. The owner has since asked for 1, 3 and the voiding of both shares in 4 to change, and kept the rest as they are.
 1. **A spray by a stand-in truck can't finish the flight, so it's sprayed twice.** A's order was held, with A out of service, and the plan gave B all 150 liters, with `is_partial` false. B recorded that, and it was booked as partial. The next dispatch ordered 150 more, and the estimate rose to 200 once that was recorded. If A came back first, its order was open again. Only another spray can finish the flight. Dispatching before B sprays avoids it. A held order could give way to a spray that covers the flight.
 2. **Crews who send the plan's `is_partial` can leave a shared flight waiting.** The plan marks A's share as partial and B's as the last, though they start together. B recorded first, and then A, each as marked. Both were booked as partial, and with fluid to spare the plan gave the flight another 150 liters.
 3. **An order keeps its liters when the weather gets worse.** The forecast went from frost to heavy snow at the same temperature. The order stayed open for 150 liters and the flight counted as covered, though a fresh plan gave it 1,200. It could be held, as it is for another size.
@@ -63,13 +64,14 @@ Read all of the code, and ran the built server on Postgres. The second review's 
 Settings are the first ones, and tanks hold 4,000 liters. The table has 40% to 50% from -10° to below 0°, and 50% to 60% for the ten degrees below. Unless it says otherwise, the forecast is frost at -5°, fluid is at 45%, and flights are narrow-bodies. Times are minutes from now.
 
 ### Bugs
+It's fixed.
 1. **Rounding at one load puts a truck out of range at the next, though it's at exactly 50%.** It's rare, since the mixture has to land just on the lower end of a range.
    - Input: the forecast is -15°. Load 1,600 liters of concentrate and 1,400 of water, and spray 1,000. Load 600 and 400, and spray 1,200. Load 200 of water.
    - Right answer: the truck has 2,000 liters, and is in range. The second load left 5/9 concentrate, so the 1,800 liters after the spray had exactly 1,000. NOTES.md says that a range includes both ends, and that a load's rounding "never takes a mixture out of a range that it's really in". README.md calls that proved.
    - What it did: the truck showed 50.00%, with 999.999 liters of concentrate, and was listed as out of range. The count of planes was 0, and a flight at 20 was planned late, after a top-up. A spray from the truck was flagged, and its flight stayed `waiting`. A reading of 50% put the truck back in range.
 
 ### For the owner to decide
-Each of these was seen, and follows the rules as they're written, but could hurt.
+Each of these was seen, and follows the rules as they're written, but could hurt. The owner has since asked for the first to change, and kept the rest as they are.
 1. **A reading that finds weak fluid doesn't call back the flight that was just sprayed with it.** A truck sprayed a flight at 20, and its next entry was a reading of 20%. The books took a correction, but the flight stayed `sprayed`, with no flag. Flights that are still to come, and were sprayed since the last load, could start again.
 2. **Mending a typo can cancel a respray.** A crew recorded 1,500 liters for 150, and a respray was then ordered. The crew voided its entry and recorded 150. That counted as the respray, so the flight was `sprayed` and left the plan, though nobody had sprayed it again.
 3. **A spray never wears off, and worse weather at the same temperature doesn't undo it.** A flight that was sprayed in heavy snow stayed `sprayed` when it was delayed by nearly ten hours. So did one with 150 liters for frost, when the forecast became freezing rain, which needs 1,200. A spray that was recorded on tomorrow's flight still counted the next day. Each needs a dispatcher to think of a respray.
