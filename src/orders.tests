@@ -5,8 +5,8 @@ import ./fluid/mixture { Liters }
 import ./plan_model
 import ./scenes {
   add_crew, add_departure, add_truck_at_45, admin, dispatch_for, dispatched, minutes_of,
-  move_departure, period, set_forecast, set_frost_all_day, set_service, set_weather_all_day, spray,
-  void, with_frost,
+  move_departure, period, set_canceled, set_forecast, set_frost_all_day, set_service,
+  set_weather_all_day, spray, void, with_frost,
 }
 
 with scenarios
@@ -374,6 +374,17 @@ test "a share is held if another stays done with a void spray" {
   })
 }
 
+test "a share that's voided while its flight is canceled stays done, and holds the other" {
+  with_shared_flight((a, b, flight) => {
+    entry = spray(a, flight, 100)
+    set_canceled(flight, true)
+    void(entry)
+    set_canceled(flight, false)
+    expect standings() == ["done", "flight_changed"]
+    expect planned_afresh() == [(a, 100), (b, 50)]
+  })
+}
+
 test "a share that used less than was ordered holds nothing, and nor does one that comes back" {
   with_shared_flight((a, _, flight) => {
     entry = spray(a, flight, 90)
@@ -475,6 +486,17 @@ test "a truck with a held share finishes the flight by spraying all of the held 
     expect spray(b, flight, 150).json_at("is_partial") == "false" and status_of(flight) == "sprayed"
     expect standings() == ["flight_changed", "done"]
     expect dispatched().is_empty() and standings() == ["withdrawn", "done"]
+  })
+}
+
+test "a stand-in with no share of its own finishes a shared flight with any liters" {
+  with_shared_flight((a, _, flight) => {
+    set_service(a, false)
+    entry = spray(add_truck_at_45("C", 1000), flight, 120)
+    expect entry.json_at("is_partial") == "false" and status_of(flight) == "sprayed"
+    expect admin().get("/capacity").json_at("by_size.1.liters_per_flight") == "140.000"
+    expect standings() == ["flight_changed", "flight_changed"]
+    expect dispatched().is_empty() and standings() == ["withdrawn", "withdrawn"]
   })
 }
 

@@ -8,8 +8,8 @@ import ./mornings
 import ./order_model { Order }
 import ./plan_model { Morning, Shown, Vehicle }
 import ./scenes {
-  add_departure, add_filled_truck, add_truck, admin, band, minutes_of, move_departure, period,
-  set_forecast, set_table, spray, today, with_frost, with_storm,
+  add_departure, add_filled_truck, add_truck, add_truck_at_45, admin, band, load_at_45, minutes_of,
+  move_departure, period, set_forecast, set_table, spray, today, with_frost, with_storm,
 }
 
 with scenarios
@@ -155,6 +155,20 @@ test "a flight that two trucks share stays in the plan until it's finished" {
     expect current_plan().json_at("departures.0.liters") == "1050.000"
     _ = spray(b, flight, 10)
     expect current_plan().int_at("departures.size") == 0
+  })
+}
+
+test "a flight is shared among four sprays, but not five" {
+  with_frost(() => {
+    _ = admin().patch("/airport", `{"refill_bays":0}`)
+    fleet = ["A", "B", "C", "D", "E"].map(name => add_truck_at_45(name, 30))
+    _ = add_departure("XY1", "09:40")
+    expect first_problem() == "no_fluid_in_time"
+    expect current_plan().int_at("departures.0.sprays.size") == 0
+
+    load_at_45(fleet[0], 30)
+    sprays = json.decode<Shown>(current_plan().body).departures[0].sprays
+    expect sprays.map(each => each.liters) == [60, 30, 30, 30]
   })
 }
 

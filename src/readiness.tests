@@ -2,7 +2,7 @@ import keys
 import server/scenarios
 import ./scenes {
   add_departure, add_filled_truck, add_truck, admin, band, load, set_frost_all_day, set_table,
-  spray, today, with_server, with_storm,
+  spray, today, with_frost, with_server, with_storm,
 }
 
 with scenarios
@@ -87,5 +87,22 @@ test "a truck that several loads leave at exactly 50% is in range, and a weaker 
     expect shown.json_at("trucks_out_of_range") == "[{b}]"
       and shown.int_at("by_size.1.planes") == 13
     expect spray(a, add_departure("XY1", "09:20"), 150).json_at("is_out_of_range") == "false"
+  })
+}
+
+test "part of a milliliter over a range is let in only if the load fills the tank" {
+  with_frost(() => {
+    (full, roomy) = (add_truck("A", 1000), add_truck("B", 4000))
+    for truck in [full, roomy] {
+      path = "/trucks/{truck}"
+      _ = (load(admin(), truck, 500, 250), admin().post("{path}/drains", `{"liters":749}`))
+      _ = admin().post("{path}/loads", `{"concentrate_liters":499.334,"water_liters":499.666}`)
+      expect admin().get(path).json_at("tank")
+        == `{"liters":1000.000,"concentrate_liters":500.000,"percent":50.00}`
+    }
+
+    shown = admin().get("/capacity")
+    expect shown.json_at("trucks_out_of_range") == "[{roomy}]"
+    expect shown.int_at("by_size.1.planes") == 6
   })
 }

@@ -105,6 +105,11 @@ pub fn move_departure(departure: Int, time: Str) -> Reply {
   admin().patch("/departures/{departure}", json.object().put("departs_at", today(time)).finish())
 }
 
+pub fn set_canceled(departure: Int, is_canceled: Bool) {
+  body = json.object().put("is_canceled", is_canceled).finish()
+  expect admin().patch("/departures/{departure}", body).status() == 200
+}
+
 // It snows lightly all day. Departures need 40% to 50% until noon, and 55% to 65% after that.
 pub fn with_storm(scene: fn()) {
   with_server(() => {

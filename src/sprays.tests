@@ -4,8 +4,8 @@ import tasks
 import server/scenarios { Reply }
 import ./scenes {
   add_crew, add_departure, add_filled_truck, add_truck_at_45, add_truck_with, admin, band, load,
-  move_departure, period, set_forecast, set_frost_all_day, set_table, spray, void, with_frost,
-  with_server, with_storm,
+  move_departure, period, set_canceled, set_forecast, set_frost_all_day, set_table, spray, void,
+  with_frost, with_server, with_storm,
 }
 
 with scenarios
@@ -40,6 +40,24 @@ test "a departure waits after a partial spray, and again once a respray is order
 
     again = admin().post("/departures/{flight}/respray", "")
     expect again.text_at("status") == "waiting" and again.json_at("sprayed_liters") == "0.000"
+  })
+}
+
+test "a canceled flight takes a spray or a respray, and stays canceled until it's restored" {
+  with_frost(() => {
+    (truck, flight) = (add_truck_at_45("A", 1000), add_departure("XY1", "09:40"))
+    set_canceled(flight, true)
+    expect spray(truck, flight, 150).status() == 201
+    shown = admin().get("/departures/{flight}")
+    expect shown.text_at("status") == "canceled" and shown.json_at("sprayed_liters") == "150.000"
+    set_canceled(flight, false)
+    expect status_of(flight) == "sprayed"
+
+    set_canceled(flight, true)
+    again = admin().post("/departures/{flight}/respray", "")
+    expect again.text_at("status") == "canceled" and again.json_at("sprayed_liters") == "0.000"
+    set_canceled(flight, false)
+    expect status_of(flight) == "waiting"
   })
 }
 
@@ -235,6 +253,30 @@ test "a reading that's too strong looks back past a drain, and past a void load 
     _ = take_reading(truck, 51)
     expect status_of(flight) == "waiting"
       and admin().get("/departures/{flight}").int_at("round") == 2
+  })
+}
+
+test "a reading doesn't look back past one of 0 liters, unless that's void" {
+  with_frost(() => {
+    (truck, flight) = (add_truck_at_45("A", 1000), add_departure("XY1", "09:20"))
+    _ = spray(truck, flight, 150)
+    (empty, weak) = (take_reading(truck, 45, liters: 0), take_reading(truck, 20, liters: 850))
+    expect status_of(flight) == "sprayed"
+
+    for reading in [weak, empty] { void(reading) }
+    _ = take_reading(truck, 20)
+    expect status_of(flight) == "waiting"
+  })
+}
+
+test "a new table judges a spray by the strength that it was booked with, and not a later reading" {
+  with_frost(() => {
+    (truck, flight) = (add_truck_at_45("A", 1000), add_departure("XY1", "09:20"))
+    _ = (spray(truck, flight, 150), take_reading(truck, 41))
+    set_warmer_band_from("43")
+    expect status_of(flight) == "sprayed"
+    set_warmer_band_from("46")
+    expect status_of(flight) == "waiting"
   })
 }
 
