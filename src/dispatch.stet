@@ -4,6 +4,7 @@ import server/db { Tx }
 import server/http { Staff }
 import server/verbs { Verbs }
 import ./departures { Departure }
+import ./holds { FlightAtDispatch }
 import ./orders { NewOrder, OrderView }
 import ./plan { Situation }
 import ./plan_view { DepartureView }
@@ -51,9 +52,11 @@ fn orders_for(
     liters: spray.liters,
     starts_at: spray.starts_at,
     ends_at: spray.ends_at,
-    round: departure.round,
-    size: departure.size,
-    departs_at: departure.departs_at,
-    weather: forecast?.weather else panic("a flight with sprays has a forecast"),
+    made_for: FlightAtDispatch {
+      round: departure.round,
+      size: departure.size,
+      departs_at: departure.departs_at,
+      weather: some(forecast?.weather else panic("a flight with sprays has a forecast")),
+    },
   })
 }

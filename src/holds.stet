@@ -15,32 +15,33 @@ import ./trucks { Truck }
 pub type Reason = flight_changed | truck_away | out_of_range | not_enough_fluid | other_share
 pub Reason is Json
 
-// An order that's neither done nor withdrawn.
+// What an order was made for. The weather is none for an order from before that was recorded.
+pub data FlightAtDispatch { round: Int, size: AircraftSize, departs_at: Moment, weather: Weather? }
+pub FlightAtDispatch is Row
+
+pub data FlightNow { status: departures.Status, round: Int, size: AircraftSize, departs_at: Moment }
+
+// It's read from the same row as a FlightAtDispatch, so its columns need other names.
+pub FlightNow is Row {
+  round as "round_now"
+  size as "size_now"
+  departs_at as "departs_at_now"
+}
+
+// An order that's neither done nor withdrawn. Its times are those that the dispatch gave it.
 pub data Outstanding {
   id: Int,
   departure_id: Id<Departures>,
   truck_id: Id<Trucks>,
   liters: Volume,
-
-  // As it was dispatched, and as its flight was then.
   starts_at: Moment,
   ends_at: Moment,
-  ordered_round: Int,
-  ordered_size: AircraftSize,
-  ordered_departs_at: Moment,
-  ordered_weather: Weather?,  // It's none for an order from before this was recorded.
+  made_for: FlightAtDispatch,
+  flight: FlightNow,
 
-  // As its flight is now.
-  status: departures.Status,
-  round: Int,
-  size: AircraftSize,
-  departs_at: Moment,
+  // What has happened since the dispatch. orders.stet works these out, and says why they matter.
   is_flagged_since: Bool,
-
-  // A spray that counted at the dispatch is void, or one that another share stays done by.
   relies_on_void_spray: Bool,
-
-  // When the last of its truck's earlier orders was done, if that's after this one's start.
   previous_done_at: Moment?,
 } where liters > 0
 
@@ -119,7 +120,7 @@ fn Facts.slot_after(self, earlier: [Slot], order: Outstanding, truck: Truck) -> 
   if not truck.is_in_service or truck.visit() is not none { fail Reason.truck_away }
 
   span = @expected_span(order, earlier.last()?.span)
-  range = @outlook.range_through(max(order.departs_at, @now), span.ends_at) catch _ {
+  range = @outlook.range_through(max(order.flight.departs_at, @now), span.ends_at) catch _ {
     fail Reason.out_of_range
   }
 
@@ -133,21 +134,22 @@ fn Facts.slot_after(self, earlier: [Slot], order: Outstanding, truck: Truck) -> 
 }
 
 fn Facts.has_flight_changed(self, order: Outstanding) -> Bool {
-  opens_at = order.departs_at - 1m * @airport.window_minutes
-  is_in_window = opens_at <= order.starts_at and order.ends_at <= order.departs_at
-  order.status is not :waiting
-    or order.departs_at < @now - departures.max_overdue
-    or order.round != order.ordered_round
+  (flight, made_for) = (order.flight, order.made_for)
+  opens_at = flight.departs_at - 1m * @airport.window_minutes
+  is_in_window = opens_at <= order.starts_at and order.ends_at <= flight.departs_at
+  flight.status is not :waiting
+    or flight.departs_at < @now - departures.max_overdue
+    or flight.round != made_for.round
     or order.is_flagged_since
     or order.relies_on_void_spray
-    or order.size != order.ordered_size
-    or (order.departs_at != order.ordered_departs_at and not is_in_window)
+    or flight.size != made_for.size
+    or (flight.departs_at != made_for.departs_at and not is_in_window)
     or @has_weather_worsened(order)
 }
 
 fn Facts.has_weather_worsened(self, order: Outstanding) -> Bool {
-  ordered = order.ordered_weather else return false
-  forecast = @outlook.period_at(max(order.departs_at, @now)) else return false
+  ordered = order.made_for.weather else return false
+  forecast = @outlook.period_at(max(order.flight.departs_at, @now)) else return false
   Int(forecast.weather) > Int(ordered)
 }
 
@@ -230,15 +232,15 @@ pub spec fn Facts.can_carry_out(self, truck: Truck, roster: [Slot]) -> Bool {
 
 pub spec fn Facts.allows(self, slot: Slot, truck: Truck) -> Bool {
   (order, span) = (slot.order, slot.span)
-  leaves_at = max(order.departs_at, @now)
+  leaves_at = max(order.flight.departs_at, @now)
   @orders.has(order)
-    and order.status is :waiting
+    and order.flight.status is :waiting
     and not order.relies_on_void_spray
-    and if order.ordered_weather is some(ordered)
+    and if order.made_for.weather is some(ordered)
         and @outlook.period_at(leaves_at) is some(period) {
           Int(period.weather) <= Int(ordered)
         }
-    and @now <= order.departs_at + 3h
+    and @now <= order.flight.departs_at + 3h
     and order.truck_id == truck.id
     and truck.is_in_service
     and truck.visit() is none

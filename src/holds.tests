@@ -13,14 +13,13 @@ fn order_of(flight: Int, truck: Int, starts: Int) -> Outstanding {
     liters: 100,
     starts_at: minute(starts),
     ends_at: minute(starts + 10),
-    ordered_round: 1,
-    ordered_size: :regional,
-    ordered_departs_at: minute(60),
-    ordered_weather: :frost,
-    status: :waiting,
-    round: 1,
-    size: :regional,
-    departs_at: minute(60),
+    made_for: FlightAtDispatch {
+      round: 1,
+      size: :regional,
+      departs_at: minute(60),
+      weather: :frost,
+    },
+    flight: FlightNow { status: :waiting, round: 1, size: :regional, departs_at: minute(60) },
     is_flagged_since: false,
     relies_on_void_spray: false,
     previous_done_at: none,
@@ -63,7 +62,7 @@ test "a held order has the first reason that fits" {
   expect facts.held() == [(10, :out_of_range), (11, :out_of_range)]
   facts.trucks[0].is_in_service = false
   expect facts.held() == [(10, :truck_away), (11, :out_of_range)]
-  for edit order in facts.orders { order.status = :canceled }
+  for edit order in facts.orders { order.flight.status = :canceled }
   expect facts.held() == [(10, :flight_changed), (11, :flight_changed)]
 }
 
@@ -75,7 +74,8 @@ test "a truck that has never been filled is short of fluid, and not out of range
 
 test "a new time holds an order unless its window contains all of it" {
   departs = each(39, 40, 59, 61)
-  moved = Outstanding { ..order_of(1, 0, 30), departs_at: minute(departs) }
+  var moved = order_of(1, 0, 30)
+  moved.flight.departs_at = minute(departs)
   expect facts_of([100], [moved]).held().is_empty() == (40 <= departs <= 60)
 
   // This one was late when it was dispatched.
@@ -86,11 +86,11 @@ test "only worse weather holds an order, and not one that doesn't know what it w
   weathers: List<Weather> = [:frost, :light_snow, :moderate_snow, :heavy_snow, :freezing_rain]
   (then, now) = (each(0..5), each(0..5))
   var facts = facts_of([100], [order_of(1, 0, 30)])
-  facts.orders[0].ordered_weather = weathers[then]
+  facts.orders[0].made_for.weather = weathers[then]
   facts.outlook.periods[0].weather = weathers[now]
   expect facts.held() == if now > then { [(10, :flight_changed)] } else { [] }
 
-  facts.orders[0].ordered_weather = none
+  facts.orders[0].made_for.weather = none
   expect facts.held().is_empty()
 }
 

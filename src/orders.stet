@@ -1,7 +1,7 @@
 // The sprays that have been handed to crews. The table only says whether an order is done or
 // withdrawn, and holds.stet decides whether any other is open or held.
 import json { Json }
-import sql { Row }
+import sql { Row, Sql }
 import server/db { Page, Tx }
 import server/http { SignedIn, Staff }
 import server/owned
@@ -13,9 +13,7 @@ import ./airport
 import ./departures
 import ./entries { EntryView }
 import ./fluid/mixture { Volume }
-import ./holds { Facts, Outstanding, Reason }
-import ./planning/aircraft { AircraftSize }
-import ./planning/outlook { Weather }
+import ./holds { Facts, FlightAtDispatch, Outstanding, Reason }
 import ./trucks
 import ./weather
 
@@ -25,7 +23,17 @@ pub fn add_routes(edit router: http.Router<Text>) {
 }
 
 pub type Status = open | held | done | withdrawn
-pub Status is Row
+
+// How an order ended. It has none while it's open or held.
+type Outcome = done | withdrawn
+Outcome is Row
+
+fn Outcome.status(self) -> Status {
+  match self {
+    :done => :done
+    :withdrawn => :withdrawn
+  }
+}
 
 data Order is Row {
   id: Int,
@@ -34,7 +42,7 @@ data Order is Row {
   truck_id: Id<Trucks>,
   liters: Volume,
   starts_at: Moment,
-  outcome: Status?,
+  outcome: Outcome?,
 }
 
 pub data OrderView {
@@ -70,69 +78,106 @@ fn rows() -> sql.Rows<Order> {
     """
 }
 
+// ## What an order remembers of its dispatch
+
+// A dispatch has no row of its own. Its `number` is the highest id that any order had before it, so
+// its orders share that, and a later dispatch has a higher one. Entries after `last_entry_id` were
+// recorded since.
+data Dispatch { number: Int, last_entry_id: Int }
+Dispatch is Row { number as "last_order_id" }
+
+// These compare the dispatches of two orders, which a statement calls `other` and `spray_order`.
+const is_same_dispatch: Sql = "other.last_order_id = spray_order.last_order_id"
+const is_later_dispatch: Sql = "other.last_order_id > spray_order.last_order_id"
+
+// A flagged `spray` spoils what's on the aircraft, which then needs more than was ordered.
+const is_flagged_since_dispatch: Sql = """
+  spray.departure_id = spray_order.departure_id and spray.id > spray_order.last_entry_id
+    and spray.is_out_of_range and not spray.is_void
+  """
+
+// An order is only for what its flight still needed after the sprays in `relied_on`, and after the
+// other shares from its dispatch. So a void `spray` leaves the flight short if it's one of those,
+// or if an `other` share stays done by it.
+const is_void_and_relied_on: Sql = """
+  spray.departure_id = spray_order.departure_id and spray.is_void
+    and (spray.id = any(spray_order.relied_on) or {is_same_dispatch})
+  """
+
+// A truck can't start an order until it has done the `previous` ones, so one that ran late delays
+// it.
+const was_done_after_start: Sql = """
+  previous.truck_id = spray_order.truck_id and previous.done_at > spray_order.starts_at
+    and (previous.starts_at, previous.id) < (spray_order.starts_at, spray_order.id)
+  """
+
 pub fn outstanding(edit tx: Tx) -> List<Outstanding> {
   tx.all<Outstanding>("""
-    select given.id, given.departure_id, given.truck_id, given.liters, given.starts_at,
-      given.ends_at, given.round as ordered_round, given.size as ordered_size,
-      given.departs_at as ordered_departs_at, given.weather as ordered_weather,
-      flight.status, flight.round, flight.size, flight.departs_at,
+    select spray_order.id, departure_id, truck_id, liters, starts_at, ends_at,
+      spray_order.round, spray_order.size, spray_order.departs_at, weather,
+      flight.status, flight.round as round_now, flight.size as size_now,
+      flight.departs_at as departs_at_now,
+      exists (
+        select 1 from {access.entries()} spray where {is_flagged_since_dispatch}
+      ) as is_flagged_since,
       exists (
         select 1 from {access.entries()} spray
-        where spray.departure_id = given.departure_id and spray.id > given.last_entry_id
-          and spray.is_out_of_range and not spray.is_void) as is_flagged_since,
-      exists (
-        select 1 from {access.entries()} spray
-        where spray.departure_id = given.departure_id and spray.is_void and (
-          spray.id = any(given.relied_on) or given.last_order_id = (
-            select share.last_order_id from {access.orders()} share where share.done_by = spray.id))
+          left join {access.orders()} other on other.done_by = spray.id
+        where {is_void_and_relied_on}
       ) as relies_on_void_spray,
-      (select max(previous.done_at) from {access.orders()} previous
-        where previous.truck_id = given.truck_id and previous.done_at > given.starts_at
-          and (previous.starts_at, previous.id) < (given.starts_at, given.id)) as previous_done_at
-    from {access.orders()} given join {departures.rows()} flight on flight.id = given.departure_id
-    where given.outcome is null
-    order by given.starts_at, given.id
+      (select max(previous.done_at) from {access.orders()} previous where {was_done_after_start}
+      ) as previous_done_at
+    from {access.orders()} join {departures.rows()} flight on flight.id = departure_id
+    where outcome is null
+    order by starts_at, spray_order.id
     """)
 }
 
 // ## Giving and withdrawing
 
-// A spray to order, with its flight as it is now.
 pub data NewOrder {
   departure_id: Id<Departures>,
   truck_id: Int,
   liters: Volume,
   starts_at: Moment,
   ends_at: Moment,
-  round: Int,
-  size: AircraftSize,
-  departs_at: Moment,
-  weather: Weather,
+  made_for: FlightAtDispatch,
 }
 
 pub NewOrder is Row
 
-// The latest ids at a dispatch, which tell what has happened since.
-data Marks is Row { last_entry_id: Int, last_order_id: Int }
-data MarkedOrder is Row { order: NewOrder, marks: Marks }
+// `relied_on` has the sprays that counted on the flight at the dispatch.
+data SavedOrder is Row { order: NewOrder, dispatch: Dispatch, relied_on: List<Int> }
 
 // Saves one dispatch's orders, which have to be ones that their trucks can carry out.
 pub fn give(staff: Staff<Text>, edit tx: Tx, new: [NewOrder]) -> List<OrderView> {
-  marks = row.required(tx.one<Marks>("""
-    select (select coalesce(max(id), 0) from {access.entries()}) as last_entry_id,
-      (select coalesce(max(id), 0) from {access.orders()}) as last_order_id
+  dispatch = row.required(tx.one<Dispatch>("""
+    select (select coalesce(max(id), 0) from {access.orders()}) as last_order_id,
+      (select coalesce(max(id), 0) from {access.entries()}) as last_entry_id
     """))
-  _ = tx.insert_all(access.orders_for_staff(staff), new.map(order => MarkedOrder { order, marks }))
-  tx.execute("""
-    update {access.orders_for_staff(staff)} set relied_on = array(
-      select spray.id from {entries.effective_sprays()} spray
-      where spray.departure_id = spray_order.departure_id and spray.round = spray_order.round)
-    where id > {marks.last_order_id}
-    """)
+  counted = sprays_counted_on(edit tx, new.map(order => order.departure_id))
+  saved = new.map(order => {
+    SavedOrder { order, dispatch, relied_on: counted.get(order.departure_id.value) else [] }
+  })
+
+  _ = tx.insert_all(access.orders_for_staff(staff), saved)
   given = tx.all<Order>(
-    "select * from {rows()} given where id > {marks.last_order_id} order by starts_at, id"
+    "select * from {rows()} given where id > {dispatch.number} order by starts_at, id"
   )
   given.map(order => order.view(:open))
+}
+
+data FlightSprays is Row { departure_id: Int, sprays: List<Int> }
+
+// Returns the ids of the sprays that count in each flight's current round, if it has any.
+fn sprays_counted_on(edit tx: Tx, flights: [Id<Departures>]) -> Map<Int, List<Int>> {
+  found = tx.all<FlightSprays>("""
+    select flight.id as departure_id, array_agg(spray.id) as sprays
+    from {access.departures()} flight join {entries.effective_sprays()} spray
+      on spray.departure_id = flight.id and spray.round = flight.round
+    where flight.id = any({flights}) group by flight.id
+    """)
+  Map.of(found, each => (each.departure_id, each.sprays))
 }
 
 pub fn withdraw(staff: Staff<Text>, edit tx: Tx, ids: [Int]) {
@@ -172,17 +217,16 @@ pub fn mark_done(
     """)
 }
 
-// Brings back any order that a spray had done, once that's void, unless its flight has moved on
-// or another share has been withdrawn. The orders of one dispatch have the same `last_order_id`.
+// Brings back any order that a spray had done, once that's void. It stays done if its flight isn't
+// waiting, has been dispatched again, or has had another share from the same dispatch withdrawn.
 pub fn undo(caller: SignedIn<Text>, edit tx: Tx, flight: Id<Departures>, spray: Int) {
   if departures.find(edit tx, flight).status is not :waiting { return }
   tx.execute("""
     update {access.orders_for_crew(caller)} set outcome = null, done_by = null, done_at = null
     where done_by = {spray} and not exists (
       select 1 from {access.orders()} other
-      where other.departure_id = {flight} and (
-        other.last_order_id >= spray_order.id
-        or (other.last_order_id = spray_order.last_order_id and other.outcome = 'withdrawn')))
+      where other.departure_id = {flight}
+        and ({is_later_dispatch} or ({is_same_dispatch} and other.outcome = 'withdrawn')))
     """)
 }
 
@@ -204,13 +248,14 @@ fn list_orders(
   match filter.status {
     some(:open) => wanted = wanted.where("id = any({open.keys()})")
     some(:held) => wanted = wanted.where("id = any({review.held.keys()})")
-    some(outcome) => wanted = wanted.where("outcome = {outcome}")
+    some(:done) => wanted = wanted.where("outcome = 'done'")
+    some(:withdrawn) => wanted = wanted.where("outcome = 'withdrawn'")
     none => {}
   }
 
   page = tx.page<Order>(wanted, "starts_at, id", paging.page())
   items = page.items.map(order => match order.outcome {
-    some(outcome) => order.view(outcome)
+    some(outcome) => order.view(outcome.status())
     none if open.has(order.id) => order.view(:open)
     none => order.view(:held, review.held[order.id])
   })

@@ -329,7 +329,7 @@ spec fn Situation.is_as_ordered(self, view: DepartureView, spray: SprayView) -> 
           and truck.visit() is none
           and any range: StrengthRange {
             range.admits(truck.tank.mixture)
-              and @allows_until(range, order.departs_at, spray.ends_at)
+              and @allows_until(range, order.flight.departs_at, spray.ends_at)
           }
       }
   }

@@ -4,6 +4,7 @@ import server/row_ids { Id }
 import server/scenarios { Reply, wait }
 import ./access { Departures, Trucks }
 import ./fluid/tank { Tank }
+import ./holds { FlightAtDispatch, FlightNow }
 import ./mornings
 import ./order_model { Order }
 import ./plan_model { Morning, Shown, Vehicle }
@@ -265,14 +266,18 @@ fn outstanding_from(order: Order, morning: Morning) -> Outstanding {
     liters: Liters.units(order.amount),
     starts_at: order.starts_at,
     ends_at: order.starts_at + 1m * morning.spray_minutes,
-    ordered_round: 1,
-    ordered_size: flight.size,
-    ordered_departs_at: flight.departs_at,
-    ordered_weather: order.weather,
-    status: :waiting,
-    round: 1,
-    size: flight.size,
-    departs_at: flight.departs_at,
+    made_for: FlightAtDispatch {
+      round: 1,
+      size: flight.size,
+      departs_at: flight.departs_at,
+      weather: order.weather,
+    },
+    flight: FlightNow {
+      status: :waiting,
+      round: 1,
+      size: flight.size,
+      departs_at: flight.departs_at,
+    },
     is_flagged_since: order.has_flight_changed,
     relies_on_void_spray: false,
     previous_done_at: order.done_before,
