@@ -25,6 +25,11 @@ pub data Airport {
 pub Airport is Json
 pub Airport is Row
 
+// The earliest that spraying may start, for a flight that's due then.
+pub fn Airport.window_opens_at(self, departs_at: Moment) -> Moment {
+  departs_at - 1m * @window_minutes
+}
+
 pub fn load(edit tx: Tx) -> Airport {
   row.required(tx.one<Airport>("select * from {access.airport()}"))
 }

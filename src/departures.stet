@@ -42,11 +42,11 @@ pub data Departure {
 pub Departure is Json
 pub Departure is Row
 
-// A flight that's more overdue than this has probably left, and nobody closed it.
-pub const max_overdue = 3h
+// A flight that's more than three hours overdue has probably left, and nobody closed it.
+pub fn is_forgotten(departs_at: Moment, now: Moment) -> Bool { departs_at < now - 3h }
 
 // A flight that's overdue will leave in the present weather, and not that of its scheduled time.
-pub fn Departure.leaves_at(self, now: Moment) -> Moment { max(@departs_at, now) }
+pub fn leaves_at(departs_at: Moment, now: Moment) -> Moment { max(departs_at, now) }
 
 // The status comes from the log, so it follows a spray that's voided.
 pub fn rows() -> sql.Rows<Departure> {

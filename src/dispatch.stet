@@ -22,7 +22,7 @@ data Dispatched is Json { orders: List<OrderView> }
 fn dispatch(staff: Staff<Text>, edit tx: Tx, wanted: Wanted) -> Dispatched {
   now = Clock.now()
   situation = plan.load_situation(edit tx, now)
-  orders.withdraw(staff, edit tx, situation.facts().review().held.keys())
+  orders.withdraw(staff, edit tx, situation.facts.review().held.keys())
 
   // Held orders take no time or fluid, so the plan is the same without them.
   var new = List<NewOrder>()
@@ -45,7 +45,8 @@ fn orders_for(
   })
 
   if not is_ready { return [] }
-  forecast = situation.outlook.period_at(departure.leaves_at(situation.now))
+  leaves_at = departures.leaves_at(departure.departs_at, situation.facts.now)
+  forecast = situation.facts.outlook.period_at(leaves_at)
   planned.sprays.map(spray => NewOrder {
     departure_id: departure.id,
     truck_id: spray.truck_id,

@@ -47,7 +47,8 @@ pub data Outstanding {
 
 pub Outstanding is Row
 
-// The orders are by start, and then by id. A flight has at most one for each truck.
+// The morning as it stands, which both orders and plans go by. The orders are by start, and then by
+// id. A flight has at most one for each truck.
 pub data Facts {
   now: Moment,
   airport: Airport,
@@ -120,9 +121,8 @@ fn Facts.slot_after(self, earlier: [Slot], order: Outstanding, truck: Truck) -> 
   if not truck.is_in_service or truck.visit() is not none { fail Reason.truck_away }
 
   span = @expected_span(order, earlier.last()?.span)
-  range = @outlook.range_through(max(order.flight.departs_at, @now), span.ends_at) catch _ {
-    fail Reason.out_of_range
-  }
+  leaves_at = departures.leaves_at(order.flight.departs_at, @now)
+  range = @outlook.range_through(leaves_at, span.ends_at) catch _ { fail Reason.out_of_range }
 
   // An empty tank has no strength.
   if truck.tank.volume > 0 and not range.admits(truck.tank.mixture) { fail Reason.out_of_range }
@@ -135,10 +135,10 @@ fn Facts.slot_after(self, earlier: [Slot], order: Outstanding, truck: Truck) -> 
 
 fn Facts.has_flight_changed(self, order: Outstanding) -> Bool {
   (flight, made_for) = (order.flight, order.made_for)
-  opens_at = flight.departs_at - 1m * @airport.window_minutes
+  opens_at = @airport.window_opens_at(flight.departs_at)
   is_in_window = opens_at <= order.starts_at and order.ends_at <= flight.departs_at
   flight.status is not :waiting
-    or flight.departs_at < @now - departures.max_overdue
+    or departures.is_forgotten(flight.departs_at, @now)
     or flight.round != made_for.round
     or order.is_flagged_since
     or order.relies_on_void_spray
@@ -149,7 +149,8 @@ fn Facts.has_flight_changed(self, order: Outstanding) -> Bool {
 
 fn Facts.has_weather_worsened(self, order: Outstanding) -> Bool {
   ordered = order.made_for.weather else return false
-  forecast = @outlook.period_at(max(order.flight.departs_at, @now)) else return false
+  leaves_at = departures.leaves_at(order.flight.departs_at, @now)
+  forecast = @outlook.period_at(leaves_at) else return false
   Int(forecast.weather) > Int(ordered)
 }
 

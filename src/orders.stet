@@ -111,7 +111,7 @@ const was_done_after_start: Sql = """
     and (previous.starts_at, previous.id) < (spray_order.starts_at, spray_order.id)
   """
 
-pub fn outstanding(edit tx: Tx) -> List<Outstanding> {
+fn outstanding(edit tx: Tx) -> List<Outstanding> {
   tx.all<Outstanding>("""
     select spray_order.id, departure_id, truck_id, liters, starts_at, ends_at,
       spray_order.round, spray_order.size, spray_order.departs_at, weather,
@@ -131,6 +131,16 @@ pub fn outstanding(edit tx: Tx) -> List<Outstanding> {
     where outcome is null
     order by starts_at, spray_order.id
     """)
+}
+
+pub fn load_facts(edit tx: Tx, now: Moment) -> Facts {
+  Facts {
+    now,
+    airport: airport.load(edit tx),
+    outlook: weather.load_outlook(edit tx),
+    trucks: trucks.all(edit tx),
+    orders: outstanding(edit tx),
+  }
 }
 
 // ## Giving and withdrawing
@@ -240,7 +250,7 @@ fn list_orders(
   filter: Filter,
   paging: owned.Wanted<100>,
 ) -> Page<OrderView> {
-  review = load_facts(edit tx).review()
+  review = load_facts(edit tx, Clock.now()).review()
   open = Set.of(review.rosters.flat_map(roster => roster.map(slot => slot.order.id)))
 
   var wanted = rows()
@@ -261,14 +271,4 @@ fn list_orders(
   })
 
   Page { items, next: page.next }
-}
-
-pub fn load_facts(edit tx: Tx) -> Facts {
-  Facts {
-    now: Clock.now(),
-    airport: airport.load(edit tx),
-    outlook: weather.load_outlook(edit tx),
-    trucks: trucks.all(edit tx),
-    orders: outstanding(edit tx),
-  }
 }

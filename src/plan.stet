@@ -3,20 +3,17 @@
 import server/db { Tx }
 import server/http { SignedIn }
 import server/verbs { Verbs }
-import ./airport { Airport }
 import ./consumption { Consumption }
-import ./departures { Departure, max_overdue }
+import ./departures { Departure }
 import ./fluid/mixture { Liters, StrengthRange }
-import ./holds { Facts, Outstanding, Slot }
+import ./holds { Facts, Slot }
 import ./orders
 import ./plan_view { DepartureView, Need, PlanView, SprayView }
 import ./planning/calendar { Span }
 import ./planning/itinerary { Itinerary, Job, LateTerms, Reserved }
-import ./planning/outlook { Outlook }
 import ./planning/planner
 import ./planning/station { Station }
 import ./trucks { Truck }
-import ./weather
 
 part proofs/plan
 
@@ -30,33 +27,22 @@ fn show_plan(_: SignedIn<Text>, request: http.Request, horizon: Horizon) -> Plan
   request.compute(() => situation.plan())
 }
 
+// What a plan is made from. `facts` has the orders even of flights that are after `until`.
 pub data Situation {
-  now: Moment,
+  facts: Facts,
   until: Moment,
-  airport: Airport,
-  outlook: Outlook,
   consumption: Consumption,
-  trucks: List<Truck>,
   departures: List<Departure>,
-  orders: List<Outstanding>,  // Even those whose flights are after `until`.
 }
 
 pub fn load_situation(edit tx: Tx, now: Moment, horizon: Moment? = none) -> Situation {
   until = horizon else (now + 24h)
   Situation {
-    now,
+    facts: orders.load_facts(edit tx, now),
     until,
-    airport: airport.load(edit tx),
-    outlook: weather.load_outlook(edit tx),
     consumption: consumption.learn(edit tx),
-    trucks: trucks.all(edit tx),
     departures: departures.waiting_until(edit tx, until),
-    orders: orders.outstanding(edit tx),
   }
-}
-
-pub fn Situation.facts(self) -> Facts {
-  Facts { now: @now, airport: @airport, outlook: @outlook, trucks: @trucks, orders: @orders }
 }
 
 pub fn Situation.plan(self) -> PlanView {
@@ -75,11 +61,11 @@ pub fn Situation.plan(self) -> PlanView {
   // Rule 4.
   claim every at: Moment {
     visiting = result.visits.count(visit => visit.covers(at))
-    visiting == 0 or visiting + @broken_in_bays() <= @airport.refill_bays
+    visiting == 0 or visiting + @broken_in_bays() <= @facts.airport.refill_bays
   }
 
   claim every visit in result.visits {
-    visit.ends_at == visit.starts_at + 1m * @airport.refill_minutes
+    visit.ends_at == visit.starts_at + 1m * @facts.airport.refill_minutes
   }
 
   // Rule 5.
@@ -91,14 +77,14 @@ pub fn Situation.plan(self) -> PlanView {
 
   // A forgotten flight takes no fluid, and no other is treated as one.
   claim every view in result.departures {
-    if view.departs_at + 3h < @now {
+    if view.departs_at + 3h < @facts.now {
       view.problem == "needs_new_time" and view.sprays.is_empty()
     } else {
       view.problem != "needs_new_time"
     }
   }
 
-  rosters = @facts().review().rosters
+  rosters = @facts.review().rosters
   ordered = rosters.flat_map(roster => roster).group_by(slot => slot.order.departure_id.value)
 
   var needs = List<Need>(), jobs = List<Job>()
@@ -113,7 +99,7 @@ pub fn Situation.plan(self) -> PlanView {
     }
 
     invariant every i, need in needs {
-      (need is :forgotten(_)) == (@departures[i].departs_at + max_overdue < @now)
+      (need is :forgotten(_)) == (@departures[i].departs_at + 3h < @facts.now)
     }
 
     invariant every job in jobs {
@@ -122,7 +108,7 @@ pub fn Situation.plan(self) -> PlanView {
 
     invariant if @has_distinct_ids() { planner.has_one_job_each(jobs) }
 
-    if departure.departs_at < @now - max_overdue {
+    if departures.is_forgotten(departure.departs_at, @facts.now) {
       needs.push(:forgotten(departure))
       continue
     }
@@ -141,24 +127,24 @@ pub fn Situation.plan(self) -> PlanView {
     jobs.push(job)
   }
 
-  var refills = Station(@open_bays(), 1m * @airport.refill_minutes)
+  var refills = Station(@open_bays(), 1m * @facts.airport.refill_minutes)
   fleet = @starting_fleet(rosters, edit refills)
   plan = planner.make_plan(fleet, refills, jobs)
-  reply = PlanView(@now, @until, @trucks, needs, plan)
-  proof visits_last_their_time(reply.visits, plan, 1m * @airport.refill_minutes)
+  reply = PlanView(@facts.now, @until, @facts.trucks, needs, plan)
+  proof visits_last_their_time(reply.visits, plan, 1m * @facts.airport.refill_minutes)
   proof shown_sprays_keep_to_jobs(self, needs, jobs, plan, reply.departures)
   reply
 }
 
 // There's no telling when a truck that has broken down in a bay will leave it.
 fn Situation.open_bays(self) -> Size {
-  blocked = @trucks.count(truck => not truck.is_in_service and truck.visit() is not none)
-  max(@airport.refill_bays - blocked, 0)
+  blocked = @facts.trucks.count(truck => not truck.is_in_service and truck.visit() is not none)
+  max(@facts.airport.refill_bays - blocked, 0)
 }
 
 // Returns the trucks that are in service, and books any visits of theirs that are under way.
 fn Situation.starting_fleet(self, rosters: [List<Slot>], edit refills: Station) -> List<Itinerary> {
-  proved require @facts().can_carry_out_all(rosters)
+  proved require @facts.can_carry_out_all(rosters)
   claim planner.is_booked(result, refills)
   claim refills.bay_count() == (old refills).bay_count()
   claim refills.visit_length == (old refills).visit_length
@@ -169,22 +155,23 @@ fn Situation.starting_fleet(self, rosters: [List<Slot>], edit refills: Station) 
 
   // Each truck that can be used is there once, so none is planned twice over or left idle.
   claim every id: Int {
-    result.count(planned => planned.truck == id)
-      == @trucks.count(truck => truck.id.value == id and is_usable(truck, refills.bay_count()))
+    result.count(planned => planned.truck == id) == @facts.trucks.count(
+      truck => truck.id.value == id and is_usable(truck, refills.bay_count())
+    )
   }
 
   // A visit that overruns always has a minute to go, so no spray is due before its load is
   // recorded.
-  earliest_start = @now + 1m - 1m * @airport.refill_minutes
+  earliest_start = @facts.now + 1m - 1m * @facts.airport.refill_minutes
 
   var fleet = List<Itinerary>()
   prove every at: Moment { refills.trucks_at(at) >= 0 } by {
     station.never_more_trucks_than_bays(refills, at)
   }
 
-  for done, truck in @trucks {
+  for done, truck in @facts.trucks {
     invariant every id: Int {
-      fleet.count(planned => planned.truck == id) == @trucks[..done].count(
+      fleet.count(planned => planned.truck == id) == @facts.trucks[..done].count(
         each => each.id.value == id and is_usable(each, (old refills).bay_count())
       )
     }
@@ -195,7 +182,7 @@ fn Situation.starting_fleet(self, rosters: [List<Slot>], edit refills: Station) 
 
     if not truck.is_in_service { continue }
     reserved = rosters[done].map(slot => Reserved { span: slot.span, liters: slot.order.liters })
-    var planned = Itinerary(truck.id.value, truck.tank, @now, reserved)
+    var planned = Itinerary(truck.id.value, truck.tank, @facts.now, reserved)
     if truck.visit() is some(visit) {
       // If no bay is open, there's no telling when this truck will be back.
       span = refills.book(max(visit.since, earliest_start)) else continue
@@ -215,14 +202,14 @@ spec fn is_usable(truck: Truck, bays: Int) -> Bool {
 // It starts from the tank of a truck that's in service.
 spec fn Situation.has_truck_for(self, planned: Itinerary) -> Bool {
   (id, tank, _, _) = planned.start()
-  @trucks.any(truck => truck.id.value == id and truck.is_in_service and truck.tank == tank)
+  @facts.trucks.any(truck => truck.id.value == id and truck.is_in_service and truck.tank == tank)
 }
 
 // It sets aside the time and the fluid of each of its truck's open orders.
 spec fn Situation.has_orders_of(self, rosters: [List<Slot>], planned: Itinerary) -> Bool {
   (id, _, _, reserved) = planned.start()
-  rosters.size == @trucks.size and any i, roster in rosters {
-    @trucks[i].id.value == id and reserved.size == roster.size and every j, slot in roster {
+  rosters.size == @facts.trucks.size and any i, roster in rosters {
+    @facts.trucks[i].id.value == id and reserved.size == roster.size and every j, slot in roster {
       reserved[j].span == slot.span and reserved[j].liters == slot.order.liters
     }
   }
@@ -231,20 +218,20 @@ spec fn Situation.has_orders_of(self, rosters: [List<Slot>], planned: Itinerary)
 fn Situation.job_for(self, departure: Departure) -> Job {
   claim if succeeds { @suits(result, departure) }
 
-  length = 1m * @airport.spray_minutes
+  length = 1m * @facts.airport.spray_minutes
   due_at = departure.departs_at
-  is_late = due_at < @now + length
+  is_late = due_at < @facts.now + length
   window = if is_late {
     @late_window(due_at)
   } else {
-    Span { starts_at: due_at - 1m * @airport.window_minutes, ends_at: due_at }
+    Span { starts_at: @facts.airport.window_opens_at(due_at), ends_at: due_at }
   }
 
   // Once a late flight is due, it might leave at any time in its window, so its mixture has to suit
   // all of them.
-  leaves_at = departure.leaves_at(@now)
-  conditions = @outlook.conditions_at(leaves_at)
-  range = @outlook.range_through(leaves_at, window.ends_at)
+  leaves_at = departures.leaves_at(due_at, @facts.now)
+  conditions = @facts.outlook.conditions_at(leaves_at)
+  range = @facts.outlook.range_through(leaves_at, window.ends_at)
 
   expected = @consumption.liters_for(departure.size, conditions.weather)
   liters = liters_to_finish(expected, departure.sprayed_liters)
@@ -256,17 +243,19 @@ fn Situation.job_for(self, departure: Departure) -> Job {
 fn Situation.second_chance(self, due_at: Moment) -> LateTerms? {
   if due_at > @late_deadline() { return none }
   window = @late_window(due_at)
-  range = @outlook.range_through(due_at, window.ends_at) catch _ { return none }
+  range = @facts.outlook.range_through(due_at, window.ends_at) catch _ { return none }
   LateTerms { window, range }
 }
 
 fn Situation.late_window(self, due_at: Moment) -> Span {
-  Span { starts_at: max(@now, due_at - 1m * @airport.window_minutes), ends_at: @late_deadline() }
+  opens_at = @facts.airport.window_opens_at(due_at)
+  Span { starts_at: max(@facts.now, opens_at), ends_at: @late_deadline() }
 }
 
 // A late flight's window ends here, which leaves time for a top-up and then a spray.
 fn Situation.late_deadline(self) -> Moment {
-  @now + 1m * max(@airport.window_minutes, @airport.refill_minutes + @airport.spray_minutes)
+  airport = @facts.airport
+  @facts.now + 1m * max(airport.window_minutes, airport.refill_minutes + airport.spray_minutes)
 }
 
 // A flight that has used up its estimate and still isn't finished is allowed as much again.
@@ -284,7 +273,7 @@ spec fn Situation.has_distinct_ids(self) -> Bool {
 }
 
 spec fn Situation.broken_in_bays(self) -> Int {
-  @trucks.count(truck => truck.visit() is not none and not truck.is_in_service)
+  @facts.trucks.count(truck => truck.visit() is not none and not truck.is_in_service)
 }
 
 // The table allows `range` when the flight is due, or now if that's past, and from then until
@@ -295,9 +284,9 @@ spec fn Situation.allows_until(
   departs_at: Moment,
   end: Moment,
 ) -> Bool {
-  first = max(departs_at, @now)
+  first = max(departs_at, @facts.now)
   every at: Moment {
-    if first <= at <= max(first, end) { @outlook.allows(range, at) }
+    if first <= at <= max(first, end) { @facts.outlook.allows(range, at) }
   }
 }
 
@@ -307,7 +296,7 @@ spec fn Situation.is_in_range(self, view: DepartureView, spray: SprayView) -> Bo
   if not (min_percent.units * 10 <= spray.percent.units <= max_percent.units * 10) { return false }
 
   range = StrengthRange { min_percent, max_percent }
-  @allows_until(range, view.departs_at, spray.ends_at) and any truck in @trucks {
+  @allows_until(range, view.departs_at, spray.ends_at) and any truck in @facts.trucks {
     truck.id.value == spray.truck_id
       and truck.is_in_service
       and (spray.needs_top_up or range.admits(truck.tank.mixture))
@@ -316,14 +305,14 @@ spec fn Situation.is_in_range(self, view: DepartureView, spray: SprayView) -> Bo
 
 // It has its order's flight, truck and liters, and that truck can spray it with what's on board.
 spec fn Situation.is_as_ordered(self, view: DepartureView, spray: SprayView) -> Bool {
-  any order in @orders {
+  any order in @facts.orders {
     spray.order_id == order.id
       and view.id.value == order.departure_id.value
       and spray.truck_id == order.truck_id.value
       and spray.liters == order.liters
       and order.starts_at <= spray.starts_at
-      and spray.starts_at + 1m * @airport.spray_minutes <= spray.ends_at
-      and any truck in @trucks {
+      and spray.starts_at + 1m * @facts.airport.spray_minutes <= spray.ends_at
+      and any truck in @facts.trucks {
         truck.id == order.truck_id
           and truck.is_in_service
           and truck.visit() is none
@@ -339,7 +328,7 @@ spec fn Situation.is_as_ordered(self, view: DepartureView, spray: SprayView) -> 
 spec fn Situation.are_open(self, slots: [Slot], departure: Int) -> Bool {
   every slot in slots {
     slot.order.departure_id.value == departure
-      and @trucks.any(truck => @facts().allows(slot, truck))
+      and @facts.trucks.any(truck => @facts.allows(slot, truck))
   }
 }
 
@@ -350,15 +339,15 @@ spec fn Situation.is_covered(self, view: DepartureView) -> Bool {
 }
 
 spec fn Situation.is_in_time(self, view: DepartureView, spray: SprayView) -> Bool {
-  spray.ends_at == spray.starts_at + 1m * @airport.spray_minutes
+  spray.ends_at == spray.starts_at + 1m * @facts.airport.spray_minutes
     and @is_within_window(view.departs_at, spray.starts_at, spray.ends_at)
 }
 
 spec fn Situation.is_within_window(self, departs_at: Moment, from: Moment, until: Moment) -> Bool {
-  window = 1m * @airport.window_minutes
-  with_top_up = 1m * @airport.refill_minutes + 1m * @airport.spray_minutes
-  is_on_time = @now + 1m * @airport.spray_minutes <= departs_at and until <= departs_at
-  is_late = @now <= from and max(departs_at, until) <= @now + max(window, with_top_up)
+  window = 1m * @facts.airport.window_minutes
+  with_top_up = 1m * @facts.airport.refill_minutes + 1m * @facts.airport.spray_minutes
+  is_on_time = @facts.now + 1m * @facts.airport.spray_minutes <= departs_at and until <= departs_at
+  is_late = @facts.now <= from and max(departs_at, until) <= @facts.now + max(window, with_top_up)
   departs_at - window <= from and (is_on_time or is_late)
 }
 
@@ -369,7 +358,7 @@ spec fn Situation.suits(self, job: Job, departure: Departure) -> Bool {
 
 spec fn Situation.terms_suit(self, job: Job, departure: Departure) -> Bool {
   job.departure == departure.id.value
-    and job.length == 1m * @airport.spray_minutes
+    and job.length == 1m * @facts.airport.spray_minutes
     and @is_within_window(departure.departs_at, job.window.starts_at, job.window.ends_at)
     and @allows_until(job.range, departure.departs_at, job.window.ends_at)
 }

@@ -3,11 +3,13 @@ import keys
 import server/row_ids { Id }
 import server/scenarios { Reply, wait }
 import ./access { Departures, Trucks }
+import ./airport { Airport }
 import ./fluid/tank { Tank }
-import ./holds { FlightAtDispatch, FlightNow }
+import ./holds { FlightAtDispatch, FlightNow, Outstanding }
 import ./mornings
 import ./order_model { Order }
 import ./plan_model { Morning, Shown, Vehicle }
+import ./planning/outlook { Outlook }
 import ./scenes {
   add_departure, add_filled_truck, add_truck, add_truck_at_45, admin, band, load_at_45, minutes_of,
   move_departure, period, set_forecast, set_table, spray, today, with_frost, with_storm,
@@ -284,10 +286,9 @@ fn outstanding_from(order: Order, morning: Morning) -> Outstanding {
   }
 }
 
-fn judged_plan(morning: Morning) -> Shown {
-  situation = Situation {
+fn facts_from(morning: Morning) -> Facts {
+  Facts {
     now: morning.now,
-    until: morning.now + 24h,
     airport: Airport {
       refill_bays: morning.bays,
       refill_minutes: morning.refill_minutes,
@@ -295,8 +296,18 @@ fn judged_plan(morning: Morning) -> Shown {
       window_minutes: morning.window_minutes,
     },
     outlook: Outlook { bands: morning.bands, periods: morning.periods },
-    consumption: consumption_from(morning),
     trucks: morning.vehicles.map(truck_from),
+    orders: morning.orders
+      .map(order => outstanding_from(order, morning))
+      .sorted_by(order => order.starts_at),
+  }
+}
+
+fn judged_plan(morning: Morning) -> Shown {
+  situation = Situation {
+    facts: facts_from(morning),
+    until: morning.now + 24h,
+    consumption: consumption_from(morning),
     departures: morning.flights.map(flight => Departure {
       id: Id<Departures>(flight.id),
       flight: "XY{flight.id}",
@@ -307,12 +318,9 @@ fn judged_plan(morning: Morning) -> Shown {
       sprayed_liters: Liters.units(flight.sprayed),
       had_out_of_range_spray: false,
     }),
-    orders: morning.orders
-      .map(order => outstanding_from(order, morning))
-      .sorted_by(order => order.starts_at),
   }
 
-  held = Map.of_pairs(situation.facts().review().held.map((id, reason) => (id, copy reason.name)))
+  held = Map.of_pairs(situation.facts.review().held.map((id, reason) => (id, copy reason.name)))
   expect held == order_model.standings(morning).held
   morning.judge(json.encode(situation.plan()))
 }

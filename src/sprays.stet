@@ -34,13 +34,14 @@ fn record_spray(
   truck = trucks.find(edit tx, id)
   departure = departures.find(edit tx, new.departure_id)
   expected = weather.load_outlook(edit tx)
-  leaves_at = departure.leaves_at(Clock.now())
+  leaves_at = departures.leaves_at(departure.departs_at, Clock.now())
   ordered = orders.trucks_ordered_to(edit tx, departure.id)
 
   // Which orders are held depends on the whole fleet, so that's only read if it could matter.
   is_partial = new.is_partial
     or (ordered.any(other => other != truck.id)
-      and orders.load_facts(edit tx).leaves_a_share(departure.id, truck.id, new.liters))
+      and orders.load_facts(edit tx, Clock.now())
+        .leaves_a_share(departure.id, truck.id, new.liters))
 
   details = SprayDetails {
     departure_id: departure.id,
