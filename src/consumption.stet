@@ -3,10 +3,10 @@ import json { Json }
 import server/db { Tx }
 import server/http { SignedIn }
 import server/verbs { Verbs }
-import ./entries
 import ./planning/aircraft { AircraftSize }
 import ./planning/estimate { PositiveLiters }
 import ./planning/outlook { Weather }
+import ./rounds
 
 pub fn add_routes(edit router: http.Router<Text>) {
   router.query("GET /consumption", show_consumption)
@@ -44,7 +44,7 @@ pub fn learn(edit tx: Tx) -> Consumption {
 // Returns what each flight used in all, however many trucks sprayed it. It's filed under the size
 // and the weather of the first spray that wasn't partial.
 fn recent_flights(edit tx: Tx, size: AircraftSize, weather: Weather) -> List<PositiveLiters> {
-  sprays = entries.effective_sprays()
+  sprays = rounds.counted_sprays()
   tx.all<PositiveLiters>("""
     select (
       select coalesce(sum(part.liters), 0) from {sprays} part

@@ -157,7 +157,7 @@ pub Migrations is db.Schema {
         """,
     ),
     db.step("index_recent_sprays", "create index entry_by_weather on entry (size, weather, id)"),
-    // Applies departures.recheck_sprays, once, to the flights that were sprayed before it existed.
+    // Does what rounds.recheck_every_flight does, for flights that were sprayed before it existed.
     db.step(
       "restart_unsuited_flights",
       """

@@ -8,10 +8,9 @@ import server/owned
 import server/row_ids { Id }
 import server/verbs { Verbs }
 import ./access { Departures }
-import ./entries
-import ./fluid/mixture { Liters, Mixture }
+import ./fluid/mixture { Liters }
 import ./planning/aircraft { AircraftSize }
-import ./weather
+import ./rounds
 
 pub fn add_routes(edit router: http.Router<Text>) {
   router.query("GET /departures", list_departures)
@@ -33,7 +32,7 @@ pub data Departure {
   departs_at: Moment,
   status: Status,
 
-  // Each respray starts a new round, and the fields below are about the current one.
+  // Starting again begins a new round, and the fields below are about the current one.
   round: Int,
   sprayed_liters: Liters,
   had_out_of_range_spray: Bool,
@@ -50,7 +49,7 @@ pub fn leaves_at(departs_at: Moment, now: Moment) -> Moment { max(departs_at, no
 
 // The status comes from the log, so it follows a spray that's voided.
 pub fn rows() -> sql.Rows<Departure> {
-  sprays = entries.effective_sprays()
+  sprays = rounds.counted_sprays()
   """
     select id, flight, size, departs_at, round,
       case
@@ -65,9 +64,9 @@ pub fn rows() -> sql.Rows<Departure> {
         where spray.departure_id = departure.id and spray.round = departure.round
       ) as sprayed_liters,
       exists (
-        select 1 from {access.entries()} spray
+        select 1 from {rounds.flagged_sprays()} spray
         where spray.departure_id = departure.id and spray.round = departure.round
-          and spray.is_out_of_range and not spray.is_void) as had_out_of_range_spray
+      ) as had_out_of_range_spray
     from {access.departures()}
     """
 }
@@ -134,54 +133,12 @@ fn change_departure(
     set size = {wanted.size}, departs_at = {wanted.departs_at}, is_canceled = {wanted.is_canceled}
     where id = {id}
     """)
-  recheck_sprays(http.caller_of_staff(staff), edit tx, only: id)
+  rounds.recheck_flight(http.caller_of_staff(staff), edit tx, id)
   find(edit tx, id)
 }
-
-// ## Starting again
 
 // For an aircraft that has waited too long since it was sprayed.
 fn order_respray(staff: Staff<Text>, edit tx: Tx, id: Id<Departures>) -> Departure {
-  start_again(http.caller_of_staff(staff), edit tx, [id])
+  rounds.start_again(http.caller_of_staff(staff), edit tx, [id])
   find(edit tx, id)
-}
-
-fn start_again(caller: SignedIn<Text>, edit tx: Tx, ids: [Id<Departures>]) {
-  tx.execute(
-    "update {access.departures_for_crew(caller)} set round = round + 1 where id = any({ids})"
-  )
-}
-
-// Keeps rule 7 of NOTES.md. It has to follow, in the same transaction, any change to which sprays
-// count or to what they're judged by.
-pub fn recheck_sprays(caller: SignedIn<Text>, edit tx: Tx, only: Id<Departures>? = none) {
-  var sprays = entries.effective_sprays()
-  if only is some(id) { sprays = sprays.where("departure_id = {id}") }
-  start_unsuited_again(caller, edit tx, sprays)
-}
-
-data CountedSpray is Row { departure_id: Id<Departures>, departs_at: Moment, mixture: Mixture }
-
-// Starts a flight that's still to come again, if one of these sprays counts on it and would be
-// flagged. Each is judged by its own mixture, unless a reading has `found` another.
-pub fn start_unsuited_again(
-  caller: SignedIn<Text>,
-  edit tx: Tx,
-  sprays: sql.Rows<access.Entries>,
-  found: Mixture? = none,
-) {
-  counted = tx.all<CountedSpray>("""
-    select spray.departure_id, flight.departs_at, spray.mixture_parts, spray.mixture_whole
-    from {access.departures()} flight join {sprays} spray
-      on spray.departure_id = flight.id and spray.round = flight.round
-    where flight.departs_at > {Clock.now()}
-    """)
-  if counted.is_empty() { return }
-
-  expected = weather.load_outlook(edit tx)
-  unsuited = counted.filter(spray => {
-    expected.rules_out(found else spray.mixture, spray.departs_at) == true
-  })
-
-  start_again(caller, edit tx, unsuited.map(spray => spray.departure_id))
 }

@@ -9,12 +9,12 @@ import server/row
 import server/row_ids { Id }
 import server/verbs { Verbs }
 import ./access { Departures, Trucks }
-import ./departures
-import ./fluid/mixture { Liters, Mixture, Percent, Volume }
+import ./fluid/mixture { Liters, Percent, Volume }
 import ./fluid/tank { Event, Refusal, Tank }
 import ./orders
 import ./planning/aircraft { AircraftSize }
 import ./planning/outlook { Weather }
+import ./rounds
 import ./trucks { Contents, Truck }
 
 pub fn add_routes(edit router: http.Router<Text>) {
@@ -84,17 +84,6 @@ fn Entry.view(self) -> EntryView {
     is_partial: @is_partial,
     is_out_of_range: @is_out_of_range,
   }
-}
-
-// The sprays that count toward deicing their aircraft. One that was out of range doesn't, and it
-// spoils those before it in the same round.
-pub fn effective_sprays() -> sql.Rows<access.Entries> {
-  access.entries().where("""
-    kind = 'spray' and not is_void and not exists (
-      select 1 from {access.entries()} bad
-      where bad.departure_id = entry.departure_id and bad.round = entry.round
-        and bad.id >= entry.id and bad.is_out_of_range and not bad.is_void)
-    """)
 }
 
 // ## Recording
@@ -204,28 +193,12 @@ fn record_reading(
   truck = trucks.find(edit tx, id)
   entry = record(caller, edit tx, truck, :reading(new.percent, new.liters))
 
-  // Rule 14 of NOTES.md. An empty tank has no strength to go by.
+  // An empty tank has no strength to go by.
   if new.liters != 0 {
-    sprays = sprays_checked_by(entry.value.id, truck.id)
-    departures.start_unsuited_again(
-      caller,
-      edit tx,
-      sprays,
-      found: Mixture.from_percent(new.percent),
-    )
+    rounds.recheck_after_reading(caller, edit tx, truck.id, entry.value.id, new.percent)
   }
 
   entry
-}
-
-// A load changes the fluid, and an earlier reading has already spoken for the sprays before it.
-fn sprays_checked_by(reading: Int, truck: Id<Trucks>) -> sql.Rows<access.Entries> {
-  effective_sprays().where("""
-    truck_id = {truck} and id > (
-      select max(earlier.id) from {access.entries()} earlier
-      where earlier.truck_id = {truck} and earlier.id < {reading}
-        and earlier.kind in ('load', 'reading') and not earlier.is_void)
-    """)
 }
 
 // ## Undoing a mistake
@@ -258,12 +231,12 @@ fn void_entry(caller: SignedIn<Text>, edit tx: Tx, id: Int) -> EntryView {
   tx.save(access.trucks_for_crew(caller), truck, Truck { ..truck, tank: restored })
   tx.must_change("update {access.entries_for_crew(caller)} set is_void = true where id = {id}")
 
-  // The sprays that this one had spoiled count again, and the weather may have changed since.
-  if entry.is_out_of_range == true {
-    departures.recheck_sprays(caller, edit tx, only: entry.departure_id)
+  if entry.departure_id is some(flight) {
+    // The sprays that a flagged one had spoiled count again, and the weather may have changed.
+    if entry.is_out_of_range == true { rounds.recheck_flight(caller, edit tx, flight) }
+    orders.undo(caller, edit tx, flight, id)
   }
 
-  if entry.departure_id is some(flight) { orders.undo(caller, edit tx, flight, id) }
   Entry { ..entry, is_void: true }.view()
 }
 

@@ -11,11 +11,11 @@ import server/verbs { Verbs }
 import ./access { Departures, Trucks }
 import ./airport
 import ./departures
-import ./entries { EntryView }
 import ./fluid/mixture { Volume }
 import ./holds { Facts, FlightAtDispatch, Outstanding, Reason }
+import ./rounds
+import ./saved_outlook
 import ./trucks
-import ./weather
 
 pub fn add_routes(edit router: http.Router<Text>) {
   router.query("GET /orders", list_orders)
@@ -90,11 +90,10 @@ Dispatch is Row { number as "last_order_id" }
 const is_same_dispatch: Sql = "other.last_order_id = spray_order.last_order_id"
 const is_later_dispatch: Sql = "other.last_order_id > spray_order.last_order_id"
 
-// A flagged `spray` spoils what's on the aircraft, which then needs more than was ordered.
-const is_flagged_since_dispatch: Sql = """
-  spray.departure_id = spray_order.departure_id and spray.id > spray_order.last_entry_id
-    and spray.is_out_of_range and not spray.is_void
-  """
+// A `spray` that's flagged after the dispatch spoils what's on the aircraft, which then needs more
+// than was ordered.
+const is_since_dispatch: Sql =
+  "spray.departure_id = spray_order.departure_id and spray.id > spray_order.last_entry_id"
 
 // An order is only for what its flight still needed after the sprays in `relied_on`, and after the
 // other shares from its dispatch. So a void `spray` leaves the flight short if it's one of those,
@@ -118,7 +117,7 @@ fn outstanding(edit tx: Tx) -> List<Outstanding> {
       flight.status, flight.round as round_now, flight.size as size_now,
       flight.departs_at as departs_at_now,
       exists (
-        select 1 from {access.entries()} spray where {is_flagged_since_dispatch}
+        select 1 from {rounds.flagged_sprays()} spray where {is_since_dispatch}
       ) as is_flagged_since,
       exists (
         select 1 from {access.entries()} spray
@@ -137,7 +136,7 @@ pub fn load_facts(edit tx: Tx, now: Moment) -> Facts {
   Facts {
     now,
     airport: airport.load(edit tx),
-    outlook: weather.load_outlook(edit tx),
+    outlook: saved_outlook.load(edit tx),
     trucks: trucks.all(edit tx),
     orders: outstanding(edit tx),
   }
@@ -165,7 +164,7 @@ pub fn give(staff: Staff<Text>, edit tx: Tx, new: [NewOrder]) -> List<OrderView>
     select (select coalesce(max(id), 0) from {access.orders()}) as last_order_id,
       (select coalesce(max(id), 0) from {access.entries()}) as last_entry_id
     """))
-  counted = sprays_counted_on(edit tx, new.map(order => order.departure_id))
+  counted = rounds.sprays_counted_on(edit tx, new.map(order => order.departure_id))
   saved = new.map(order => {
     SavedOrder { order, dispatch, relied_on: counted.get(order.departure_id.value) else [] }
   })
@@ -175,19 +174,6 @@ pub fn give(staff: Staff<Text>, edit tx: Tx, new: [NewOrder]) -> List<OrderView>
     "select * from {rows()} given where id > {dispatch.number} order by starts_at, id"
   )
   given.map(order => order.view(:open))
-}
-
-data FlightSprays is Row { departure_id: Int, sprays: List<Int> }
-
-// Returns the ids of the sprays that count in each flight's current round, if it has any.
-fn sprays_counted_on(edit tx: Tx, flights: [Id<Departures>]) -> Map<Int, List<Int>> {
-  found = tx.all<FlightSprays>("""
-    select flight.id as departure_id, array_agg(spray.id) as sprays
-    from {access.departures()} flight join {entries.effective_sprays()} spray
-      on spray.departure_id = flight.id and spray.round = flight.round
-    where flight.id = any({flights}) group by flight.id
-    """)
-  Map.of(found, each => (each.departure_id, each.sprays))
 }
 
 pub fn withdraw(staff: Staff<Text>, edit tx: Tx, ids: [Int]) {
@@ -218,11 +204,12 @@ pub fn mark_done(
   edit tx: Tx,
   truck: Id<Trucks>,
   flight: Id<Departures>,
-  spray: EntryView,
+  spray: Int,
+  recorded_at: Moment,
 ) {
   tx.must_change("""
     update {access.orders_for_crew(caller)}
-    set outcome = 'done', done_by = {spray.id}, done_at = {spray.recorded_at}
+    set outcome = 'done', done_by = {spray}, done_at = {recorded_at}
     where departure_id = {flight} and truck_id = {truck} and outcome is null
     """)
 }

@@ -12,8 +12,8 @@ import ./fluid/tank { Tank }
 import ./fluid/top_up { TopUp }
 import ./planning/aircraft { AircraftSize }
 import ./planning/outlook { Celsius, Conditions, Weather }
+import ./saved_outlook
 import ./trucks { Contents }
-import ./weather
 
 pub fn add_routes(edit router: http.Router<Text>) {
   router.query("GET /capacity", show_capacity)
@@ -24,7 +24,7 @@ pub fn add_routes(edit router: http.Router<Text>) {
 data When is http.Query { at: Moment? }
 
 fn load_conditions(edit tx: Tx, when: When) -> Conditions {
-  expected = weather.load_outlook(edit tx)
+  expected = saved_outlook.load(edit tx)
   expected.conditions_at(when.at else Clock.now()) catch unknown {
     message: error.Sentence = match unknown {
       :no_forecast => "There's no forecast for that time."

@@ -10,8 +10,8 @@ import ./entries { EntryView, SprayDetails }
 import ./fluid/mixture { Volume }
 import ./orders
 import ./planning/outlook { Weather }
+import ./saved_outlook
 import ./trucks
-import ./weather
 
 pub fn add_routes(edit router: http.Router<Text>) {
   router.change("POST /trucks/:id/sprays", record_spray)
@@ -33,7 +33,7 @@ fn record_spray(
 ) -> Created<EntryView> {
   truck = trucks.find(edit tx, id)
   departure = departures.find(edit tx, new.departure_id)
-  expected = weather.load_outlook(edit tx)
+  expected = saved_outlook.load(edit tx)
   leaves_at = departures.leaves_at(departure.departs_at, Clock.now())
   ordered = orders.trucks_ordered_to(edit tx, departure.id)
 
@@ -54,7 +54,8 @@ fn record_spray(
 
   entry = entries.record(caller, edit tx, truck, :spray(new.liters), details)
   if ordered.has(truck.id) and details.is_out_of_range != true {
-    orders.mark_done(caller, edit tx, truck.id, departure.id, entry.value)
+    (spray, at) = (entry.value.id, entry.value.recorded_at)
+    orders.mark_done(caller, edit tx, truck.id, departure.id, spray, at)
   }
 
   entry
