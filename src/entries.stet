@@ -88,7 +88,18 @@ fn Entry.view(self) -> EntryView {
 
 // ## Recording
 
+// What a crew reports.
+pub type NewEntry = load(NewLoad) | spray(SprayDetails) | drain(NewDrain) | reading(NewReading)
+
+data NewLoad is Json {
+  concentrate_liters: Volume = 0,
+  water_liters: Volume = 0,
+  is_partial: Bool = false,  // More is to come, so the truck keeps its bay.
+}
+
+// sprays.stet works this out from the crew's request.
 pub data SprayDetails {
+  liters: Volume,
   departure_id: Id<Departures>,
   round: Int,
   size: AircraftSize,
@@ -97,24 +108,35 @@ pub data SprayDetails {
   is_out_of_range: Bool?,
 }
 
-pub fn record(
-  caller: SignedIn<Text>,
-  edit tx: Tx,
-  truck: Truck,
-  event: Event,
-  spray: SprayDetails? = none,
-  ends_visit: Bool = false,
-) -> Created<EntryView> {
-  before = truck.tank
+data NewDrain is Json { liters: Volume }
+data NewReading is Json { percent: Percent, liters: Volume? }
+
+fn NewEntry.event(self) -> Event {
+  match self {
+    :load(load) => :load(load.concentrate_liters, load.water_liters)
+    :spray(spray) => :spray(spray.liters)
+    :drain(drain) => :drain(drain.liters)
+    :reading(reading) => :reading(reading.percent, reading.liters)
+  }
+}
+
+fn NewEntry.ends_visit(self) -> Bool { self is :load(load) and not load.is_partial }
+
+fn NewEntry.spray_details(self) -> SprayDetails? {
+  if self is :spray(details) { details } else { none }
+}
+
+pub fn record(caller: SignedIn<Text>, edit tx: Tx, truck: Truck, new: NewEntry) -> EntryView {
+  (event, before) = (new.event(), truck.tank)
   after = before.after(event) catch refusal { fail explain(refusal) }
   changed = Truck { ..truck, tank: after }
   tx.save(
     access.trucks_for_crew(caller),
     truck,
-    if ends_visit { changed.checked_out() } else { changed },
+    if new.ends_visit() { changed.checked_out() } else { changed },
   )
 
-  change = summarize(event, before, after)
+  (change, spray) = (summarize(event, before, after), new.spray_details())
   entry = row.required(tx.execute_one<Entry>("""
     insert into {access.entries_for_crew(caller)} (
       truck_id, kind, liters, concentrate, recorded_by,
@@ -128,7 +150,7 @@ pub fn record(
       {spray?.is_partial}, {spray?.is_out_of_range})
     returning *
     """))
-  Created(entry.view())
+  entry.view()
 }
 
 data Change { kind: Kind, liters: Volume?, concentrate: Liters }
@@ -154,15 +176,6 @@ fn explain(refusal: Refusal) -> error.Error {
   error.conflict(message, code: "{refusal}")
 }
 
-data NewLoad is Json {
-  concentrate_liters: Volume = 0,
-  water_liters: Volume = 0,
-  is_partial: Bool = false,  // More is to come, so the truck keeps its bay.
-}
-
-data NewDrain is Json { liters: Volume }
-data NewReading is Json { percent: Percent, liters: Volume? }
-
 fn record_load(
   caller: SignedIn<Text>,
   edit tx: Tx,
@@ -170,8 +183,7 @@ fn record_load(
   new: NewLoad,
 ) -> Created<EntryView> {
   truck = trucks.find(edit tx, id)
-  load = Event.load(new.concentrate_liters, new.water_liters)
-  record(caller, edit tx, truck, load, ends_visit: not new.is_partial)
+  Created(record(caller, edit tx, truck, :load(new)))
 }
 
 fn record_drain(
@@ -181,7 +193,7 @@ fn record_drain(
   new: NewDrain,
 ) -> Created<EntryView> {
   truck = trucks.find(edit tx, id)
-  record(caller, edit tx, truck, :drain(new.liters))
+  Created(record(caller, edit tx, truck, :drain(new)))
 }
 
 fn record_reading(
@@ -191,14 +203,14 @@ fn record_reading(
   new: NewReading,
 ) -> Created<EntryView> {
   truck = trucks.find(edit tx, id)
-  entry = record(caller, edit tx, truck, :reading(new.percent, new.liters))
+  entry = record(caller, edit tx, truck, :reading(new))
 
   // An empty tank has no strength to go by.
   if new.liters != 0 {
-    rounds.recheck_after_reading(caller, edit tx, truck.id, entry.value.id, new.percent)
+    rounds.recheck_after_reading(caller, edit tx, truck.id, entry.id, new.percent)
   }
 
-  entry
+  Created(entry)
 }
 
 // ## Undoing a mistake

@@ -44,6 +44,7 @@ fn record_spray(
         .leaves_a_share(departure.id, truck.id, new.liters))
 
   details = SprayDetails {
+    liters: new.liters,
     departure_id: departure.id,
     round: departure.round,
     size: departure.size,
@@ -52,11 +53,10 @@ fn record_spray(
     is_out_of_range: expected.rules_out(truck.tank.mixture, leaves_at),
   }
 
-  entry = entries.record(caller, edit tx, truck, :spray(new.liters), details)
+  entry = entries.record(caller, edit tx, truck, :spray(details))
   if ordered.has(truck.id) and details.is_out_of_range != true {
-    (spray, at) = (entry.value.id, entry.value.recorded_at)
-    orders.mark_done(caller, edit tx, truck.id, departure.id, spray, at)
+    orders.mark_done(caller, edit tx, truck.id, departure.id, entry.id, entry.recorded_at)
   }
 
-  entry
+  Created(entry)
 }
