@@ -10,7 +10,7 @@ import ./holds { Facts, Slot }
 import ./orders
 import ./plan_view { DepartureView, Need, PlanView, SprayView }
 import ./planning/calendar { Span }
-import ./planning/itinerary { Itinerary, Job, LateTerms, Reserved }
+import ./planning/itinerary { Chance, Itinerary, Job, LateTerms, Reserved }
 import ./planning/planner
 import ./planning/station { Station }
 import ./trucks { Truck }
@@ -235,12 +235,18 @@ fn Situation.job_for(self, departure: Departure) -> Job {
 
   expected = @consumption.liters_for(departure.size, conditions.weather)
   liters = liters_to_finish(expected, departure.sprayed_liters)
-  second_chance = if is_late { none } else { @second_chance(due_at) }
-  Job { departure: departure.id.value, window, length, liters, range, second_chance }
+  chance: Chance = if not is_late and @late_terms(due_at) is some(late) {
+    :first(late)
+  } else {
+    :only
+  }
+
+  Job { departure: departure.id.value, window, length, liters, range, chance }
 }
 
-// It's none if the flight isn't due soon enough, or no mixture would suit it as a late one.
-fn Situation.second_chance(self, due_at: Moment) -> LateTerms? {
+// The terms of a second chance. It's none if the flight isn't due soon enough, or no mixture would
+// suit it as a late one.
+fn Situation.late_terms(self, due_at: Moment) -> LateTerms? {
   if due_at > @late_deadline() { return none }
   window = @late_window(due_at)
   range = @facts.outlook.range_through(due_at, window.ends_at) catch _ { return none }

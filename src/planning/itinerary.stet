@@ -12,27 +12,23 @@ pub data Job {
   length: Length,
   liters: Liters,
   range: StrengthRange,
-  second_chance: LateTerms? = none,
-
-  // It has to leave a truck's other work as it is.
-  is_second_chance: Bool = false,
+  chance: Chance = :only,
 } where liters > 0
+
+// A job that's left out on its first chance is tried again on the late terms. On that second
+// chance, it has to leave a truck's other work as it is.
+pub type Chance = only | first(LateTerms) | second
 
 // What a job has to keep to instead, if it can't be done in time.
 pub data LateTerms { window: Span, range: StrengthRange }
 
+// Returns the job on its second chance, if it has one left.
 pub fn Job.as_late(self) -> Job? {
-  late = try @second_chance
-  Job {
-    ..self,
-    window: late.window,
-    range: late.range,
-    second_chance: none,
-    is_second_chance: true,
-  }
+  :first(late) = @chance else return none
+  Job { ..self, window: late.window, range: late.range, chance: :second }
 }
 
-// One truck's share of a job.
+// What one truck does of a job, which may be all of it.
 pub data Spray { departure: Int, span: Span, liters: Volume, range: StrengthRange }
 
 pub spec fn Spray.keeps_to(self, job: Job) -> Bool {
@@ -59,7 +55,7 @@ pub spec fn adds_one(after: [Spray], before: [Spray], added: Spray) -> Bool {
 }
 
 // Returns as much of the job as a truck with this fluid could do, as early as it could.
-fn Job.share(self, free_at: Moment, available: Volume) -> Spray? {
+fn Job.earliest_spray(self, free_at: Moment, available: Volume) -> Spray? {
   span = Span(max(free_at, @window.starts_at), @length)
   if available == 0 or span.ends_at > @window.ends_at { return none }
   Spray { departure: @departure, span, liters: min(@liters, available), range: @range }
@@ -140,31 +136,31 @@ fn Tankful.free_before(self, position: Size) -> Moment {
 
 fn Tankful.free_at(self) -> Moment { @free_before(@sprays.size) }
 
-fn Tankful.offer(self, job: Job) -> Spray? {
-  if job.range.admits(@tank.mixture) { job.share(@free_at(), @left) } else { none }
+fn Tankful.next_spray(self, job: Job) -> Spray? {
+  if job.range.admits(@tank.mixture) { job.earliest_spray(@free_at(), @left) } else { none }
 }
 
-fn Tankful.take_share(edit self, job: Job) -> Spray? {
+fn Tankful.add_next_spray(edit self, job: Job) -> Spray? {
   claim if result is some(added) {
     @sprays == old @sprays + [added] and added.keeps_to(job)
   } else {
     @sprays == old @sprays
   }
 
-  spray = try @offer(job)
+  spray = try @next_spray(job)
   @sprays.push(spray)
   @left -= spray.liters
   spray
 }
 
 // Returns as much of the job as this fluid could do in the first gap before an order.
-fn Tankful.share_in_gap(self, job: Job, available: Volume) -> Spray? {
+fn Tankful.first_spray_in_gap(self, job: Job, available: Volume) -> Spray? {
   claim if @has_gap_for(job) and available > 0 { result?.liters == min(job.liters, available) }
 
   from = max(@ready_at, job.window.starts_at)
   if from >= @clear_at() { return none }
   gap = @busy.first_opening(from, job.length).span
-  if gap.ends_at <= @clear_at() { job.share(gap.starts_at, available) } else { none }
+  if gap.ends_at <= @clear_at() { job.earliest_spray(gap.starts_at, available) } else { none }
 }
 
 // It's idle for long enough within the job's window, and before its last order.
@@ -176,13 +172,13 @@ spec fn Tankful.has_gap_for(self, job: Job) -> Bool {
   }
 }
 
-fn Tankful.offer_in_gap(self, job: Job) -> Spray? {
-  spray = try @share_in_gap(job, @left)
+fn Tankful.spray_in_gap(self, job: Job) -> Spray? {
+  spray = try @first_spray_in_gap(job, @left)
   if job.range.admits(@tank.mixture) { spray } else { none }
 }
 
 fn Tankful.fit_in(edit self, job: Job) -> Spray? {
-  claim result == (old self).offer_in_gap(job)
+  claim result == (old self).spray_in_gap(job)
   claim @visit == old @visit and @tank == old @tank and @ready_at == old @ready_at
   claim @orders == old @orders and @free_at() == (old self).free_at()
   claim if result is some(added) {
@@ -193,7 +189,7 @@ fn Tankful.fit_in(edit self, job: Job) -> Spray? {
     self == old self
   }
 
-  spray = try @offer_in_gap(job)
+  spray = try @spray_in_gap(job)
   _ = @busy.book(max(@ready_at, job.window.starts_at), job.length)
   position = @sprays.find_where(next => spray.span.ends_at <= next.span.starts_at) else @sprays.size
   @sprays.insert(position, spray)
@@ -225,9 +221,9 @@ spec fn Tankful.is_like(self, before: Tankful) -> Bool {
     and @tank.concentrate() == before.tank.concentrate()
 }
 
-// A top-up, and the share of a job that it would allow. Any mixture in `range` suits that share and
-// the other sprays after the top-up.
-data Stop { place: Place, range: StrengthRange, share: Spray }
+// A top-up, and the spray that it would allow. Any mixture in `range` suits that spray and the
+// others after the top-up.
+data Stop { place: Place, range: StrengthRange, spray: Spray }
 
 // It's a new visit before the spray at `position`, or the visit that the tankful begins with.
 type Place = before(position: Size) | same_visit
@@ -245,18 +241,18 @@ fn Tankful.find_stop(self, job: Job, station: Station, can_remix: Bool) -> Stop?
     }
   }
 
-  claim if job.is_second_chance and result is some(stop) { stop.place == :before(@sprays.size) }
+  claim if job.chance is :second and result is some(stop) { stop.place == :before(@sprays.size) }
 
   var range = job.range, available: Volume = @tank.capacity
-  if job.share(@free_at(), available) is none { return none }
+  if job.earliest_spray(@free_at(), available) is none { return none }
 
   last_visit = try station.earliest_visit(@free_at())
-  if job.share(last_visit.ends_at, available) is some(share) {
-    return Stop { place: :before(@sprays.size), range, share }
+  if job.earliest_spray(last_visit.ends_at, available) is some(spray) {
+    return Stop { place: :before(@sprays.size), range, spray }
   }
 
   // An earlier top-up would change the fluid of the sprays after it.
-  if job.is_second_chance { return none }
+  if job.chance is :second { return none }
 
   for position, next in reverse @sprays {
     range = try range.shared_with(next.range)
@@ -269,7 +265,7 @@ fn Tankful.find_stop(self, job: Job, station: Station, can_remix: Bool) -> Stop?
       continue
     }
 
-    return Stop { place, range, share: try job.share(@free_at(), available) }
+    return Stop { place, range, spray: try job.earliest_spray(@free_at(), available) }
   }
 
   none
@@ -411,7 +407,7 @@ pub spec fn Itinerary.could_do(self, job: Job) -> Bool {
 // The same, but in idle time before one of its orders, and with the fluid on board.
 pub spec fn Itinerary.could_fit_in(self, job: Job) -> Bool {
   first = @all()[0]
-  not job.is_second_chance
+  job.chance is not :second
     and job.range.admits(first.tank.mixture)
     and first.left >= job.liters
     and first.has_gap_for(job)
@@ -420,13 +416,13 @@ pub spec fn Itinerary.could_fit_in(self, job: Job) -> Bool {
 pub fn Itinerary.has_time_for(self, job: Job) -> Bool {
   claim result == not @is_too_late_for(job)
 
-  job.share(@current.free_at(), @current.tank.capacity) is not none
+  job.earliest_spray(@current.free_at(), @current.tank.capacity) is not none
 }
 
-// Returns the share that `take_share` would add.
-pub fn Itinerary.offer(self, job: Job) -> Spray? { @current.offer(job) }
+// Returns the spray that `add_next_spray` would add.
+pub fn Itinerary.next_spray(self, job: Job) -> Spray? { @current.next_spray(job) }
 
-pub fn Itinerary.take_share(edit self, job: Job) -> Spray? {
+pub fn Itinerary.add_next_spray(edit self, job: Job) -> Spray? {
   claim if result is some(added) {
     @sprays() == (old self).sprays() + [added] and added.keeps_to(job)
   }
@@ -434,7 +430,7 @@ pub fn Itinerary.take_share(edit self, job: Job) -> Spray? {
   claim @start() == (old self).start() and @visits() == (old self).visits()
   claim @free_at() >= (old self).free_at() and @only_adds_to(old self)
 
-  @current.take_share(job)
+  @current.add_next_spray(job)
 }
 
 // The fluid that the truck has now, which is what its orders use.
@@ -443,19 +439,19 @@ fn Itinerary.on_board(self) -> read Tankful {
 }
 
 pub fn Itinerary.has_gap_for(self, job: Job) -> Bool {
-  @on_board().share_in_gap(job, @current.tank.capacity) is not none
+  @on_board().first_spray_in_gap(job, @current.tank.capacity) is not none
 }
 
-// Returns the share that `fit_in` would add.
-pub fn Itinerary.offer_in_gap(self, job: Job) -> Spray? {
+// Returns the spray that `fit_in` would add.
+pub fn Itinerary.spray_in_gap(self, job: Job) -> Spray? {
   claim if @could_fit_in(job) { result?.liters == job.liters }
 
   // It would change what a planned visit has to load.
-  if job.is_second_chance and not @earlier.is_empty() { return none }
-  @on_board().offer_in_gap(job)
+  if job.chance is :second and not @earlier.is_empty() { return none }
+  @on_board().spray_in_gap(job)
 }
 
-// Adds a share of the job in the idle time before or between the truck's orders.
+// Adds a spray for the job in the idle time before or between the truck's orders.
 pub fn Itinerary.fit_in(edit self, job: Job) -> Spray? {
   claim if result is some(added) {
     adds_one(@sprays(), (old self).sprays(), added) and added.keeps_to(job)
@@ -463,9 +459,9 @@ pub fn Itinerary.fit_in(edit self, job: Job) -> Spray? {
 
   claim @start() == (old self).start() and @visits() == (old self).visits()
   claim @free_at() == (old self).free_at()
-  claim if job.is_second_chance { @only_adds_to(old self) }
+  claim if job.chance is :second { @only_adds_to(old self) }
 
-  if @offer_in_gap(job) is none { return none }
+  if @spray_in_gap(job) is none { return none }
   if @earlier.is_empty() { return @current.fit_in(job) }
 
   spray = try @earlier[0].fit_in(job)
@@ -499,9 +495,9 @@ fn Itinerary.can_remix(self) -> Bool {
   @earlier.size > if @is_checked_in { 1 } else { 0 }
 }
 
-// Returns the share that the truck could take after `add_stop`.
-pub fn Itinerary.offer_with_stop(self, job: Job, station: Station) -> Spray? {
-  @current.find_stop(job, station, @can_remix())?.share
+// Returns the spray that the truck could do after `add_stop`.
+pub fn Itinerary.spray_with_stop(self, job: Job, station: Station) -> Spray? {
+  @current.find_stop(job, station, @can_remix())?.spray
 }
 
 // Plans a top-up for the job, if there's time for one. Its mixture suits as many of the upcoming
@@ -509,7 +505,7 @@ pub fn Itinerary.offer_with_stop(self, job: Job, station: Station) -> Spray? {
 pub fn Itinerary.add_stop(edit self, job: Job, upcoming: [Job], edit station: Station) {
   claim @start() == (old self).start() and @sprays() == (old self).sprays()
   claim @free_at() >= (old self).free_at()
-  claim if job.is_second_chance { @only_adds_to(old self) }
+  claim if job.chance is :second { @only_adds_to(old self) }
 
   // The truck and the calendar gain the same visit, if any.
   claim every at: Moment {

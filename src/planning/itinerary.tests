@@ -11,17 +11,17 @@ fn half_full() -> Itinerary { Itinerary(1, Tank(1000).after_load(225, 275), minu
 
 test "a truck sprays one aircraft at a time, with what it has" {
   var truck = half_full()
-  expect truck.offer(job(0, cold)) is none
-  expect truck.take_share(job(0))?.liters == 400
-  expect truck.take_share(job(0)) is some(rest)
+  expect truck.next_spray(job(0, cold)) is none
+  expect truck.add_next_spray(job(0))?.liters == 400
+  expect truck.add_next_spray(job(0)) is some(rest)
     and rest.liters == 100
     and rest.span.starts_at == minute(10)
-  expect truck.take_share(job(0)) is none
+  expect truck.add_next_spray(job(0)) is none
 }
 
 test "a stop goes after the last spray if there's time" {
   var truck = half_full(), bays = Station(1, 20m)
-  _ = truck.take_share(job(60))
+  _ = truck.add_next_spray(job(60))
   truck.add_stop(job(120, cold), [], edit bays)
   expect truck.tankfuls()[1].visit == Visit {
     span: Span(minute(70), 20m),
@@ -31,12 +31,12 @@ test "a stop goes after the last spray if there's time" {
 
 test "a stop goes before a rush, if one mixture suits all of it" {
   var truck = half_full(), bays = Station(1, 20m)
-  _ = truck.take_share(job(60))
-  expect truck.offer_with_stop(job(60, cold), bays) is none
+  _ = truck.add_next_spray(job(60))
+  expect truck.spray_with_stop(job(60, cold), bays) is none
 
-  offer = truck.offer_with_stop(job(60), bays)
+  expected = truck.spray_with_stop(job(60), bays)
   truck.add_stop(job(60), [], edit bays)
-  expect truck.take_share(job(60)) == offer and truck.liters_left() == 200
+  expect truck.add_next_spray(job(60)) == expected and truck.liters_left() == 200
   expect truck.tankfuls().map(tankful => tankful.sprays.size) == [0, 2]
   expect truck.tankfuls()[1].visit?.span == Span(minute(0), 20m)
 }
@@ -44,12 +44,12 @@ test "a stop goes before a rush, if one mixture suits all of it" {
 test "a planned top-up gets another mixture, even if there's no time for a second visit" {
   var truck = Itinerary(1, Tank(1000), minute(0)), bays = Station(1, 20m)
   truck.add_stop(job(10), [], edit bays)
-  _ = truck.take_share(job(10))
+  _ = truck.add_next_spray(job(10))
 
   stronger = job(10, StrengthRange { min_percent: 48, max_percent: 55 })
-  offer = truck.offer_with_stop(stronger, bays)
+  expected = truck.spray_with_stop(stronger, bays)
   truck.add_stop(stronger, [], edit bays)
-  expect offer?.liters == 400 and truck.take_share(stronger) == offer
+  expect expected?.liters == 400 and truck.add_next_spray(stronger) == expected
   expect truck.tankfuls().filter_map(tankful => tankful.visit?.top_up)
     == [TopUp { drain: 0, concentrate: 490, water: 510 }]
   expect bays.earliest_visit(minute(0)) == Span(minute(20), 20m)
@@ -59,8 +59,8 @@ test "a top-up that's under way keeps its mixture" {
   var bays = Station(1, 20m)
   span = bays.book(minute(0)) else panic("there's a bay")
   var truck = Itinerary.at_station(1, Tank(1000), span, 45)
-  _ = truck.take_share(job(10))
-  expect truck.offer_with_stop(job(10, StrengthRange { min_percent: 48, max_percent: 55 }), bays)
+  _ = truck.add_next_spray(job(10))
+  expect truck.spray_with_stop(job(10, StrengthRange { min_percent: 48, max_percent: 55 }), bays)
     is none
 }
 
@@ -82,14 +82,14 @@ fn with_orders(starts: [Int]) -> Itinerary {
 
 test "a truck's next spray leaves its orders their time and their fluid" {
   var truck = with_orders([0, 10])
-  expect truck.take_share(job(0)) is some(share)
-    and share.liters == 300
-    and share.span.starts_at == minute(20)
+  expect truck.add_next_spray(job(0)) is some(spray)
+    and spray.liters == 300
+    and spray.span.starts_at == minute(20)
 }
 
 test "a stop comes after the last order, however long the truck is idle before it" {
   var truck = with_orders([0, 60]), bays = Station(1, 20m)
-  expect truck.offer_with_stop(job(60), bays) is none
+  expect truck.spray_with_stop(job(60), bays) is none
   truck.add_stop(job(90), [], edit bays)
   expect truck.tankfuls()[1].visit == Visit {
     span: Span(minute(70), 20m),
@@ -101,9 +101,9 @@ fn small_job(opens: Int) -> Job { Job { ..job(opens), liters: 50 } }
 
 test "a spray goes before or between orders only if it fits" {
   var truck = with_orders([10, 29, 49])
-  expect truck.offer_in_gap(job(0, cold)) is none
+  expect truck.spray_in_gap(job(0, cold)) is none
   expect truck.fit_in(small_job(25))?.span == Span(minute(39), 10m)
-  expect truck.offer_in_gap(small_job(1)) is none and not truck.has_gap_for(small_job(1))
+  expect truck.spray_in_gap(small_job(1)) is none and not truck.has_gap_for(small_job(1))
   expect truck.fit_in(job(0)) is some(rest)
     and rest.liters == 150
     and rest.span.ends_at == minute(10)
@@ -113,11 +113,11 @@ test "a spray goes before or between orders only if it fits" {
 test "a top-up makes up for a spray that's fitted in before it, and keeps its mixture" {
   var truck = with_orders([30]), bays = Station(1, 20m)
   truck.add_stop(job(60), [], edit bays)
-  _ = truck.take_share(job(60))
+  _ = truck.add_next_spray(job(60))
   if each(false, true) { truck.add_stop(job(120, cold), [], edit bays) }
 
   before = truck.tankfuls().map(tankful => (tankful.tank.volume, tankful.tank.mixture))
-  expect truck.offer_in_gap(Job { ..small_job(0), is_second_chance: true }) is none
+  expect truck.spray_in_gap(Job { ..small_job(0), chance: :second }) is none
   expect truck.fit_in(small_job(0))?.liters == 50
   expect truck.tankfuls()[1].visit?.top_up == TopUp { drain: 0, concentrate: 292.5, water: 357.5 }
   expect truck.tankfuls().map(tankful => (tankful.tank.volume, tankful.tank.mixture)) == before
@@ -131,7 +131,7 @@ test "every later top-up makes up for a spray that's fitted in, down to the mill
   exact = StrengthRange { min_percent: 55, max_percent: 55 }
   for later in [job(60), job(120, exact)] {
     truck.add_stop(later, [], edit bays)
-    expect truck.take_share(later) is not none
+    expect truck.add_next_spray(later) is not none
   }
 
   strong = StrengthRange { min_percent: 80, max_percent: 90 }

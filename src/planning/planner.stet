@@ -5,7 +5,7 @@ import ./itinerary { Itinerary, Job, Spray }
 import ./station { Station, never_more_trucks_than_bays }
 
 // There's only room for so many trucks around one aircraft.
-const max_shares = 4
+const max_sprays = 4
 
 pub type Shortfall = no_truck_free | no_fluid_in_time
 
@@ -224,16 +224,16 @@ spec fn could_cover(truck: Itinerary, job: Job) -> Bool {
 fn Draft.cover(edit self, job: Job, upcoming: [Job]) -> Bool {
   claim @continues(old self)
   claim if result { @adds(old self, job, job.liters.units) } else { self == old self }
-  claim if job.is_second_chance { @only_adds_to(old self) }
+  claim if job.chance is :second { @only_adds_to(old self) }
 
   // It's never left out if one truck could do all of it with the fluid that it has.
   claim result or not (old @fleet).any(truck => could_cover(truck, job))
 
   var rest = job, checkpoint: Draft? = none
-  for round in 0..max_shares {
+  for round in 0..max_sprays {
     invariant rest == Job { ..job, liters: rest.liters }
     invariant @continues(old self) and @adds(old self, job, job.liters.units - rest.liters.units)
-    invariant if job.is_second_chance { @only_adds_to(old self) }
+    invariant if job.chance is :second { @only_adds_to(old self) }
     invariant if checkpoint is some(before) {
       before == old self
     } else {
@@ -243,63 +243,64 @@ fn Draft.cover(edit self, job: Job, upcoming: [Job]) -> Bool {
     invariant round == 0 or not (old @fleet).any(truck => could_cover(truck, job))
 
     offer = @best_offer(rest) else break
-    is_enough = offer.share.liters == rest.liters
+    is_enough = offer.spray.liters == rest.liters
     if not is_enough and checkpoint is none { checkpoint = copy self }
 
     @accept(offer, rest, upcoming)
     if is_enough { return true }
-    rest = Job { ..rest, liters: rest.liters - offer.share.liters }
+    rest = Job { ..rest, liters: rest.liters - offer.spray.liters }
   }
 
   if take checkpoint is some(before) { self = before }
   false
 }
 
-// A share goes before one of the truck's orders, or after all of its work, perhaps with a top-up.
+// A spray goes before one of the truck's orders, or after all of its work, perhaps with a top-up.
 type Way = in_gap | next | with_stop
 
-data Offer { truck: Size, share: Spray, way: Way, liters_left: Volume }
+// A spray that one truck could do for a job, and how.
+data Offer { truck: Size, spray: Spray, way: Way, liters_left: Volume }
 
-// Prefers the largest share, then one with no top-up, and then the earliest. Ties go to the
+// Prefers the largest spray, then one with no top-up, and then the earliest. Ties go to the
 // emptiest truck, so that trucks run dry one after another and not all at once.
 fn Draft.best_offer(self, job: Job) -> Offer? {
-  claim if @fleet.any(truck => could_cover(truck, job)) { result?.share.liters == job.liters }
+  claim if @fleet.any(truck => could_cover(truck, job)) { result?.spray.liters == job.liters }
 
   var offers = List<Offer>()
   for truck, planned in @fleet {
-    invariant every offer in offers { offer.share.liters <= job.liters }
+    invariant every offer in offers { offer.spray.liters <= job.liters }
     invariant if @fleet[..truck].any(each => could_cover(each, job)) {
-      offers.any(offer => offer.share.liters == job.liters)
+      offers.any(offer => offer.spray.liters == job.liters)
     }
 
     liters_left = planned.liters_left()
-    if planned.offer_in_gap(job) is some(share) {
-      offers.push(Offer { truck, share, way: :in_gap, liters_left })
+    if planned.spray_in_gap(job) is some(spray) {
+      offers.push(Offer { truck, spray, way: :in_gap, liters_left })
     }
 
-    if planned.offer(job) is some(share) {
-      offers.push(Offer { truck, share, way: :next, liters_left })
+    if planned.next_spray(job) is some(spray) {
+      offers.push(Offer { truck, spray, way: :next, liters_left })
     }
   }
 
-  if not offers.any(offer => offer.share.liters == job.liters) {
+  if not offers.any(offer => offer.spray.liters == job.liters) {
     for truck, planned in @fleet {
-      share = planned.offer_with_stop(job, @station) else continue
-      offers.push(Offer { truck, share, way: :with_stop, liters_left: planned.liters_left() })
+      spray = planned.spray_with_stop(job, @station) else continue
+      offers.push(Offer { truck, spray, way: :with_stop, liters_left: planned.liters_left() })
     }
   }
 
   offers.min_by(offer => {
-    (-offer.share.liters, offer.way is :with_stop, offer.share.span.starts_at, offer.liters_left)
+    (-offer.spray.liters, offer.way is :with_stop, offer.spray.span.starts_at, offer.liters_left)
   })
 }
 
 fn Draft.accept(edit self, offer: Offer, job: Job, upcoming: [Job]) {
-  claim @continues(old self) and @adds(old self, job, offer.share.liters.units)
-  claim if job.is_second_chance { @only_adds_to(old self) }
+  claim @continues(old self) and @adds(old self, job, offer.spray.liters.units)
+  claim if job.chance is :second { @only_adds_to(old self) }
 
   edit truck = @fleet[offer.truck]
   if offer.way is :with_stop { truck.add_stop(job, upcoming, edit @station) }
-  taken = if offer.way is :in_gap { truck.fit_in(job) } else { truck.take_share(job) }
-  if taken != offer.share { panic("a truck does what it offered") }
+  taken = if offer.way is :in_gap { truck.fit_in(job) } else { truck.add_next_spray(job) }
+  if taken != offer.spray { panic("a truck does what it offered") }
 }

@@ -169,7 +169,7 @@ test "second chances change no other flight's sprays, and no problem that they d
   jobs = morning.jobs().map(job => {
     Job {
       ..job,
-      second_chance: LateTerms { window: Span(job.window.starts_at, 50m), range: job.range },
+      chance: :first(LateTerms { window: Span(job.window.starts_at, 50m), range: job.range }),
     }
   })
 
@@ -205,7 +205,7 @@ test "a flight that would take an order's fluid or its time is told which" {
 }
 
 test "a second chance may go before an order" {
-  second_chance = LateTerms { window: Span(minute(0), 30m), range: mild }
-  jobs = [job_within(0, 0, 12), Job { ..job_within(1, 0, 15), second_chance }]
+  late = LateTerms { window: Span(minute(0), 30m), range: mild }
+  jobs = [job_within(0, 0, 12), Job { ..job_within(1, 0, 15), chance: :first(late) }]
   expect plan_around_order(500, jobs).late == Set.of([1])
 }
