@@ -10,9 +10,11 @@ import ./holds { Facts, Slot }
 import ./orders
 import ./plan_view { DepartureView, Need, PlanView, SprayView }
 import ./planning/calendar { Span }
-import ./planning/itinerary { Chance, Itinerary, Job, LateTerms, Reserved }
+import ./planning/itinerary { Itinerary }
+import ./planning/job { Chance, Job, LateTerms }
 import ./planning/planner
 import ./planning/station { Station }
+import ./planning/tankful { Reserved }
 import ./trucks { Truck }
 
 part proofs/plan
@@ -235,12 +237,8 @@ fn Situation.job_for(self, departure: Departure) -> Job {
 
   expected = @consumption.liters_for(departure.size, conditions.weather)
   liters = liters_to_finish(expected, departure.sprayed_liters)
-  chance: Chance = if not is_late and @late_terms(due_at) is some(late) {
-    :first(late)
-  } else {
-    :only
-  }
-
+  var chance = Chance.only
+  if not is_late and @late_terms(due_at) is some(late) { chance = :first(late) }
   Job { departure: departure.id.value, window, length, liters, range, chance }
 }
 

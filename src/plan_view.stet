@@ -5,9 +5,11 @@ import ./access { Departures }
 import ./departures { Departure }
 import ./fluid/mixture { Liters, Percent, ShownPercent }
 import ./holds { Slot }
-import ./planning/itinerary { Itinerary, Job, Spray, Tankful }
+import ./planning/itinerary { Itinerary }
+import ./planning/job { Job, Spray, total_for }
 import ./planning/outlook { Unknown }
 import ./planning/planner { Plan, as_planned, fluid_for, trucks_at_station }
+import ./planning/tankful { Tankful }
 import ./readiness { TopUpView }
 import ./trucks { Truck }
 
@@ -156,7 +158,7 @@ fn sprays_by_departure(plan: Plan, names: Names) -> Map<Int, List<SprayView>> {
       invariant every departure: Int {
         listed_for(sprays, departure)
           == fluid_for(plan.itineraries[..i], departure)
-            + itinerary.total_for(planned.all()[..j].flat_map(each => each.sprays), departure)
+            + total_for(planned.all()[..j].flat_map(each => each.sprays), departure)
       }
 
       spec before = sprays
@@ -164,7 +166,7 @@ fn sprays_by_departure(plan: Plan, names: Names) -> Map<Int, List<SprayView>> {
         invariant are_all_in(sprays, plan)
         invariant every departure: Int {
           listed_for(sprays, departure)
-            == listed_for(before, departure) + itinerary.total_for(tankful.sprays[..k], departure)
+            == listed_for(before, departure) + total_for(tankful.sprays[..k], departure)
         }
 
         sprays.get_or_insert(spray.departure, []).push(SprayView {

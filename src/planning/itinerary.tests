@@ -1,3 +1,6 @@
+import /src/fluid/mixture { Liters }
+import /src/fluid/top_up { TopUp }
+
 const mild = StrengthRange { min_percent: 40, max_percent: 50 }
 const cold = StrengthRange { min_percent: 55, max_percent: 65 }
 

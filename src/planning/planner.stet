@@ -1,7 +1,8 @@
 // Assigns trucks to jobs, most urgent first, and adds top-ups as they're needed. It's greedy, so it
 // can leave out a job that a cleverer plan would cover.
 import /src/fluid/mixture { Volume }
-import ./itinerary { Itinerary, Job, Spray }
+import ./itinerary { Itinerary }
+import ./job { Job, Spray, total_for }
 import ./station { Station, never_more_trucks_than_bays }
 
 // There's only room for so many trucks around one aircraft.
@@ -20,7 +21,7 @@ pub fn as_planned(job: Job, late: Set<Int>) -> Job {
 
 // The milliliters that these trucks spray on a departure.
 pub spec fn fluid_for(fleet: [Itinerary], departure: Int) -> Int {
-  fleet.sum(truck => itinerary.total_for(truck.sprays(), departure))
+  fleet.sum(truck => total_for(truck.sprays(), departure))
 }
 
 pub spec fn trucks_at_station(fleet: [Itinerary], at: Moment) -> Int {

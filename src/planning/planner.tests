@@ -1,8 +1,9 @@
 import random
 import /src/fluid/mixture { Liters, Mixture, StrengthRange, Tenths }
 import /src/fluid/tank { Tank }
-import ./itinerary { LateTerms, Reserved }
 import ./calendar { Span }
+import ./job { LateTerms }
+import ./tankful { Reserved }
 
 const mild = StrengthRange { min_percent: 40, max_percent: 50 }
 const cool = StrengthRange { min_percent: 48, max_percent: 55 }
