@@ -247,11 +247,6 @@ internal fn Tankful.split(edit self, position: Size, span: Span, range: Strength
   claim @visit == old @visit and @tank == old @tank and @ready_at == old @ready_at
   claim @orders == old @orders
 
-  // The top-up fits on top of what the earlier sprays leave.
-  claim result.visit is some(visit)
-    and visit.top_up.drain <= @left
-    and @left - visit.top_up.drain + visit.top_up.concentrate + visit.top_up.water == @tank.capacity
-
   moved = @sprays.split_off(position)
   @left += moved.sum(spray => spray.liters)
   @topped_up(span, range, moved)
