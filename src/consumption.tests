@@ -1,6 +1,6 @@
 import keys
 import server/scenarios
-import ./scenes { add_departure, add_filled_truck, admin, spray, with_storm }
+import ./scenes { add_departure, add_filled_truck, admin, spray, void, with_storm }
 
 with scenarios
 with Keys, keys.KeyChecks = scenes.fake_keys()
@@ -43,8 +43,7 @@ test "a flight counts once it's finished, with every truck's share, and a respra
 test "nothing is learned from a spray that's void or out of range" {
   with_storm(() => {
     (good, weak) = (add_filled_truck("A", 450, 550), add_filled_truck("B", 200, 800))
-    mistake = spray(good, add_departure("XY1", "09:30"), 900).int_at("id")
-    _ = admin().post("/entries/{mistake}/void", "")
+    void(spray(good, add_departure("XY1", "09:30"), 900))
     _ = spray(weak, add_departure("XY2", "09:30"), 900)
     expect learned() == 450
   })

@@ -1,6 +1,6 @@
 import keys
 import server/scenarios
-import ./scenes { add_departure, admin, today, with_server }
+import ./scenes { add_departure, admin, set_canceled, status_of, today, with_server }
 
 with scenarios
 with Keys, keys.KeyChecks = scenes.fake_keys()
@@ -13,8 +13,8 @@ test "departures are listed in order, and can be delayed or canceled" {
     expect admin().get("/departures").text_at("items.0.flight") == "XY2"
     expect admin().get("/departures?since={today("11:00")}").json_at("items") == "[{delayed.body}]"
 
-    expect admin().patch("/departures/{second}", `{"is_canceled":true}`).status() == 200
-    expect admin().get("/departures/{second}").text_at("status") == "canceled"
+    set_canceled(second, true)
+    expect status_of(second) == "canceled"
     expect admin().get("/departures?status=waiting").json_at("items") == "[{delayed.body}]"
   })
 }

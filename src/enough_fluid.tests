@@ -4,12 +4,12 @@
 import json { Json }
 import keys
 import random { Rng }
-import server/scenarios
+import server/scenarios { Reply }
 import ./fluid/mixture { Liters }
 import ./mornings { pick }
 import ./scenes {
-  add_departure, add_truck, add_truck_at_45, admin, dispatched, set_service, set_weather_all_day,
-  with_frost,
+  add_departure, add_truck, add_truck_at_45, admin, dispatched, request_void, set_service,
+  set_weather_all_day, status_of, with_frost,
 }
 
 with scenarios
@@ -19,7 +19,7 @@ const trucks: List<Int> = [1, 2, 3]
 const spare_truck = 4
 
 // One flight, from when it's listed until it's sprayed. `sprays` are its entries.
-data Turnaround { flight: Int, needs: Liters = 150, sprays: List<Int> = [] }
+data Turnaround { flight: Int, needs: Liters = 150, sprays: List<Reply> = [] }
 
 // An order, or a spray in the plan.
 data Task is Json { truck_id: Int, liters: Liters }
@@ -30,7 +30,7 @@ fn Turnaround.carry_out(edit self, task: Task) {
   body = json.object().put("departure_id", @flight).put("liters", task.liters)
   entry =
     admin().post("/trucks/{task.truck_id}/sprays", body.put("weather", "freezing_rain").finish())
-  @sprays.push(entry.int_at("id"))
+  @sprays.push(entry)
 }
 
 fn Turnaround.carry_out_an_order(edit self, edit rng: Rng) {
@@ -47,7 +47,7 @@ fn Turnaround.change_weather(edit self, edit rng: Rng) {
 fn Turnaround.step(edit self, edit rng: Rng) {
   match rng.below(11) {
     0 | 1 => @carry_out_an_order(edit rng)
-    2..=4 => if rng.choice(@sprays) is some(entry) { _ = admin().post("/entries/{entry}/void", "") }
+    2..=4 => if rng.choice(@sprays) is some(entry) { _ = request_void(admin(), entry) }
     5 => _ = admin().delete("/departures/{@flight}/orders")
     6 => set_service(pick(edit rng, trucks), false)
     7 => @change_weather(edit rng)
@@ -61,8 +61,6 @@ fn Turnaround.expect_enough(self) {
   planned = json.decode<Liters>(admin().get("/plan").json_at("departures.0.liters"))
   expect json.decode<Liters>(flight.json_at("sprayed_liters")) + planned >= @needs
 }
-
-fn Turnaround.status(self) -> Text { admin().get("/departures/{@flight}").text_at("status") }
 
 fn Turnaround.finish_with_spare_truck(edit self) {
   for truck in trucks { set_service(truck, false) }
@@ -88,8 +86,8 @@ fn follow_a_flight(name: Str, edit rng: Rng) {
     turnaround.expect_enough()
   }
 
-  if turnaround.status() == "waiting" { turnaround.finish_with_spare_truck() }
-  expect turnaround.status() == "sprayed"
+  if status_of(turnaround.flight) == "waiting" { turnaround.finish_with_spare_truck() }
+  expect status_of(turnaround.flight) == "sprayed"
 }
 
 test "a flight is always planned enough fluid, and a stand-in that follows the plan finishes it" (

@@ -1,7 +1,7 @@
 import keys
 import tasks
 import server/scenarios { kill, start }
-import ./scenes { add_crew, add_departure, add_truck, admin, load, with_server }
+import ./scenes { add_crew, add_departure, add_truck, admin, load, request_void, with_server }
 
 with scenarios
 with Keys, keys.KeyChecks = scenes.fake_keys()
@@ -100,16 +100,16 @@ test "voiding entries, latest first, puts the tank back as it was" {
   with_server(() => {
     (ann, truck, other) = (add_crew("ann"), add_truck("A", 4000), add_truck("B", 4000))
     first = load(ann, truck, 600, 400)
-    second = ann.post("/trucks/{truck}/readings", `{"percent":6,"liters":900}`).int_at("id")
+    second = ann.post("/trucks/{truck}/readings", `{"percent":6,"liters":900}`)
     _ = load(ann, other, 1, 1)
-    expect ann.post("/entries/{first.int_at("id")}/void", "").text_at("code") == "not_latest"
+    expect request_void(ann, first).text_at("code") == "not_latest"
 
     for _ in 0..2 {
-      expect ann.post("/entries/{second}/void", "").json_at("is_void") == "true"
+      expect request_void(ann, second).json_at("is_void") == "true"
       expect ann.get("/trucks/{truck}").json_at("tank") == first.json_at("tank_after")
     }
 
-    expect ann.post("/entries/{first.int_at("id")}/void", "").status() == 200
+    expect request_void(ann, first).status() == 200
     expect liters_in(truck) == "0.000" and liters_in(other) == "2.000"
     expect ann.get("/trucks/{truck}/entries").int_at("items.size") == 2
   })
@@ -118,9 +118,9 @@ test "voiding entries, latest first, puts the tank back as it was" {
 test "a void that races a load never loses the load" {
   with_server(() => {
     (ann, truck) = (add_crew("ann"), add_truck("A", 4000))
-    mistake = load(ann, truck, 500, 500).int_at("id")
+    mistake = load(ann, truck, 500, 500)
     replies = tasks.map_index(2, i => {
-      if i == 0 { ann.post("/entries/{mistake}/void", "") } else { load(ann, truck, 10, 10) }
+      if i == 0 { request_void(ann, mistake) } else { load(ann, truck, 10, 10) }
     })
 
     expect liters_in(truck) == if replies[0].status() == 200 { "20.000" } else { "1020.000" }

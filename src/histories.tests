@@ -13,7 +13,8 @@ import ./plan_model { CheckIn, Shown }
 import ./planning/aircraft { AircraftSize }
 import ./planning/outlook { Band, Period, Weather }
 import ./scenes {
-  add_truck, admin, dispatch_for, set_capacity, set_forecast, set_table, with_server,
+  add_truck, admin, dispatch_for, set_canceled, set_capacity, set_forecast, set_service, set_table,
+  with_server,
 }
 
 with scenarios
@@ -215,8 +216,7 @@ fn Shift.check_in(edit self, truck: Int) {
 }
 
 fn Shift.set_service(edit self, truck: Int, is_in_service: Bool) {
-  body = json.object().put("is_in_service", is_in_service).finish()
-  expect admin().patch("/trucks/{truck}", body).status() == 200
+  set_service(truck, is_in_service)
   if is_in_service {
     _ = @history.out_of_service.swap_remove(truck)
   } else {
@@ -576,7 +576,7 @@ fn Shift.stand_in(edit self, truck: Int, flight: Size) {
 }
 
 fn Shift.cancel(edit self, flight: Size) {
-  expect admin().patch("/departures/{flight + 1}", `{"is_canceled":true}`).status() == 200
+  set_canceled(flight + 1, true)
   @history.flights[flight].is_canceled = true
 }
 

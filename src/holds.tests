@@ -1,8 +1,7 @@
 import ./fluid/mixture { Liters }
 import ./fluid/tank { Tank }
 import ./planning/outlook { Band, Period }
-
-fn minute(n: Int) -> Moment { Moment.epoch() + 1m * n }
+import ./planning/times { minute }
 
 // It's for 100 liters, and its id is made of its flight's and its truck's. Flights leave at 60.
 fn order_of(flight: Int, truck: Int, starts: Int) -> Outstanding {

@@ -6,7 +6,7 @@ import ./plan_model
 import ./scenes {
   add_crew, add_departure, add_truck_at_45, admin, dispatch_for, dispatched, minutes_of,
   move_departure, period, set_canceled, set_forecast, set_frost_all_day, set_service,
-  set_weather_all_day, spray, void, with_frost,
+  set_weather_all_day, spray, status_of, void, with_frost,
 }
 
 with scenarios
@@ -104,7 +104,7 @@ test "orders are listed by start, in pages, for a truck or a status" {
     (_, early) = (add_departure("XY2", "09:45"), add_departure("XY3", "09:30"))
     expect dispatched() == [(b, 0, 150), (b, 15, 150)]
     _ = admin().delete("/departures/{early}/orders")
-    _ = admin().patch("/trucks/{b}", `{"is_in_service":false}`)
+    set_service(b, false)
 
     expect standings() == ["withdrawn", "open", "truck_away"]
     expect standings("?status=held") == ["truck_away"] and standings("?status=done").is_empty()
@@ -139,8 +139,6 @@ test "an order is held once delays would carry it into weather that its mixture 
 }
 
 // ## Recording
-
-fn status_of(flight: Int) -> Text { admin().get("/departures/{flight}").text_at("status") }
 
 test "a spray that takes too much holds its truck's next order, until it's voided" {
   with_frost(() => {
@@ -195,14 +193,14 @@ test "only the last share finishes a flight" {
 
 test "one of two held shares isn't enough to finish the flight" {
   with_shared_flight((a, b, flight) => {
-    _ = admin().patch("/trucks/{a}", `{"is_in_service":false}`)
+    set_service(a, false)
     expect standings() == ["truck_away", "other_share"]
     expect admin().get("/plan").text_at("departures.0.problem") == "no_fluid_in_time"
 
     expect spray(b, flight, 50).json_at("is_partial") == "true"
     expect standings() == ["truck_away", "done"] and status_of(flight) == "waiting"
     _ = admin().delete("/departures/{flight}/orders")
-    _ = admin().patch("/trucks/{a}", `{"is_in_service":true}`)
+    set_service(a, true)
     expect standings() == ["withdrawn", "done"]
   })
 }
@@ -275,7 +273,7 @@ test "a void doesn't bring back a share once the flight's other orders have been
 test "a void doesn't bring back a share once a dispatch has withdrawn the other" {
   with_shared_flight((a, b, flight) => {
     entry = spray(b, flight, 50)
-    _ = admin().patch("/trucks/{a}", `{"is_in_service":false}`)
+    set_service(a, false)
     expect dispatched().is_empty()
     void(entry)
     expect standings() == ["withdrawn", "done"]

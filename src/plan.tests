@@ -12,7 +12,8 @@ import ./plan_model { Morning, Shown, Vehicle }
 import ./planning/outlook { Outlook }
 import ./scenes {
   add_departure, add_filled_truck, add_truck, add_truck_at_45, admin, band, load_at_45, minutes_of,
-  move_departure, period, set_forecast, set_table, spray, today, with_frost, with_storm,
+  move_departure, period, planned_top_up, set_canceled, set_forecast, set_service, set_table, spray,
+  today, with_frost, with_storm,
 }
 
 with scenarios
@@ -47,7 +48,7 @@ test "every waiting departure is covered, or has a reason" {
     truck = add_filled_truck("A", 450, 550)
     _ = set_table([band(-10, 5, 40, 50)])
     for time in ["10:00", "12:00", "23:00"] { _ = add_departure("XY1", time) }
-    _ = admin().patch("/departures/{add_departure("XY2", "09:30")}", `{"is_canceled":true}`)
+    set_canceled(add_departure("XY2", "09:30"), true)
 
     shown = current_plan()
     expect shown.int_at("covered") == 1 and shown.int_at("uncovered") == 2
@@ -55,7 +56,7 @@ test "every waiting departure is covered, or has a reason" {
     expect shown.text_at("departures.2.problem") == "no_forecast"
     expect admin().get("/plan?until={today("10:00")}").int_at("departures.size") == 1
 
-    _ = admin().patch("/trucks/{truck}", `{"is_in_service":false}`)
+    set_service(truck, false)
     expect first_problem() == "no_truck_free"
   })
 }
@@ -190,9 +191,8 @@ test "a truck is filled once for two flights that one mixture suits, and drains 
 
 fn follow_visit(shown: Reply, visit: Int) {
   path = "/trucks/{shown.int_at("visits.{visit}.truck_id")}"
-  [drain, concentrate, water] = ["drain", "concentrate", "water"].map(name => {
-    json.decode<Liters>(shown.json_at("visits.{visit}.top_up.{name}_liters"))
-  }) else panic("there are three")
+  amounts = planned_top_up(shown, visit).map(liters => json.decode<Liters>(liters))
+  [drain, concentrate, water] = amounts else panic("there are three")
 
   if drain > 0 {
     expect admin().post("{path}/drains", json.object().put("liters", drain).finish()).status()

@@ -1,8 +1,8 @@
 import keys
 import server/scenarios
 import ./scenes {
-  add_departure, add_filled_truck, add_truck, admin, band, load, set_frost_all_day, set_table,
-  spray, today, with_frost, with_server, with_storm,
+  add_departure, add_filled_truck, add_truck, admin, band, load, set_frost_all_day, set_service,
+  set_table, spray, today, with_frost, with_server, with_storm,
 }
 
 with scenarios
@@ -11,7 +11,7 @@ with Keys, keys.KeyChecks = scenes.fake_keys()
 test "only fluid that's in range, in a truck that's in service, counts toward more planes" {
   with_storm(() => {
     (mild, strong) = (add_filled_truck("A", 900, 1100), add_filled_truck("B", 600, 400))
-    _ = admin().patch("/trucks/{add_filled_truck("C", 900, 1100)}", `{"is_in_service":false}`)
+    set_service(add_filled_truck("C", 900, 1100), false)
 
     now = admin().get("/capacity")
     expect now.json_at("usable_liters") == "2000.000"

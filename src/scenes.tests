@@ -110,6 +110,10 @@ pub fn set_canceled(departure: Int, is_canceled: Bool) {
   expect admin().patch("/departures/{departure}", body).status() == 200
 }
 
+pub fn status_of(departure: Int) -> Text {
+  admin().get("/departures/{departure}").text_at("status")
+}
+
 // It snows lightly all day. Departures need 40% to 50% until noon, and 55% to 65% after that.
 pub fn with_storm(scene: fn()) {
   with_server(() => {
@@ -170,8 +174,19 @@ pub fn spray(truck: Int, departure: Int, liters: Int, is_partial: Bool = false) 
   admin().post("/trucks/{truck}/sprays", body.put("is_partial", is_partial).finish())
 }
 
-pub fn void(entry: Reply) {
-  expect admin().post("/entries/{entry.int_at("id")}/void", "").status() == 200
+pub fn request_void(client: TestClient, entry: Reply) -> Reply {
+  client.post("/entries/{entry.int_at("id")}/void", "")
+}
+
+pub fn void(entry: Reply) { expect request_void(admin(), entry).status() == 200 }
+
+// The liters to drain, and then of concentrate and of water to load. `prefix` leads to the top-up.
+pub fn top_up_amounts(reply: Reply, prefix: Str = "") -> List<Text> {
+  ["drain", "concentrate", "water"].map(name => reply.json_at("{prefix}{name}_liters"))
+}
+
+pub fn planned_top_up(plan: Reply, visit: Int = 0) -> List<Text> {
+  top_up_amounts(plan, "visits.{visit}.top_up.")
 }
 
 pub fn dispatch_for(minutes: Int) -> Reply {

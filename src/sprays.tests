@@ -4,14 +4,12 @@ import tasks
 import server/scenarios { Reply }
 import ./scenes {
   add_crew, add_departure, add_filled_truck, add_truck_at_45, add_truck_with, admin, band, load,
-  move_departure, period, set_canceled, set_forecast, set_frost_all_day, set_table, spray, void,
-  with_frost, with_server, with_storm,
+  move_departure, period, request_void, set_canceled, set_forecast, set_frost_all_day, set_table,
+  spray, status_of, void, with_frost, with_server, with_storm,
 }
 
 with scenarios
 with Keys, keys.KeyChecks = scenes.fake_keys()
-
-fn status_of(departure: Int) -> Text { admin().get("/departures/{departure}").text_at("status") }
 
 test "a spray draws on the tank and finishes the departure, until it's voided" {
   with_storm(() => {
@@ -24,7 +22,7 @@ test "a spray draws on the tank and finishes the departure, until it's voided" {
     expect admin().get("/books").json_at("concentrate_liters.sprayed") == "180.000"
     expect status_of(flight) == "sprayed"
 
-    expect admin().post("/entries/{entry.int_at("id")}/void", "").status() == 200
+    void(entry)
     expect status_of(flight) == "waiting"
   })
 }
@@ -171,11 +169,11 @@ test "voiding a flagged spray only brings back an earlier one that still suits t
     (good, weak) = (add_truck_with("A", 450, 550), add_truck_with("B", 200, 800))
     flight = add_departure("XY1", "09:20")
     _ = spray(good, flight, 150)
-    mistake = spray(weak, flight, 150).int_at("id")
+    mistake = spray(weak, flight, 150)
 
     (celsius, status) = each((-5, "sprayed"), (-15, "waiting"))
     set_frost_all_day(celsius)
-    expect add_crew("ann").post("/entries/{mistake}/void", "").status() == 200
+    expect request_void(add_crew("ann"), mistake).status() == 200
     expect status_of(flight) == status
   })
 }

@@ -3,7 +3,8 @@ import tasks
 import server/scenarios { Reply, kill, start }
 import ./scenes {
   add_crew, add_departure, add_truck, add_truck_at_45, admin, dispatched, load, minutes_of,
-  set_capacity, spray, with_frost, with_server,
+  planned_top_up, request_void, set_capacity, set_service, spray, top_up_amounts, void, with_frost,
+  with_server,
 }
 
 with scenarios
@@ -24,7 +25,7 @@ test "a truck starts empty, and can be renamed or taken out of service" {
     expect admin().get("/trucks/{id}").json_at("tank")
       == `{"liters":0.000,"concentrate_liters":0.000,"percent":null}`
 
-    expect admin().patch("/trucks/{id}", `{"is_in_service":false}`).status() == 200
+    set_service(id, false)
     expect admin().patch("/trucks/{id}", `{"name":"C"}`).status() == 200
     expect admin().patch("/trucks/{id}", `{"name":"B"}`).status() == 409
     expect admin().patch("/trucks/{id}", `{"capacity_liters":1}`).status() == 200
@@ -44,12 +45,9 @@ fn liters_and_percent(reply: Reply, path: Str) -> List<Text> {
   ["liters", "percent"].map(name => reply.json_at("{path}.{name}"))
 }
 
-// A top-up's drain, concentrate and water.
-fn amounts(reply: Reply, prefix: Str = "") -> List<Text> {
-  ["drain", "concentrate", "water"].map(name => reply.json_at("{prefix}{name}_liters"))
+fn advised_top_up(truck: Int) -> List<Text> {
+  top_up_amounts(admin().get("/trucks/{truck}/top-up"))
 }
-
-fn top_up_of(truck: Int) -> List<Text> { amounts(admin().get("/trucks/{truck}/top-up")) }
 
 // What no change of capacity may alter, by rule 11 of NOTES.md.
 fn records_of(truck: Int) -> List<Text> {
@@ -58,12 +56,10 @@ fn records_of(truck: Int) -> List<Text> {
   records
 }
 
-fn void(entry: Reply) -> Reply { admin().post("/entries/{entry.int_at("id")}/void", "") }
-
 test "a larger tank has a larger top-up, and the same fluid, log and books" {
   with_frost(() => {
     truck = add_truck_at_45("A", 1000)
-    expect top_up_of(truck) == ["0.000", "1350.000", "1650.000"]
+    expect advised_top_up(truck) == ["0.000", "1350.000", "1650.000"]
 
     reply = set_capacity(truck, 6000)
     expect reply.status() == 200 and reply.json_at("capacity_liters") == "6000.000"
@@ -72,7 +68,7 @@ test "a larger tank has a larger top-up, and the same fluid, log and books" {
     kill()
     start([])
     expect admin().get("/trucks/{truck}").body == reply.body
-    expect top_up_of(truck) == ["0.000", "2250.000", "2750.000"]
+    expect advised_top_up(truck) == ["0.000", "2250.000", "2750.000"]
     expect admin().get("/trucks/{truck}/entries").int_at("items.size") == 1
     books = admin().get("/books")
     expect books.json_at("concentrate_liters.loaded") == "450.000"
@@ -95,7 +91,7 @@ test "a smaller tank limits top-ups, loads and readings" {
   with_frost(() => {
     truck = add_truck_at_45("A", 1000)
     expect set_capacity(truck, 3000).status() == 200
-    expect top_up_of(truck) == ["0.000", "900.000", "1100.000"]
+    expect advised_top_up(truck) == ["0.000", "900.000", "1100.000"]
     expect load(admin(), truck, 0, 2001).status() == 409
     expect admin().post("/trucks/{truck}/readings", `{"percent":45,"liters":3001}`).status() == 409
     expect liters_and_percent(load(admin(), truck, 900, 1100), "tank_after")
@@ -140,11 +136,11 @@ test "a checked-in truck keeps its visit, and loads what fills its new tank" {
     _ = admin().put("/trucks/{truck}/visit", `{"target_percent":45}`)
     _ = add_departure("XY1", "10:00")
     (visit, before) = (admin().get("/trucks/{truck}").json_at("visit"), admin().get("/plan"))
-    expect amounts(before, "visits.0.top_up.") == ["0.000", "1800.000", "2200.000"]
+    expect planned_top_up(before) == ["0.000", "1800.000", "2200.000"]
 
     expect set_capacity(truck, 2000).json_at("visit") == visit
     after = admin().get("/plan")
-    expect amounts(after, "visits.0.top_up.") == ["0.000", "900.000", "1100.000"]
+    expect planned_top_up(after) == ["0.000", "900.000", "1100.000"]
     for time in ["visits.0.starts_at", "visits.0.ends_at"] {
       expect after.text_at(time) == before.text_at(time)
     }
@@ -152,7 +148,7 @@ test "a checked-in truck keeps its visit, and loads what fills its new tank" {
     // The crew has loaded all of the concentrate, and then the tank turns out to be half the size.
     _ = admin().post("/trucks/{truck}/loads", `{"concentrate_liters":900,"is_partial":true}`)
     expect set_capacity(truck, 1000).json_at("visit") == visit
-    expect amounts(admin().get("/plan"), "visits.0.top_up.") == ["450.000", "0.000", "550.000"]
+    expect planned_top_up(admin().get("/plan")) == ["450.000", "0.000", "550.000"]
   })
 }
 
@@ -177,9 +173,9 @@ test "a capacity can come down to what's on board, and no further" {
     expect refused.status() == 409 and refused.text_at("code") == "over_capacity"
     expect admin().get("/trucks/{truck}").body == shown and records_of(truck) == before
 
-    _ = void(extra)
+    void(extra)
     expect set_capacity(truck, 1000).status() == 200
-    expect top_up_of(truck) == ["0.000", "0.000", "0.000"]
+    expect advised_top_up(truck) == ["0.000", "0.000", "0.000"]
   })
 }
 
@@ -189,7 +185,8 @@ test "a void doesn't bring back an earlier capacity" {
     (first, second) = (load(admin(), truck, 450, 550), load(admin(), truck, 0, 100))
     _ = set_capacity(truck, liters)
     for (entry, left) in [(second, "1000.000"), (first, "0.000")] {
-      expect void(entry).status() == 200 and capacity_of(truck) == "{liters}.000"
+      void(entry)
+      expect capacity_of(truck) == "{liters}.000"
       expect admin().get("/trucks/{truck}").json_at("tank.liters") == left
     }
   })
@@ -207,12 +204,13 @@ test "a void is refused while it would put back more than the tank holds" {
 
     expect set_capacity(truck, 999).status() == 200
     before = records_of(truck)
-    refused = void(taken)
+    refused = request_void(admin(), taken)
     expect refused.status() == 409 and refused.text_at("code") == "over_capacity"
     expect records_of(truck) == before and capacity_of(truck) == "999.000"
 
     _ = set_capacity(truck, 1000)
-    expect void(taken).status() == 200 and capacity_of(truck) == "1000.000"
+    void(taken)
+    expect capacity_of(truck) == "1000.000"
     expect admin().get("/trucks/{truck}").json_at("tank.liters") == "1000.000"
     expect admin().get("/orders").text_at("items.0.status") == "open"
   })
@@ -225,7 +223,7 @@ test "of a smaller tank and more fluid that arrive together, just one is accepte
     is_void = each(false, true)
     replies = simulate(only: [], () => tasks.map_index(2, i => match i {
       0 => set_capacity(truck, 2000)
-      else => if is_void { void(drain) } else { load(admin(), truck, 900, 1100) }
+      else => if is_void { request_void(admin(), drain) } else { load(admin(), truck, 900, 1100) }
     }))
 
     shown = (capacity_of(truck), admin().get("/trucks/{truck}").json_at("tank.liters"))

@@ -2,7 +2,8 @@ import keys
 import tasks
 import server/scenarios { Reply, wait }
 import ./scenes {
-  add_departure, add_truck, add_truck_with, admin, load, minutes_of, with_frost, with_storm,
+  add_departure, add_truck, add_truck_with, admin, load, minutes_of, planned_top_up, set_service,
+  with_frost, with_storm,
 }
 
 with scenarios
@@ -10,11 +11,6 @@ with Keys, keys.KeyChecks = scenes.fake_keys()
 
 fn arrive(truck: Int) -> Reply {
   admin().put("/trucks/{truck}/visit", `{"target_percent":45}`)
-}
-
-// The drain, the concentrate and the water of the plan's first visit.
-fn top_up_of(plan: Reply) -> List<Text> {
-  ["drain", "concentrate", "water"].map(name => plan.json_at("visits.0.top_up.{name}_liters"))
 }
 
 test "only one truck gets the last bay, and a load or a check-out frees it" {
@@ -56,22 +52,22 @@ test "a truck that breaks down in a bay holds it until it leaves or is mended" {
     (broken, next) = (add_truck("A", 4000), add_truck("B", 4000))
     _ = add_departure("XY1", "11:00")
     _ = arrive(broken)
-    _ = admin().patch("/trucks/{broken}", `{"is_in_service":false}`)
+    set_service(broken, false)
     expect admin().get("/plan").int_at("visits.size") == 0
     expect admin().get("/plan").text_at("departures.0.problem") == "no_fluid_in_time"
 
     remedy = each("second bay", "check-out", "repair")
-    _ = match remedy {
-      "second bay" => admin().patch("/airport", `{"refill_bays":2}`)
-      "check-out" => admin().delete("/trucks/{broken}/visit")
-      else => admin().patch("/trucks/{broken}", `{"is_in_service":true}`)
+    match remedy {
+      "second bay" => _ = admin().patch("/airport", `{"refill_bays":2}`)
+      "check-out" => _ = admin().delete("/trucks/{broken}/visit")
+      else => set_service(broken, true)
     }
 
     (shown, truck) = (admin().get("/plan"), if remedy == "repair" { broken } else { next })
     expect shown.int_at("departures.0.sprays.0.truck_id") == truck
     expect shown.int_at("visits.size") == 1 and shown.int_at("visits.0.truck_id") == truck
     expect minutes_of(shown, "visits.0") == (0, 20)
-    expect top_up_of(shown) == ["0.000", "1800.000", "2200.000"]
+    expect planned_top_up(shown) == ["0.000", "1800.000", "2200.000"]
     expect arrive(truck).status() == 204
   })
 }
@@ -104,7 +100,7 @@ test "a partial load keeps the bay, and the plan shows what's left to load" {
 
     shown = admin().get("/plan")
     expect shown.int_at("visits.0.truck_id") == first
-    expect top_up_of(shown) == ["0.000", "0.000", "2200.000"]
+    expect planned_top_up(shown) == ["0.000", "0.000", "2200.000"]
 
     expect admin().post("/trucks/{first}/loads", `{"water_liters":2200}`).status() == 201
     expect arrive(second).status() == 204
@@ -116,13 +112,13 @@ test "a crew that loads what the plan shows, in either order, isn't told to drai
     // This leaves part of a milliliter of concentrate.
     truck = add_truck_with("A", 1000, 1100)
     _ = (admin().post("/trucks/{truck}/drains", `{"liters":150}`), arrive(truck))
-    var left = top_up_of(admin().get("/plan"))
+    var left = planned_top_up(admin().get("/plan"))
 
     parts = [(1, "concentrate"), (2, "water")]
     for (position, fluid) in each(parts, [parts[1], parts[0]]) {
       expect load_part(truck, fluid, left[position]).status() == 201
       left[position] = "0.000"
-      expect top_up_of(admin().get("/plan")) == left
+      expect planned_top_up(admin().get("/plan")) == left
     }
   })
 }

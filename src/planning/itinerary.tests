@@ -1,10 +1,9 @@
 import /src/fluid/mixture { Liters }
 import /src/fluid/top_up { TopUp }
+import ./times { minute }
 
 const mild = StrengthRange { min_percent: 40, max_percent: 50 }
 const cold = StrengthRange { min_percent: 55, max_percent: 65 }
-
-fn minute(n: Int) -> Moment { Moment.epoch() + 1m * n }
 
 fn job(opens: Int, range: StrengthRange = mild) -> Job {
   Job { departure: 1, window: Span(minute(opens), 30m), length: 10m, liters: 400, range }

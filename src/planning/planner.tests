@@ -4,12 +4,11 @@ import /src/fluid/tank { Tank }
 import ./calendar { Span }
 import ./job { LateTerms }
 import ./tankful { Reserved }
+import ./times { minute }
 
 const mild = StrengthRange { min_percent: 40, max_percent: 50 }
 const cool = StrengthRange { min_percent: 48, max_percent: 55 }
 const cold = StrengthRange { min_percent: 55, max_percent: 65 }
-
-fn minute(n: Int) -> Moment { Moment.epoch() + 1m * n }
 
 fn filled(liters: Volume) -> Tank { Tank(1000).after(:reading(45, liters)) }
 

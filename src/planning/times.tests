@@ -1,0 +1,3 @@
+// For tests that need times, but no clock.
+
+pub fn minute(n: Int) -> Moment { Moment.epoch() + 1m * n }
