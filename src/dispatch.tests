@@ -2,8 +2,8 @@ import keys
 import tasks
 import server/scenarios
 import ./scenes {
-  add_crew, add_departure, add_filled_truck, add_truck, add_truck_at_45, admin, dispatch_for,
-  dispatched, load_at_45, minutes_of, today, with_frost,
+  add_crew, add_departure, add_full_truck, add_truck, add_truck_at_45_percent, admin, dispatch_for,
+  dispatched, load_at_45_percent, minutes_of, today, with_frost,
 }
 
 with scenarios
@@ -11,7 +11,8 @@ with Keys, keys.KeyChecks = scenes.fake_keys()
 
 test "dispatched sprays keep their trucks" {
   with_frost(() => {
-    (a, b) = (add_truck_at_45("A", 1000), add_truck_at_45("B", 2000))
+    a = add_truck_at_45_percent("A", liters: 1000)
+    b = add_truck_at_45_percent("B", liters: 2000)
     for time in ["09:40", "09:45", "10:00", "11:30"] { _ = add_departure("XY1", time) }
     expect add_crew("ann").post("/dispatch", `{"minutes":60}`).status() == 403
     expect dispatch_for(0).status() == 400 and dispatch_for(61).status() == 400
@@ -34,7 +35,7 @@ test "only sprays that are near and need no top-up are ordered, and no other tak
   with_frost(() => {
     (a, _) = (add_truck("A", 4000), add_departure("XY1", "10:00"))
     expect dispatched().is_empty()
-    load_at_45(a, 200)
+    load_at_45_percent(a, liters: 200)
     expect dispatched(20).is_empty() and dispatched() == [(a, 30, 150)]
     ordered = admin().get("/plan").json_at("departures.0")
 
@@ -43,7 +44,7 @@ test "only sprays that are near and need no top-up are ordered, and no other tak
     expect admin().get("/plan?until={today("09:45")}").text_at("departures.0.problem")
       == "no_fluid_in_time"
 
-    load_at_45(a, 100)
+    load_at_45_percent(a, liters: 100)
     shown = admin().get("/plan")
     expect minutes_of(shown, "departures.0.sprays.0") == (5, 15)
     expect not shown.json_at("departures.0").contains("order_id")
@@ -53,7 +54,8 @@ test "only sprays that are near and need no top-up are ordered, and no other tak
 
 test "a shared flight isn't ordered while one of its shares needs a top-up" {
   with_frost(() => {
-    _ = (add_filled_truck("A", 45, 55), add_truck("B", 60), add_departure("XY1", "09:35"))
+    _ = (add_full_truck("A", concentrate: 45, water: 55), add_truck("B", 60))
+    _ = add_departure("XY1", "09:35")
     shown = admin().get("/plan")
     expect [0, 1].map(i => shown.json_at("departures.0.sprays.{i}.needs_top_up"))
       == ["false", "true"]
@@ -63,7 +65,7 @@ test "a shared flight isn't ordered while one of its shares needs a top-up" {
 
 test "dispatches that arrive together order each flight once" {
   with_frost(() => {
-    _ = (add_truck_at_45("A", 1000), add_truck_at_45("B", 2000))
+    _ = (add_truck_at_45_percent("A", liters: 1000), add_truck_at_45_percent("B", liters: 2000))
     for time in ["09:40", "09:45", "10:00"] { _ = add_departure("XY1", time) }
     expect tasks.map_index(4, _ => dispatched().size).sorted() == [0, 0, 0, 3]
   })

@@ -8,7 +8,7 @@ import server/scenarios { Reply }
 import ./fluid/mixture { Liters }
 import ./mornings { pick }
 import ./scenes {
-  add_departure, add_truck, add_truck_at_45, admin, dispatched, request_void, set_service,
+  add_departure, add_truck, add_truck_at_45_percent, admin, dispatched, request_void, set_service,
   set_weather_all_day, status_of, with_frost,
 }
 
@@ -98,7 +98,7 @@ test "a flight is always planned enough fluid, and a stand-in that follows the p
     var rng = random.new(seed)
     _ = admin().patch("/airport", `{"refill_bays":0}`)
     for truck in trucks { expect add_truck("T{truck}", 4000) == truck }
-    expect add_truck_at_45("Spare", 4000) == spare_truck
+    expect add_truck_at_45_percent("Spare", liters: 4000) == spare_truck
     set_service(spare_truck, false)
     for n in 0..3 { follow_a_flight("XY{n}", edit rng) }
   })

@@ -2,7 +2,7 @@
 import server/access_test { Customer }
 import server/request_search { Seed }
 import server/scenarios { anonymous }
-import ./scenes { add_crew, add_departure, add_filled_truck, admin, spray, with_server, with_storm }
+import ./scenes { add_crew, add_departure, add_full_truck, admin, spray, with_server, with_storm }
 
 with scenarios
 with Keys, KeyChecks = scenes.fake_keys()
@@ -19,7 +19,8 @@ test "only dispatchers hand out tokens, and a new token ends the last one" {
 
 fn set_up_crew(name: Str) -> Customer {
   crew = add_crew(name)
-  (truck, flight) = (add_filled_truck(name, 450, 550), add_departure(name, "10:00"))
+  truck = add_full_truck(name, concentrate: 450, water: 550)
+  flight = add_departure(name, "10:00")
   _ = add_departure(name, "13:00")
   _ = spray(truck, flight, 100, is_partial: true)
   _ = scenes.dispatch_for(60)

@@ -4,9 +4,9 @@ import server/scenarios { Reply, wait }
 import ./fluid/mixture { Liters }
 import ./plan_model
 import ./scenes {
-  add_crew, add_departure, add_truck_at_45, admin, dispatch_for, dispatched, minutes_of,
-  move_departure, period, set_canceled, set_forecast, set_frost_all_day, set_service,
-  set_weather_all_day, spray, status_of, void, with_frost,
+  add_crew, add_departure, add_part_full_truck, add_truck_at_45_percent, admin, dispatch_for,
+  dispatched, load_at_45_percent, minutes_of, move_departure, period, set_canceled, set_forecast,
+  set_frost_all_day, set_service, set_weather_all_day, spray, status_of, void, with_frost,
 }
 
 with scenarios
@@ -33,7 +33,7 @@ fn planned_afresh() -> List<(Int, Liters)> {
 // Truck A has 1,000 liters, and an order at minute 10 for a flight at 40.
 fn with_one_order(scene: fn(Int, Int)) {
   with_frost(() => {
-    (truck, flight) = (add_truck_at_45("A", 1000), add_departure("XY1", "09:40"))
+    (truck, flight) = (add_truck_at_45_percent("A", liters: 1000), add_departure("XY1", "09:40"))
     expect dispatched() == [(truck, 10, 150)]
     scene(truck, flight)
   })
@@ -79,7 +79,7 @@ test "a flight has changed while it's canceled, has another size, or has a newly
       expect standings() == ["open"]
     }
 
-    weak = scenes.add_truck_with("B", 100, 900)
+    weak = add_part_full_truck("B", concentrate: 100, water: 900)
     void(spray(weak, flight, 10))
     expect standings() == ["open"]
     _ = spray(weak, flight, 10)
@@ -100,7 +100,7 @@ test "withdrawn orders stay withdrawn, and their flight is planned afresh" {
 
 test "orders are listed by start, in pages, for a truck or a status" {
   with_one_order((a, _) => {
-    b = add_truck_at_45("B", 2000)
+    b = add_truck_at_45_percent("B", liters: 2000)
     (_, early) = (add_departure("XY2", "09:45"), add_departure("XY3", "09:30"))
     expect dispatched() == [(b, 0, 150), (b, 15, 150)]
     _ = admin().delete("/departures/{early}/orders")
@@ -124,7 +124,7 @@ test "an order is held once delays would carry it into weather that its mixture 
       period("09:00", "09:31", -5, "frost"),
       period("09:31", "17:00", -15, "frost"),
     ])
-    truck = add_truck_at_45("A", 1000)
+    truck = add_truck_at_45_percent("A", liters: 1000)
     _ = (add_departure("XY1", "09:25"), add_departure("XY2", "09:30"))
     expect dispatched() == [(truck, 0, 150), (truck, 10, 150)]
 
@@ -143,10 +143,10 @@ test "an order is held once delays would carry it into weather that its mixture 
 test "a spray that takes too much holds its truck's next order, until it's voided" {
   with_frost(() => {
     _ = admin().patch("/airport", `{"refill_bays":0}`)
-    a = add_truck_at_45("A", 310)
+    a = add_truck_at_45_percent("A", liters: 310)
     (first, _) = (add_departure("XY1", "09:40"), add_departure("XY2", "10:00"))
     expect dispatched() == [(a, 10, 150), (a, 30, 150)]
-    b = add_truck_at_45("B", 1000)
+    b = add_truck_at_45_percent("B", liters: 1000)
 
     entry = spray(a, first, 165)
     expect status_of(first) == "sprayed" and standings() == ["done", "not_enough_fluid"]
@@ -165,7 +165,7 @@ test "a spray that takes too much holds its truck's next order, until it's voide
 fn with_shared_flight(scene: fn(Int, Int, Int)) {
   with_frost(() => {
     _ = admin().patch("/airport", `{"refill_bays":0}`)
-    (a, b) = (add_truck_at_45("A", 100), add_truck_at_45("B", 80))
+    (a, b) = (add_truck_at_45_percent("A", liters: 100), add_truck_at_45_percent("B", liters: 80))
     flight = add_departure("XY1", "09:40")
     expect dispatched() == [(a, 10, 100), (b, 10, 50)]
     scene(a, b, flight)
@@ -218,14 +218,15 @@ test "of two shares that are recorded at once, just one finishes the flight" {
 
 test "a truck with no order can't finish a flight that another has one for" {
   with_one_order((_, flight) => {
-    expect spray(add_truck_at_45("B", 500), flight, 150).json_at("is_partial") == "true"
+    other = add_truck_at_45_percent("B", liters: 500)
+    expect spray(other, flight, 150).json_at("is_partial") == "true"
     expect status_of(flight) == "waiting" and standings() == ["open"]
   })
 }
 
 test "a spray and a dispatch that arrive together never leave a sprayed flight with an order" {
   with_frost(() => {
-    (_, b) = (add_truck_at_45("A", 500), add_truck_at_45("B", 1000))
+    (_, b) = (add_truck_at_45_percent("A", liters: 500), add_truck_at_45_percent("B", liters: 1000))
     flight = add_departure("XY1", "09:40")
     simulate(only: [], () => {
       tasks.each_index(2, i => _ = if i == 0 { dispatch_for(60) } else { spray(b, flight, 150) })
@@ -295,7 +296,7 @@ test "a void brings back a share if only an earlier dispatch's orders were withd
 
 test "a void brings back an order if only another flight's was withdrawn" {
   with_frost(() => {
-    truck = add_truck_at_45("A", 1000)
+    truck = add_truck_at_45_percent("A", liters: 1000)
     (first, second) = (add_departure("XY1", "09:40"), add_departure("XY2", "10:00"))
     expect dispatched() == [(truck, 10, 150), (truck, 30, 150)]
     _ = admin().delete("/departures/{second}/orders")
@@ -328,7 +329,7 @@ test "a dispatch for one minute orders the spray that follows an overrun" {
 
 test "an order that overruns, or is done late, delays its truck's next" {
   with_frost(() => {
-    truck = add_truck_at_45("A", 1000)
+    truck = add_truck_at_45_percent("A", liters: 1000)
     (flight, _) = (add_departure("XY1", "09:25"), add_departure("XY2", "09:30"))
     expect dispatched() == [(truck, 0, 150), (truck, 10, 150)]
     (first, second) = ("departures.0.sprays.0", "departures.1.sprays.0")
@@ -354,7 +355,7 @@ test "an order for the rest of a flight is held once the spray before it is void
   with_shared_flight((a, b, flight) => {
     entry = spray(a, flight, 100)
     set_service(b, false)
-    c = add_truck_at_45("C", 1000)
+    c = add_truck_at_45_percent("C", liters: 1000)
     expect dispatched() == [(c, 10, 50)]
 
     void(entry)
@@ -394,8 +395,9 @@ test "a share that used less than was ordered holds nothing, and nor does one th
 
 test "an order doesn't rely on a spray that didn't count at its dispatch" {
   with_frost(() => {
-    (a, flight) = (add_truck_at_45("A", 1000), add_departure("XY1", "09:40"))
-    (entry, weak) = (spray(a, flight, 100, is_partial: true), scenes.add_truck_with("B", 100, 900))
+    (a, flight) = (add_truck_at_45_percent("A", liters: 1000), add_departure("XY1", "09:40"))
+    entry = spray(a, flight, 100, is_partial: true)
+    weak = add_part_full_truck("B", concentrate: 100, water: 900)
     match each(0..3) {
       0 => void(entry)
       1 => _ = spray(weak, flight, 10)
@@ -404,14 +406,14 @@ test "an order doesn't rely on a spray that didn't count at its dispatch" {
 
     expect dispatched() == [(a, 10, 150)]
     void(entry)
-    void(spray(add_truck_at_45("C", 100), flight, 100))
+    void(spray(add_truck_at_45_percent("C", liters: 100), flight, 100))
     expect standings() == ["open"]
   })
 }
 
 test "a void and a dispatch that arrive together never leave a flight short" {
   with_frost(() => {
-    (a, flight) = (add_truck_at_45("A", 1000), add_departure("XY1", "09:40"))
+    (a, flight) = (add_truck_at_45_percent("A", liters: 1000), add_departure("XY1", "09:40"))
     entry = spray(a, flight, 100, is_partial: true)
     simulate(only: [], () => {
       tasks.each_index(2, i => if i == 0 { void(entry) } else { _ = dispatched() })
@@ -425,7 +427,7 @@ test "a void and a dispatch that arrive together never leave a flight short" {
 
 test "an order for frost is held in heavy snow, and one for heavy snow stands in frost" {
   with_frost(() => {
-    (a, _) = (add_truck_at_45("A", 4000), add_departure("XY1", "09:40"))
+    (a, _) = (add_truck_at_45_percent("A", liters: 4000), add_departure("XY1", "09:40"))
     expect dispatched() == [(a, 10, 150)]
     set_weather_all_day("heavy_snow")
     expect standings() == ["flight_changed"] and planned_afresh() == [(a, 1200)]
@@ -459,7 +461,7 @@ test "an order is held if its flight is moved into worse weather, or is overdue 
 
 test "a stand-in finishes a flight while its order is held, but not once that's open again" {
   with_one_order((a, flight) => {
-    b = add_truck_at_45("B", 1000)
+    b = add_truck_at_45_percent("B", liters: 1000)
     set_service(a, false)
     entry = spray(b, flight, 140)
     expect entry.json_at("is_partial") == "false" and status_of(flight) == "sprayed"
@@ -476,7 +478,7 @@ test "a stand-in finishes a flight while its order is held, but not once that's 
 test "a truck with a held share finishes the flight by spraying all of the held shares" {
   with_shared_flight((a, b, flight) => {
     set_service(a, false)
-    scenes.load_at_45(b, 100)
+    load_at_45_percent(b, liters: 100)
     short = spray(b, flight, 149)
     expect short.json_at("is_partial") == "true"
     void(short)
@@ -490,7 +492,7 @@ test "a truck with a held share finishes the flight by spraying all of the held 
 test "a stand-in with no share of its own finishes a shared flight with any liters" {
   with_shared_flight((a, _, flight) => {
     set_service(a, false)
-    entry = spray(add_truck_at_45("C", 1000), flight, 120)
+    entry = spray(add_truck_at_45_percent("C", liters: 1000), flight, 120)
     expect entry.json_at("is_partial") == "false" and status_of(flight) == "sprayed"
     expect admin().get("/capacity").json_at("by_size.1.liters_per_flight") == "140.000"
     expect standings() == ["flight_changed", "flight_changed"]
@@ -507,7 +509,7 @@ test "a truck whose held order is the flight's only one finishes it with any lit
 
 test "a stand-in that races the ordered truck's return never finishes the flight of an open order" {
   with_one_order((a, flight) => {
-    b = add_truck_at_45("B", 1000)
+    b = add_truck_at_45_percent("B", liters: 1000)
     set_service(a, false)
     simulate(only: [], () => {
       tasks.each_index(2, i => if i == 0 {

@@ -11,9 +11,9 @@ import ./order_model { Order }
 import ./plan_model { Morning, Shown, Vehicle }
 import ./planning/outlook { Outlook }
 import ./scenes {
-  add_departure, add_filled_truck, add_truck, add_truck_at_45, admin, band, load_at_45, minutes_of,
-  move_departure, period, planned_top_up, set_canceled, set_forecast, set_service, set_table, spray,
-  today, with_frost, with_storm,
+  add_departure, add_full_truck, add_truck, add_truck_at_45_percent, admin, band,
+  load_at_45_percent, minutes_of, move_departure, period, planned_top_up, set_canceled,
+  set_forecast, set_service, set_table, spray, today, with_frost, with_storm,
 }
 
 with scenarios
@@ -27,7 +27,7 @@ test "an assignment ends when a reading, the forecast or the table puts the truc
   with_storm(() => {
     // With a bay, the truck would be remixed for a late spray.
     _ = admin().patch("/airport", `{"refill_bays":0}`)
-    truck = add_filled_truck("A", 450, 550)
+    truck = add_full_truck("A", concentrate: 450, water: 550)
     _ = add_departure("XY1", "09:25")
     expect current_plan().int_at("departures.0.sprays.0.truck_id") == truck
 
@@ -45,7 +45,7 @@ test "an assignment ends when a reading, the forecast or the table puts the truc
 
 test "every waiting departure is covered, or has a reason" {
   with_storm(() => {
-    truck = add_filled_truck("A", 450, 550)
+    truck = add_full_truck("A", concentrate: 450, water: 550)
     _ = set_table([band(-10, 5, 40, 50)])
     for time in ["10:00", "12:00", "23:00"] { _ = add_departure("XY1", time) }
     set_canceled(add_departure("XY2", "09:30"), true)
@@ -63,7 +63,8 @@ test "every waiting departure is covered, or has a reason" {
 
 test "an overdue flight goes by the weather that it will really leave in" {
   with_storm(() => {
-    (mild, strong) = (add_filled_truck("A", 450, 550), add_filled_truck("B", 600, 400))
+    mild = add_full_truck("A", concentrate: 450, water: 550)
+    strong = add_full_truck("B", concentrate: 600, water: 400)
     flight = add_departure("XY1", "08:00")
     expect current_plan().int_at("departures.0.sprays.0.truck_id") == mild
     expect current_plan().json_at("departures.0.sprays.0.is_late") == "true"
@@ -78,7 +79,8 @@ test "an overdue flight goes by the weather that it will really leave in" {
 
 test "a late flight's mixture needn't suit the minutes before it's due" {
   with_storm(() => {
-    (_, strong) = (add_filled_truck("A", 450, 550), add_filled_truck("B", 600, 400))
+    _ = add_full_truck("A", concentrate: 450, water: 550)
+    strong = add_full_truck("B", concentrate: 600, water: 400)
     _ = add_departure("XY1", "12:00")
     wait(175m)
     expect current_plan().int_at("departures.0.sprays.0.truck_id") == strong
@@ -148,7 +150,8 @@ test "a flight that's more than three hours overdue takes no fluid, but can stil
 
 test "a flight that two trucks share stays in the plan until it's finished" {
   with_storm(() => {
-    (a, b) = (add_filled_truck("A", 450, 550), add_filled_truck("B", 450, 550))
+    a = add_full_truck("A", concentrate: 450, water: 550)
+    b = add_full_truck("B", concentrate: 450, water: 550)
     flight = add_departure("XY1", "09:25", "wide_body")
     expect current_plan().json_at("departures.0.sprays.0.is_partial") == "true"
     expect current_plan().json_at("departures.0.sprays.1.is_partial") == "false"
@@ -165,12 +168,12 @@ test "a flight that two trucks share stays in the plan until it's finished" {
 test "a flight is shared among four sprays, but not five" {
   with_frost(() => {
     _ = admin().patch("/airport", `{"refill_bays":0}`)
-    fleet = ["A", "B", "C", "D", "E"].map(name => add_truck_at_45(name, 30))
+    fleet = ["A", "B", "C", "D", "E"].map(name => add_truck_at_45_percent(name, liters: 30))
     _ = add_departure("XY1", "09:40")
     expect first_problem() == "no_fluid_in_time"
     expect current_plan().int_at("departures.0.sprays.size") == 0
 
-    load_at_45(fleet[0], 30)
+    load_at_45_percent(fleet[0], liters: 30)
     sprays = json.decode<Shown>(current_plan().body).departures[0].sprays
     expect sprays.map(each => each.liters) == [60, 30, 30, 30]
   })
@@ -206,7 +209,7 @@ fn follow_visit(shown: Reply, visit: Int) {
 
 test "crews who follow the plan spray the whole rush in range" {
   with_storm(() => {
-    _ = (add_truck("empty", 1400), add_filled_truck("weak", 333, 1067))
+    _ = (add_truck("empty", 1400), add_full_truck("weak", concentrate: 333, water: 1067))
     for n in 0..6 { _ = add_departure("XY{n}", "12:30") }
 
     shown = current_plan()

@@ -1,7 +1,7 @@
 import keys
 import server/scenarios
 import ./scenes {
-  add_departure, add_filled_truck, add_truck, admin, band, load, set_frost_all_day, set_service,
+  add_departure, add_full_truck, add_truck, admin, band, load, set_frost_all_day, set_service,
   set_table, spray, today, with_frost, with_server, with_storm,
 }
 
@@ -10,8 +10,9 @@ with Keys, keys.KeyChecks = scenes.fake_keys()
 
 test "only fluid that's in range, in a truck that's in service, counts toward more planes" {
   with_storm(() => {
-    (mild, strong) = (add_filled_truck("A", 900, 1100), add_filled_truck("B", 600, 400))
-    set_service(add_filled_truck("C", 900, 1100), false)
+    mild = add_full_truck("A", concentrate: 900, water: 1100)
+    strong = add_full_truck("B", concentrate: 600, water: 400)
+    set_service(add_full_truck("C", concentrate: 900, water: 1100), false)
 
     now = admin().get("/capacity")
     expect now.json_at("usable_liters") == "2000.000"
@@ -26,7 +27,7 @@ test "only fluid that's in range, in a truck that's in service, counts toward mo
 
 test "there's no answer without a forecast and a range" {
   with_storm(() => {
-    truck = add_filled_truck("A", 900, 1100)
+    truck = add_full_truck("A", concentrate: 900, water: 1100)
     _ = set_table([band(-10, 5, 40, 50)])
     for path in ["/capacity", "/trucks/{truck}/top-up"] {
       expect admin().get("{path}?at={today("23:00")}").text_at("code") == "no_forecast"
@@ -37,7 +38,7 @@ test "there's no answer without a forecast and a range" {
 
 test "a weak truck is usable once its crew has followed the top-up" {
   with_storm(() => {
-    truck = add_filled_truck("A", 0, 1000)
+    truck = add_full_truck("A", concentrate: 0, water: 1000)
     advice = admin().get("/trucks/{truck}/top-up")
     expect advice.json_at("drain_liters") == "450.000"
     expect advice.json_at("concentrate_liters") == "450.000"

@@ -142,31 +142,33 @@ pub fn set_weather_all_day(weather: Str) {
   expect set_forecast([period("09:00", "17:00", -5, weather)]).status() == 204
 }
 
-// It has a tank of 4,000 liters.
-pub fn add_truck_with(name: Str, concentrate: Int, water: Int) -> Int {
-  truck = add_truck(name, 4000)
+// The amounts below are in liters. Label them in a call, so that a reader can tell which is which.
+const usual_capacity = 4000
+
+pub fn add_part_full_truck(name: Str, concentrate: Int, water: Int) -> Int {
+  truck = add_truck(name, usual_capacity)
   expect load(admin(), truck, concentrate, water).status() == 201
   truck
 }
 
-// It has a tank of 4,000 liters, with this much at 45%.
-pub fn add_truck_at_45(name: Str, liters: Int) -> Int {
-  truck = add_truck(name, 4000)
-  load_at_45(truck, liters)
+// Its tank is just large enough for this load.
+pub fn add_full_truck(name: Str, concentrate: Int, water: Int) -> Int {
+  truck = add_truck(name, concentrate + water)
+  expect load(admin(), truck, concentrate, water).status() == 201
   truck
 }
 
-pub fn load_at_45(truck: Int, liters: Int) {
+pub fn add_truck_at_45_percent(name: Str, liters: Int) -> Int {
+  truck = add_truck(name, usual_capacity)
+  load_at_45_percent(truck, liters)
+  truck
+}
+
+pub fn load_at_45_percent(truck: Int, liters: Int) {
   body = json.object()
     .put("concentrate_liters", Liters.units(450 * liters))
     .put("water_liters", Liters.units(550 * liters))
   expect admin().post("/trucks/{truck}/loads", body.finish()).status() == 201
-}
-
-pub fn add_filled_truck(name: Str, concentrate: Int, water: Int) -> Int {
-  truck = add_truck(name, concentrate + water)
-  expect load(admin(), truck, concentrate, water).status() == 201
-  truck
 }
 
 pub fn spray(truck: Int, departure: Int, liters: Int, is_partial: Bool = false) -> Reply {

@@ -3,9 +3,9 @@ import keys
 import tasks
 import server/scenarios { Reply }
 import ./scenes {
-  add_crew, add_departure, add_filled_truck, add_truck_at_45, add_truck_with, admin, band, load,
-  move_departure, period, request_void, set_canceled, set_forecast, set_frost_all_day, set_table,
-  spray, status_of, void, with_frost, with_server, with_storm,
+  add_crew, add_departure, add_full_truck, add_part_full_truck, add_truck_at_45_percent, admin,
+  band, load, move_departure, period, request_void, set_canceled, set_forecast, set_frost_all_day,
+  set_table, spray, status_of, void, with_frost, with_server, with_storm,
 }
 
 with scenarios
@@ -13,7 +13,8 @@ with Keys, keys.KeyChecks = scenes.fake_keys()
 
 test "a spray draws on the tank and finishes the departure, until it's voided" {
   with_storm(() => {
-    (truck, flight) = (add_filled_truck("A", 450, 550), add_departure("XY1", "09:30"))
+    truck = add_full_truck("A", concentrate: 450, water: 550)
+    flight = add_departure("XY1", "09:30")
     expect spray(truck, flight, 1001).text_at("code") == "not_enough_fluid"
     expect spray(truck, 99, 400).status() == 404
 
@@ -29,7 +30,8 @@ test "a spray draws on the tank and finishes the departure, until it's voided" {
 
 test "a departure waits after a partial spray, and again once a respray is ordered" {
   with_storm(() => {
-    (truck, flight) = (add_filled_truck("A", 450, 550), add_departure("XY1", "09:30"))
+    truck = add_full_truck("A", concentrate: 450, water: 550)
+    flight = add_departure("XY1", "09:30")
     expect spray(truck, flight, 100, is_partial: true).status() == 201
     expect status_of(flight) == "waiting"
     expect spray(truck, flight, 200).status() == 201
@@ -43,7 +45,7 @@ test "a departure waits after a partial spray, and again once a respray is order
 
 test "a canceled flight takes a spray or a respray, and stays canceled until it's restored" {
   with_frost(() => {
-    (truck, flight) = (add_truck_at_45("A", 1000), add_departure("XY1", "09:40"))
+    (truck, flight) = (add_truck_at_45_percent("A", liters: 1000), add_departure("XY1", "09:40"))
     set_canceled(flight, true)
     expect spray(truck, flight, 150).status() == 201
     shown = admin().get("/departures/{flight}")
@@ -61,7 +63,8 @@ test "a canceled flight takes a spray or a respray, and stays canceled until it'
 
 test "a spray that's out of range is booked, and the aircraft has to be sprayed afresh" {
   with_storm(() => {
-    (good, weak) = (add_filled_truck("A", 450, 550), add_filled_truck("B", 200, 800))
+    good = add_full_truck("A", concentrate: 450, water: 550)
+    weak = add_full_truck("B", concentrate: 200, water: 800)
     flight = add_departure("XY1", "09:30")
     _ = spray(good, flight, 300)
     expect spray(weak, flight, 100).json_at("is_out_of_range") == "true"
@@ -77,7 +80,8 @@ test "a spray that's out of range is booked, and the aircraft has to be sprayed 
 
 test "a spray is recorded even with no forecast" {
   with_server(() => {
-    (truck, flight) = (add_filled_truck("A", 450, 550), add_departure("XY1", "09:30"))
+    truck = add_full_truck("A", concentrate: 450, water: 550)
+    flight = add_departure("XY1", "09:30")
     expect not spray(truck, flight, 400).contains("is_out_of_range")
     expect status_of(flight) == "sprayed"
   })
@@ -86,7 +90,8 @@ test "a spray is recorded even with no forecast" {
 test "a spray is flagged where the table has no range for the forecast temperature" {
   with_frost(() => {
     set_frost_all_day(-30)
-    (truck, flight) = (add_truck_with("A", 0, 1000), add_departure("XY1", "09:20"))
+    truck = add_part_full_truck("A", concentrate: 0, water: 1000)
+    flight = add_departure("XY1", "09:20")
     entry = spray(truck, flight, 150)
     expect entry.status() == 201 and entry.json_at("tank_after.liters") == "850.000"
     expect status_of(flight) == "waiting" and entry.json_at("is_out_of_range") == "true"
@@ -100,7 +105,7 @@ test "a spray is flagged where the table has no range for the forecast temperatu
 
 test "sprays that are recorded at once never take more than the tank has" {
   with_storm(() => {
-    truck = add_filled_truck("A", 450, 550)
+    truck = add_full_truck("A", concentrate: 450, water: 550)
     flights = ["XY1", "XY2", "XY3"].map(flight => add_departure(flight, "09:30"))
     statuses = tasks.map_index(3, i => spray(truck, flights[i], 400).status())
     expect statuses.sorted() == [201, 201, 409]
@@ -112,7 +117,8 @@ test "sprays that are recorded at once never take more than the tank has" {
 
 test "a flight that's delayed into colder weather starts again, and its spray stays on the books" {
   with_frost(() => {
-    (truck, flight) = (add_truck_with("A", 450, 550), add_departure("XY1", "09:20"))
+    truck = add_part_full_truck("A", concentrate: 450, water: 550)
+    flight = add_departure("XY1", "09:20")
     entry = spray(truck, flight, 150)
     learned = admin().get("/consumption").body
     expect move_departure(flight, "10:00").text_at("status") == "sprayed"
@@ -136,7 +142,7 @@ fn set_warmer_band_from(percent: Str) {
 
 test "a new table or forecast only starts a flight again if it's still to come" {
   with_frost(() => {
-    truck = add_truck_with("A", 450, 550)
+    truck = add_part_full_truck("A", concentrate: 450, water: 550)
     flights = ["08:50", "09:20"].map(time => add_departure("XY1", time))
     for flight in flights { _ = spray(truck, flight, 150) }
     set_warmer_band_from("45")
@@ -155,7 +161,8 @@ test "a new table or forecast only starts a flight again if it's still to come" 
 test "a spray that had no forecast is judged when one comes, even if it's partial" {
   with_frost(() => {
     _ = set_forecast([])
-    (weak, strong) = (add_truck_with("A", 450, 550), add_truck_with("B", 600, 400))
+    weak = add_part_full_truck("A", concentrate: 450, water: 550)
+    strong = add_part_full_truck("B", concentrate: 600, water: 400)
     flight = add_departure("XY1", "09:20")
     _ = (spray(weak, flight, 50, is_partial: true), spray(strong, flight, 100))
     expect move_departure(flight, "09:30").text_at("status") == "sprayed"
@@ -166,7 +173,8 @@ test "a spray that had no forecast is judged when one comes, even if it's partia
 
 test "voiding a flagged spray only brings back an earlier one that still suits the weather" {
   with_frost(() => {
-    (good, weak) = (add_truck_with("A", 450, 550), add_truck_with("B", 200, 800))
+    good = add_part_full_truck("A", concentrate: 450, water: 550)
+    weak = add_part_full_truck("B", concentrate: 200, water: 800)
     flight = add_departure("XY1", "09:20")
     _ = spray(good, flight, 150)
     mistake = spray(weak, flight, 150)
@@ -180,7 +188,8 @@ test "voiding a flagged spray only brings back an earlier one that still suits t
 
 test "a spray that arrives together with a change never leaves its flight sprayed" {
   with_frost(() => {
-    (truck, flight) = (add_truck_with("A", 450, 550), add_departure("XY1", "09:20"))
+    truck = add_part_full_truck("A", concentrate: 450, water: 550)
+    flight = add_departure("XY1", "09:20")
     (sprayer, change) = (each(0..2), each(0..3))
     _ = tasks.map_index(2, i => {
       if i == sprayer {
@@ -210,7 +219,7 @@ fn take_reading(truck: Int, percent: Int, liters: Int? = none) -> Reply {
 test "a weak reading calls back the flights to come that were sprayed since the last one" {
   with_frost(() => {
     _ = set_forecast([period("08:00", "12:00", -5, "frost")])
-    truck = add_truck_at_45("A", 1000)
+    truck = add_truck_at_45_percent("A", liters: 1000)
     flights = ["09:20", "09:25", "08:55"].map(time => add_departure("XY1", time))
     _ = (spray(truck, flights[0], 150), take_reading(truck, 45))
     for flight in flights[1..] { _ = spray(truck, flight, 150) }
@@ -229,7 +238,7 @@ test "a weak reading calls back the flights to come that were sprayed since the 
 
 test "a reading calls nothing back if it's in range, follows a load, or finds the tank empty" {
   with_frost(() => {
-    trucks = ["A", "B", "C"].map(name => add_truck_at_45(name, 1000))
+    trucks = ["A", "B", "C"].map(name => add_truck_at_45_percent(name, liters: 1000))
     flights = ["XY1", "XY2", "XY3"].map(name => add_departure(name, "09:20"))
     for i, truck in trucks { _ = spray(truck, flights[i], 150) }
 
@@ -242,7 +251,7 @@ test "a reading calls nothing back if it's in range, follows a load, or finds th
 
 test "a reading that's too strong looks back past a drain, and past a void load or reading" {
   with_frost(() => {
-    (truck, flight) = (add_truck_at_45("A", 1000), add_departure("XY1", "09:20"))
+    (truck, flight) = (add_truck_at_45_percent("A", liters: 1000), add_departure("XY1", "09:20"))
     _ = (spray(truck, flight, 100, is_partial: true), spray(truck, flight, 50))
     _ = admin().post("/trucks/{truck}/drains", `{"liters":10}`)
     void(load(admin(), truck, 0, 500))
@@ -256,7 +265,7 @@ test "a reading that's too strong looks back past a drain, and past a void load 
 
 test "a reading doesn't look back past one of 0 liters, unless that's void" {
   with_frost(() => {
-    (truck, flight) = (add_truck_at_45("A", 1000), add_departure("XY1", "09:20"))
+    (truck, flight) = (add_truck_at_45_percent("A", liters: 1000), add_departure("XY1", "09:20"))
     _ = spray(truck, flight, 150)
     (empty, weak) = (take_reading(truck, 45, liters: 0), take_reading(truck, 20, liters: 850))
     expect status_of(flight) == "sprayed"
@@ -269,7 +278,7 @@ test "a reading doesn't look back past one of 0 liters, unless that's void" {
 
 test "a new table judges a spray by the strength that it was booked with, and not a later reading" {
   with_frost(() => {
-    (truck, flight) = (add_truck_at_45("A", 1000), add_departure("XY1", "09:20"))
+    (truck, flight) = (add_truck_at_45_percent("A", liters: 1000), add_departure("XY1", "09:20"))
     _ = (spray(truck, flight, 150), take_reading(truck, 41))
     set_warmer_band_from("43")
     expect status_of(flight) == "sprayed"
@@ -280,12 +289,13 @@ test "a new table judges a spray by the strength that it was booked with, and no
 
 test "a reading doesn't call a flight back for a spray that no longer counts" {
   with_frost(() => {
-    (a, b) = (add_truck_at_45("A", 1000), add_truck_at_45("B", 1000))
+    a = add_truck_at_45_percent("A", liters: 1000)
+    b = add_truck_at_45_percent("B", liters: 1000)
     flight = add_departure("XY1", "09:20")
     entry = spray(a, flight, 150)
     match each(0..3) {
       0 => void(entry)
-      1 => _ = spray(add_truck_with("C", 100, 900), flight, 10)
+      1 => _ = spray(add_part_full_truck("C", concentrate: 100, water: 900), flight, 10)
       else => _ = admin().post("/departures/{flight}/respray", "")
     }
 
@@ -296,7 +306,7 @@ test "a reading doesn't call a flight back for a spray that no longer counts" {
 
 test "a spray and a weak reading that arrive together never leave the flight sprayed" {
   with_frost(() => {
-    (truck, flight) = (add_truck_at_45("A", 1000), add_departure("XY1", "09:20"))
+    (truck, flight) = (add_truck_at_45_percent("A", liters: 1000), add_departure("XY1", "09:20"))
     simulate(only: [], () => {
       tasks.each_index(
         2,

@@ -2,7 +2,7 @@ import keys
 import tasks
 import server/scenarios { Reply, kill, start }
 import ./scenes {
-  add_crew, add_departure, add_truck, add_truck_at_45, admin, dispatched, load, minutes_of,
+  add_crew, add_departure, add_truck, add_truck_at_45_percent, admin, dispatched, load, minutes_of,
   planned_top_up, request_void, set_capacity, set_service, spray, top_up_amounts, void, with_frost,
   with_server,
 }
@@ -58,7 +58,7 @@ fn records_of(truck: Int) -> List<Text> {
 
 test "a larger tank has a larger top-up, and the same fluid, log and books" {
   with_frost(() => {
-    truck = add_truck_at_45("A", 1000)
+    truck = add_truck_at_45_percent("A", liters: 1000)
     expect advised_top_up(truck) == ["0.000", "1350.000", "1650.000"]
 
     reply = set_capacity(truck, 6000)
@@ -78,7 +78,7 @@ test "a larger tank has a larger top-up, and the same fluid, log and books" {
 
 test "a larger tank takes a load that was too much" {
   with_frost(() => {
-    truck = add_truck_at_45("A", 1000)
+    truck = add_truck_at_45_percent("A", liters: 1000)
     expect load(admin(), truck, 1800, 2200).status() == 409
     _ = set_capacity(truck, 6000)
     entry = load(admin(), truck, 1800, 2200)
@@ -89,7 +89,7 @@ test "a larger tank takes a load that was too much" {
 
 test "a smaller tank limits top-ups, loads and readings" {
   with_frost(() => {
-    truck = add_truck_at_45("A", 1000)
+    truck = add_truck_at_45_percent("A", liters: 1000)
     expect set_capacity(truck, 3000).status() == 200
     expect advised_top_up(truck) == ["0.000", "900.000", "1100.000"]
     expect load(admin(), truck, 0, 2001).status() == 409
@@ -154,7 +154,7 @@ test "a checked-in truck keeps its visit, and loads what fills its new tank" {
 
 test "an order stays as it is when its truck's capacity changes" {
   with_frost(() => {
-    (truck, _) = (add_truck_at_45("A", 1000), add_departure("XY1", "09:40"))
+    (truck, _) = (add_truck_at_45_percent("A", liters: 1000), add_departure("XY1", "09:40"))
     expect dispatched() == [(truck, 10, 150)]
     before = records_of(truck)
     expect set_capacity(truck, 2000).status() == 200 and records_of(truck) == before
@@ -165,7 +165,7 @@ test "an order stays as it is when its truck's capacity changes" {
 
 test "a capacity can come down to what's on board, and no further" {
   with_frost(() => {
-    truck = add_truck_at_45("A", 1000)
+    truck = add_truck_at_45_percent("A", liters: 1000)
     extra = admin().post("/trucks/{truck}/loads", `{"water_liters":0.001}`)
     (shown, before) = (admin().get("/trucks/{truck}").body, records_of(truck))
     refused =
@@ -194,7 +194,7 @@ test "a void doesn't bring back an earlier capacity" {
 
 test "a void is refused while it would put back more than the tank holds" {
   with_frost(() => {
-    (truck, flight) = (add_truck_at_45("A", 1000), add_departure("XY1", "09:40"))
+    (truck, flight) = (add_truck_at_45_percent("A", liters: 1000), add_departure("XY1", "09:40"))
     _ = dispatched()
     taken = match each("spray", "drain", "reading") {
       "spray" => spray(truck, flight, 150)
@@ -218,7 +218,7 @@ test "a void is refused while it would put back more than the tank holds" {
 
 test "of a smaller tank and more fluid that arrive together, just one is accepted" {
   with_server(() => {
-    truck = add_truck_at_45("A", 3000)
+    truck = add_truck_at_45_percent("A", liters: 3000)
     drain = admin().post("/trucks/{truck}/drains", `{"liters":2000}`)
     is_void = each(false, true)
     replies = simulate(only: [], () => tasks.map_index(2, i => match i {

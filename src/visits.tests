@@ -2,8 +2,8 @@ import keys
 import tasks
 import server/scenarios { Reply, wait }
 import ./scenes {
-  add_departure, add_truck, add_truck_with, admin, load, minutes_of, planned_top_up, set_service,
-  with_frost, with_storm,
+  add_departure, add_part_full_truck, add_truck, admin, load, minutes_of, planned_top_up,
+  set_service, with_frost, with_storm,
 }
 
 with scenarios
@@ -110,7 +110,7 @@ test "a partial load keeps the bay, and the plan shows what's left to load" {
 test "a crew that loads what the plan shows, in either order, isn't told to drain any of it" {
   with_frost(() => {
     // This leaves part of a milliliter of concentrate.
-    truck = add_truck_with("A", 1000, 1100)
+    truck = add_part_full_truck("A", concentrate: 1000, water: 1100)
     _ = (admin().post("/trucks/{truck}/drains", `{"liters":150}`), arrive(truck))
     var left = planned_top_up(admin().get("/plan"))
 
