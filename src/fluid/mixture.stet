@@ -12,6 +12,22 @@ pub type Volume = Liters where 0 <= it <= Liters(max_liters)
 pub type Tenths = Decimal(1)
 pub type Percent = Tenths where 0 <= it <= 100
 
+// The `units` of Liters are milliliters, and those of a Percent are tenths of a percent. Claims and
+// specs don't use these names, so that they'd catch a slip in one. Their 1000 is 100% in tenths,
+// unless they say otherwise.
+pub const milliliters_per_liter = 1000
+const microliters_per_milliliter = 1000
+const tenths_in_100_percent = 1000
+
+pub fn is_whole_liters(volume: Volume) -> Bool { volume.units % milliliters_per_liter == 0 }
+
+// The milliliters in 0.1% of this volume. In whole liters, that's a whole number.
+pub fn tenth_of_a_percent_of(volume: Volume) -> Int {
+  require is_whole_liters(volume)
+
+  volume.units / tenths_in_100_percent
+}
+
 // This leaves room in an Int to work out a percentage.
 const max_whole = 100_000_000_000_000
 
@@ -23,7 +39,7 @@ pub Mixture is Row {
 }
 
 pub fn Mixture.from_percent(percent: Percent) -> Mixture {
-  Mixture { parts: percent.units, whole: 1000 }
+  Mixture { parts: percent.units, whole: tenths_in_100_percent }
 }
 
 // Rounds down to a milliliter.
@@ -36,10 +52,11 @@ pub fn Mixture.concentrate_in(self, volume: Volume) -> Volume {
 
 // The same, but to a microliter. Any Percent of any Volume is a whole number of those.
 fn Mixture.microliters_in(self, volume: Volume) -> Int {
+  // Here, 1000 is the microliters in a milliliter.
   claim result * @whole <= volume.units * 1000 * @parts < (result + 1) * @whole
   claim result / 1000 == @concentrate_in(volume).units
 
-  Int(i128(volume.units) * 1000 * @parts / @whole)
+  Int(i128(volume.units) * microliters_per_milliliter * @parts / @whole)
 }
 
 // The strength of `volume`, which is `kept` of this mixture, some `concentrate`, and water.
@@ -58,18 +75,19 @@ pub fn Mixture.blended(self, kept: Volume, concentrate: Volume, volume: Volume) 
   }
 
   // The concentrate is between two microliters, where no range ends, so it's put halfway.
-  microliters = @microliters_in(kept) + concentrate.units * 1000
+  microliters = @microliters_in(kept) + concentrate.units * microliters_per_milliliter
+  all_microliters = volume.units * microliters_per_milliliter
 
   // A whole number of them would have fitted above, so it's on the same side of every Percent.
-  prove not are_equal(microliters, 1000 * volume.units, parts, whole)
+  prove not are_equal(microliters, all_microliters, parts, whole)
   proof compare_by_floor(parts, whole, microliters, volume.units)
-  Mixture { parts: 2 * microliters + 1, whole: 2000 * volume.units }
+  Mixture { parts: 2 * microliters + 1, whole: 2 * all_microliters }
 }
 
 // The same, for a load that fills its tank. If that's less than a milliliter of concentrate over
 // some Percent, it's taken to be that Percent, or no top-up could hit one exact strength.
 pub fn Mixture.filled(self, kept: Volume, concentrate: Volume, volume: Volume) -> Mixture {
-  require 0 < volume and kept + concentrate <= volume and volume.units % 1000 == 0
+  require 0 < volume and kept + concentrate <= volume and is_whole_liters(volume)
   claim result.concentrate_in(volume) == @concentrate_in(kept) + concentrate
   claim result.is_filled_from(self, kept, concentrate, volume)
   claim every range: StrengthRange {
@@ -77,11 +95,12 @@ pub fn Mixture.filled(self, kept: Volume, concentrate: Volume, volume: Volume) -
   }
 
   total = @concentrate_in(kept) + concentrate
-  if total.units * 1000 % volume.units == 0 {
+  is_exactly_a_percent = total.units * tenths_in_100_percent % volume.units == 0
+  if is_exactly_a_percent {
     Mixture { parts: total.units, whole: volume.units }
   } else {
     mixture = @blended(kept, concentrate, volume)
-    proof compare_by_floor(mixture.parts, mixture.whole, total.units, volume.units / 1000)
+    proof compare_by_floor(mixture.parts, mixture.whole, total.units, tenth_of_a_percent_of(volume))
     mixture
   }
 }
@@ -173,9 +192,11 @@ spec fn are_equal(top: Int, bottom: Int, parts: Int, whole: Int) -> Bool {
 
 pub type ShownPercent = Decimal(2)
 
+const hundredths_in_100_percent = 10_000
+
 // For people to read. It's rounded, so no decision goes by it.
 pub fn Mixture.shown_percent(self) -> ShownPercent {
-  ShownPercent.units((@parts * 10_000 + @whole / 2) / @whole)
+  ShownPercent.units((@parts * hundredths_in_100_percent + @whole / 2) / @whole)
 }
 
 // The strengths that may be sprayed, including both ends.
@@ -183,7 +204,8 @@ pub data StrengthRange { min_percent: Percent, max_percent: Percent }
   where min_percent <= max_percent
 
 pub fn StrengthRange.admits(self, mixture: Mixture) -> Bool {
-  @min_percent.units * mixture.whole <= mixture.parts * 1000 <= @max_percent.units * mixture.whole
+  scaled = mixture.parts * tenths_in_100_percent
+  @min_percent.units * mixture.whole <= scaled <= @max_percent.units * mixture.whole
 }
 
 pub spec fn StrengthRange.spans(self, concentrate: Volume, volume: Volume) -> Bool {

@@ -1,10 +1,13 @@
 // What's in one truck's tank, and the account of all the concentrate that has been through it.
 import sql { Row }
-import ./mixture { Liters, Mixture, Percent, StrengthRange, Volume, compare_by_floor }
+import ./mixture {
+  Liters, Mixture, Percent, StrengthRange, Volume, compare_by_floor, is_whole_liters,
+  tenth_of_a_percent_of,
+}
 
 // Whole liters, so that any Percent of a full tank is a whole number of milliliters.
 pub type Capacity = Volume
-  where it >= 1 and it.units % 1000 == 0, "must be whole liters, and at least 1"
+  where it >= 1 and is_whole_liters(it), "must be whole liters, and at least 1"
 
 pub type Tank {
   pub readonly capacity: Capacity,
@@ -161,7 +164,7 @@ pub fn Tank.after_load(self, concentrate: Volume, water: Volume) -> Tank {
       @volume.units * @mixture.parts + concentrate.units * @mixture.whole,
       volume.units * @mixture.whole,
       @concentrate().units + concentrate.units,
-      volume.units / 1000,
+      tenth_of_a_percent_of(volume),
     )
     @mixture.filled(@volume, concentrate, volume)
   } else {

@@ -1,5 +1,7 @@
 // Works out what fills a tank with a mixture that's in range.
-import ./mixture { Liters, Mixture, Percent, StrengthRange, Volume }
+import ./mixture {
+  Liters, Mixture, Percent, StrengthRange, Volume, compare_by_floor, tenth_of_a_percent_of,
+}
 import ./tank { Tank }
 
 // The crew drains first, and then loads.
@@ -102,12 +104,19 @@ proof fn range_of_full_tank(tank: Tank, range: StrengthRange) {
           concentrate_when_full(tank, range.max_percent),
         ))
   }
+
+  // Without these steps, the proof takes a long search.
+  if tank.volume < tank.capacity { return }
+  (scale, floor) = (tenth_of_a_percent_of(tank.capacity), tank.concentrate().units)
+  compare_by_floor(tank.mixture.parts, tank.mixture.whole, floor, scale)
+  prove range.spans(tank.concentrate(), tank.capacity)
+    == (range.min_percent.units * scale <= floor <= range.max_percent.units * scale)
 }
 
 fn concentrate_when_full(tank: Tank, percent: Percent) -> Volume {
   claim result.units * 1000 == tank.capacity.units * percent.units
 
-  Liters.units(tank.capacity.units / 1000 * percent.units)
+  Liters.units(tenth_of_a_percent_of(tank.capacity) * percent.units)
 }
 
 // If the tank has more concentrate or more water than a full one may, keeps only as much as lets it

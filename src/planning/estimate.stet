@@ -1,5 +1,5 @@
 // How much fluid a flight is expected to use.
-import /src/fluid/mixture { Liters }
+import /src/fluid/mixture { Liters, milliliters_per_liter }
 import ./aircraft { AircraftSize }
 import ./outlook { Weather }
 
@@ -37,7 +37,7 @@ pub fn liters_per_flight(
 ) -> PositiveLiters {
   missing = max(flights_trusted - recent.size, 0)
   total = recent.sum() + starting_figure(size, weather) * missing
-  Liters(total.units.ceil_div((recent.size + missing) * 1000))
+  Liters(total.units.ceil_div((recent.size + missing) * milliliters_per_liter))
 }
 
 expect liters_per_flight(:narrow_body, :light_snow, []) == 450
