@@ -41,8 +41,7 @@ pub fn calculate(tank: Tank, range: StrengthRange) -> TopUp {
   TopUp { drain: tank.volume - kept, concentrate, water: room - concentrate }
 }
 
-// What's left to do for a crew that's filling the tank to `target`. Once they've loaded all of the
-// concentrate it may be over by part of a milliliter, which filling the tank drops.
+// What's left to do for a crew that's filling the tank to `target`.
 pub fn rest_of(tank: Tank, target: Percent) -> TopUp {
   claim result.fills(tank)
   claim StrengthRange { min_percent: target, max_percent: target }.admits(
@@ -55,11 +54,25 @@ pub fn rest_of(tank: Tank, target: Percent) -> TopUp {
     result.drain == 0 and result.concentrate.units == missing
   }
 
-  if tank.room() > 0 and tank.concentrate() == concentrate_when_full(tank, target) {
+  fill_to(tank, concentrate_when_full(tank, target))
+}
+
+// Fills the tank so that it has just this much concentrate, to the milliliter.
+fn fill_to(tank: Tank, wanted: Volume) -> TopUp {
+  require wanted <= tank.capacity
+
+  // `volume_to_keep` would drain a tank that's over by just part of a milliliter, as when its crew
+  // has loaded all of the concentrate first. There's no need to. A tank that a load has filled is
+  // in range if its whole milliliters are.
+  needs_only_water = tank.room() > 0 and tank.concentrate() == wanted
+  if needs_only_water {
     return TopUp { drain: 0, concentrate: 0, water: tank.room() }
   }
 
-  calculate(tank, StrengthRange { min_percent: target, max_percent: target })
+  // No other amount will do, so it's the least and the most as well as the aim.
+  kept = volume_to_keep(tank, least: wanted, aim: wanted, most: wanted)
+  concentrate = wanted - tank.mixture.concentrate_in(kept)
+  TopUp { drain: tank.volume - kept, concentrate, water: tank.capacity - kept - concentrate }
 }
 
 // The milliliters of concentrate in a full tank that's in the middle of the range.
@@ -193,16 +206,12 @@ pub fn TopUp.adjusted_to(self, tank: Tank, planned: Tank) -> TopUp {
     range_of_full_tank(tank, range)
   }
 
-  drained = tank.after_drain(max(@concentrate + @water - tank.room(), 0))
-  needs_only_water = drained.room() > 0 and drained.concentrate() == wanted
-  kept = if needs_only_water {
-    drained.volume
-  } else {
-    volume_to_keep(drained, wanted, wanted, wanted)
-  }
-
-  concentrate = wanted - tank.mixture.concentrate_in(kept)
-  TopUp { drain: tank.volume - kept, concentrate, water: tank.capacity - kept - concentrate }
+  // First it drains just enough to make room for the load that was planned. That keeps no more of
+  // the old fluid than the plan did, so loading can nearly always make up the rest. If it can't, as
+  // when an earlier top-up's adjustment has moved the strength a little, `fill_to` drains more.
+  for_room = max(@concentrate + @water - tank.room(), 0)
+  rest = fill_to(tank.after_drain(for_room), wanted)
+  TopUp { ..rest, drain: for_room + rest.drain }
 }
 
 pub fn TopUp.applied_to(self, tank: Tank) -> Tank {
