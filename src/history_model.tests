@@ -1,5 +1,5 @@
-// What the log should come to, by NOTES.md. Each answer replays it from the start, with none of the
-// service's code. Fluid is in milliliters.
+// What the log should come to, by README.md and NOTES.md. Each answer replays it from the start,
+// with none of the service's code. Fluid is in milliliters.
 import ./fluid/mixture { Percent }
 import ./order_model { Order }
 import ./plan_model { CheckIn, Flight, Fluid, Morning, Vehicle }

@@ -64,7 +64,7 @@ pub data Slot { order: Outstanding, span: Span, mixture: Mixture, range: Strengt
 pub data Review { rosters: List<List<Slot>>, held: Map<Int, Reason> }
 
 pub fn Facts.review(self) -> Review {
-  // Rules 8 and 13 of NOTES.md.
+  // Rule 8 of NOTES.md.
   claim @can_carry_out_all(result.rosters)
 
   var rosters = List.filled(@trucks.size, List<Slot>()), held = Map<Int, Reason>()

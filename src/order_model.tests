@@ -1,5 +1,5 @@
-// What NOTES.md says of the orders that are neither done nor withdrawn, with none of the service's
-// code. Fluid is in milliliters.
+// What README.md and NOTES.md say of the orders that are neither done nor withdrawn, with none of
+// the service's code. Fluid is in milliliters.
 import ./fluid/mixture { Percent }
 import ./plan_model { Morning }
 import ./planning/outlook { Weather }

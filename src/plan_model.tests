@@ -1,4 +1,5 @@
-// Judges the JSON of a plan by NOTES.md, with none of the planner's code. Fluid is in milliliters.
+// Judges the JSON of a plan by README.md and NOTES.md, with none of the planner's code. Fluid is in
+// milliliters.
 import json { Json }
 import ./fluid/mixture { Liters, Percent, ShownPercent }
 import ./order_model { Expected, Order }
