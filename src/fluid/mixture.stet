@@ -78,8 +78,10 @@ pub fn Mixture.blended(self, kept: Volume, concentrate: Volume, volume: Volume) 
   microliters = @microliters_in(kept) + concentrate.units * microliters_per_milliliter
   all_microliters = volume.units * microliters_per_milliliter
 
-  // A whole number of them would have fitted above, so it's on the same side of every Percent.
+  // A whole number of them would have fitted above.
   prove not are_equal(microliters, all_microliters, parts, whole)
+
+  // So halfway is on the same side of every Percent as the exact strength.
   proof compare_by_floor(parts, whole, microliters, volume.units)
   Mixture { parts: 2 * microliters + 1, whole: 2 * all_microliters }
 }
